@@ -1,0 +1,55 @@
+// A filter's settings are decimals, so the numbers that are exported are just those that were
+// drawn.
+
+pub type Tenths = Decimal(1)
+pub type Hundredths = Decimal(2)
+
+pub type Hertz = Tenths where 20.0 <= it <= 20000.0, "Enter a frequency from 20 to 20000 Hz."
+pub type Gain = Tenths where -15.0 <= it <= 15.0, "Enter a gain from -15 to 15 dB."
+pub type Quality = Hundredths where 0.2 <= it <= 12.0, "Enter a Q from 0.2 to 12."
+
+pub table Shape | label: Str {
+  peak          | "Peak"
+  low_shelf     | "Low shelf"
+  high_shelf    | "High shelf"
+}
+
+// The higher a filter's `q`, the narrower its peak or the steeper its shelf.
+pub data Filter { shape: Shape = :peak, hertz: Hertz, gain: Gain, q: Quality, is_on: Bool = true }
+
+// This is the steepest that a shelf can be without overshooting.
+pub const shelf_q: Quality = 0.7
+
+// Rounds to three significant digits, which is finer than anyone can hear.
+pub fn nearest_hertz(hertz: F64) -> Hertz {
+  step = if hertz < 100.0 {
+    1.0
+  } else if hertz < 1000.0 {
+    10.0
+  } else if hertz < 10000.0 {
+    100.0
+  } else {
+    1000.0
+  }
+
+  Tenths.units(((hertz * 10.0 / step).round() * step).to_int_clamped(200, 200_000))
+}
+
+pub fn nearest_gain(decibels: F64) -> Gain {
+  Tenths.units((decibels * 10.0).round().to_int_clamped(-150, 150))
+}
+
+pub fn nearest_q(q: F64) -> Quality {
+  Hundredths.units((q * 100.0).round().to_int_clamped(20, 1200))
+}
+
+// A peak's width is measured where it has half of its gain.
+pub fn octaves_for_q(q: F64) -> F64 { 2.0 * (0.5 / q).asinh() / 2.0.ln() }
+
+pub fn q_for_octaves(octaves: F64) -> F64 { 0.5 / (octaves * 2.0.ln() / 2.0).sinh() }
+
+expect nearest_hertz(54.26) == 54.3 and nearest_hertz(2468.0) == 2470.0
+expect nearest_hertz(3.0) == 20.0 and nearest_hertz(1e9) == 20000.0
+expect nearest_gain(-3.26) == -3.3 and nearest_gain(40.0) == 15.0
+expect nearest_q(0.0) == 0.2 and nearest_q(F64.infinity()) == 12.0
+expect octaves_for_q(1.414).is_near(1.0, 0.001) and q_for_octaves(1.0 / 3.0).is_near(4.318, 0.001)

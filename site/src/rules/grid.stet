@@ -1,0 +1,45 @@
+// Every curve is sampled at the same points, evenly spaced in pitch over ten octaves from 20 Hz.
+
+pub const points_per_octave = 48
+pub const point_count = 10 * points_per_octave + 1
+const lowest_hertz = 20.0
+
+pub type Point = Int where 0 <= it < point_count
+
+// Loudness is counted in whole thousandths of a decibel. Sums of levels are then exact, and don't
+// depend on their order.
+pub type Level = Int
+pub const one_decibel = 1000
+
+pub type Curve = List<Level> where it.size == point_count
+
+// A run of points that includes both of its ends.
+pub data Span { first: Point, last: Point } where first <= last
+
+pub fn Span.has(self, point: Int) -> Bool { @first <= point <= @last }
+
+pub fn Span.size(self) -> Int { @last - @first + 1 }
+
+pub fn hertz_at(point: Int) -> F64 { lowest_hertz * (F64(point) / F64(points_per_octave)).exp2() }
+
+// Where a frequency falls on the grid, which may be between two points or beyond either end.
+pub fn position_of(hertz: F64) -> F64 { (hertz / lowest_hertz).log2() * F64(points_per_octave) }
+
+pub fn point_nearest(hertz: F64) -> Point {
+  position_of(hertz).round().to_int_clamped(0, point_count - 1)
+}
+
+pub fn to_level(decibels: F64) -> Level {
+  (decibels * F64(one_decibel)).round().to_int() else panic("a loudness is always finite")
+}
+
+pub fn to_decibels(level: Level) -> F64 { F64(level) / F64(one_decibel) }
+
+expect hertz_at(0) == 20.0 and hertz_at(48) == 40.0 and hertz_at(480) == 20480.0
+expect point_nearest(5.0) == 0 and point_nearest(96000.0) == 480
+expect to_level(-1.2346) == -1235
+
+test "a point is the nearest to its own frequency" {
+  point = each(0..point_count)
+  expect point_nearest(hertz_at(point)) == point
+}
