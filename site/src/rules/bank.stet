@@ -1,0 +1,100 @@
+// The list of filters, and the curve that they make together.
+import ./filter { Filter }
+import ./grid { Curve, Level, point_count }
+import ./response { Response, SampleRate }
+
+pub type Capacity = Int where 1 <= it <= 32, "Enter a number from 1 to 32."
+
+// A filter that's switched off still takes up one of the equipment's places.
+pub type Bank {
+  pub readonly filters: List<Filter>,
+  pub readonly capacity: Capacity,
+  pub readonly rate: SampleRate,
+}
+  claim @filters.size <= @capacity
+
+pub fn Bank.new(capacity: Capacity, rate: SampleRate = :khz_48) -> Bank {
+  Bank { filters: [], capacity, rate }
+}
+
+pub fn Bank.is_full(self) -> Bool { @filters.size == @capacity }
+
+// Returns false, and changes nothing, if there's no room.
+pub fn Bank.add(edit self, filter: Filter) -> Bool {
+  claim result == (old @filters.size < @capacity)
+  claim if result { @filters == old @filters + [filter] } else { identical(self, old self) }
+  claim @capacity == old @capacity
+
+  if @is_full() { return false }
+  @filters.push(filter)
+  true
+}
+
+pub fn Bank.set(edit self, index: Int, filter: Filter) {
+  require 0 <= index < @filters.size
+
+  @filters[index] = filter
+}
+
+pub fn Bank.switch(edit self, index: Int, is_on: Bool) {
+  require 0 <= index < @filters.size
+
+  @filters[index].is_on = is_on
+}
+
+pub fn Bank.delete(edit self, index: Int) {
+  require 0 <= index < @filters.size
+
+  claim @filters == (old @filters)[..index] + (old @filters)[index + 1..]
+
+  _ = @filters.remove(index)
+}
+
+pub fn Bank.clear(edit self) { @filters.clear() }
+
+// Refuses a capacity that the filters wouldn't fit in, rather than choose which of them to lose.
+pub fn Bank.resize(edit self, capacity: Capacity) -> Bool {
+  claim result == (@filters.size <= capacity)
+  claim @capacity == (if result { capacity } else { old @capacity })
+  claim @filters == old @filters
+
+  if @filters.size > capacity { return false }
+  @capacity = capacity
+  true
+}
+
+pub fn Bank.set_rate(edit self, rate: SampleRate) { @rate = rate }
+
+// The combined curve.
+pub fn Bank.curve(self) -> Curve { combine(@filters, @rate) }
+
+pub fn combine(filters: [Filter], rate: SampleRate) -> Curve {
+  active = active_responses(filters, rate)
+  List.filled_by(point_count, point => total_at(active, rate.warp_point(point)))
+}
+
+pub fn active_responses(filters: [Filter], rate: SampleRate) -> List<Response> {
+  filters.filter(it => it.is_on).map(it => Response(it, rate))
+}
+
+pub fn total_at(responses: [Response], warped: F64) -> Level { responses.sum(it => it.at(warped)) }
+
+pub proof fn switching_off_is_deleting(bank: Bank, index: Int) {
+  require 0 <= index < bank.filters.size
+
+  claim switched_off(bank, index).curve() == deleted(bank, index).curve()
+}
+
+fn switched_off(take bank: Bank, index: Int) -> Bank {
+  require 0 <= index < bank.filters.size
+
+  bank.switch(index, false)
+  bank
+}
+
+fn deleted(take bank: Bank, index: Int) -> Bank {
+  require 0 <= index < bank.filters.size
+
+  bank.delete(index)
+  bank
+}
