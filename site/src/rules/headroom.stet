@@ -1,0 +1,47 @@
+// The overall volume cut that offsets the filters' boost.
+import ./bank { Bank, active_responses, total_at }
+import ./grid { Level, point_count }
+import ./response { Response, SampleRate }
+
+// Equipment is set in tenths of a decibel.
+const volume_step = 100
+
+// A shelf goes on rising past the ends of the graph, so this sweep of the warped scale runs from
+// under 1 Hz to the very top of what the equipment can play.
+const sweep: List<F64> = List.filled_by(26 * 48, step => (F64(step) / 48.0 - 16.0).exp2())
+
+const steps_across_a_crest = 64
+
+// Returns the cut as a positive level, rounded up.
+pub fn volume_cut(bank: Bank) -> Level {
+  claim every level in bank.curve() { level - result <= 0 }
+  claim result >= 0 and result % volume_step == 0
+
+  highest_boost(bank).ceil_div(volume_step) * volume_step
+}
+
+fn highest_boost(bank: Bank) -> Level {
+  on_graph = bank.curve().max() else 0
+  max(on_graph, highest_crest(active_responses(bank.filters, bank.rate)))
+}
+
+// A sharp crest can hide between two steps of the sweep, so each one gets a closer look.
+fn highest_crest(responses: [Response]) -> Level {
+  claim result >= 0
+
+  levels = sweep.map(warped => total_at(responses, warped))
+  var highest = max(0, levels.max() else 0)
+  for step in 1..levels.size - 1 {
+    if levels[step] > max(0, levels[step - 1]) and levels[step] >= levels[step + 1] {
+      highest = max(highest, highest_between(responses, sweep[step - 1], sweep[step + 1]))
+    }
+  }
+
+  highest
+}
+
+fn highest_between(responses: [Response], low: F64, high: F64) -> Level {
+  stride = (high - low) / F64(steps_across_a_crest)
+  List.filled_by(steps_across_a_crest, step => total_at(responses, low + F64(step) * stride)).max()
+    else 0
+}

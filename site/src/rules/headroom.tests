@@ -1,0 +1,48 @@
+import ./cookbook
+import ./filter { Filter }
+import ./helpers { bank_of }
+
+const lift = Filter { hertz: 1000.0, gain: 4.0, q: 1.0 }
+
+test "cuts, and boosts that are off, need no headroom" {
+  expect volume_cut(bank_of([])) == 0
+  expect volume_cut(bank_of([Filter { ..lift, gain: -4.0 }, Filter { ..lift, is_on: false }])) == 0
+}
+
+test "boosts add up where they overlap, and a cut offsets them" {
+  expect volume_cut(bank_of([lift, lift])) == 8000
+  expect volume_cut(bank_of([lift, Filter { ..lift, gain: -1.5 }])) == 2500
+  expect volume_cut(bank_of([lift, Filter { ..lift, hertz: 50.0 }])) == 4100
+}
+
+test "a sharp peak between two points of the graph is covered" {
+  bank = bank_of([Filter { hertz: 80.6, gain: 15.0, q: 12.0 }])
+  expect bank.curve().all(level => level < 14500)
+  expect volume_cut(bank) == 15000
+}
+
+test "a shelf that rises past the end of the graph is covered" {
+  expect volume_cut(bank_of([Filter { shape: :low_shelf, hertz: 20.0, gain: 6.0, q: 0.2 }])) == 6000
+  expect volume_cut(bank_of([Filter { shape: :high_shelf, hertz: 20000.0, gain: 6.0, q: 0.7 }]))
+    == 6000
+}
+
+test "a steep shelf that cuts still overshoots" {
+  expect volume_cut(bank_of([Filter { shape: :low_shelf, hertz: 200.0, gain: -6.0, q: 2.0 }]))
+    > 2000
+}
+
+test "by the cookbook, nothing near a filter is louder after the cut" (
+  filters: List<Filter>,
+  rate: SampleRate,
+  offset: i8,
+) {
+  var bank = bank_of(filters)
+  bank.set_rate(rate)
+  cut = grid.to_decibels(volume_cut(bank))
+  for near in bank.filters {
+    hertz = F64(near.hertz) * (1.0 + F64(offset) / 2000.0)
+    boost = bank.filters.filter(it => it.is_on).sum(it => cookbook.decibels_at(it, rate, hertz))
+    expect boost <= cut + 0.001 * F64(bank.filters.size)
+  }
+}

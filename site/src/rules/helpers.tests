@@ -1,0 +1,9 @@
+import ./bank { Bank }
+import ./filter { Filter }
+
+// Filters past the 32nd are left out.
+pub fn bank_of(filters: [Filter]) -> Bank {
+  var bank = Bank(32)
+  for filter in filters { _ = bank.add(filter) }
+  bank
+}
