@@ -1,0 +1,42 @@
+fn pairs(text: Str) -> List<(F64, F64)> { parse(text).rows.map(row => (row.hertz, row.decibels)) }
+
+test "the usual ways to write a table all read the same" {
+  text = each(
+    "31.5 72.5\n1000 -3",
+    "31.5\t72.5\r\n1000\t-3\r\n",
+    "31.5\t72.5\r1000\t-3",
+    "\u{feff}31.5,72.5\n1000,-3",
+    "31.5, 72.5, 180\n1000, -3, -12",
+    "31.5 , 72.5\n1000 ,-3",
+    "31,5;72,5\n1000;-3",
+    "31,500 72,500\n1000,000 -3,000",
+    "31.5\t72.5\n1,000\t-3",
+    "31.5 Hz  72.5 dB\n1 kHz  −3 dB",
+    "31.5 Hz,72.5 dB\n1k,-3dB",
+    "\"31.5\",\"72.5\"\n\"1,000.0\",-3",
+    "  3.15e1   +72.5\n\n  1e3   -3.0",
+  )
+  expect pairs(text) == [(31.5, 72.5), (1000.0, -3.0)]
+  expect parse(text).skipped.is_empty()
+}
+
+test "headings and remarks are passed over without complaint" {
+  found = parse("* Measured by REW, 2027\nFreq(Hz) SPL(dB) Phase\n20 70 -45\n# halfway\n40 75 10")
+  expect found.rows.size == 2 and found.skipped.is_empty()
+}
+
+test "a damaged row is reported by its line" {
+  text = "Hz dB\n2o 70\n30 71\n40\n50 nan\nsixty 70\n70 inf\n75 9000\n-5 70\n78\t\t12\n80 72"
+  expect pairs(text) == [(30.0, 71.0), (80.0, 72.0)]
+  expect parse(text).skipped == [2, 4, 5, 6, 7, 8, 9, 10]
+}
+
+test "any text gives only usable numbers" (text: Text) {
+  expect parse(text).rows.all(row => row.hertz >= 0.0 and row.decibels.abs() <= 300.0)
+}
+
+test "a table reads back" (rows: List<(u16, i8)>) {
+  separator = each(" ", "\t", ",", ", ", ";")
+  text = rows.map(((hertz, level)) => "{hertz}.5{separator}{level}").join("\n")
+  expect pairs(text) == rows.map(((hertz, level)) => (F64(hertz) + 0.5, F64(level)))
+}
