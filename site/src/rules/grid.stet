@@ -25,9 +25,9 @@ pub fn hertz_at(point: Int) -> F64 { lowest_hertz * (F64(point) / F64(points_per
 // Where a frequency falls on the grid, which may be between two points or beyond either end.
 pub fn position_of(hertz: F64) -> F64 { (hertz / lowest_hertz).log2() * F64(points_per_octave) }
 
-pub fn point_nearest(hertz: F64) -> Point {
-  position_of(hertz).round().to_int_clamped(0, point_count - 1)
-}
+pub fn point_at(position: F64) -> Point { position.round().to_int_clamped(0, point_count - 1) }
+
+pub fn point_nearest(hertz: F64) -> Point { point_at(position_of(hertz)) }
 
 pub fn to_level(decibels: F64) -> Level {
   (decibels * F64(one_decibel)).round().to_int() else panic("a loudness is always finite")

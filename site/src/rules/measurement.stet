@@ -1,0 +1,70 @@
+// A table of readings, moved onto the grid.
+import ./grid { Curve, Span, point_count }
+import ./readings { Reading }
+
+// `span` is what the table covers. Outside it, `levels` stay as they are at its ends.
+pub data Measurement { name: Text, levels: Curve, span: Span }
+
+pub table Unusable | message: Str {
+  no_rows          | "No rows were found. Each line needs a frequency and then a loudness, such as 63 78.5."
+  out_of_range     | "The table needs at least two different frequencies from 20 Hz to 20 kHz."
+}
+
+// The average of the readings that are nearest to one point.
+data Knot { position: F64, decibels: F64 }
+
+// The rows can be in any order, and can repeat a frequency.
+pub fn Measurement.new(name: Str, rows: [Reading]) -> Measurement {
+  if rows.is_empty() { fail Unusable.no_rows }
+  knots = knots_of(rows)
+  [lowest, .., highest] = knots else fail Unusable.out_of_range
+  (first, last) = (grid.point_at(lowest.position), grid.point_at(highest.position))
+  if first >= last { fail Unusable.out_of_range }
+
+  levels = List.filled_by(point_count, point => grid.to_level(interpolate(knots, F64(point))))
+  Measurement { name, levels, span: Span { first, last } }
+}
+
+fn knots_of(rows: [Reading]) -> List<Knot> {
+  var groups = Map<Int, List<Knot>>()
+  for row in rows {
+    // Some programs begin their table at 0 Hz, which has no pitch.
+    position = grid.position_of(row.hertz)
+    point = position.round().to_int() else continue
+    groups.get_or_insert(point, []).push(Knot { position, decibels: row.decibels })
+  }
+
+  groups.keys().sorted().map(point => average(groups[point]))
+}
+
+fn average(knots: [Knot]) -> Knot {
+  count = F64(knots.size)
+  Knot {
+    position: knots.sum(it => it.position) / count,
+    decibels: knots.sum(it => it.decibels) / count,
+  }
+}
+
+fn interpolate(knots: [Knot], position: F64) -> F64 {
+  next = knots.partition_point(knot => knot.position <= position)
+  if next == 0 { return knots[0].decibels }
+  below = knots[next - 1]
+  above = knots.get(next) else return below.decibels
+  share = (position - below.position) / (above.position - below.position)
+  below.decibels + share * (above.decibels - below.decibels)
+}
+
+// `reach` is how many points on each side are averaged in.
+pub table Smoothing | label: Str    | reach: Int {
+  off               | "None"        | 0
+  twelfth           | "1/12 octave" | 2
+  sixth             | "1/6 octave"  | 4
+  third             | "1/3 octave"  | 8
+}
+
+pub fn Measurement.smoothed(self, smoothing: Smoothing) -> Curve {
+  List.filled_by(point_count, point => {
+    nearby = @levels[max(0, point - smoothing.reach)..min(point_count, point + smoothing.reach + 1)]
+    nearby.sum() / nearby.size
+  })
+}
