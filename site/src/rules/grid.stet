@@ -13,6 +13,12 @@ pub const one_decibel = 1000
 
 pub type Curve = List<Level> where it.size == point_count
 
+pub const flat: Curve = List.filled(point_count, 0)
+
+pub fn added(a: Curve, b: Curve) -> Curve {
+  List.filled_by(point_count, point => a[point] + b[point])
+}
+
 // A run of points that includes both of its ends.
 pub data Span { first: Point, last: Point } where first <= last
 

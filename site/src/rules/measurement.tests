@@ -1,4 +1,4 @@
-fn measure(text: Str) -> Measurement { Measurement("Test", readings.parse(text).rows) }
+import ./helpers { measure }
 
 test "a sparse table is joined by lines that are straight in pitch, and held past its ends" {
   found = measure("40 70\n160 80\n320 60")

@@ -1,0 +1,43 @@
+// How far a corrected response is from the target.
+import ./grid { Curve, Level, Span, point_count }
+
+// Only the points in `range` count toward the error.
+pub data Fit { measured: Curve, target: Curve, range: Span }
+
+pub fn Fit.corrected(self, correction: Curve) -> Curve { grid.added(@measured, correction) }
+
+// How much too loud the speaker is at each point, with no filters.
+pub fn Fit.excess(self) -> Curve {
+  List.filled_by(point_count, point => @measured[point] - @target[point])
+}
+
+// How much too loud it still is after a correction.
+pub fn Fit.residual(self, correction: Curve) -> Curve {
+  claim every point in 0..point_count {
+    result[point] == @measured[point] + correction[point] - @target[point]
+  }
+
+  grid.added(@excess(), correction)
+}
+
+// The measured error, as an exact sum of squares.
+pub fn Fit.error(self, correction: Curve) -> Int {
+  @residual(correction)[@range.first..@range.last + 1].sum(level => level * level)
+}
+
+// The same error as the page shows it, which is a root mean square in decibels.
+pub fn Fit.rms(self, correction: Curve) -> F64 {
+  (F64(@error(correction)) / F64(@range.size())).sqrt() / F64(grid.one_decibel)
+}
+
+pub data Miss { point: Int, level: Level }
+
+pub fn Fit.worst_miss(self, correction: Curve) -> Miss {
+  residual = @residual(correction)
+  var worst: Int = @range.first
+  for point in @range.first..=@range.last {
+    if residual[point].abs() > residual[worst].abs() { worst = point }
+  }
+
+  Miss { point: worst, level: residual[worst] }
+}
