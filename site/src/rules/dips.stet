@@ -1,0 +1,70 @@
+// Finds the dips that are too narrow to boost. Such a dip is usually a reflection that cancels the
+// direct sound, so a boost strains the speaker and fills nothing.
+//
+// Each function takes `excess`, which is a response less its target, and a `width` in grid points.
+import ./grid { Curve, Level, Point, Span, one_decibel, point_count }
+
+// Anything shallower than this is ripple, which every measurement is covered in.
+const least_depth = 2 * one_decibel
+
+// A dip is measured across where it has risen 3 dB from its bottom, or halfway back to the target
+// if that comes first. So a notch in a broad valley, or in a hump, is a dip of its own.
+fn rim_above(bottom: Level) -> Level {
+  claim result == bottom + (if -6000 < bottom <= -2000 { -bottom / 2 } else { 3000 })
+
+  rise = 3 * one_decibel
+  bottom + (if bottom <= -least_depth { min(rise, -bottom / 2) } else { rise })
+}
+
+// The curve reaches `rim` on both sides of `bottom`, with no more than `width` points in between.
+pub spec fn is_hemmed_in(excess: Curve, bottom: Int, rim: Int, width: Int) -> Bool {
+  any left in 0..bottom {
+    any right in bottom + 1..point_count {
+      right - left - 1 <= width and excess[left] >= rim and excess[right] >= rim
+    }
+  }
+}
+
+pub spec fn is_narrow_dip(excess: Curve, bottom: Point, width: Int) -> Bool {
+  is_hemmed_in(excess, bottom, rim_above(excess[bottom]), width)
+}
+
+// Returns the points round `bottom` that are under `rim`, if there are no more than `width` of
+// them.
+fn hollow(excess: Curve, bottom: Point, rim: Level, width: Int) -> Span? {
+  claim (result is not none) == is_hemmed_in(excess, bottom, rim, width)
+
+  var first: Int = bottom, last: Int = bottom
+  while first > 0 and excess[first - 1] < rim { first -= 1 }
+  while last < point_count - 1 and excess[last + 1] < rim { last += 1 }
+  if first == 0 or last == point_count - 1 or last - first + 1 > width { return none }
+  Span { first, last }
+}
+
+pub fn narrow_dip_at(excess: Curve, bottom: Point, width: Int) -> Span? {
+  claim (result is not none) == is_narrow_dip(excess, bottom, width)
+
+  hollow(excess, bottom, rim_above(excess[bottom]), width)
+}
+
+// Whether a boost may be centered here. This goes for a dip of any depth, so it rules out ripple.
+pub fn is_wide_dip(excess: Curve, point: Point, width: Int) -> Bool {
+  claim result == (excess[point] < 0 and not is_hemmed_in(excess, point, excess[point] / 2, width))
+
+  excess[point] < 0 and hollow(excess, point, excess[point] / 2, width) is none
+}
+
+// The narrow dips from low to high, with any that touch joined into one.
+pub fn narrow_dips(excess: Curve, width: Int) -> List<Span> {
+  found = List.filled_by(point_count, point => narrow_dip_at(excess, point, width))
+  var joined = List<Span>()
+  for dip in found.filter_map(it => it).sorted_by(it => it.first) {
+    if joined.last() is some(previous) and dip.first <= previous.last + 1 {
+      joined[joined.size - 1] = Span { first: previous.first, last: max(previous.last, dip.last) }
+    } else {
+      joined.push(dip)
+    }
+  }
+
+  joined
+}
