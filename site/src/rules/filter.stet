@@ -1,5 +1,6 @@
 // A filter's settings are decimals, so the numbers that are exported are just those that were
 // drawn.
+import ./grid { Point }
 
 pub type Tenths = Decimal(1)
 pub type Hundredths = Decimal(2)
@@ -16,6 +17,8 @@ pub table Shape | label: Str {
 
 // The higher a filter's `q`, the narrower its peak or the steeper its shelf.
 pub data Filter { shape: Shape = :peak, hertz: Hertz, gain: Gain, q: Quality, is_on: Bool = true }
+
+pub fn Filter.center(self) -> Point { grid.point_nearest(F64(@hertz)) }
 
 // This is the steepest that a shelf can be without overshooting.
 pub const shelf_q: Quality = 0.7

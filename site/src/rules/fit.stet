@@ -34,10 +34,6 @@ pub data Miss { point: Int, level: Level }
 
 pub fn Fit.worst_miss(self, correction: Curve) -> Miss {
   residual = @residual(correction)
-  var worst: Int = @range.first
-  for point in @range.first..=@range.last {
-    if residual[point].abs() > residual[worst].abs() { worst = point }
-  }
-
+  worst = grid.farthest_from_zero(residual, @range)
   Miss { point: worst, level: residual[worst] }
 }

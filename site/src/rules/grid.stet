@@ -26,7 +26,18 @@ pub fn Span.has(self, point: Int) -> Bool { @first <= point <= @last }
 
 pub fn Span.size(self) -> Int { @last - @first + 1 }
 
-pub fn hertz_at(point: Int) -> F64 { lowest_hertz * (F64(point) / F64(points_per_octave)).exp2() }
+pub fn farthest_from_zero(curve: Curve, span: Span) -> Point {
+  var found = span.first
+  for point in span.first..=span.last {
+    if curve[point].abs() > curve[found].abs() { found = point }
+  }
+
+  found
+}
+
+pub fn hertz_of(position: F64) -> F64 { lowest_hertz * (position / F64(points_per_octave)).exp2() }
+
+pub fn hertz_at(point: Int) -> F64 { hertz_of(F64(point)) }
 
 // Where a frequency falls on the grid, which may be between two points or beyond either end.
 pub fn position_of(hertz: F64) -> F64 { (hertz / lowest_hertz).log2() * F64(points_per_octave) }

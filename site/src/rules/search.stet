@@ -1,0 +1,121 @@
+// Looks for filters that would flatten a residual. It only proposes them, and suggest.stet decides.
+import ./filter { Filter, Shape, nearest_gain, nearest_hertz, nearest_q, q_for_octaves, shelf_q }
+import ./grid { Curve, Span, points_per_octave }
+import ./response { SampleRate, curve_of }
+
+pub data Search { residual: Curve, range: Span, rate: SampleRate }
+
+// A filter's settings before they're rounded. `position` is on the grid.
+data Guess { shape: Shape, position: F64, octaves: F64, decibels: F64 = 6.0 }
+
+data Trial { guess: Guess, merit: F64 }
+
+const starting_widths = [0.3, 0.8, 2.0]
+const trials_to_refine = 5
+const refining_rounds = 14
+
+// Making a point worse counts this many times as much as making it better. Otherwise one wide cut
+// would flatten two booms, and dig a hole between them.
+const harm_weight = 5.0
+
+// Returns a few filters that pass `is_allowed`, with the most useful first.
+pub fn Search.proposals(self, is_allowed: fn(Filter, Curve) -> Bool) -> List<Filter> {
+  var trials = @starting_guesses().filter_map(guess => @with_best_gain(guess, is_allowed))
+  trials.sort_by(trial => -trial.merit)
+  trials.truncate(trials_to_refine)
+  refined = trials.map(trial => @refine(trial, is_allowed))
+  refined.sorted_by(trial => -trial.merit).map(trial => trial.guess.filter())
+}
+
+fn Guess.filter(self) -> Filter {
+  Filter {
+    shape: @shape,
+    hertz: nearest_hertz(grid.hertz_of(@position)),
+    gain: nearest_gain(@decibels),
+    q: if @shape == :peak { nearest_q(q_for_octaves(@octaves)) } else { shelf_q },
+  }
+}
+
+// Starts from the worst point in each third of an octave.
+fn Search.starting_guesses(self) -> List<Guess> {
+  stride = points_per_octave / 3
+  var guesses = List<Guess>()
+  for start in @range.first..=@range.last by stride {
+    stretch = Span { first: start, last: min(start + stride - 1, @range.last) }
+    position = F64(grid.farthest_from_zero(@residual, stretch))
+    for octaves in starting_widths { guesses.push(Guess { shape: :peak, position, octaves }) }
+    for shape in [Shape.low_shelf, Shape.high_shelf] {
+      guesses.push(Guess { shape, position, octaves: 2.0 })
+    }
+  }
+
+  guesses
+}
+
+// A curve is nearly proportional to its gain, so least squares gives the gain directly. If that
+// much isn't allowed, less of it may be.
+fn Search.with_best_gain(self, guess: Guess, is_allowed: fn(Filter, Curve) -> Bool) -> Trial? {
+  curve = curve_of(guess.filter(), @rate)
+  var overlap = 0.0, weight = 0.0
+  for point in @range.first..=@range.last {
+    overlap += F64(curve[point]) * F64(@residual[point])
+    weight += F64(curve[point]).powi(2)
+  }
+
+  for share in [1.0, 0.6, 0.3] {
+    decibels = -guess.decibels * share * overlap / weight
+    if @attempt(Guess { ..guess, decibels }, is_allowed) is some(trial) { return trial }
+  }
+
+  none
+}
+
+// Moves one setting at a time while that helps, and takes smaller steps once it doesn't.
+fn Search.refine(self, start: Trial, is_allowed: fn(Filter, Curve) -> Bool) -> Trial {
+  var best = start, step = 1.0
+  for _ in 0..refining_rounds {
+    nearby = best.guess.neighbors(step).filter_map(guess => @attempt(guess, is_allowed))
+    if nearby.max_by(trial => trial.merit) is some(next) and next.merit > best.merit {
+      best = next
+    } else {
+      step /= 2.0
+    }
+  }
+
+  best
+}
+
+fn Guess.neighbors(self, step: F64) -> List<Guess> {
+  [step, -step].flat_map(change => [
+    Guess { ..self, position: @position + change * 6.0 * @octaves },
+    Guess { ..self, octaves: @octaves * (change * 0.4).exp2() },
+    Guess { ..self, decibels: @decibels + change },
+  ])
+}
+
+// Returns none unless the guess is allowed, and does more good than harm.
+fn Search.attempt(self, guess: Guess, is_allowed: fn(Filter, Curve) -> Bool) -> Trial? {
+  filter = guess.filter()
+  if not @suits_range(filter) { return none }
+  curve = curve_of(filter, @rate)
+  if not is_allowed(filter, curve) { return none }
+
+  var merit = 0.0
+  for point in @range.first..=@range.last {
+    gained = F64(@residual[point]).powi(2) - F64(@residual[point] + curve[point]).powi(2)
+    merit += if gained < 0.0 { harm_weight * gained } else { gained }
+  }
+
+  if merit > 0.0 { Trial { guess, merit } } else { none }
+}
+
+// A shelf changes everything on one side of it, so the range has to reach that end. A low one never
+// boosts, since that would drive a small woofer far below what it can play.
+fn Search.suits_range(self, filter: Filter) -> Bool {
+  if not @range.has(filter.center()) { return false }
+  match filter.shape {
+    :peak => true
+    :low_shelf => filter.gain < 0.0 and grid.hertz_at(@range.first) <= 80.0
+    :high_shelf => grid.hertz_at(@range.last) >= 10000.0
+  }
+}
