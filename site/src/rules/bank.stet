@@ -23,7 +23,7 @@ pub fn Bank.is_full(self) -> Bool { @filters.size == @capacity }
 pub fn Bank.add(edit self, filter: Filter) -> Bool {
   claim result == (old @filters.size < @capacity)
   claim if result { @filters == old @filters + [filter] } else { identical(self, old self) }
-  claim @capacity == old @capacity
+  claim @capacity == old @capacity and @rate == old @rate
 
   if @is_full() { return false }
   @filters.push(filter)

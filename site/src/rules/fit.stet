@@ -7,9 +7,7 @@ pub data Fit { measured: Curve, target: Curve, range: Span }
 pub fn Fit.corrected(self, correction: Curve) -> Curve { grid.added(@measured, correction) }
 
 // How much too loud the speaker is at each point, with no filters.
-pub fn Fit.excess(self) -> Curve {
-  List.filled_by(point_count, point => @measured[point] - @target[point])
-}
+pub fn Fit.excess(self) -> Curve { grid.subtracted(@measured, @target) }
 
 // How much too loud it still is after a correction.
 pub fn Fit.residual(self, correction: Curve) -> Curve {

@@ -19,6 +19,10 @@ pub fn added(a: Curve, b: Curve) -> Curve {
   List.filled_by(point_count, point => a[point] + b[point])
 }
 
+pub fn subtracted(a: Curve, b: Curve) -> Curve {
+  List.filled_by(point_count, point => a[point] - b[point])
+}
+
 // A run of points that includes both of its ends.
 pub data Span { first: Point, last: Point } where first <= last
 

@@ -1,5 +1,7 @@
 // Looks for filters that would flatten a residual. It only proposes them, and suggest.stet decides.
-import ./filter { Filter, Shape, nearest_gain, nearest_hertz, nearest_q, q_for_octaves, shelf_q }
+import ./filter {
+  Filter, Gain, Shape, nearest_gain, nearest_hertz, nearest_q, q_for_octaves, shelf_q,
+}
 import ./grid { Curve, Span, points_per_octave }
 import ./response { SampleRate, curve_of }
 
@@ -14,9 +16,12 @@ const starting_widths = [0.3, 0.8, 2.0]
 const trials_to_refine = 5
 const refining_rounds = 14
 
-// Making a point worse counts this many times as much as making it better. Otherwise one wide cut
+// Pushing a point away from the target is penalized this many times over. Otherwise one wide cut
 // would flatten two booms, and dig a hole between them.
-const harm_weight = 5.0
+const harm_weight = 3.0
+
+// A gentler filter than this can hardly be heard, and tends to nibble at the edge of a narrow dip.
+const least_gain: Gain = 1.0
 
 // Returns a few filters that pass `is_allowed`, with the most useful first.
 pub fn Search.proposals(self, is_allowed: fn(Filter, Curve) -> Bool) -> List<Filter> {
@@ -96,17 +101,22 @@ fn Guess.neighbors(self, step: F64) -> List<Guess> {
 // Returns none unless the guess is allowed, and does more good than harm.
 fn Search.attempt(self, guess: Guess, is_allowed: fn(Filter, Curve) -> Bool) -> Trial? {
   filter = guess.filter()
-  if not @suits_range(filter) { return none }
+  if filter.gain.abs() < least_gain or not @suits_range(filter) { return none }
   curve = curve_of(filter, @rate)
   if not is_allowed(filter, curve) { return none }
 
   var merit = 0.0
   for point in @range.first..=@range.last {
-    gained = F64(@residual[point]).powi(2) - F64(@residual[point] + curve[point]).powi(2)
-    merit += if gained < 0.0 { harm_weight * gained } else { gained }
+    merit += merit_of(F64(curve[point]), F64(@residual[point]))
   }
 
   if merit > 0.0 { Trial { guess, merit } } else { none }
+}
+
+fn merit_of(change: F64, before: F64) -> F64 {
+  after = before + change
+  harm = if after * change > 0.0 { min(after.abs(), change.abs()) } else { 0.0 }
+  before * before - after * after - harm_weight * harm * harm
 }
 
 // A shelf changes everything on one side of it, so the range has to reach that end. A low one never

@@ -1,0 +1,102 @@
+// Chooses the next filter. The search may propose anything, since each rule is checked here.
+import ./bank { Bank }
+import ./dips { is_narrow_dip, is_wide_dip, narrow_dip_at }
+import ./filter { Filter, octaves_for_q }
+import ./fit { Fit }
+import ./grid { Curve, Level, point_count, points_per_octave }
+import ./headroom { volume_cut }
+import ./search { Search }
+
+// `dip_width` is in grid points.
+pub data Limits { dip_width: Int, max_boost: Level }
+
+// `bank` is the bank with `filter` added.
+pub data Suggestion { filter: Filter, bank: Bank }
+
+// A filter's skirts never quite reach zero, so a narrow dip may rise by a tenth of a decibel.
+const max_spill: Level = 100
+
+// A filter that takes less than this many decibels off the error isn't worth its place.
+const least_improvement = 0.02
+
+pub fn suggest(fit: Fit, bank: Bank, limits: Limits) -> Suggestion? {
+  spec before = bank.curve()
+
+  // It adds one filter, and leaves the rest of the bank alone.
+  claim if result is some(next) {
+    next.bank.filters == bank.filters + [next.filter]
+      and next.bank.capacity == bank.capacity
+      and next.bank.rate == bank.rate
+  }
+
+  // It reduces the measured error.
+  claim if result is some(next) { fit.error(next.bank.curve()) < fit.error(before) }
+
+  // It doesn't lift a narrow dip, whether that was measured or is left by the filters so far.
+  claim if result is some(next) {
+    every point in 0..point_count {
+      if is_narrow_dip(fit.excess(), point, limits.dip_width)
+          or is_narrow_dip(fit.residual(before), point, limits.dip_width) {
+        next.bank.curve()[point] - before[point] <= max_spill
+      }
+    }
+  }
+
+  // A boost is centered in a dip that's wide enough.
+  claim if result is some(next) and next.filter.gain > 0.0 {
+    is_wide_dip(fit.residual(before), next.filter.center(), limits.dip_width)
+  }
+
+  // It never costs more volume than the owner allowed, or had already given up himself.
+  claim if result is some(next) {
+    volume_cut(next.bank) <= max(limits.max_boost, volume_cut(bank))
+  }
+
+  if bank.is_full() { return none }
+  curve = bank.curve()
+  room = room_for(fit, curve, limits)
+  search = Search { residual: room.residual, range: fit.range, rate: bank.rate }
+  for filter in search.proposals((filter, lift) => room.allows(filter, lift)) {
+    var next = bank
+    if not next.add(filter) { return none }
+    next_curve = next.curve()
+    if room.allows(filter, grid.subtracted(next_curve, curve))
+        and is_improvement(fit, curve, next_curve)
+        and volume_cut(next) <= max(limits.max_boost, volume_cut(bank)) {
+      return Suggestion { filter, bank: next }
+    }
+  }
+
+  none
+}
+
+fn is_improvement(fit: Fit, before: Curve, after: Curve) -> Bool {
+  fit.error(after) < fit.error(before) and fit.rms(after) <= fit.rms(before) - least_improvement
+}
+
+// What the next filter may do. `ceiling` is the most that it may lift each point.
+data Room { residual: Curve, ceiling: Curve, dip_width: Int }
+
+fn room_for(fit: Fit, curve: Curve, limits: Limits) -> Room {
+  (excess, residual, dip_width) = (fit.excess(), fit.residual(curve), limits.dip_width)
+  ceiling = List.filled_by(point_count, point => {
+    unused_boost = max(0, limits.max_boost - curve[point])
+    is_in_dip = narrow_dip_at(excess, point, dip_width) is not none
+      or narrow_dip_at(residual, point, dip_width) is not none
+    if is_in_dip { min(unused_boost, max_spill) } else { unused_boost }
+  })
+
+  Room { residual, ceiling, dip_width }
+}
+
+fn Room.allows(self, filter: Filter, lift: Curve) -> Bool {
+  for point in 0..point_count {
+    if lift[point] > @ceiling[point] { return false }
+  }
+
+  if filter.gain <= 0.0 { return true }
+
+  // A boost that's itself narrower than a wide dip could only be filling some ripple in it.
+  width = octaves_for_q(F64(filter.q)) * F64(points_per_octave)
+  width >= F64(@dip_width) and is_wide_dip(@residual, filter.center(), @dip_width)
+}

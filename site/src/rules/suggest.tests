@@ -1,0 +1,71 @@
+import ./bank { combine }
+import ./grid { Span, flat }
+import ./helpers { bank_of }
+import ./sample
+import ./target { Target }
+
+const usual = Limits { dip_width: 16, max_boost: 6000 }
+const audible = Span { first: 48, last: 463 }
+const null = Filter { hertz: 160.0, gain: -8.0, q: 6.0 }
+
+fn room_with(flaws: [Filter]) -> Fit {
+  Fit { measured: combine(flaws, :khz_48), target: flat, range: audible }
+}
+
+fn take_all(fit: Fit, limits: Limits = usual) -> Bank {
+  var bank = Bank(10)
+  while suggest(fit, bank, limits) is some(next) { bank = next.bank }
+  bank
+}
+
+test "a narrow dip is left alone, until a narrower width is chosen" {
+  expect suggest(room_with([null]), Bank(10), usual) is none
+  expect take_all(room_with([null]), limits: Limits { ..usual, dip_width: 4 }).curve()[144] > 5000
+}
+
+test "a wide dip is filled, but not if it has a null in it" {
+  valley = Filter { hertz: 160.0, gain: -5.0, q: 0.8 }
+  expect take_all(room_with([valley])).curve()[144] > 4500
+  expect take_all(room_with([valley, null])).curve()[144] < 500
+}
+
+test "a null isn't boosted when the owner's own cut has made it look wide" {
+  sharp = Filter { ..null, gain: -2.5 }
+  bank = bank_of([Filter { hertz: 160.0, gain: -6.0, q: 0.5 }])
+  fit = room_with([sharp])
+  expect narrow_dip_at(fit.residual(bank.curve()), 144, 16) is none
+  next = suggest(fit, bank, usual)?.bank else bank
+  expect next.curve()[144] <= -5900
+}
+
+test "a deep dip is filled only as far as the boost limit" {
+  fit = room_with([Filter { hertz: 1280.0, gain: -12.0, q: 0.7 }])
+  expect 5500 <= volume_cut(take_all(fit)) <= 6000
+  expect take_all(fit, limits: Limits { ..usual, max_boost: 0 }).filters.is_empty()
+}
+
+test "a full bank gets no suggestion" {
+  fit = room_with([Filter { ..null, gain: 8.0 }, Filter { hertz: 3000.0, gain: 5.0, q: 1.0 }])
+  first = suggest(fit, Bank(1), usual) else panic("a boom needs a filter")
+  expect suggest(fit, first.bank, usual) is none
+}
+
+test "the example's booms are tamed, and its crossover is filled" {
+  fit = Fit {
+    measured: sample.small_room.levels,
+    target: Target {}.curve_for(sample.small_room),
+    range: audible,
+  }
+
+  residual = fit.residual(take_all(fit).curve())
+  for hertz in [57.0, 121.0, 265.0, 2300.0, 9000.0] {
+    point = grid.point_nearest(hertz)
+    expect fit.excess()[point].abs() > 2000 and residual[point].abs() < 1500
+  }
+}
+
+test "in any room, a suggestion lowers the error that's shown" (flaws: [Filter; 3], own: Filter) {
+  (fit, bank) = (room_with(flaws), bank_of([own]))
+  next = suggest(fit, bank, usual) else return
+  expect fit.rms(next.bank.curve()).round_to(2) < fit.rms(bank.curve()).round_to(2)
+}
