@@ -1,0 +1,10 @@
+#graph { display: block; width: 100%; user-select: none; overflow: visible }
+
+.legend { display: flex; flex-wrap: wrap; gap: 0.1rem 0.9rem; margin: 0; padding: 0; list-style: none }
+.legend li { display: flex; align-items: center; gap: 0.35rem; margin: 0; font-size: 0.75rem; color: var(--muted-foreground) }
+.legend li::before { content: ""; width: 1rem }
+.key-measured::before { border-top: 2px solid var(--measured) }
+.key-corrected::before { border-top: 3px solid var(--corrected) }
+.key-target::before { border-top: 2px dashed var(--target) }
+.key-error::before { height: 0.7rem; background: linear-gradient(var(--too-loud) 50%, var(--too-quiet) 50%) }
+.key-dip::before { height: 0.7rem; background: repeating-linear-gradient(135deg, #c9b8ff90 0 1.5px, transparent 0 4px) }

@@ -1,0 +1,45 @@
+import ../session
+import ./axes { FrequencyLabels }
+import ./plot { Plot, height }
+import ./speaker_lane { SpeakerLane }
+
+var window_width = Window.size().0
+
+task follow_window {
+  loop {
+    await Window.wait_for(["resize"])
+    @window_width = Window.size().0
+  }
+}
+
+// A small screen gets a narrower drawing and not a shrunken one, so that its text can be read.
+live plot =
+  Plot(F64((@window_width - 40).clamp(300, 900)), session.fit, session.project.measurement.span)
+
+pub view Graph() {
+  <section class="panel graph" aria-label="Graph">
+    <header>
+      <h2>{session.project.measurement.name}</h2>
+      <Legend/>
+    </header>
+    <svg
+      id="graph"
+      viewBox="0 0 {@plot.width} {height}"
+      role="group"
+      aria-label="Loudness by frequency"
+    >
+      <SpeakerLane plot={@plot}/>
+      <FrequencyLabels plot={@plot}/>
+    </svg>
+  </section>
+}
+
+view Legend() {
+  <ul class="legend" aria-label="Legend">
+    <li class="key-measured">"Measured"</li>
+    <li class="key-corrected">"Corrected"</li>
+    <li class="key-target">"Target"</li>
+    <li class="key-error">"Error"</li>
+    <li class="key-dip">"Narrow dip"</li>
+  </ul>
+}

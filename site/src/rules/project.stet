@@ -1,0 +1,64 @@
+// Everything that the owner has entered.
+import ./bank { Bank }
+import ./filter { Tenths }
+import ./fit { Fit }
+import ./grid { Span }
+import ./measurement { Measurement, Smoothing }
+import ./sample
+import ./suggest { Limits }
+import ./target { Target }
+
+pub table DipWidth | label: Str    | points: Int {
+  twelfth          | "1/12 octave" | 4
+  sixth            | "1/6 octave"  | 8
+  quarter          | "1/4 octave"  | 12
+  third            | "1/3 octave"  | 16
+  half             | "1/2 octave"  | 24
+  two_thirds       | "2/3 octave"  | 32
+  one              | "1 octave"    | 48
+  two              | "2 octaves"   | 96
+}
+
+pub type MaxBoost = Tenths where 0.0 <= it <= 12.0
+
+pub data Project {
+  measurement: Measurement,
+  smoothing: Smoothing = :off,
+  target: Target = Target {},
+  bank: Bank,
+  range: Span,
+  dip_width: DipWidth = :third,
+  max_boost: MaxBoost = 6.0,
+}
+
+pub fn Project.new() -> Project {
+  range = Span { first: grid.point_nearest(45.0), last: grid.point_nearest(16000.0) }
+  Project { measurement: sample.small_room, bank: Bank(8), range }
+}
+
+pub fn Project.fit(self) -> Fit {
+  Fit {
+    measured: @measurement.smoothed(@smoothing),
+    target: @target.curve_for(@measurement),
+    range: @scored_range(),
+  }
+}
+
+// Only what was measured can be scored. If the chosen range has none of that, all of it is.
+fn Project.scored_range(self) -> Span {
+  claim @measurement.span.has(result.first) and @measurement.span.has(result.last)
+
+  first = max(@range.first, @measurement.span.first)
+  last = min(@range.last, @measurement.span.last)
+  if first <= last { Span { first, last } } else { @measurement.span }
+}
+
+// Smoothing makes a dip look wider than it is, so its own width is added to the chosen one.
+pub fn Project.limits(self) -> Limits {
+  claim result.dip_width >= @dip_width.points
+
+  Limits {
+    dip_width: @dip_width.points + 2 * @smoothing.reach,
+    max_boost: grid.to_level(F64(@max_boost)),
+  }
+}
