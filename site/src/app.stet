@@ -1,5 +1,8 @@
 import icons { Icon }
+import widgets/toasts
 import ./graph/graph { Graph }
+import ./panels/figures { Figures }
+import ./panels/filter_list { FilterList }
 
 view Page() {
   <div class="app dark">
@@ -11,7 +14,12 @@ view Page() {
       </hgroup>
     </header>
     <main>
-      <div class="work"><Graph/></div>
+      <div class="work">
+        <Figures/>
+        <Graph/>
+        <FilterList/>
+      </div>
     </main>
+    <toasts.ToastList/>
   </div>
 }

@@ -26,3 +26,28 @@ fn drawn_level(tab: BrowserTab, lane: Str, base: Int, line: Str, hertz: F64) -> 
 pub fn speaker_level(tab: BrowserTab, line: Str, hertz: F64) -> F64 {
   drawn_level(tab, ".speaker-lane", 70, line, hertz)
 }
+
+pub fn filter_level(tab: BrowserTab, line: Str, hertz: F64) -> F64 {
+  drawn_level(tab, ".filter-lane", 0, line, hertz)
+}
+
+// One of the figures above the graph, such as "cut".
+pub fn figure(tab: BrowserTab, id: Str) -> Text { tab.texts(css("#{id} strong")).join("") }
+
+pub fn enter(tab: BrowserTab, field: Str, text: Str) {
+  tab.type(field, text)
+  tab.press("enter")
+}
+
+pub fn add_peak(tab: BrowserTab, hertz: Str, gain: Str, q: Str) {
+  tab.click("Add a peak")
+  name = "Filter {tab.count(css("#filters .switch"))}"
+  enter(tab, "{name} frequency", hertz)
+  enter(tab, "{name} gain", gain)
+  enter(tab, "{name} Q", q)
+}
+
+// A filter's frequency, gain and Q, as its row has them.
+pub fn settings(tab: BrowserTab, filter: Int) -> Text {
+  ["frequency", "gain", "Q"].map(field => tab.value("Filter {filter} {field}")).join(" ")
+}

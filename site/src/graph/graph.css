@@ -8,3 +8,4 @@
 .key-target::before { border-top: 2px dashed var(--target) }
 .key-error::before { height: 0.7rem; background: linear-gradient(var(--too-loud) 50%, var(--too-quiet) 50%) }
 .key-dip::before { height: 0.7rem; background: repeating-linear-gradient(135deg, #c9b8ff90 0 1.5px, transparent 0 4px) }
+.key-combined::before { border-top: 2px solid var(--foreground) }

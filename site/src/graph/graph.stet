@@ -1,5 +1,6 @@
 import ../session
 import ./axes { FrequencyLabels }
+import ./filter_lane { FilterLane }
 import ./plot { Plot, height }
 import ./speaker_lane { SpeakerLane }
 
@@ -29,6 +30,7 @@ pub view Graph() {
       aria-label="Loudness by frequency"
     >
       <SpeakerLane plot={@plot}/>
+      <FilterLane plot={@plot}/>
       <FrequencyLabels plot={@plot}/>
     </svg>
   </section>
@@ -41,5 +43,6 @@ view Legend() {
     <li class="key-target">"Target"</li>
     <li class="key-error">"Error"</li>
     <li class="key-dip">"Narrow dip"</li>
+    <li class="key-combined">"All filters"</li>
   </ul>
 }

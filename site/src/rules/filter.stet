@@ -23,6 +23,14 @@ pub fn Filter.center(self) -> Point { grid.point_nearest(F64(@hertz)) }
 // This is the steepest that a shelf can be without overshooting.
 pub const shelf_q: Quality = 0.7
 
+pub const one_octave_q: Quality = 1.41
+
+// A sharp peak's Q would make a shelf ring, so a peak that becomes a shelf gets a gentle one.
+pub fn Filter.reshape(edit self, shape: Shape) {
+  if @shape == :peak and shape != :peak { @q = shelf_q }
+  @shape = shape
+}
+
 // Rounds to three significant digits, which is finer than anyone can hear.
 pub fn nearest_hertz(hertz: F64) -> Hertz {
   step = if hertz < 100.0 {

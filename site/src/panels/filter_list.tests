@@ -1,0 +1,66 @@
+import test_tabs { css, open_tab }
+import ../screen { add_peak, enter, figure, filter_level, settings, speaker_level }
+
+with test_tabs
+
+test "typed filters are summed, and correct the response" {
+  tab = open_tab("/")
+  expect tab.is_visible("There are no filters yet.")
+  add_peak(tab, "640", "6", "1.41")
+  add_peak(tab, "640", "-2", "1.41")
+  expect tab.texts(css(".width")) == ["1.00 octaves", "1.00 octaves"]
+  expect [40.0, 640.0, 905.0].map(hertz => filter_level(tab, ".combined", hertz)) == [0.0, 4.0, 2.0]
+  lift = speaker_level(tab, ".corrected", 640.0) - speaker_level(tab, ".measured", 640.0)
+  expect lift.round_to(1) == 4.0
+  expect figure(tab, "cut") == "−4.0 dB" and tab.is_visible("Headroom 4.0 dB")
+  expect tab.texts(css("#used dd")) == ["2 of 8 6 free"]
+}
+
+test "switching a filter off draws just what deleting it does" {
+  tab = open_tab("/")
+  add_peak(tab, "57", "-9", "4")
+  add_peak(tab, "2300", "5", "1")
+  add_peak(tab, "9000", "-3", "2")
+  with_it = results(tab)
+  tab.click("Filter 2 on")
+  switched_off = results(tab)
+  expect switched_off != with_it and tab.texts(css("#used dd")) == ["3 of 8 1 switched off"]
+  tab.click("Filter 2 on")
+  expect results(tab) == with_it
+  tab.click("Delete filter 2")
+  expect results(tab) == switched_off and settings(tab, 2) == "9000.0 -3.0 2.00"
+}
+
+fn results(tab: test_tabs.BrowserTab) -> List<Text?> {
+  [
+    tab.attribute(css(".combined"), "points"),
+    tab.attribute(css(".corrected"), "points"),
+    figure(tab, "error"),
+    figure(tab, "cut"),
+  ]
+}
+
+test "a setting that's out of range, or no number, changes nothing" {
+  tab = open_tab("/")
+  add_peak(tab, "640", "6", "1")
+  enter(tab, each("Filter 1 frequency", "Filter 1 gain", "Filter 1 Q"), each("99999", "loud", ""))
+  expect filter_level(tab, ".combined", 640.0) == 6.0
+}
+
+test "a sharp peak becomes a gentle shelf" {
+  tab = open_tab("/")
+  add_peak(tab, "640", "-6", "8")
+  tab.type("Filter 1 shape", "Low shelf")
+  expect settings(tab, 1) == "640 -6 0.70" and figure(tab, "cut") == "0.0 dB"
+  expect filter_level(tab, ".combined", 40.0) == -6.0
+}
+
+test "a double click on Delete takes one filter, and Delete all takes the rest" {
+  tab = open_tab("/")
+  for _ in 0..8 { tab.click("Add a high shelf") }
+  expect tab.is_disabled("Add a peak")
+  tab.double_click("Delete filter 1")
+  expect figure(tab, "used") == "7 of 8" and tab.is_enabled("Add a peak")
+  tab.click("Delete all")
+  expect figure(tab, "used") == "0 of 8"
+}
