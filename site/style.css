@@ -37,3 +37,4 @@ main { display: grid; grid-template-columns: minmax(0, 1fr) 19rem; gap: 0.75rem;
 .panel > header { display: flex; flex-wrap: wrap; align-items: center; justify-content: space-between; gap: 0.4rem 1rem }
 .panel h2 { margin: 0; font-size: 0.9rem; overflow-wrap: anywhere }
 .panel p { margin: 0 }
+.hint { font-size: 0.75rem; color: var(--muted-foreground) }

@@ -1,11 +1,12 @@
 import icons { Icon }
 import widgets/toasts
+import ./graph/gestures
 import ./graph/graph { Graph }
 import ./panels/figures { Figures }
 import ./panels/filter_list { FilterList }
 
 view Page() {
-  <div class="app dark">
+  <div class="app dark" on.keydown.escape={gestures.cancel()}>
     <header class="top">
       <Icon name={icons.audio_waveform}/>
       <hgroup>

@@ -51,3 +51,14 @@ pub fn add_peak(tab: BrowserTab, hertz: Str, gain: Str, q: Str) {
 pub fn settings(tab: BrowserTab, filter: Int) -> Text {
   ["frequency", "gain", "Q"].map(field => tab.value("Filter {filter} {field}")).join(" ")
 }
+
+pub fn y_of_gain(tab: BrowserTab, decibels: F64) -> F64 {
+  at_0 = number(tab, css(".filter-lane .level", text: "0"), "y")
+  at_5 = number(tab, css(".filter-lane .level", text: "5"), "y")
+  at_0 + (at_5 - at_0) * decibels / 5.0
+}
+
+// Moves the pointer to a place in the filters' lane.
+pub fn point_at(tab: BrowserTab, hertz: F64, decibels: F64) {
+  tab.point_at(css("#graph"), x_of(tab, hertz), y_of_gain(tab, decibels))
+}

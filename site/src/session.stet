@@ -5,10 +5,22 @@ import ./rules/filter { Filter }
 import ./rules/headroom
 import ./rules/project { Project }
 
-pub var project = Project()
+var settled = Project()
+
+// During a drag, or a burst of small adjustments, the page shows this in place of `settled`.
+var draft: Project? = none
 
 // The index of the filter that's being worked on.
 pub var selected: Int? = none
+
+pub live project = @draft else @settled
+pub live is_adjusting = @draft is not none
+
+pub live selected_filter: Filter? = if @selected is some(index) {
+  @bank.filters.get(index)
+} else {
+  none
+}
 
 pub live fit = @project.fit()
 pub live bank = @project.bank
@@ -19,9 +31,34 @@ pub live narrow_dips = dips.narrow_dips(@fit.excess(), @project.limits().dip_wid
 tested claim if @selected is some(index) { 0 <= index < @bank.filters.size }
 
 pub fn change(make_change: fn(edit Project)) {
-  var next = @project
+  settle()
+  preview(make_change)
+  settle()
+}
+
+// Shows a change, which waits for `settle` or `abandon`.
+fn preview(make_change: fn(edit Project)) {
+  var next = copy @project
   make_change(edit next)
-  @project = next
+  @draft = next
+}
+
+pub fn settle() {
+  @settled = @draft else return
+  abandon()
+}
+
+// Keys, the wheel and sliders don't say when they've finished, so a pause has to.
+pub action settle_soon() {
+  restart if running
+
+  await sleep(300ms)
+  settle()
+}
+
+pub fn abandon() {
+  @draft = none
+  settle_soon.stop()
 }
 
 pub fn select(index: Int?) { @selected = index }
@@ -39,9 +76,15 @@ pub fn add_filter(filter: Filter) {
 }
 
 pub fn change_filter(index: Int, make_change: fn(edit Filter)) {
+  settle()
+  preview_filter(index, make_change)
+  settle()
+}
+
+pub fn preview_filter(index: Int, make_change: fn(edit Filter)) {
   var filter = copy @bank.filters[index]
   make_change(edit filter)
-  change(it => it.bank.set(index, filter))
+  preview(it => it.bank.set(index, filter))
 }
 
 pub fn switch_filter(index: Int, is_on: Bool) { change(it => it.bank.switch(index, is_on)) }

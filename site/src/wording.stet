@@ -1,4 +1,5 @@
 // How numbers are written on the page.
+import ./rules/filter { Filter }
 import ./rules/grid { Level, Span }
 
 pub fn frequency(hertz: F64) -> Text {
@@ -19,6 +20,17 @@ pub fn signed(number: F64) -> Text {
 }
 
 pub fn change(level: Level) -> Text { "{signed(grid.to_decibels(level))} dB" }
+
+pub fn effect(filter: Filter) -> Text {
+  verb = if filter.gain < 0.0 { "Cut" } else { "Boost" }
+  place = match filter.shape {
+    :peak => "at"
+    :low_shelf => "below"
+    :high_shelf => "above"
+  }
+
+  "{verb} {filter.gain.abs()} dB {place} {frequency(F64(filter.hertz))}"
+}
 
 fn trimmed(number: F64, places: Int) -> Text {
   var text = number.to_fixed(places)

@@ -1,6 +1,8 @@
 import ../session
 import ./axes { FrequencyLabels }
 import ./filter_lane { FilterLane }
+import ./gestures
+import ./handles { Handles }
 import ./plot { Plot, height }
 import ./speaker_lane { SpeakerLane }
 
@@ -28,11 +30,20 @@ pub view Graph() {
       viewBox="0 0 {@plot.width} {height}"
       role="group"
       aria-label="Loudness by frequency"
+      tabindex="-1"
+      on.pointermove={gestures.drag(@plot, event)}
+      on.pointerup={gestures.release(event)}
+      on.pointercancel={gestures.cancel()}
+      on.dblclick={gestures.add_peak_at(@plot, event)}
     >
       <SpeakerLane plot={@plot}/>
       <FilterLane plot={@plot}/>
       <FrequencyLabels plot={@plot}/>
+      <Handles plot={@plot}/>
     </svg>
+    <p class="hint">
+      "Drag a dot to move its filter, and its side grips to set the width. Double-click to add one."
+    </p>
   </section>
 }
 

@@ -36,13 +36,13 @@ pub fn Plot.x_of_hertz(self, hertz: F64) -> F64 { @x(grid.position_of(hertz)) }
 
 pub fn Plot.position_at(self, x: F64) -> F64 { (x - left) * F64(whole.last) / (@right() - left) }
 
-pub fn Lane.y(self, decibels: F64) -> F64 {
-  @top + (@high - decibels) * (@bottom - @top) / (@high - @low)
-}
+pub fn Plot.octave_width(self) -> F64 { @x(F64(grid.points_per_octave)) - left }
 
-pub fn Lane.decibels_at(self, y: F64) -> F64 {
-  @high - (y - @top) * (@high - @low) / (@bottom - @top)
-}
+pub fn Lane.decibel_height(self) -> F64 { (@bottom - @top) / (@high - @low) }
+
+pub fn Lane.y(self, decibels: F64) -> F64 { @top + (@high - decibels) * @decibel_height() }
+
+pub fn Lane.decibels_at(self, y: F64) -> F64 { @high - (y - @top) / @decibel_height() }
 
 // The round numbers of decibels that get a line.
 pub fn Lane.ticks(self) -> List<Int> {

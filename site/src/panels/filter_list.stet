@@ -3,7 +3,7 @@ import fields
 import icons { Icon }
 import extra/data_table
 import ../colors { hue }
-import ../rules/filter { Filter, Shape, octaves_for_q, one_octave_q, shelf_q }
+import ../rules/filter { Filter, Shape, one_octave_q, shelf_q }
 import ../session
 
 data Row { index: Int }
@@ -115,7 +115,7 @@ view Cell(row: Row, field: Text) {
     </span>
     "Width" => <span class="muted width">
       match filter.shape {
-        :peak => "{octaves_for_q(F64(filter.q)).to_fixed(2)} octaves"
+        :peak => "{filter.octaves().to_fixed(2)} octaves"
         :low_shelf => "All below"
         :high_shelf => "All above"
       }

@@ -31,6 +31,16 @@ pub fn Filter.reshape(edit self, shape: Shape) {
   @shape = shape
 }
 
+pub fn Filter.shift(edit self, octaves: F64) {
+  @hertz = nearest_hertz(F64(@hertz) * octaves.exp2())
+}
+
+pub fn Filter.raise(edit self, decibels: F64) { @gain = nearest_gain(F64(@gain) + decibels) }
+
+pub fn Filter.sharpen(edit self, factor: F64) { @q = nearest_q(F64(@q) * factor) }
+
+pub fn Filter.octaves(self) -> F64 { octaves_for_q(F64(@q)) }
+
 // Rounds to three significant digits, which is finer than anyone can hear.
 pub fn nearest_hertz(hertz: F64) -> Hertz {
   step = if hertz < 100.0 {
@@ -55,7 +65,7 @@ pub fn nearest_q(q: F64) -> Quality {
 }
 
 // A peak's width is measured where it has half of its gain.
-pub fn octaves_for_q(q: F64) -> F64 { 2.0 * (0.5 / q).asinh() / 2.0.ln() }
+fn octaves_for_q(q: F64) -> F64 { 2.0 * (0.5 / q).asinh() / 2.0.ln() }
 
 pub fn q_for_octaves(octaves: F64) -> F64 { 0.5 / (octaves * 2.0.ln() / 2.0).sinh() }
 

@@ -1,7 +1,7 @@
 // Chooses the next filter. The search may propose anything, since each rule is checked here.
 import ./bank { Bank }
 import ./dips { is_narrow_dip, is_wide_dip, narrow_dip_at }
-import ./filter { Filter, octaves_for_q }
+import ./filter { Filter }
 import ./fit { Fit }
 import ./grid { Curve, Level, point_count, points_per_octave }
 import ./headroom { volume_cut }
@@ -97,6 +97,6 @@ fn Room.allows(self, filter: Filter, lift: Curve) -> Bool {
   if filter.gain <= 0.0 { return true }
 
   // A boost that's itself narrower than a wide dip could only be filling some ripple in it.
-  width = octaves_for_q(F64(filter.q)) * F64(points_per_octave)
+  width = filter.octaves() * F64(points_per_octave)
   width >= F64(@dip_width) and is_wide_dip(@residual, filter.center(), @dip_width)
 }

@@ -1,0 +1,112 @@
+import test_tabs { BrowserTab, css, open_tab, wait }
+import ../screen { figure, filter_level, point_at, settings, speaker_level, x_of, y_of_gain }
+
+with test_tabs
+
+const untouched = "1000.0 0.0 1.41"
+
+fn tab_with_a_peak() -> BrowserTab {
+  tab = open_tab("/")
+  tab.click("Add a peak")
+  tab
+}
+
+fn begin_drag(tab: BrowserTab) {
+  point_at(tab, 1000.0, 0.0)
+  tab.pointer_down()
+  point_at(tab, 160.0, 6.0)
+}
+
+test "the curve and the headroom follow a drag until it's let go" {
+  tab = tab_with_a_peak()
+  begin_drag(tab)
+  expect filter_level(tab, ".combined", 160.0) == 6.0 and figure(tab, "cut") == "−6.0 dB"
+  wait(2s)
+  point_at(tab, 320.0, -4.0)
+  tab.pointer_up()
+  point_at(tab, 5000.0, 9.0)
+  expect settings(tab, 1) == "320.0 -4.0 1.41"
+}
+
+test "a drag off the graph stops at the limits" {
+  tab = tab_with_a_peak()
+  begin_drag(tab)
+  point_at(tab, 15.0, 40.0)
+  tab.pointer_up()
+  expect settings(tab, 1) == "20.0 15.0 1.41"
+}
+
+test "either side grip sets the width" {
+  tab = tab_with_a_peak()
+  (from, to) = each((1414.0, 2000.0), (707.0, 500.0))
+  point_at(tab, from, 0.0)
+  tab.pointer_down()
+  point_at(tab, to, 5.0)
+  expect settings(tab, 1) == "1000.0 0.0 0.67"
+  point_at(tab, 1e6 / to, 0.0)
+  expect settings(tab, 1) == "1000.0 0.0 12.00"
+}
+
+test "Escape puts a dragged filter back" {
+  tab = tab_with_a_peak()
+  begin_drag(tab)
+  tab.press("escape")
+  point_at(tab, 300.0, 3.0)
+  tab.pointer_up()
+  expect settings(tab, 1) == untouched
+}
+
+test "deleting a filter in the middle of its drag leaves the next one alone" {
+  tab = tab_with_a_peak()
+  tab.click("Add a high shelf")
+  begin_drag(tab)
+  tab.press("delete")
+  tab.press("delete")
+  point_at(tab, 300.0, 3.0)
+  tab.pointer_up()
+  expect figure(tab, "used") == "1 of 8" and settings(tab, 1) == "5000.0 0.0 0.70"
+}
+
+test "a finger drags a filter, and an interruption puts it back" {
+  tab = tab_with_a_peak()
+  tab.finger_down(css("#graph"), x_of(tab, 1000.0), y_of_gain(tab, 0.0))
+  tab.finger_move(css("#graph"), x_of(tab, 1000.0), y_of_gain(tab, 10.0))
+  expect settings(tab, 1) == "1000.0 10.0 1.41"
+  tab.cancel_touch()
+  expect settings(tab, 1) == untouched
+}
+
+test "the keys and the wheel adjust a filter" {
+  tab = tab_with_a_peak()
+  for key in ["shift+up", "down", "shift+right", "left", "pageup"] { tab.press_in("Filter 1", key) }
+  expect settings(tab, 1) == "1130.0 0.9 1.55"
+  tab.scroll_by("Filter 1", 0.0, 100.0)
+  expect settings(tab, 1) == "1130.0 0.9 1.48"
+}
+
+test "a double click adds a peak there, but not on top of a dot" {
+  tab = open_tab("/")
+  for _ in 0..2 {
+    point_at(tab, 400.0, -5.0)
+    tab.double_click(css("#graph"))
+  }
+
+  expect figure(tab, "used") == "1 of 8"
+  expect filter_level(tab, ".combined", 400.0).is_near(-5.0, 0.25)
+}
+
+test "a double click on a boom brings it to the target" {
+  tab = open_tab("/")
+  tab.point_at(css("#graph"), x_of(tab, 57.0), 60.0)
+  tab.double_click(css("#graph"))
+  expect speaker_level(tab, ".corrected", 57.0).is_near(speaker_level(tab, ".target", 57.0), 0.3)
+}
+
+test "a double click can't overfill the list" {
+  tab = open_tab("/")
+  for _ in 0..8 { tab.click("Add a peak") }
+  point_at(tab, 100.0, -5.0)
+  tab.double_click(css("#graph"))
+  expect figure(tab, "used") == "8 of 8"
+  expect tab.is_visible("Your equipment allows 8 filters. Delete one to make room.")
+}

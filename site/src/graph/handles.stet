@@ -1,0 +1,65 @@
+// The dots and grips by which the filters are dragged.
+import ../colors { hue }
+import ../rules/filter { Filter }
+import ../session
+import ../wording
+import ./gestures { Grip }
+import ./plot { Plot, filter_lane, left }
+
+// The side grips of even the sharpest peak stay this far out, where they clear its dot.
+const least_reach = 22.0
+
+pub view Handles(plot: Plot) {
+  for index, filter in session.bank.filters key index {
+    <Handle plot={plot} index={index} filter={filter}/>
+  }
+}
+
+// A finger on a handle drags it, and one anywhere else on the graph still scrolls the page.
+view Handle(plot: Plot, index: Int, filter: Filter) {
+  live x = plot.x_of_hertz(F64(filter.hertz))
+  live y = filter_lane.y(F64(filter.gain))
+  live reach = max(least_reach, filter.octaves() * plot.octave_width() / 2.0)
+
+  <g
+    style.--hue={hue(filter)}
+    class.off={not filter.is_on}
+    on.touchstart.prevent={}
+    on.dblclick={event.stop_propagation()}
+    on.wheel={gestures.turn_wheel(index, event)}
+  >
+    if session.selected == index {
+      low = max(@x - @reach, left - least_reach)
+      high = min(@x + @reach, plot.width)
+      <line class="arm" x1={low} x2={high} y1={@y} y2={@y}/>
+      <SideGrip index={index} grip={:low_side} x={low} y={@y}/>
+      <SideGrip index={index} grip={:high_side} x={high} y={@y}/>
+    }
+    <g
+      class="handle"
+      role="button"
+      tabindex="0"
+      aria-label="Filter {index + 1}"
+      aria-description="{wording.effect(filter)}. The arrow keys move it."
+      on.focus={session.select(index)}
+      on.keydown={gestures.press(index, event)}
+      on.pointerdown={gestures.grab(index, :center, event)}
+      on.pointermove={}
+    >
+      <circle class="touch-area" cx={@x} cy={@y} r="16"/>
+      <circle class="dot" cx={@x} cy={@y} r="10"/>
+      <text x={@x} y={@y}>"{index + 1}"</text>
+    </g>
+  </g>
+}
+
+view SideGrip(index: Int, grip: Grip, x: F64, y: F64) {
+  <g
+    class="grip grip-{grip.name}"
+    on.pointerdown={gestures.grab(index, grip, event)}
+    on.pointermove={}
+  >
+    <circle class="touch-area" cx={x} cy={y} r="14"/>
+    <rect x={x - 3.0} y={y - 8.0} width="6" height="16" rx="3"/>
+  </g>
+}
