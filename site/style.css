@@ -8,6 +8,7 @@
   --measured: #7d8aa0;
   --corrected: #ffd37a;
   --target: #6fe3c1;
+  --suggested: #9fd0ff;
   --too-loud: #ff6b5770;
   --too-quiet: #4f9dff60;
   --hatch: #c9b8ff38;

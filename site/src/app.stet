@@ -2,6 +2,7 @@ import icons { Icon }
 import widgets/toasts
 import ./graph/gestures
 import ./graph/graph { Graph }
+import ./panels/advice { Advice }
 import ./panels/figures { Figures }
 import ./panels/filter_list { FilterList }
 
@@ -19,6 +20,9 @@ view Page() {
         <Figures/>
         <Graph/>
         <FilterList/>
+      </div>
+      <div class="controls">
+        <Advice/>
       </div>
     </main>
     <toasts.ToastList/>

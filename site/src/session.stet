@@ -4,6 +4,7 @@ import ./rules/dips
 import ./rules/filter { Filter }
 import ./rules/headroom
 import ./rules/project { Project }
+import ./rules/suggest { Suggestion }
 
 var settled = Project()
 
@@ -27,6 +28,15 @@ pub live bank = @project.bank
 pub live correction = @bank.curve()
 pub live volume_cut = headroom.volume_cut(@bank)
 pub live narrow_dips = dips.narrow_dips(@fit.excess(), @project.limits().dip_width)
+
+// The search is too slow to run on every frame, so it waits until an adjustment has settled.
+pub live advice = @settled.advice()
+
+pub live suggestion: Suggestion? = if @advice is :add(next) and not @is_adjusting {
+  next
+} else {
+  none
+}
 
 tested claim if @selected is some(index) { 0 <= index < @bank.filters.size }
 
@@ -97,4 +107,15 @@ pub fn delete_filter(index: Int) {
 pub fn delete_all_filters() {
   @selected = none
   change(it => it.bank.clear())
+}
+
+pub fn take_suggestion() {
+  next = @suggestion else return
+  change(it => it.bank = next.bank)
+  @selected = @bank.filters.size - 1
+}
+
+pub fn take_all_suggestions() {
+  @selected = none
+  change(it => it.take_all_suggestions())
 }

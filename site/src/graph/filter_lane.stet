@@ -25,6 +25,10 @@ pub view FilterLane(plot: Plot) {
         }
       }
       if session.volume_cut > 0 { <Headroom plot={plot}/> }
+      if session.suggestion is some(next) {
+        curve = curve_of(next.filter, next.bank.rate)
+        <polyline class="suggested" points={plot.line(filter_lane, curve, whole)}/>
+      }
       <polyline class="combined" points={plot.line(filter_lane, session.correction, whole)}/>
     </g>
     <LaneTitle plot={plot} lane={filter_lane} title="Filters, dB"/>

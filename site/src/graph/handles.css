@@ -11,3 +11,10 @@ text { fill: var(--screen); font-size: 11px; font-weight: 700; text-anchor: midd
 .arm { stroke: var(--color); stroke-width: 1.5 }
 .grip { cursor: ew-resize }
 .grip rect { fill: var(--color); stroke: var(--screen); stroke-width: 1.5 }
+
+.invitation { cursor: pointer }
+.invitation circle { fill: var(--screen); stroke: var(--suggested); stroke-width: 1.5 }
+.invitation text { fill: var(--suggested); font-weight: 400 }
+.invitation .plus { font-size: 16px }
+.invitation:hover circle { fill: var(--suggested) }
+.invitation:hover .plus { fill: var(--screen) }

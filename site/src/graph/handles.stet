@@ -10,6 +10,7 @@ import ./plot { Plot, filter_lane, left }
 const least_reach = 22.0
 
 pub view Handles(plot: Plot) {
+  if session.suggestion is some(next) { <Invitation plot={plot} filter={next.filter}/> }
   for index, filter in session.bank.filters key index {
     <Handle plot={plot} index={index} filter={filter}/>
   }
@@ -61,5 +62,25 @@ view SideGrip(index: Int, grip: Grip, x: F64, y: F64) {
   >
     <circle class="touch-area" cx={x} cy={y} r="14"/>
     <rect x={x - 3.0} y={y - 8.0} width="6" height="16" rx="3"/>
+  </g>
+}
+
+// Marks where the suggested filter would go. The keyboard has the button beside the graph.
+view Invitation(plot: Plot, filter: Filter) {
+  live x = plot.x_of_hertz(F64(filter.hertz))
+  live y = filter_lane.y(F64(filter.gain))
+  live is_near_right = @x > plot.width - 100.0
+
+  <g
+    class="invitation"
+    aria-hidden="true"
+    on.click={if event.click_count <= 1 { session.take_suggestion() }}
+    on.dblclick={event.stop_propagation()}
+  >
+    <circle cx={@x} cy={@y} r="10"/>
+    <text class="plus" x={@x} y={@y}>"+"</text>
+    <text x={@x + (if @is_near_right { -44.0 } else { 44.0 })} y={@y}>
+      "Suggested"
+    </text>
   </g>
 }

@@ -17,6 +17,10 @@ pub view SpeakerLane(plot: Plot) {
       <RemainingError plot={plot} corrected={@corrected}/>
       <polyline class="measured" points={plot.line(@lane, session.fit.measured, @span)}/>
       <polyline class="target" points={plot.line(@lane, session.fit.target, @span)}/>
+      if session.suggestion is some(next) {
+        outcome = session.fit.corrected(next.bank.curve())
+        <polyline class="suggested" points={plot.line(@lane, outcome, @span)}/>
+      }
       <polyline class="corrected" points={plot.line(@lane, @corrected, @span)}/>
       <Strip class="unscored" plot={plot} from={left} to={plot.x(F64(session.fit.range.first))}/>
       <Strip

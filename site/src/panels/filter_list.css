@@ -1,4 +1,4 @@
-#filters { outline: none }
+#filters { outline: none; --background: var(--card) }
 #filters :global(td) { padding-block: 0.25rem }
 #filters :global(tr:has(.selected)) { --row-background: #ffffff0d }
 .row { --gap: 0.4rem }

@@ -95,7 +95,7 @@ view Cell(row: Row, field: Text) {
         value={filter.hertz}
         on.change={session.change_filter(index, it => it.hertz = value)}
       />
-      "Hz"
+      <span>"Hz"</span>
     </span>
     "Gain" => <span class="input">
       <input
@@ -103,7 +103,7 @@ view Cell(row: Row, field: Text) {
         value={filter.gain}
         on.change={session.change_filter(index, it => it.gain = value)}
       />
-      "dB"
+      <span>"dB"</span>
     </span>
     "Q" => <span class="input">
       <input

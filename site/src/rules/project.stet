@@ -5,7 +5,7 @@ import ./fit { Fit }
 import ./grid { Span }
 import ./measurement { Measurement, Smoothing }
 import ./sample
-import ./suggest { Limits }
+import ./suggest { Limits, Suggestion, suggest }
 import ./target { Target }
 
 pub table DipWidth | label: Str    | points: Int {
@@ -61,4 +61,16 @@ pub fn Project.limits(self) -> Limits {
     dip_width: @dip_width.points + 2 * @smoothing.reach,
     max_boost: grid.to_level(F64(@max_boost)),
   }
+}
+
+pub type Advice = add(Suggestion) | no_room | nothing_helps
+
+pub fn Project.advice(self) -> Advice {
+  if @bank.is_full() { return :no_room }
+  next = suggest(@fit(), @bank, @limits()) else return :nothing_helps
+  :add(next)
+}
+
+pub fn Project.take_all_suggestions(edit self) {
+  while @advice() is :add(next) { @bank = next.bank }
 }

@@ -20,5 +20,5 @@ test "no smoothing gets a dip boosted that's just under the chosen width" {
     project.measurement.levels[point] -= depth
   }
 
-  expect suggest.suggest(project.fit(), project.bank, project.limits()) is none
+  expect project.advice() is :nothing_helps
 }

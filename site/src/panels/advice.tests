@@ -1,0 +1,43 @@
+import test_tabs { css, open_tab, wait }
+import ../screen { figure, filter_level, settings }
+
+with test_tabs
+
+test "the first suggestion cuts the worst boom, and adds the filter that it names" {
+  tab = open_tab("/")
+  expect tab.texts(css("#advice strong")) == ["Cut 12.8 dB at 57.2 Hz"]
+  expect filter_level(tab, ".suggested", 57.2) == -12.8
+  tab.click(each("Add this filter", css(".invitation .plus")))
+  expect settings(tab, 1).starts_with("57.2 -12.8 ") and figure(tab, "used") == "1 of 8"
+}
+
+test "each suggestion gives the curve and the lower error that it promised" {
+  tab = open_tab("/")
+  while tab.is_enabled("Add this filter") {
+    (before, promise) = (figure(tab, "error"), tab.texts(css("#advice p"))[0])
+    preview = tab.attribute(css(".speaker-lane .suggested"), "points")
+    tab.click("Add this filter")
+    after = figure(tab, "error")
+    expect after < before and promise.ends_with("from {before.replace(" dB", "")} down to {after}.")
+    expect tab.attribute(css(".corrected"), "points") == preview
+  }
+
+  expect tab.is_visible("Nothing more to suggest") and figure(tab, "used") == "6 of 8"
+}
+
+test "adding all that help stops when the equipment is full" {
+  tab = open_tab("/")
+  for _ in 0..6 { tab.click("Add a peak") }
+  tab.click("Add all that help")
+  expect figure(tab, "used") == "8 of 8" and tab.is_visible("Your equipment is full")
+  expect tab.is_disabled("Add this filter") and tab.count(css(".invitation")) == 0
+}
+
+test "a stale suggestion can't be taken while a filter is moving" {
+  tab = open_tab("/")
+  tab.click("Add a peak")
+  tab.press_in("Filter 1", "shift+up")
+  expect tab.is_disabled("Add this filter") and tab.count(css(".invitation")) == 0
+  wait(1s)
+  expect tab.is_enabled("Add this filter") and tab.count(css(".invitation")) == 1
+}
