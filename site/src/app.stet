@@ -1,20 +1,15 @@
-import icons { Icon }
 import widgets/toasts
+import widgets/tooltips
 import ./graph/gestures
 import ./graph/graph { Graph }
 import ./panels/advice { Advice }
 import ./panels/figures { Figures }
 import ./panels/filter_list { FilterList }
+import ./toolbar { Toolbar }
 
 view Page() {
-  <div class="app dark" on.keydown.escape={gestures.cancel()}>
-    <header class="top">
-      <Icon name={icons.audio_waveform}/>
-      <hgroup>
-        <h1>"Equalizer Curve Fitter"</h1>
-        <p>"Paste a measurement, drag filters until it meets the target, and copy the settings."</p>
-      </hgroup>
-    </header>
+  <div class="app dark" on.keydown={toolbar.press(event)} on.keydown.escape={gestures.cancel()}>
+    <Toolbar/>
     <main>
       <div class="work">
         <Figures/>
@@ -26,5 +21,6 @@ view Page() {
       </div>
     </main>
     <toasts.ToastList/>
+    <tooltips.Tooltips/>
   </div>
 }

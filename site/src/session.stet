@@ -1,4 +1,6 @@
 // The project that's open, and all that follows from it.
+import storage
+import extra/undo
 import widgets/toasts
 import ./rules/dips
 import ./rules/filter { Filter }
@@ -6,7 +8,10 @@ import ./rules/headroom
 import ./rules/project { Project }
 import ./rules/suggest { Suggestion }
 
-var settled = Project()
+live saved = storage.slot("project", Project(), on.outside_change: forget_history())
+live settled = @saved.value
+
+pub var history = undo.History<Project>.new(max_steps: 200)
 
 // During a drag, or a burst of small adjustments, the page shows this in place of `settled`.
 var draft: Project? = none
@@ -54,8 +59,11 @@ fn preview(make_change: fn(edit Project)) {
 }
 
 pub fn settle() {
-  @settled = @draft else return
-  abandon()
+  next = @draft.take() else return
+  settle_soon.stop()
+  if next == @settled { return }
+  @history.record(@settled)
+  @saved.set(next)
 }
 
 // Keys, the wheel and sliders don't say when they've finished, so a pause has to.
@@ -69,6 +77,25 @@ pub action settle_soon() {
 pub fn abandon() {
   @draft = none
   settle_soon.stop()
+}
+
+pub type Direction = back | forward
+
+// Undoes or redoes one step.
+pub fn travel(direction: Direction) {
+  settle()
+  var next = copy @settled
+  has_moved = if direction == :back { @history.undo(edit next) } else { @history.redo(edit next) }
+  if not has_moved { return }
+  @selected = none
+  @saved.set(next)
+}
+
+// Once another tab has changed the project, Undo here would erase its work.
+fn forget_history() {
+  abandon()
+  @selected = none
+  @history.clear()
 }
 
 pub fn select(index: Int?) { @selected = index }

@@ -1,4 +1,5 @@
 // The list of filters, and the curve that they make together.
+import json { Json }
 import ./filter { Filter }
 import ./grid { Curve, Level, point_count }
 import ./response { Response, SampleRate }
@@ -12,6 +13,8 @@ pub type Bank {
   pub readonly rate: SampleRate,
 }
   claim @filters.size <= @capacity
+
+pub Bank is Json
 
 pub fn Bank.new(capacity: Capacity, rate: SampleRate = :khz_48) -> Bank {
   Bank { filters: [], capacity, rate }

@@ -1,4 +1,5 @@
 // Everything that the owner has entered.
+import json { Json }
 import ./bank { Bank }
 import ./filter { Tenths }
 import ./fit { Fit }
@@ -30,6 +31,8 @@ pub data Project {
   dip_width: DipWidth = :third,
   max_boost: MaxBoost = 6.0,
 }
+
+pub Project is Json
 
 pub fn Project.new() -> Project {
   range = Span { first: grid.point_nearest(45.0), last: grid.point_nearest(16000.0) }

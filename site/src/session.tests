@@ -1,0 +1,62 @@
+import test_tabs { css, open_tab, wait }
+import ./screen { add_peak, figure, point_at, settings }
+
+with test_tabs
+
+test "a whole drag is one step to undo, and a click on a dot is none" {
+  tab = open_tab("/")
+  expect tab.is_disabled("Undo")
+  tab.click("Add a peak")
+  point_at(tab, 1000.0, 0.0)
+  tab.pointer_down()
+  point_at(tab, 500.0, 2.0)
+  point_at(tab, 200.0, 5.0)
+  tab.pointer_up()
+  tab.click("Filter 1")
+  tab.click("Undo")
+  expect settings(tab, 1) == "1000.0 0.0 1.41"
+  tab.click("Redo")
+  expect settings(tab, 1) == "200.0 5.0 1.41" and tab.is_disabled("Redo")
+}
+
+test "a burst of keys is one step, even if it's undone at once" {
+  tab = open_tab("/")
+  tab.click("Add a peak")
+  for _ in 0..3 { tab.press_in("Filter 1", "up") }
+  wait(each(0s, 1s))
+  tab.press("ctrl+z")
+  expect settings(tab, 1) == "1000.0 0.0 1.41"
+  tab.press("ctrl+shift+z")
+  expect settings(tab, 1) == "1000.0 0.3 1.41"
+}
+
+test "the filters are still there after a reload" {
+  tab = open_tab("/")
+  add_peak(tab, "57.5", "-9", "4")
+  tab.click("Filter 1 on")
+  tab.reload()
+  expect settings(tab, 1) == "57.5 -9.0 4.00" and not tab.is_checked("Filter 1 on")
+}
+
+test "another tab's change shows here, and can't be undone from here" {
+  tab = open_tab("/")
+  tab.click("Add a peak")
+  open_tab("/").click("Delete all")
+  expect figure(tab, "used") == "0 of 8" and tab.is_disabled("Undo")
+}
+
+test "a saved project with too many filters isn't loaded" {
+  tab = open_tab("/")
+  for _ in 0..2 { tab.click("Add a peak") }
+  text = tab.stored(:local, "project") else panic("nothing was saved")
+  tab.store(:local, "project", text.replace(`"capacity":8`, `"capacity":1`))
+  tab.reload()
+  expect figure(tab, "used") == "0 of 8"
+}
+
+test "the page still works when nothing can be saved" {
+  tab = open_tab("/")
+  tab.set_storage_full(true)
+  for _ in 0..2 { tab.click("Add a peak") }
+  expect figure(tab, "used") == "2 of 8"
+}
