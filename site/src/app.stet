@@ -3,6 +3,7 @@ import widgets/tooltips
 import ./graph/gestures
 import ./graph/graph { Graph }
 import ./panels/advice { Advice }
+import ./panels/controls { EquipmentControls, LimitControls, TargetControls }
 import ./panels/figures { Figures }
 import ./panels/filter_list { FilterList }
 import ./toolbar { Toolbar }
@@ -18,6 +19,9 @@ view Page() {
       </div>
       <div class="controls">
         <Advice/>
+        <LimitControls/>
+        <TargetControls/>
+        <EquipmentControls/>
       </div>
     </main>
     <toasts.ToastList/>

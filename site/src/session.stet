@@ -2,6 +2,7 @@
 import storage
 import extra/undo
 import widgets/toasts
+import ./rules/bank { Capacity }
 import ./rules/dips
 import ./rules/filter { Filter }
 import ./rules/headroom
@@ -49,6 +50,12 @@ pub fn change(make_change: fn(edit Project)) {
   settle()
   preview(make_change)
   settle()
+}
+
+// A change that's likely to be followed at once by others like it.
+pub fn adjust(make_change: fn(edit Project)) {
+  preview(make_change)
+  settle_soon()
 }
 
 // Shows a change, which waits for `settle` or `abandon`.
@@ -134,6 +141,12 @@ pub fn delete_filter(index: Int) {
 pub fn delete_all_filters() {
   @selected = none
   change(it => it.bank.clear())
+}
+
+pub fn set_capacity(capacity: Capacity) {
+  change(it => _ = it.bank.resize(capacity))
+  surplus = @bank.filters.size - capacity
+  if surplus > 0 { toasts.show("To allow only {capacity}, first delete {surplus.with_noun("filter", "filters")}.") }
 }
 
 pub fn take_suggestion() {

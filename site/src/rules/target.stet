@@ -16,6 +16,14 @@ pub data Target {
   pasted: Measurement? = none,
 }
 
+pub table Preset | label: Str | bass: BassLift | tilt: Tilt {
+  flat | "Flat" | 0.0 | 0.0
+  warm | "Warm" | 3.0 | -0.4
+  bassy | "Bassy" | 6.0 | -0.6
+}
+
+pub fn Preset.target(self) -> Target { Target { bass: @bass, tilt: @tilt } }
+
 // The bass lift is half done at this frequency.
 const bass_corner = 160.0
 

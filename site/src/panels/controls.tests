@@ -1,0 +1,79 @@
+import test_tabs { css, open_tab, wait }
+import ../screen { add_peak, enter, figure, filter_level, speaker_level }
+
+with test_tabs
+
+test "the target follows its sliders, and a preset resets them" {
+  tab = open_tab("/")
+  level = speaker_level(tab, ".target", 1000.0)
+  tab.type("Level", "-3")
+  expect (speaker_level(tab, ".target", 1000.0) - level).round_to(1) == -3.0
+  tab.type("Tilt", "-1")
+  tab.type("Bass lift", "4")
+  expect (speaker_level(tab, ".target", 20.0) - speaker_level(tab, ".target", 5120.0)).is_near(
+    12.0,
+    0.11,
+  )
+  expect tab.is_visible("−1.0 dB/oct") and tab.attribute("Flat", "aria-pressed") == "false"
+  tab.click("Flat")
+  expect speaker_level(tab, ".target", 20.0) == level
+    and tab.attribute("Flat", "aria-pressed") == "true"
+}
+
+test "the example's soft crossover is boosted, unless it counts as a narrow dip" {
+  tab = open_tab("/")
+  (width, is_boosted) = each(("1/3 octave", true), ("2 octaves", false))
+  tab.type("Narrowest dip to boost", width)
+  tab.click("Add all that help")
+  expect (filter_level(tab, ".combined", 2300.0) > 0.0) == is_boosted
+  expect filter_level(tab, ".combined", 84.0) <= 0.0
+    and filter_level(tab, ".combined", 186.0) <= 0.0
+}
+
+test "suggestions keep to the most boost" {
+  tab = open_tab("/")
+  tab.type("Most boost", "2")
+  wait(1s)
+  tab.click("Add all that help")
+  expect figure(tab, "cut") == "−2.0 dB"
+}
+
+test "the range decides what's scored and suggested, and its thumbs follow Undo" {
+  tab = open_tab("/")
+  tab.type("Lowest frequency", "384")
+  wait(1s)
+  expect tab.texts(css("#range")) == ["5.12 kHz to 16 kHz"]
+    and figure(tab, "miss").starts_with("+2.")
+  tab.click("Add all that help")
+  expect filter_level(tab, ".combined", 57.0) == 0.0
+    and filter_level(tab, ".combined", 9000.0) < -2.0
+  for _ in 0..2 { tab.click("Undo") }
+  expect tab.value("Lowest frequency") == "56" and tab.texts(css("#range")) == ["45 Hz to 16 kHz"]
+}
+
+test "the equipment can't be given fewer places than there are filters" {
+  tab = open_tab("/")
+  for _ in 0..3 { tab.click("Add a peak") }
+  enter(tab, "Filters allowed", "2")
+  expect tab.is_visible("To allow only 2, first delete 1 filter.")
+  expect tab.value("Filters allowed") == "8" and figure(tab, "used") == "3 of 8"
+  enter(tab, "Filters allowed", "3")
+  expect figure(tab, "used") == "3 of 3" and tab.is_disabled("Add a peak")
+}
+
+test "the list shows every filter of the largest equipment" {
+  set_time_limit(120s)
+  tab = open_tab("/")
+  enter(tab, "Filters allowed", "32")
+  for _ in 0..32 { tab.click("Add a peak") }
+  expect tab.count(css("#filters .switch")) == 32 and tab.is_disabled("Add a peak")
+}
+
+// The cookbook gives 1.63 dB at 48 kHz, and 3.28 dB at 96 kHz.
+test "the sample rate changes the shape of a high peak" {
+  tab = open_tab("/")
+  add_peak(tab, "16000", "10", "1.41")
+  expect filter_level(tab, ".combined", 10240.0) == 1.6
+  tab.type("Sample rate", "96 kHz")
+  expect filter_level(tab, ".combined", 10240.0) == 3.3
+}
