@@ -6,10 +6,11 @@ import ./panels/advice { Advice }
 import ./panels/controls { EquipmentControls, LimitControls, TargetControls }
 import ./panels/figures { Figures }
 import ./panels/filter_list { FilterList }
+import ./panels/importer { Importer }
 import ./toolbar { Toolbar }
 
 view Page() {
-  <div class="app dark" on.keydown={toolbar.press(event)} on.keydown.escape={gestures.cancel()}>
+  <div class="app dark" on.keydown={toolbar.press(event)} on.keydown.escape={gestures.cancel()} on.paste={importer.offer(event)}>
     <Toolbar/>
     <main>
       <div class="work">
@@ -24,6 +25,7 @@ view Page() {
         <EquipmentControls/>
       </div>
     </main>
+    <Importer/>
     <toasts.ToastList/>
     <tooltips.Tooltips/>
   </div>

@@ -62,3 +62,9 @@ pub fn y_of_gain(tab: BrowserTab, decibels: F64) -> F64 {
 pub fn point_at(tab: BrowserTab, hertz: F64, decibels: F64) {
   tab.point_at(css("#graph"), x_of(tab, hertz), y_of_gain(tab, decibels))
 }
+
+pub fn load(tab: BrowserTab, table: Str) {
+  tab.click("Paste a table")
+  tab.paste("Table", table)
+  tab.click("Use as measurement")
+}

@@ -6,6 +6,7 @@ import ./rules/bank { Capacity }
 import ./rules/dips
 import ./rules/filter { Filter }
 import ./rules/headroom
+import ./rules/measurement { Measurement }
 import ./rules/project { Project }
 import ./rules/suggest { Suggestion }
 
@@ -141,6 +142,14 @@ pub fn delete_filter(index: Int) {
 pub fn delete_all_filters() {
   @selected = none
   change(it => it.bank.clear())
+}
+
+pub fn load(measurement: Measurement, keeps_filters: Bool) {
+  @selected = none
+  change(it => {
+    it.load(measurement)
+    if not keeps_filters { it.bank.clear() }
+  })
 }
 
 pub fn set_capacity(capacity: Capacity) {

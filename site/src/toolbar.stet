@@ -1,6 +1,7 @@
 // The page's title, its main buttons and its shortcuts.
 import icons { Icon }
 import widgets/shortcuts { Command }
+import ./panels/importer
 import ./session { Direction }
 
 const commands: List<Command<Direction>> = [
@@ -29,6 +30,7 @@ pub view Toolbar() {
       <button class="icon ghost" aria-label="Redo" data-tip="Redo" disabled={not session.history.can_redo()} on.click={session.travel(:forward)}>
         <Icon name={icons.redo_2}/>
       </button>
+      <button on.click={importer.open()}><Icon name={icons.clipboard_paste}/>"Paste a table"</button>
     </div>
   </header>
 }

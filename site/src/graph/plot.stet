@@ -23,7 +23,7 @@ pub fn Plot.new(width: F64, fit: Fit, span: Span) -> Plot {
   Plot { width, speaker: Lane { top: 4.0, bottom: 260.0, low, high } }
 }
 
-fn extremes(curve: Curve, span: Span) -> (F64, F64) {
+pub fn extremes(curve: Curve, span: Span) -> (F64, F64) {
   levels = curve[span.first..span.last + 1].sorted()
   (grid.to_decibels(levels[0]), grid.to_decibels(levels[levels.size - 1]))
 }

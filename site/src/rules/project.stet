@@ -39,6 +39,17 @@ pub fn Project.new() -> Project {
   Project { measurement: sample.small_room, bank: Bank(8), range }
 }
 
+// A speaker that's still quiet above this frequency is thin, and not just out of bass.
+const highest_roll_off = 120.0
+
+// The range is made to start where the new speaker's bass does, since nothing can fill in the rest.
+pub fn Project.load(edit self, measurement: Measurement) {
+  @measurement = measurement
+  bass_start = @fit().excess().find_where(level => level > -2 * grid.one_decibel) else 0
+  first = min(bass_start, grid.point_nearest(highest_roll_off))
+  @range = Span { first: min(first, @range.last), last: @range.last }
+}
+
 pub fn Project.fit(self) -> Fit {
   Fit {
     measured: @measurement.smoothed(@smoothing),

@@ -22,3 +22,11 @@ test "no smoothing gets a dip boosted that's just under the chosen width" {
 
   expect project.advice() is :nothing_helps
 }
+
+test "the range starts where a new speaker's bass does, up to 120 Hz" {
+  (table, first) =
+    each(("20 70\n20k 70", 0), ("20 22\n80 70\n20k 70", 93), ("20 10\n400 70\n20k 70", 124))
+  var project = Project()
+  project.load(measure(table))
+  expect project.range == Span { first, last: 463 }
+}

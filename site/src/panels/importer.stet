@@ -1,0 +1,129 @@
+// The dialog that takes a table, and shows what was read from it before anything is replaced.
+import uploads
+import extra/code_view { CodeField }
+import widgets/dialog { Dialog }
+import ../graph/plot { Lane, Plot }
+import ../rules/measurement { Measurement, Unusable }
+import ../rules/readings { Readings }
+import ../rules/target { Target }
+import ../session
+import ../wording
+
+var is_open = false
+var text = ""
+var name = ""
+var is_file_unreadable = false
+
+type Outcome = usable(Measurement) | unusable(Unusable)
+
+live found = readings.parse(@text)
+live outcome = Outcome.usable(Measurement("", @found.rows)) catch why { Outcome.unusable(why) }
+
+pub fn open(table: Str = "") {
+  (@is_open, @text, @name, @is_file_unreadable) = (true, table, "", false)
+}
+
+// A table can be pasted anywhere on the page.
+pub fn offer(event: TextEvent) {
+  if @is_open or readings.parse(event.text).rows.size < 2 { return }
+  event.prevent_default()
+  open(table: event.text)
+}
+
+action read_file(files: List<File>) {
+  restart if running
+
+  file = files.first() else return
+  contents = await Files.read_text(file)
+  @is_file_unreadable = contents is none
+  @text = contents else ""
+  @name = Files.name(file)
+}
+
+pub view Importer() {
+  if @is_open {
+    <Dialog class="importer" aria-label="Paste a table" on.close={@is_open = false}><Form/></Dialog>
+  }
+}
+
+view Form() {
+  var keeps_filters = false
+
+  fn finish() -> Measurement? {
+    :usable(measurement) = @outcome else return none
+    @is_open = false
+    Measurement {
+      ..measurement,
+      name: if @name.is_blank() { "Pasted table" } else { @name.trim() },
+    }
+  }
+
+  fn use_as_target() {
+    table = finish() else return
+    session.change(it => it.target = Target { pasted: table })
+  }
+
+  <uploads.DropZone class="stack" on.files={read_file(value)}>
+    <h2>"Paste a table"</h2>
+    <p class="muted">
+      "Each line needs a frequency in Hz and then a loudness in dB, as from REW or a spreadsheet. You can also drop a file here. Nothing leaves this device."
+    </p>
+    <CodeField aria-label="Table" autofocus placeholder="63  78.5" value={edit @text}/>
+    <Summary/>
+    <label>"Name" <input placeholder="Pasted table" value={edit @name}/></label>
+    if not session.bank.filters.is_empty() {
+      <label>
+        <input type="checkbox" checked={edit @keeps_filters}/>
+        "Keep my filters for the new measurement"
+      </label>
+    }
+    <footer class="row">
+      <uploads.FileButton class="ghost" multiple={false} on.files={read_file(value)}>
+        "Open a file"
+      </uploads.FileButton>
+      <button class="ghost end" on.click={@is_open = false}>"Cancel"</button>
+      <button disabled={@outcome is :unusable(_)} on.click={use_as_target()}>
+        "Use as target"
+      </button>
+      <button
+        class="primary"
+        disabled={@outcome is :unusable(_)}
+        on.click={session.load(finish() else return, @keeps_filters)}
+      >
+        "Use as measurement"
+      </button>
+    </footer>
+  </uploads.DropZone>
+}
+
+view Summary() {
+  <div id="summary" role="status">
+    match @outcome {
+      :usable(measurement) => {
+        <Thumbnail measurement={measurement}/>
+        <p class="success">
+          "Read {@found.rows.size.with_noun("row", "rows")}, covering {wording.span(measurement.span)}."
+        </p>
+      }
+      :unusable(why) if not @text.is_blank() => <p class="danger">{why.message}</p>
+      :unusable(_) => if @is_file_unreadable { <p class="danger">"That file isn't plain text."</p> }
+    }
+    if @found.skipped.first() is some(line) {
+      <p class="warning">
+        "Skipped {@found.skipped.size.with_noun("line", "lines")} that couldn't be read, starting at line {line}."
+      </p>
+    }
+  </div>
+}
+
+view Thumbnail(measurement: Measurement) {
+  (low, high) = plot.extremes(measurement.levels, measurement.span)
+  small = Plot {
+    width: 560.0,
+    speaker: Lane { top: 0.0, bottom: 70.0, low: low - 3.0, high: high + 3.0 },
+  }
+
+  <svg viewBox="0 0 {small.width} {small.speaker.bottom}" role="img" aria-label="The table's shape">
+    <polyline points={small.line(small.speaker, measurement.levels, measurement.span)}/>
+  </svg>
+}

@@ -1,0 +1,85 @@
+import test_tabs { css, open_tab, role }
+import ../screen { figure, load, speaker_level }
+
+with test_tabs
+
+const boomy = "20 70\n40 70\n80 82\n160 70\n5120 70"
+
+// The boom is a triangle 12 dB high and 96 points wide, among 385 points. The sum of its squares is
+// 4609, so the error is the root of 4609 / 385.
+test "a pasted table is drawn and scored" {
+  tab = open_tab("/")
+  load(tab, boomy)
+  expect [40.0, 56.6, 80.0].map(hertz => speaker_level(tab, ".measured", hertz))
+    == [70.0, 76.0, 82.0]
+  expect speaker_level(tab, ".target", 80.0) == 70.0
+  expect tab.texts(css("#miss dd")) == ["+12.0 dB at 80 Hz"] and figure(tab, "error") == "3.46 dB"
+  tab.click("Add this filter")
+  expect tab.texts(css("#error small")) == ["RMS, from 3.46 dB unfiltered"]
+}
+
+test "the error is shaded on the side of the target that it's on" {
+  tab = open_tab("/")
+  load(tab, boomy + "\n10240 64")
+  expect (speaker_level(tab, ".too-loud", 80.0), speaker_level(tab, ".too-quiet", 80.0))
+    == (82.0, 70.0)
+  expect (speaker_level(tab, ".too-loud", 10240.0), speaker_level(tab, ".too-quiet", 10240.0))
+    == (70.0, 64.0)
+}
+
+test "the dialog says what's wrong with a table, and Cancel changes nothing" {
+  tab = open_tab("/")
+  tab.click("Paste a table")
+  tab.type("Table", "hello")
+  expect tab.has_text(css("#summary"), "No rows were found.")
+    and tab.is_disabled("Use as measurement")
+  tab.type("Table", "40 70\n5x 70\n80 70")
+  expect tab.texts(css("#summary p")) == [
+    "Read 2 rows, covering 40 Hz to 80 Hz.",
+    "Skipped 1 line that couldn't be read, starting at line 2.",
+  ]
+  tab.click("Cancel")
+  expect tab.is_disabled("Undo")
+}
+
+test "a table that's pasted on the page opens the dialog, and other text doesn't" {
+  tab = open_tab("/")
+  tab.paste(css("h1"), "1000")
+  expect tab.count(role(:dialog)) == 0
+  tab.paste(css("h1"), boomy)
+  expect tab.value("Table") == boomy
+}
+
+test "a new measurement keeps the filters only if asked to" {
+  tab = open_tab("/")
+  tab.click("Add a peak")
+  tab.paste(css("h1"), boomy)
+  tab.click("Keep my filters for the new measurement")
+  tab.click("Use as measurement")
+  expect figure(tab, "used") == "1 of 8"
+  load(tab, boomy)
+  expect figure(tab, "used") == "0 of 8"
+}
+
+test "a table can be the target" {
+  tab = open_tab("/")
+  load(tab, "20 70\n20k 70")
+  tab.paste(css("h1"), "20 6\n80 0\n20k 0")
+  tab.type("Name", "House curve")
+  tab.click("Use as target")
+  expect speaker_level(tab, ".target", 40.0) == 73.0
+    and speaker_level(tab, ".measured", 40.0) == 70.0
+  expect tab.is_visible("The target is built on “House curve”.")
+}
+
+test "a dropped file is read and named, unless it isn't text" {
+  tab = open_tab("/")
+  tab.add_file("left.mdat", "application/octet-stream", [0xac, 0xed, 0xff])
+  tab.add_file("left.txt", "text/plain", boomy.bytes)
+  tab.click("Paste a table")
+  tab.drop_files("Table", ["left.mdat"])
+  expect tab.is_visible("That file isn't plain text.")
+  tab.drop_files("Table", ["left.txt"])
+  tab.click("Use as measurement")
+  expect tab.texts(css(".graph h2")) == ["left.txt"] and figure(tab, "error") == "3.46 dB"
+}
