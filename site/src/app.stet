@@ -7,6 +7,7 @@ import ./panels/controls { EquipmentControls, LimitControls, TargetControls }
 import ./panels/figures { Figures }
 import ./panels/filter_list { FilterList }
 import ./panels/importer { Importer }
+import ./panels/settings { Settings }
 import ./toolbar { Toolbar }
 
 view Page() {
@@ -17,6 +18,7 @@ view Page() {
         <Figures/>
         <Graph/>
         <FilterList/>
+        <Settings/>
       </div>
       <div class="controls">
         <Advice/>

@@ -1,0 +1,35 @@
+import ./helpers { bank_of }
+
+const filters: List<Filter> = [
+  Filter { shape: :low_shelf, hertz: 57.5, gain: -12.0, q: 0.7 },
+  Filter { hertz: 300.0, gain: 9.0, q: 1.0, is_on: false },
+  Filter { hertz: 1000.0, gain: 0.5, q: 4.32 },
+  Filter { shape: :high_shelf, hertz: 16000.0, gain: -1.5, q: 0.7 },
+]
+
+test "Equalizer APO's format" {
+  expect write(bank_of(filters), :apo).lines() == [
+    "Preamp: -0.5 dB",
+    "Filter 1: ON LSC Fc 57.5 Hz Gain -12.0 dB Q 0.70",
+    "Filter 2: ON PK Fc 1000.0 Hz Gain 0.5 dB Q 4.32",
+    "Filter 3: ON HSC Fc 16000.0 Hz Gain -1.5 dB Q 0.70",
+  ]
+  expect write(bank_of([]), :apo) == "Preamp: 0.0 dB\n"
+}
+
+test "the plain list lines up" {
+  expect write(bank_of(filters), :plain).lines() == [
+    "Overall volume: -0.5 dB",
+    "1.   Low shelf      57.5 Hz  -12.0 dB  Q 0.70",
+    "2.   Peak         1000.0 Hz    0.5 dB  Q 4.32",
+    "3.   High shelf  16000.0 Hz   -1.5 dB  Q 0.70",
+  ]
+}
+
+test "the spreadsheet has the volume in its column for gains" {
+  expect write(bank_of(filters), :csv).lines()[..3] == [
+    "Filter,Shape,Frequency (Hz),Gain (dB),Q",
+    ",Overall volume,,-0.5,",
+    "1,Low shelf,57.5,-12.0,0.70",
+  ]
+}
