@@ -1,9 +1,11 @@
+import ../rules/grid { Point }
 import ../session
 import ./axes { FrequencyLabels }
 import ./filter_lane { FilterLane }
 import ./gestures
 import ./handles { Handles }
 import ./plot { Plot, height }
+import ./readout { Readout }
 import ./speaker_lane { SpeakerLane }
 
 var window_width = Window.size().0
@@ -20,6 +22,13 @@ live plot =
   Plot(F64((@window_width - 40).clamp(300, 900)), session.fit, session.project.measurement.span)
 
 pub view Graph() {
+  var pointed: Point? = none
+
+  fn follow(event: PointerEvent) {
+    @pointed = grid.point_at(@plot.position_at(event.x * @plot.width / event.width))
+    gestures.drag(@plot, event)
+  }
+
   <section class="panel graph" aria-label="Graph">
     <header>
       <h2>{session.project.measurement.name}</h2>
@@ -31,7 +40,8 @@ pub view Graph() {
       role="group"
       aria-label="Loudness by frequency"
       tabindex="-1"
-      on.pointermove={gestures.drag(@plot, event)}
+      on.pointermove={follow(event)}
+      on.pointerleave={@pointed = none}
       on.pointerup={gestures.release(event)}
       on.pointercancel={gestures.cancel()}
       on.dblclick={gestures.add_peak_at(@plot, event)}
@@ -39,6 +49,7 @@ pub view Graph() {
       <SpeakerLane plot={@plot}/>
       <FilterLane plot={@plot}/>
       <FrequencyLabels plot={@plot}/>
+      <Readout plot={@plot} pointed={@pointed}/>
       <Handles plot={@plot}/>
     </svg>
     <p class="hint">
