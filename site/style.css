@@ -39,3 +39,4 @@ main { display: grid; grid-template-columns: minmax(0, 1fr) 19rem; gap: 0.75rem;
 .panel h2 { margin: 0; font-size: 0.9rem; overflow-wrap: anywhere }
 .panel p { margin: 0 }
 .hint { font-size: 0.75rem; color: var(--muted-foreground) }
+.two-buttons { display: grid; grid-template-columns: 1fr 1fr; gap: 0.5rem }

@@ -7,6 +7,7 @@ import ./panels/controls { EquipmentControls, LimitControls, TargetControls }
 import ./panels/figures { Figures }
 import ./panels/filter_list { FilterList }
 import ./panels/importer { Importer }
+import ./panels/listen { Listen }
 import ./panels/settings { Settings }
 import ./toolbar { Toolbar }
 
@@ -25,6 +26,7 @@ view Page() {
         <LimitControls/>
         <TargetControls/>
         <EquipmentControls/>
+        <Listen/>
       </div>
     </main>
     <Importer/>

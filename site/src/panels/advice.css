@@ -4,4 +4,3 @@ h2 { display: flex; align-items: center; gap: 0.4rem; color: var(--suggested) }
 #advice.waiting { opacity: 0.4 }
 strong { font-size: 1.15rem }
 p { color: var(--muted-foreground); font-size: 0.8rem }
-.buttons { display: grid; grid-template-columns: 1fr 1fr; gap: 0.5rem }

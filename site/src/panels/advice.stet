@@ -20,7 +20,7 @@ pub view Advice() {
         }
       }
     </div>
-    <div class="buttons">
+    <div class="two-buttons">
       <button
         class="primary"
         disabled={session.suggestion is none}

@@ -3,7 +3,7 @@ import math { tau }
 import ./filter { Filter }
 import ./response { SampleRate }
 
-fn magnitude(terms: (F64, F64, F64), angle: F64) -> F64 {
+pub fn magnitude(terms: (F64, F64, F64), angle: F64) -> F64 {
   real = terms.0 + terms.1 * angle.cos() + terms.2 * (2.0 * angle).cos()
   real.hypot(terms.1 * angle.sin() + terms.2 * (2.0 * angle).sin())
 }

@@ -55,3 +55,24 @@ pub fn curve_of(filter: Filter, rate: SampleRate) -> Curve {
   response = Response(filter, rate)
   List.filled_by(point_count, point => response.at(rate.warp_point(point)))
 }
+
+// The six numbers by which a digital filter is run.
+pub data Coefficients { feedforward: List<F64>, feedback: List<F64> }
+
+pub fn Response.coefficients(self) -> Coefficients {
+  a = @amplitude
+  slope = a.sqrt() / @q
+  (top, bottom) = match @shape {
+    :peak => (@unwarp(1.0, a / @q, 1.0), @unwarp(1.0, 1.0 / (a * @q), 1.0))
+    :low_shelf => (@unwarp(a, a * slope, a * a), @unwarp(a, slope, 1.0))
+    :high_shelf => (@unwarp(a * a, a * slope, a), @unwarp(1.0, slope, a))
+  }
+
+  Coefficients { feedforward: top, feedback: bottom }
+}
+
+// The bilinear transform of an analog filter's quadratic.
+fn Response.unwarp(self, square: F64, linear: F64, constant: F64) -> List<F64> {
+  (middle, last) = (linear * @center, constant * @center * @center)
+  [square + middle + last, 2.0 * (last - square), square - middle + last]
+}

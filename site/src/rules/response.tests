@@ -22,3 +22,12 @@ test "a curve matches the cookbook's" (filter: Filter, rate: SampleRate, point: 
     expect grid.to_decibels(curve[at]).is_near(expected, 0.001)
   }
 }
+
+test "the coefficients give the cookbook's response" (filter: Filter, point: Point) {
+  hertz = grid.hertz_at(point)
+  angle = math.tau * hertz / 48000.0
+  Coefficients { feedforward: b, feedback: a } = Response(filter, :khz_48).coefficients()
+  ratio =
+    cookbook.magnitude((b[0], b[1], b[2]), angle) / cookbook.magnitude((a[0], a[1], a[2]), angle)
+  expect (20.0 * ratio.log10()).is_near(cookbook.decibels_at(filter, :khz_48, hertz), 0.001)
+}
