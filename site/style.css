@@ -21,6 +21,7 @@
 .top hgroup { flex: 1 1 14rem }
 .top h1 { font-size: 1.2rem; margin: 0 }
 .top p { margin: 0; font-size: 0.8rem }
+.top > .row { --gap: 0.5rem }
 
 main { display: grid; grid-template-columns: minmax(0, 1fr) 19rem; gap: 0.75rem; align-items: start }
 .work, .controls { display: grid; grid-template-columns: minmax(0, 1fr); gap: 0.75rem }
@@ -40,3 +41,19 @@ main { display: grid; grid-template-columns: minmax(0, 1fr) 19rem; gap: 0.75rem;
 .panel p { margin: 0 }
 .hint { font-size: 0.75rem; color: var(--muted-foreground) }
 .two-buttons { display: grid; grid-template-columns: 1fr 1fr; gap: 0.5rem }
+
+/* Without room for a column of controls, the suggestion goes right under the graph. */
+@media (width < 68rem) {
+  main { grid-template-columns: repeat(auto-fit, minmax(min(21rem, 100%), 1fr)); align-items: stretch }
+  .work, .controls { display: contents }
+  .work > *, .advice { grid-column: 1 / -1 }
+  .figures, .graph, .advice { order: -1 }
+  #settings { order: 1 }
+}
+
+@media (width < 44rem) {
+  .app { padding-inline: 0.5rem }
+  .top > .row { width: 100% }
+  .top > .row > :not(.icon) { flex: 1 }
+  .panel { padding-inline: 0.65rem }
+}

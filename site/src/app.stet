@@ -12,7 +12,12 @@ import ./panels/settings { Settings }
 import ./toolbar { Toolbar }
 
 view Page() {
-  <div class="app dark" on.keydown={toolbar.press(event)} on.keydown.escape={gestures.cancel()} on.paste={importer.offer(event)}>
+  <div
+    class="app dark"
+    on.keydown={toolbar.press(event)}
+    on.keydown.escape={gestures.cancel()}
+    on.paste={importer.offer(event)}
+  >
     <Toolbar/>
     <main>
       <div class="work">

@@ -12,3 +12,15 @@ test "the page opens on a booming example, with its two nulls marked" {
   first_dip = css("pattern + .narrow-dip")
   expect 0.0 < x_of(tab, 84.0) - number(tab, first_dip, "x") < number(tab, first_dip, "width")
 }
+
+test "the page fits a phone, a tablet and a small laptop" {
+  tab = open_tab("/")
+  tab.resize(each(340, 768, 1100), 800)
+  tab.click("Add this filter")
+  expect not tab.overflows_horizontally(css("html"))
+}
+
+test "random use never breaks the page" {
+  set_time_limit(180s)
+  open_tab("/").run_random_steps(60)
+}

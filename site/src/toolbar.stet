@@ -31,6 +31,7 @@ pub view Toolbar() {
         <Icon name={icons.redo_2}/>
       </button>
       <button on.click={importer.open()}><Icon name={icons.clipboard_paste}/>"Paste a table"</button>
+      <a class="button" href="#settings"><Icon name={icons.arrow_down_to_line}/>"Get settings"</a>
     </div>
   </header>
 }

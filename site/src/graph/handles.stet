@@ -10,10 +10,15 @@ import ./plot { Plot, filter_lane, left }
 const least_reach = 22.0
 
 pub view Handles(plot: Plot) {
-  if session.suggestion is some(next) { <Invitation plot={plot} filter={next.filter}/> }
+  if session.suggestion is some(next) and not session.bank.filters.any(it => is_covered(plot, next.filter, it)) { <Invitation plot={plot} filter={next.filter}/> }
   for index, filter in session.bank.filters key index {
     <Handle plot={plot} index={index} filter={filter}/>
   }
+}
+
+fn is_covered(plot: Plot, filter: Filter, other: Filter) -> Bool {
+  across = plot.x_of_hertz(F64(filter.hertz)) - plot.x_of_hertz(F64(other.hertz))
+  across.hypot(filter_lane.y(F64(filter.gain)) - filter_lane.y(F64(other.gain))) < least_reach
 }
 
 // A finger on a handle drags it, and one anywhere else on the graph still scrolls the page.
@@ -73,7 +78,7 @@ view Invitation(plot: Plot, filter: Filter) {
 
   <g
     class="invitation"
-    aria-hidden="true"
+    role="presentation"
     on.click={if event.click_count <= 1 { session.take_suggestion() }}
     on.dblclick={event.stop_propagation()}
   >

@@ -41,3 +41,10 @@ test "a stale suggestion can't be taken while a filter is moving" {
   wait(1s)
   expect tab.is_enabled("Add this filter") and tab.count(css(".invitation")) == 1
 }
+
+test "a suggestion's marker isn't drawn under a filter's dot" {
+  tab = open_tab("/")
+  tab.click("Add this filter")
+  tab.click("Filter 1 on")
+  expect tab.is_enabled("Add this filter") and tab.count(css(".invitation")) == 0
+}

@@ -47,7 +47,7 @@ pub view FilterList() {
         </button>
       </div>
     </header>
-    <data_table.Table table={@table} label="Filter settings" empty="There are no filters yet.">
+    <data_table.Table table={@table} label="Filter settings" cards={false} empty="There are no filters yet.">
       view row(index, row) {
         <data_table.TableRow
           table={@table}
@@ -112,6 +112,7 @@ view Cell(row: Row, field: Text) {
         value={filter.q}
         on.change={session.change_filter(index, it => it.q = value)}
       />
+      <span>"Q"</span>
     </span>
     "Width" => <span class="muted width">
       match filter.shape {

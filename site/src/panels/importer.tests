@@ -83,3 +83,15 @@ test "a dropped file is read and named, unless it isn't text" {
   tab.click("Use as measurement")
   expect tab.texts(css(".graph h2")) == ["left.txt"] and figure(tab, "error") == "3.46 dB"
 }
+
+test "a full export of 55,000 rows is read" {
+  set_time_limit(180s)
+  rows = List.filled_by(55_000, i => "{(F64(i) * 0.366).to_fixed(3)} {69 + i % 3}.000 -12.5")
+  tab = open_tab("/")
+  tab.add_file("full.txt", "text/plain", rows.join("\n").bytes)
+  tab.click("Paste a table")
+  tab.drop_files("Table", ["full.txt"])
+  expect tab.has_text(css("#summary"), "Read 55,000 rows")
+  tab.click("Use as measurement")
+  expect speaker_level(tab, ".measured", 5000.0) == 70.0
+}

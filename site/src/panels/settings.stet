@@ -27,7 +27,7 @@ pub view Settings() {
       view label(item) { {item.label} }
     </tabs.Tabs>
     <tabs.Panel id="formats">
-      <Code text={@text} title={@format.file_name} line_numbers={false}/>
+      <Code text={@text} title={@format.file_name} line_numbers={false} wrap={true}/>
     </tabs.Panel>
     if session.volume_cut > 0 {
       <p class="hint">"Set the overall volume first, or the boosts may distort loud music."</p>

@@ -36,7 +36,7 @@ fn line(number: Int, filter: Filter, format: Format) -> Text {
       "{hertz} Hz".pad_start(10),
       "{gain} dB".pad_start(8),
       "Q {q}",
-    ].join("  ")
+    ].join(" ")
     :apo => "Filter {number}: ON {apo_code(shape)} Fc {hertz} Hz Gain {gain} dB Q {q}"
     :csv => "{number},{shape.label},{hertz},{gain},{q}"
   }

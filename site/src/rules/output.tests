@@ -20,9 +20,9 @@ test "Equalizer APO's format" {
 test "the plain list lines up" {
   expect write(bank_of(filters), :plain).lines() == [
     "Overall volume: -0.5 dB",
-    "1.   Low shelf      57.5 Hz  -12.0 dB  Q 0.70",
-    "2.   Peak         1000.0 Hz    0.5 dB  Q 4.32",
-    "3.   High shelf  16000.0 Hz   -1.5 dB  Q 0.70",
+    "1.  Low shelf     57.5 Hz -12.0 dB Q 0.70",
+    "2.  Peak        1000.0 Hz   0.5 dB Q 4.32",
+    "3.  High shelf 16000.0 Hz  -1.5 dB Q 0.70",
   ]
 }
 
