@@ -4,6 +4,19 @@ import ../rules/suggest { Suggestion }
 import ../session
 import ../wording
 
+// A measurement with more narrow dips than this hasn't been smoothed, and leaves little room to
+// boost.
+const many_dips = 6
+
+live why_nothing_helps = if session.narrow_dips.size > many_dips
+    and session.project.smoothing == :off {
+  "Many narrow dips are in the way of any boost. Try smoothing the measurement."
+} else if not session.narrow_dips.is_empty() {
+  "The hatched dips are too narrow to boost, and nothing else was found that helps much."
+} else {
+  "No other filter was found that helps much within your limits."
+}
+
 pub view Advice() {
   <section class="panel advice" aria-label="Next filter">
     <h2><Icon name={icons.sparkles}/>"Next filter"</h2>
@@ -16,7 +29,7 @@ pub view Advice() {
         }
         :nothing_helps => {
           <strong>"Nothing more to suggest"</strong>
-          <p>"No other filter was found that helps enough within your limits."</p>
+          <p>{@why_nothing_helps}</p>
         }
       }
     </div>

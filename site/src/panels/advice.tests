@@ -1,5 +1,5 @@
 import test_tabs { css, open_tab, wait }
-import ../screen { figure, filter_level, settings }
+import ../screen { figure, filter_level, load, settings }
 
 with test_tabs
 
@@ -47,4 +47,12 @@ test "a suggestion's marker isn't drawn under a filter's dot" {
   tab.click("Add this filter")
   tab.click("Filter 1 on")
   expect tab.is_enabled("Add this filter") and tab.count(css(".invitation")) == 0
+}
+
+test "with nothing to suggest, the page says why" {
+  tab = open_tab("/")
+  (nulls, reason) = each((0, "No other filter"), (1, "too narrow to boost"), (7, "Try smoothing"))
+  rows = List.filled_by(nulls, i => "{97 << i} 70\n{100 << i} 60\n{103 << i} 70\n")
+  load(tab, "20 70\n{rows.join("")}20k 70")
+  expect tab.has_text(css("#advice"), reason) and tab.count(css(".narrow-dip")) == nulls
 }

@@ -2,7 +2,7 @@
 import ./filter {
   Filter, Gain, Shape, nearest_gain, nearest_hertz, nearest_q, q_for_octaves, shelf_q,
 }
-import ./grid { Curve, Span, points_per_octave }
+import ./grid { Curve, Level, Span, points_per_octave }
 import ./response { SampleRate, curve_of }
 
 pub data Search { residual: Curve, range: Span, rate: SampleRate }
@@ -12,7 +12,8 @@ data Guess { shape: Shape, position: F64, octaves: F64, decibels: F64 = 6.0 }
 
 data Trial { guess: Guess, merit: F64 }
 
-const starting_widths = [0.3, 0.8, 2.0]
+const near_enough = grid.one_decibel / 2
+const starting_widths = [0.13, 0.33, 0.8, 2.0]
 const trials_to_refine = 5
 const refining_rounds = 14
 
@@ -41,13 +42,10 @@ fn Guess.filter(self) -> Filter {
   }
 }
 
-// Starts from the worst point in each third of an octave.
 fn Search.starting_guesses(self) -> List<Guess> {
-  stride = points_per_octave / 3
   var guesses = List<Guess>()
-  for start in @range.first..=@range.last by stride {
-    stretch = Span { first: start, last: min(start + stride - 1, @range.last) }
-    position = F64(grid.farthest_from_zero(@residual, stretch))
+  for point in @trouble_spots() {
+    position = F64(point)
     for octaves in starting_widths { guesses.push(Guess { shape: :peak, position, octaves }) }
     for shape in [Shape.low_shelf, Shape.high_shelf] {
       guesses.push(Guess { shape, position, octaves: 2.0 })
@@ -55,6 +53,26 @@ fn Search.starting_guesses(self) -> List<Guess> {
   }
 
   guesses
+}
+
+// The highest and the lowest point in each third of an octave, unless they're near the target.
+fn Search.trouble_spots(self) -> List<Int> {
+  points = List.filled_by(@range.size(), i => @range.first + i)
+  var spots = List<Int>()
+  for stretch in points.chunks(points_per_octave / 3) {
+    levels = stretch.map(point => @residual[point]).sorted()
+    (lowest, highest) = (levels[0], levels[levels.size - 1])
+    if lowest < -near_enough { spots.push(@middle_point_at(lowest, stretch)) }
+    if highest > near_enough { spots.push(@middle_point_at(highest, stretch)) }
+  }
+
+  spots
+}
+
+// A table in whole decibels gives its peaks flat tops.
+fn Search.middle_point_at(self, level: Level, stretch: [Int]) -> Int {
+  tied = stretch.filter(point => @residual[point] == level)
+  tied[tied.size / 2]
 }
 
 // A curve is nearly proportional to its gain, so least squares gives the gain directly. If that

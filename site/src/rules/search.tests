@@ -29,3 +29,13 @@ test "a low shelf may cut, and never boosts" {
 test "a flat residual needs nothing" {
   expect best_against(Filter { hertz: 100.0, gain: 0.0, q: 1.0 }) is none
 }
+
+test "a sharp peak between two nulls is found" {
+  var residual = grid.flat
+  for point in 190..=210 {
+    residual[point] = if (point - 200).abs() <= 3 { 8000 } else { -8000 }
+  }
+
+  found = Search { residual, range: everywhere, rate: :khz_48 }.proposals((it, _) => it.gain < 0.0)
+  expect found.first()?.center() == 200
+}
