@@ -83,6 +83,7 @@ pub fn press(index: Int, event: KeyEvent) {
     "ArrowLeft" => nudge(index, it => it.shift(-0.02 * steps))
     "PageUp" => nudge(index, it => it.sharpen(1.1))
     "PageDown" => nudge(index, it => it.sharpen(1.0 / 1.1))
+    "Enter" | " " => session.switch_filter(index, not session.bank.filters[index].is_on)
     "Delete" | "Backspace" => {
       // Otherwise the focus would stay on this dot, which is about to be the next filter's.
       Window.focus("graph")

@@ -1,5 +1,7 @@
 import test_tabs { BrowserTab, css, open_tab, wait }
-import ../screen { figure, filter_level, point_at, settings, speaker_level, x_of, y_of_gain }
+import ../screen {
+  add_peak, figure, filter_level, point_at, settings, speaker_level, x_of, y_of_gain,
+}
 
 with test_tabs
 
@@ -109,4 +111,29 @@ test "a double click can't overfill the list" {
   tab.double_click(css("#graph"))
   expect figure(tab, "used") == "8 of 8"
   expect tab.is_visible("Your equipment allows 8 filters. Delete one to make room.")
+}
+
+test "a dot can be picked from under its neighbor's grip, and Enter switches it off" {
+  tab = tab_with_a_peak()
+  add_peak(tab, "1414", "0", "1.41")
+  point_at(tab, 1000.0, 0.0)
+  tab.pointer_down()
+  tab.pointer_up()
+  tab.press("enter")
+  expect not tab.is_checked("Filter 1 on") and tab.is_checked("Filter 2 on")
+}
+
+test "a double click on the suggestion's marker adds just that filter" {
+  tab = open_tab("/")
+  tab.double_click(css(".invitation .plus"))
+  expect figure(tab, "used") == "1 of 8"
+}
+
+test "a setting that's still being typed is kept when a drag begins" {
+  tab = tab_with_a_peak()
+  tab.type("Filter 1 Q", "5")
+  begin_drag(tab)
+  tab.pointer_up()
+  tab.reload()
+  expect settings(tab, 1) == "160.0 6.0 5.00"
 }

@@ -9,11 +9,21 @@ import ./plot { Plot, filter_lane, left }
 // The side grips of even the sharpest peak stay this far out, where they clear its dot.
 const least_reach = 22.0
 
+// A finger on a handle drags it, and one anywhere else on the graph still scrolls the page. The
+// grips are drawn first, so that they never cover a neighbor's dot.
 pub view Handles(plot: Plot) {
-  if session.suggestion is some(next) and not session.bank.filters.any(it => is_covered(plot, next.filter, it)) { <Invitation plot={plot} filter={next.filter}/> }
-  for index, filter in session.bank.filters key index {
-    <Handle plot={plot} index={index} filter={filter}/>
+  if session.suggestion is some(next) {
+    is_hidden = session.bank.filters.any(it => is_covered(plot, next.filter, it))
+    if not is_hidden { <Invitation plot={plot} filter={next.filter}/> }
   }
+  <g on.touchstart.prevent={} on.dblclick={event.stop_propagation()}>
+    if session.selected is some(index) and session.selected_filter is some(filter) {
+      <SideGrips plot={plot} index={index} filter={filter}/>
+    }
+    for index, filter in session.bank.filters key index {
+      <Dot plot={plot} index={index} filter={filter}/>
+    }
+  </g>
 }
 
 fn is_covered(plot: Plot, filter: Filter, other: Filter) -> Bool {
@@ -21,41 +31,39 @@ fn is_covered(plot: Plot, filter: Filter, other: Filter) -> Bool {
   across.hypot(filter_lane.y(F64(filter.gain)) - filter_lane.y(F64(other.gain))) < least_reach
 }
 
-// A finger on a handle drags it, and one anywhere else on the graph still scrolls the page.
-view Handle(plot: Plot, index: Int, filter: Filter) {
+view Dot(plot: Plot, index: Int, filter: Filter) {
   live x = plot.x_of_hertz(F64(filter.hertz))
   live y = filter_lane.y(F64(filter.gain))
-  live reach = max(least_reach, filter.octaves() * plot.octave_width() / 2.0)
 
   <g
-    style.--hue={hue(filter)}
+    class="handle"
     class.off={not filter.is_on}
-    on.touchstart.prevent={}
-    on.dblclick={event.stop_propagation()}
+    style.--hue={hue(filter)}
+    role="button"
+    tabindex="0"
+    aria-label="Filter {index + 1}"
+    aria-pressed={filter.is_on}
+    aria-description="{wording.effect(filter)}. The arrow keys move it."
+    on.focus={session.select(index)}
+    on.keydown={gestures.press(index, event)}
     on.wheel={gestures.turn_wheel(index, event)}
+    on.pointerdown={gestures.grab(index, :center, event)}
+    on.pointermove={}
   >
-    if session.selected == index {
-      low = max(@x - @reach, left - least_reach)
-      high = min(@x + @reach, plot.width)
-      <line class="arm" x1={low} x2={high} y1={@y} y2={@y}/>
-      <SideGrip index={index} grip={:low_side} x={low} y={@y}/>
-      <SideGrip index={index} grip={:high_side} x={high} y={@y}/>
-    }
-    <g
-      class="handle"
-      role="button"
-      tabindex="0"
-      aria-label="Filter {index + 1}"
-      aria-description="{wording.effect(filter)}. The arrow keys move it."
-      on.focus={session.select(index)}
-      on.keydown={gestures.press(index, event)}
-      on.pointerdown={gestures.grab(index, :center, event)}
-      on.pointermove={}
-    >
-      <circle class="touch-area" cx={@x} cy={@y} r="16"/>
-      <circle class="dot" cx={@x} cy={@y} r="10"/>
-      <text x={@x} y={@y}>"{index + 1}"</text>
-    </g>
+    <circle class="touch-area" cx={@x} cy={@y} r="16"/>
+    <circle class="dot" cx={@x} cy={@y} r="10"/>
+    <text x={@x} y={@y}>"{index + 1}"</text>
+  </g>
+}
+
+view SideGrips(plot: Plot, index: Int, filter: Filter) {
+  (x, y) = (plot.x_of_hertz(F64(filter.hertz)), filter_lane.y(F64(filter.gain)))
+  reach = max(least_reach, filter.octaves() * plot.octave_width() / 2.0)
+  (low, high) = (max(x - reach, left - least_reach), min(x + reach, plot.width))
+  <g style.--hue={hue(filter)}>
+    <line class="arm" x1={low} x2={high} y1={y} y2={y}/>
+    <SideGrip index={index} grip={:low_side} x={low} y={y}/>
+    <SideGrip index={index} grip={:high_side} x={high} y={y}/>
   </g>
 }
 
