@@ -71,7 +71,8 @@ fn connect() {
   start.disconnect()
   if @chain_end is some(node) { node.disconnect() }
 
-  var last: AudioNode = GainNode(context(), gain: 10.0.pow(-grid.to_decibels(session.volume_cut) / 20.0))
+  var last: AudioNode =
+    GainNode(context(), gain: 10.0.pow(-grid.to_decibels(session.volume_cut) / 20.0))
   start.connect(last)
   if @is_filtered {
     for response in active_responses(session.bank.filters, rate) {

@@ -155,7 +155,9 @@ pub fn load(measurement: Measurement, keeps_filters: Bool) {
 pub fn set_capacity(capacity: Capacity) {
   change(it => _ = it.bank.resize(capacity))
   surplus = @bank.filters.size - capacity
-  if surplus > 0 { toasts.show("To allow only {capacity}, first delete {surplus.with_noun("filter", "filters")}.") }
+  if surplus > 0 {
+    toasts.show("To allow only {capacity}, first delete {surplus.with_noun("filter", "filters")}.")
+  }
 }
 
 pub fn take_suggestion() {

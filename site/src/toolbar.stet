@@ -24,13 +24,27 @@ pub view Toolbar() {
       <p>"Paste a measurement, drag filters until it meets the target, and copy the settings."</p>
     </hgroup>
     <div class="row">
-      <button class="icon ghost" aria-label="Undo" data-tip="Undo" disabled={not session.history.can_undo()} on.click={session.travel(:back)}>
+      <button
+        class="icon ghost"
+        aria-label="Undo"
+        data-tip="Undo"
+        disabled={not session.history.can_undo()}
+        on.click={session.travel(:back)}
+      >
         <Icon name={icons.undo_2}/>
       </button>
-      <button class="icon ghost" aria-label="Redo" data-tip="Redo" disabled={not session.history.can_redo()} on.click={session.travel(:forward)}>
+      <button
+        class="icon ghost"
+        aria-label="Redo"
+        data-tip="Redo"
+        disabled={not session.history.can_redo()}
+        on.click={session.travel(:forward)}
+      >
         <Icon name={icons.redo_2}/>
       </button>
-      <button on.click={importer.open()}><Icon name={icons.clipboard_paste}/>"Paste a table"</button>
+      <button on.click={importer.open()}>
+        <Icon name={icons.clipboard_paste}/>"Paste a table"
+      </button>
       <a class="button" href="#settings"><Icon name={icons.arrow_down_to_line}/>"Get settings"</a>
     </div>
   </header>

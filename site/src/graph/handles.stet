@@ -60,6 +60,7 @@ view SideGrips(plot: Plot, index: Int, filter: Filter) {
   (x, y) = (plot.x_of_hertz(F64(filter.hertz)), filter_lane.y(F64(filter.gain)))
   reach = max(least_reach, filter.octaves() * plot.octave_width() / 2.0)
   (low, high) = (max(x - reach, left - least_reach), min(x + reach, plot.width))
+
   <g style.--hue={hue(filter)}>
     <line class="arm" x1={low} x2={high} y1={y} y2={y}/>
     <SideGrip index={index} grip={:low_side} x={low} y={y}/>

@@ -93,7 +93,9 @@ pub view TargetControls() {
         }
       </div>
     </header>
-    if @target.pasted is some(table) { <p class="hint">"The target is built on “{table.name}”."</p> }
+    if @target.pasted is some(table) {
+      <p class="hint">"The target is built on “{table.name}”."</p>
+    }
     <Slider
       label="Bass lift"
       low={0.0}

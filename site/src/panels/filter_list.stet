@@ -47,7 +47,12 @@ pub view FilterList() {
         </button>
       </div>
     </header>
-    <data_table.Table table={@table} label="Filter settings" cards={false} empty="There are no filters yet.">
+    <data_table.Table
+      table={@table}
+      label="Filter settings"
+      cards={false}
+      empty="There are no filters yet."
+    >
       view row(index, row) {
         <data_table.TableRow
           table={@table}

@@ -1,7 +1,7 @@
 // The dialog that takes a table, and shows what was read from it before anything is replaced.
 import uploads
 import extra/code_view { CodeField }
-import widgets/dialog { Dialog }
+import widgets/dialog { AlertDialog }
 import ../graph/plot { Lane, Plot }
 import ../rules/measurement { Measurement, Unusable }
 import ../rules/readings { Readings }
@@ -40,9 +40,12 @@ action read_file(files: List<File>) {
   @name = Files.name(file)
 }
 
+// A stray click outside doesn't close it, since the table may have been typed by hand.
 pub view Importer() {
   if @is_open {
-    <Dialog class="importer" aria-label="Paste a table" on.close={@is_open = false}><Form/></Dialog>
+    <AlertDialog class="importer" aria-label="Paste a table" on.close={@is_open = false}>
+      <Form/>
+    </AlertDialog>
   }
 }
 

@@ -1,4 +1,4 @@
-import test_tabs { css, open_tab, role }
+import test_tabs { css, open_tab }
 import ../screen { figure, load, speaker_level }
 
 with test_tabs
@@ -45,9 +45,9 @@ test "the dialog says what's wrong with a table, and Cancel changes nothing" {
 test "a table that's pasted on the page opens the dialog, and other text doesn't" {
   tab = open_tab("/")
   tab.paste(css("h1"), "1000")
-  expect tab.count(role(:dialog)) == 0
+  expect tab.count(css("dialog")) == 0
   tab.paste(css("h1"), boomy)
-  expect tab.value("Table") == boomy
+  expect tab.count(css("dialog")) == 1 and tab.value("Table") == boomy
 }
 
 test "a new measurement keeps the filters only if asked to" {

@@ -17,9 +17,9 @@ pub data Target {
 }
 
 pub table Preset | label: Str | bass: BassLift | tilt: Tilt {
-  flat | "Flat" | 0.0 | 0.0
-  warm | "Warm" | 3.0 | -0.4
-  bassy | "Bassy" | 6.0 | -0.6
+  flat           | "Flat"     | 0.0            | 0.0
+  warm           | "Warm"     | 3.0            | -0.4
+  bassy          | "Bassy"    | 6.0            | -0.6
 }
 
 pub fn Preset.target(self) -> Target { Target { bass: @bass, tilt: @tilt } }
