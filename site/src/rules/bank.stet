@@ -42,6 +42,8 @@ pub fn Bank.set(edit self, index: Int, filter: Filter) {
 pub fn Bank.switch(edit self, index: Int, is_on: Bool) {
   require 0 <= index < @filters.size
 
+  claim @filters[index] == Filter { ..(old @filters)[index], is_on }
+
   @filters[index].is_on = is_on
 }
 
@@ -72,6 +74,11 @@ pub fn Bank.set_rate(edit self, rate: SampleRate) { @rate = rate }
 pub fn Bank.curve(self) -> Curve { combine(@filters, @rate) }
 
 pub fn combine(filters: [Filter], rate: SampleRate) -> Curve {
+  claim every point in 0..point_count {
+    result[point]
+      == filters.filter(it => it.is_on).sum(it => Response(it, rate).at(rate.warp_point(point)))
+  }
+
   active = active_responses(filters, rate)
   List.filled_by(point_count, point => total_at(active, rate.warp_point(point)))
 }
@@ -88,6 +95,7 @@ pub proof fn switching_off_is_deleting(bank: Bank, index: Int) {
   claim switched_off(bank, index).curve() == deleted(bank, index).curve()
 }
 
+// A claim can't edit a bank, so these two return a changed copy.
 fn switched_off(take bank: Bank, index: Int) -> Bank {
   require 0 <= index < bank.filters.size
 

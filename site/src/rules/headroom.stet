@@ -16,6 +16,7 @@ const steps_across_a_crest = 64
 pub fn volume_cut(bank: Bank) -> Level {
   claim every level in bank.curve() { level - result <= 0 }
   claim result >= 0 and result % volume_step == 0
+  claim highest_boost(bank) <= result < highest_boost(bank) + volume_step
 
   highest_boost(bank).ceil_div(volume_step) * volume_step
 }
