@@ -1,5 +1,5 @@
 import test_tabs { css, open_tab, wait }
-import ../screen { add_peak, enter, figure, filter_level, speaker_level }
+import ../screen { add_peak, enter, figure, filter_level, load, speaker_level }
 
 with test_tabs
 
@@ -76,4 +76,21 @@ test "the sample rate changes the shape of a high peak" {
   expect filter_level(tab, ".combined", 10240.0) == 1.6
   tab.type("Sample rate", "96 kHz")
   expect filter_level(tab, ".combined", 10240.0) == 3.3
+}
+
+// The boom falls by 0.25 dB a point on each side, so its top 17 points average 1.06 dB under its
+// peak.
+test "smoothing rounds off the measurement that's drawn and scored" {
+  tab = open_tab("/")
+  load(tab, "20 70\n40 70\n80 82\n160 70\n20k 70")
+  tab.type("Smoothing", "1/3 octave")
+  expect speaker_level(tab, ".measured", 80.0) == 80.9 and figure(tab, "miss") == "+10.9 dB"
+}
+
+test "a dip of 0.4 octaves is hatched and left alone once half an octave is chosen" {
+  tab = open_tab("/")
+  load(tab, "20 70\n758 70\n1000 65\n1320 70\n20k 70")
+  expect tab.count(css(".narrow-dip")) == 0 and tab.has_text(css("#advice strong"), "Boost")
+  tab.type("Narrowest dip to boost", "1/2 octave")
+  expect tab.count(css(".narrow-dip")) == 1 and tab.is_disabled("Add this filter")
 }

@@ -1,5 +1,7 @@
 import test_tabs { css, open_tab }
-import ../screen { add_peak, enter, figure, filter_level, settings, speaker_level }
+import ../screen {
+  add_peak, enter, figure, filter_level, load, number, settings, speaker_level, y_of_gain,
+}
 
 with test_tabs
 
@@ -63,4 +65,14 @@ test "a double click on Delete takes one filter, and Delete all takes the rest" 
   expect figure(tab, "used") == "7 of 8" and tab.is_enabled("Add a peak")
   tab.click("Delete all")
   expect figure(tab, "used") == "0 of 8"
+}
+
+test "a filter's own curve, the headroom's line and the worst miss are each its own number" {
+  tab = open_tab("/")
+  load(tab, "20 70\n20k 70")
+  add_peak(tab, "640", "-2", "2")
+  add_peak(tab, "640", "7", "2")
+  expect filter_level(tab, ".own-curve.selected", 640.0) == 7.0
+  expect number(tab, css(".headroom line"), "y1") == y_of_gain(tab, 5.0)
+  expect tab.texts(css("#miss dd")) == ["+5.0 dB at 640 Hz"]
 }
