@@ -3,7 +3,7 @@ import ./bank { Bank }
 import ./dips { is_narrow_dip, is_wide_dip, narrow_dip_at }
 import ./filter { Filter }
 import ./fit { Fit }
-import ./grid { Curve, Level, point_count, points_per_octave }
+import ./grid { Curve, Level, Point, point_count, points_per_octave }
 import ./headroom { volume_cut }
 import ./search { Search }
 
@@ -19,6 +19,11 @@ const max_spill: Level = 100
 // A filter that takes less than this many decibels off the error isn't worth its place.
 const least_improvement = 0.02
 
+// A narrow dip counts whether it was measured, or is left by the filters so far.
+spec fn is_protected(fit: Fit, curve: Curve, point: Point, width: Int) -> Bool {
+  is_narrow_dip(fit.excess(), point, width) or is_narrow_dip(fit.residual(curve), point, width)
+}
+
 pub fn suggest(fit: Fit, bank: Bank, limits: Limits) -> Suggestion? {
   spec before = bank.curve()
 
@@ -32,11 +37,10 @@ pub fn suggest(fit: Fit, bank: Bank, limits: Limits) -> Suggestion? {
   // It reduces the measured error.
   claim if result is some(next) { fit.error(next.bank.curve()) < fit.error(before) }
 
-  // It doesn't lift a narrow dip, whether that was measured or is left by the filters so far.
+  // It doesn't lift a narrow dip.
   claim if result is some(next) {
     every point in 0..point_count {
-      if is_narrow_dip(fit.excess(), point, limits.dip_width)
-          or is_narrow_dip(fit.residual(before), point, limits.dip_width) {
+      if is_protected(fit, before, point, limits.dip_width) {
         next.bank.curve()[point] - before[point] <= max_spill
       }
     }
@@ -78,6 +82,10 @@ fn is_improvement(fit: Fit, before: Curve, after: Curve) -> Bool {
 data Room { residual: Curve, ceiling: Curve, dip_width: Int }
 
 fn room_for(fit: Fit, curve: Curve, limits: Limits) -> Room {
+  claim every point in 0..point_count {
+    if is_protected(fit, curve, point, limits.dip_width) { result.ceiling[point] <= max_spill }
+  }
+
   (excess, residual, dip_width) = (fit.excess(), fit.residual(curve), limits.dip_width)
   ceiling = List.filled_by(point_count, point => {
     unused_boost = max(0, limits.max_boost - curve[point])
@@ -90,6 +98,10 @@ fn room_for(fit: Fit, curve: Curve, limits: Limits) -> Room {
 }
 
 fn Room.allows(self, filter: Filter, lift: Curve) -> Bool {
+  claim if result {
+    every point in 0..point_count { lift[point] <= @ceiling[point] }
+  }
+
   for point in 0..point_count {
     if lift[point] > @ceiling[point] { return false }
   }
