@@ -31,6 +31,16 @@ pub fn filter_level(tab: BrowserTab, line: Str, hertz: F64) -> F64 {
   drawn_level(tab, ".filter-lane", 0, line, hertz)
 }
 
+pub fn is_hatched(tab: BrowserTab, hertz: F64) -> Bool {
+  x = x_of(tab, hertz)
+  for index in 1..=tab.count(css(".narrow-dip")) {
+    strip = css(".narrow-dip:nth-of-type({index})")
+    if 0.0 < x - number(tab, strip, "x") < number(tab, strip, "width") { return true }
+  }
+
+  false
+}
+
 // One of the figures above the graph, such as "cut".
 pub fn figure(tab: BrowserTab, id: Str) -> Text { tab.texts(css("#{id} strong")).join("") }
 

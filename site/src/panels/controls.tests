@@ -1,5 +1,6 @@
 import test_tabs { css, open_tab, wait }
-import ../screen { add_peak, enter, figure, filter_level, load, speaker_level }
+import ../rules/helpers { five_nulls, null_frequencies, treble_dip, valley }
+import ../screen { add_peak, enter, figure, filter_level, is_hatched, load, speaker_level }
 
 with test_tabs
 
@@ -93,4 +94,38 @@ test "a dip of 0.4 octaves is hatched and left alone once half an octave is chos
   expect tab.count(css(".narrow-dip")) == 0 and tab.has_text(css("#advice strong"), "Boost")
   tab.type("Narrowest dip to boost", "1/2 octave")
   expect tab.count(css(".narrow-dip")) == 1 and tab.is_disabled("Add this filter")
+}
+
+test "five nulls stay hatched and unboosted, while the error follows the smoothing" {
+  tab = open_tab("/")
+  load(tab, five_nulls)
+  expect figure(tab, "error") == "2.07 dB"
+  for smoothing in ["None", "1/12 octave", "1/3 octave", "1/6 octave"] {
+    tab.type("Smoothing", smoothing)
+    for hertz in null_frequencies { expect is_hatched(tab, hertz) }
+    expect tab.is_visible("Nothing more to suggest")
+  }
+
+  expect figure(tab, "error") == "1.45 dB"
+}
+
+test "under any smoothing, a valley is hatched if it has a null, and boosted if it has none" {
+  tab = open_tab("/")
+  has_null = each(true, false)
+  load(tab, if has_null { valley + "200 55" } else { valley })
+  for smoothing in ["None", "1/12 octave", "1/6 octave", "1/3 octave"] {
+    tab.type("Smoothing", smoothing)
+    expect tab.count(css(".narrow-dip")) == (if has_null { 1 } else { 0 })
+    expect is_hatched(tab, 200.0) == has_null
+    expect tab.has_text(css("#advice strong"), "Boost") != has_null
+  }
+}
+
+test "adding all that help under smoothing fills a wide dip, and spares the nulls" {
+  tab = open_tab("/")
+  load(tab, five_nulls + treble_dip)
+  tab.type("Smoothing", "1/6 octave")
+  tab.click("Add all that help")
+  expect 4.0 <= filter_level(tab, ".combined", 4000.0) <= 6.0
+  for hertz in null_frequencies { expect filter_level(tab, ".combined", hertz) <= 0.1 }
 }

@@ -11,3 +11,19 @@ pub fn bank_of(filters: [Filter]) -> Bank {
 }
 
 pub fn measure(text: Str) -> Measurement { Measurement("Test", readings.parse(text).rows) }
+
+// Five nulls, each 15 dB deep and about a tenth of an octave across.
+pub const five_nulls: Text = rows_of([
+  "20 75 / 154 75 / 160 60 / 166 75 / 173 75 / 180 60 / 187 75 / 193 75 / 200 60 / 208 75",
+  "216 75 / 224 60 / 233 75 / 241 75 / 250 60 / 260 75 / 20000 75",
+])
+
+pub const null_frequencies = [160.0, 180.0, 200.0, 224.0, 250.0]
+
+// These rows add a wide dip at 4 kHz to a table that's at 75 dB there.
+pub const treble_dip: Text = rows_of(["2000 75 / 4000 70 / 8000 75"])
+
+pub const valley: Text =
+  rows_of(["20 75 / 80 75 / 125 70 / 194 70 / 206 70 / 315 70 / 500 75 / 20000 75"])
+
+fn rows_of(lines: [Str]) -> Text { lines.join("\n").replace(" / ", "\n") + "\n" }
