@@ -3,7 +3,6 @@ import storage
 import extra/undo
 import widgets/toasts
 import ./rules/bank { Capacity }
-import ./rules/dips
 import ./rules/filter { Filter }
 import ./rules/headroom
 import ./rules/measurement { Measurement }
@@ -34,7 +33,7 @@ pub live fit = @project.fit()
 pub live bank = @project.bank
 pub live correction = @bank.curve()
 pub live volume_cut = headroom.volume_cut(@bank)
-pub live narrow_dips = dips.narrow_dips(@fit.excess(), @project.limits().dip_width)
+pub live narrow_dips = @project.narrow_dips()
 
 // The search is too slow to run on every frame, so it waits until an adjustment has settled.
 pub live advice = @settled.advice()

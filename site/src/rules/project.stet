@@ -1,9 +1,10 @@
 // Everything that the owner has entered.
 import json { Json }
 import ./bank { Bank }
+import ./dips { is_narrow_dip }
 import ./filter { Tenths }
 import ./fit { Fit }
-import ./grid { Span }
+import ./grid { Point, Span, point_count }
 import ./measurement { Measurement, Smoothing }
 import ./sample
 import ./suggest { Limits, Suggestion, suggest }
@@ -77,9 +78,33 @@ pub fn Project.limits(self) -> Limits {
   }
 }
 
+// Whether the table itself has a narrow dip here. This is what the owner means by one, so the
+// smoothing has no part in it.
+spec fn Project.has_narrow_dip_at(self, point: Point) -> Bool {
+  excess = grid.subtracted(@measurement.levels, @target.curve_for(@measurement))
+  is_narrow_dip(excess, point, @dip_width.points)
+}
+
+// The dips that are hatched on the graph.
+pub fn Project.narrow_dips(self) -> List<Span> {
+  dips.narrow_dips(@fit().excess(), @limits().dip_width)
+}
+
 pub type Advice = add(Suggestion) | no_room | nothing_helps
 
 pub fn Project.advice(self) -> Advice {
+  // It lifts no narrow dip of the table by more than 0.1 dB.
+  claim if result is :add(next) {
+    every point in 0..point_count {
+      if @has_narrow_dip_at(point) { next.bank.curve()[point] - @bank.curve()[point] <= 100 }
+    }
+  }
+
+  // It reduces the error that the page shows, which does follow the smoothing.
+  claim if result is :add(next) {
+    @fit().error(next.bank.curve()) < @fit().error(@bank.curve())
+  }
+
   if @bank.is_full() { return :no_room }
   next = suggest(@fit(), @bank, @limits()) else return :nothing_helps
   :add(next)

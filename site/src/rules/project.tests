@@ -1,4 +1,5 @@
 import ./helpers { five_nulls, measure, null_frequencies, treble_dip, valley }
+import ./target { Preset }
 
 test "the error is scored only where there's a measurement" {
   var project = Project { ..Project(), measurement: measure("20 70\n320 70") }
@@ -63,4 +64,78 @@ test "under smoothing, the chosen width still decides whether a dip is filled" {
   project = opened_on("20 75\n160 75\n200 67\n250 75\n20000 75", :twelfth)
   expect project.advice() is :nothing_helps
   expect 5.0 <= lifts(Project { ..project, dip_width: :twelfth }, [200.0])[0] <= 6.0
+}
+
+// A row of notches in a broad valley, which is what smoothing blends together. Each field is scaled
+// to a size that a room might give it.
+data Comb { start: u8, count: u8, width: u8, gap: u8, depth: u8, valley_depth: u8 }
+
+fn Comb.measurement(self) -> Measurement {
+  var combed = measure("20 75\n20k 75")
+  (start, width, gap) = (80 + Int(@start), 1 + Int(@width) % 8, 1 + Int(@gap) % 6)
+  for point in start - 72..start + 72 {
+    combed.levels[point] -= (72 - (point - start).abs()) * (Int(@valley_depth) % 8) * 15
+  }
+
+  for notch in 0..=Int(@count) % 6 {
+    first = start + notch * (width + gap)
+    for point in first..first + width { combed.levels[point] -= 3000 + 80 * Int(@depth) }
+  }
+
+  combed
+}
+
+// Each curve on which dips are judged, with the most points that a narrow one has there.
+fn judged_curves(project: Project) -> List<(grid.Curve, Int)> {
+  [
+    (Project { ..project, smoothing: :off }.fit().excess(), project.dip_width.points),
+    (project.fit().excess(), project.dip_width.points + 2 * project.smoothing.reach),
+  ]
+}
+
+fn combed_project(comb: Comb, dip_width: DipWidth, preset: Preset) -> Project {
+  Project { ..Project(), measurement: comb.measurement(), target: preset.target(), dip_width }
+}
+
+test "each suggestion lowers the shown error, and spares narrow dips, smoothed or not" (
+  comb: Comb,
+  width: DipWidth,
+  preset: Preset,
+) {
+  var project = Project {
+    ..combed_project(comb, width, preset),
+    smoothing: each(Smoothing.all),
+    bank: Bank(3),
+  }
+
+  var all_at_once = copy project
+  while project.advice() is :add(next) {
+    (before, after) = (project.bank.curve(), next.bank.curve())
+    expect project.fit().rms(after).round_to(2) < project.fit().rms(before).round_to(2)
+    for (excess, points) in judged_curves(project) {
+      for point in 0..point_count {
+        if dips.narrow_dip_at(excess, point, points) is not none {
+          expect after[point] - before[point] <= 100
+        }
+      }
+    }
+
+    project.bank = next.bank
+  }
+
+  all_at_once.take_all_suggestions()
+  expect all_at_once.bank == project.bank
+}
+
+test "a point is hatched once if it's in a narrow dip, smoothed or not, and otherwise never" (
+  comb: Comb,
+  width: DipWidth,
+  preset: Preset,
+) {
+  project = Project { ..combed_project(comb, width, preset), smoothing: each(Smoothing.all) }
+  narrow = judged_curves(project).flat_map(((excess, points)) => dips.narrow_dips(excess, points))
+  hatched = project.narrow_dips()
+  for point in 0..point_count {
+    expect hatched.count(it => it.has(point)) == min(1, narrow.count(it => it.has(point)))
+  }
 }
