@@ -44,10 +44,12 @@ and not a panic.
   before it's offered. It's proved that whatever passes adds one filter and lowers the error, and
   doesn't take the volume cut past your most boost, or further past it.
 - **Suggestions never boost a dip narrower than the chosen width.** That's checked on every
-  suggestion too. It's proved that a boost is centered in a dip that's wide enough, and that no
-  suggestion lifts the bottom of a narrow dip by more than 0.1 dB. It can't be zero, since a filter's
-  skirts reach every frequency. That covers the measured dips, which are hatched on the graph, and
-  those that earlier filters leave.
+  suggestion too. It's proved that, whatever the smoothing, no suggestion lifts the bottom of a narrow
+  dip of your table by more than 0.1 dB. It can't be zero, since a filter's skirts reach every
+  frequency. The same is proved of the smoothed curve's narrow dips, and of those that earlier filters
+  leave in it, and a boost is proved to be centered in a dip of that curve that's wide enough. "Add
+  all that help" takes the suggestions one after another, so each filter that it adds has that 0.1 dB.
+  That it does so, and which dips are hatched, are only tested.
 - **The volume cut offsets any boost.** It's proved that after the cut no point of the combined curve
   is above 0 dB. Finding crests between those points, and past the graph's ends, is only tested.
 
@@ -63,9 +65,11 @@ exported file hasn't been loaded into Equalizer APO itself.
   target if that comes first. So a notch inside a broad valley is a narrow dip, and keeps that valley
   from being boosted. Ripple that's less than 2 dB under the target, and 3 dB under its sides, is
   never aimed at, but may rise along with a wide dip near it.
-- **What does smoothing do to that?** It's off until you choose it. Then the smoothed curve counts as
-  the measurement, and a dip has to be wider by the smoothing's own width to be boosted. A notch that
-  smoothing blends into a broad valley is no longer told apart from it.
+- **What does smoothing do to that?** It's off until you choose it. Then the measurement is drawn
+  and scored smoothed. A dip that's narrow with smoothing off stays protected and hatched, even if
+  smoothing blends it into a broad valley, so a ragged table may get only cuts. The smoothed curve's
+  own narrow dips are protected and hatched as well, and there a dip has to be wider by the
+  smoothing's own width to be boosted.
 
 ## Stet's parts
 

@@ -32,7 +32,8 @@ pub view LimitControls() {
     </div>
     if @project.smoothing != :off {
       <p class="hint">
-        "Dips and error are judged on the smoothed curve, where a dip has to be {@project.smoothing.label} wider to be boosted."
+        "Dips that are narrow without smoothing stay hatched, and aren't boosted. "
+        "The error follows the smoothed curve, where a dip also has to be {@project.smoothing.label} wider to be boosted."
       </p>
     }
     <Slider

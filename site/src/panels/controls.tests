@@ -107,6 +107,7 @@ test "five nulls stay hatched and unboosted, while the error follows the smoothi
   }
 
   expect figure(tab, "error") == "1.45 dB"
+  expect tab.screen().contains("Dips that are narrow without smoothing stay hatched")
 }
 
 test "under any smoothing, a valley is hatched if it has a null, and boosted if it has none" {

@@ -57,8 +57,12 @@ pub fn is_wide_dip(excess: Curve, point: Point, width: Int) -> Bool {
 // The narrow dips from low to high, with any that touch joined into one.
 pub fn narrow_dips(excess: Curve, width: Int) -> List<Span> {
   found = List.filled_by(point_count, point => narrow_dip_at(excess, point, width))
+  join(found.filter_map(it => it))
+}
+
+pub fn join(dips: [Span]) -> List<Span> {
   var joined = List<Span>()
-  for dip in found.filter_map(it => it).sorted_by(it => it.first) {
+  for dip in dips.sorted_by(it => it.first) {
     if joined.last() is some(previous) and dip.first <= previous.last + 1 {
       joined[joined.size - 1] = Span { first: previous.first, last: max(previous.last, dip.last) }
     } else {

@@ -1,13 +1,16 @@
 // How far a corrected response is from the target.
 import ./grid { Curve, Level, Span, point_count }
 
-// Only the points in `range` count toward the error.
-pub data Fit { measured: Curve, target: Curve, range: Span }
+// `measured` is what's drawn and scored, and `unsmoothed` is the same before any smoothing. Only
+// the points in `range` count toward the error.
+pub data Fit { measured: Curve, unsmoothed: Curve, target: Curve, range: Span }
 
 pub fn Fit.corrected(self, correction: Curve) -> Curve { grid.added(@measured, correction) }
 
 // How much too loud the speaker is at each point, with no filters.
 pub fn Fit.excess(self) -> Curve { grid.subtracted(@measured, @target) }
+
+pub fn Fit.unsmoothed_excess(self) -> Curve { grid.subtracted(@unsmoothed, @target) }
 
 // How much too loud it still is after a correction.
 pub fn Fit.residual(self, correction: Curve) -> Curve {

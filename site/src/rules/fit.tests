@@ -3,7 +3,7 @@ import ./grid { flat }
 fn bumpy() -> Fit {
   var measured = flat
   for point, level in [9000, 3000, 0, 0, -4000, 9000] { measured[9 + point] = level }
-  Fit { measured, target: flat, range: Span { first: 10, last: 13 } }
+  Fit { measured, unsmoothed: measured, target: flat, range: Span { first: 10, last: 13 } }
 }
 
 test "the error covers both ends of the range, and nothing outside it" {

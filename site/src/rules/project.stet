@@ -4,7 +4,7 @@ import ./bank { Bank }
 import ./dips { is_narrow_dip }
 import ./filter { Tenths }
 import ./fit { Fit }
-import ./grid { Point, Span, point_count }
+import ./grid { Span, point_count }
 import ./measurement { Measurement, Smoothing }
 import ./sample
 import ./suggest { Limits, Suggestion, suggest }
@@ -54,6 +54,7 @@ pub fn Project.load(edit self, measurement: Measurement) {
 pub fn Project.fit(self) -> Fit {
   Fit {
     measured: @measurement.smoothed(@smoothing),
+    unsmoothed: @measurement.levels,
     target: @target.curve_for(@measurement),
     range: @scored_range(),
   }
@@ -74,29 +75,31 @@ pub fn Project.limits(self) -> Limits {
 
   Limits {
     dip_width: @dip_width.points + 2 * @smoothing.reach,
+    unsmoothed_dip_width: @dip_width.points,
     max_boost: grid.to_level(F64(@max_boost)),
   }
 }
 
-// Whether the table itself has a narrow dip here. This is what the owner means by one, so the
-// smoothing has no part in it.
-spec fn Project.has_narrow_dip_at(self, point: Point) -> Bool {
-  excess = grid.subtracted(@measurement.levels, @target.curve_for(@measurement))
-  is_narrow_dip(excess, point, @dip_width.points)
-}
-
 // The dips that are hatched on the graph.
 pub fn Project.narrow_dips(self) -> List<Span> {
-  dips.narrow_dips(@fit().excess(), @limits().dip_width)
+  (fit, limits) = (@fit(), @limits())
+  unsmoothed = dips.narrow_dips(fit.unsmoothed_excess(), limits.unsmoothed_dip_width)
+
+  // This runs on every frame of a drag, so the same curve isn't searched twice.
+  if @smoothing == :off { return unsmoothed }
+  dips.join(unsmoothed + dips.narrow_dips(fit.excess(), limits.dip_width))
 }
 
 pub type Advice = add(Suggestion) | no_room | nothing_helps
 
 pub fn Project.advice(self) -> Advice {
-  // It lifts no narrow dip of the table by more than 0.1 dB.
-  claim if result is :add(next) {
+  // Whatever the smoothing, it lifts no narrow dip of the table itself by more than 0.1 dB.
+  claim if result is :add(next)
+      and grid.subtracted(@measurement.levels, @target.curve_for(@measurement)) returns excess
+      and @bank.curve() returns before
+      and next.bank.curve() returns after {
     every point in 0..point_count {
-      if @has_narrow_dip_at(point) { next.bank.curve()[point] - @bank.curve()[point] <= 100 }
+      if is_narrow_dip(excess, point, @dip_width.points) { after[point] - before[point] <= 100 }
     }
   }
 

@@ -55,7 +55,7 @@ test "a valley with no null in it is filled under any smoothing" {
 }
 
 test "a wide dip is filled, and the smoothed nulls far from it are spared" {
-  project = opened_on(five_nulls + treble_dip, :sixth)
+  project = opened_on(five_nulls + treble_dip, each(Smoothing.all))
   expect 4.0 <= lifts(project, [4000.0])[0] <= 6.0
   for lift in lifts(project, null_frequencies) { expect lift <= 0.1 }
 }
@@ -101,13 +101,9 @@ test "each suggestion lowers the shown error, and spares narrow dips, smoothed o
   comb: Comb,
   width: DipWidth,
   preset: Preset,
+  smoothing: Smoothing,
 ) {
-  var project = Project {
-    ..combed_project(comb, width, preset),
-    smoothing: each(Smoothing.all),
-    bank: Bank(3),
-  }
-
+  var project = Project { ..combed_project(comb, width, preset), smoothing, bank: Bank(3) }
   var all_at_once = copy project
   while project.advice() is :add(next) {
     (before, after) = (project.bank.curve(), next.bank.curve())
@@ -138,4 +134,11 @@ test "a point is hatched once if it's in a narrow dip, smoothed or not, and othe
   for point in 0..point_count {
     expect hatched.count(it => it.has(point)) == min(1, narrow.count(it => it.has(point)))
   }
+}
+
+test "a faint notch that smoothing erases still keeps its valley from being boosted" {
+  comb = Comb { start: 0, count: 0, width: 0, gap: 0, depth: 0, valley_depth: 1 }
+  project = Project { ..combed_project(comb, :twelfth, :flat), smoothing: :twelfth }
+  expect project.narrow_dips() == [Span { first: 80, last: 80 }]
+  expect lifts(project, [grid.hertz_at(80)])[0] <= 0.1
 }

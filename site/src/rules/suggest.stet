@@ -7,8 +7,8 @@ import ./grid { Curve, Level, Point, point_count, points_per_octave }
 import ./headroom { volume_cut }
 import ./search { Search }
 
-// `dip_width` is in grid points.
-pub data Limits { dip_width: Int, max_boost: Level }
+// The widths are in grid points, and go with a Fit's `measured` and `unsmoothed` curves.
+pub data Limits { dip_width: Int, unsmoothed_dip_width: Int, max_boost: Level }
 
 // `bank` is the bank with `filter` added.
 pub data Suggestion { filter: Filter, bank: Bank }
@@ -19,9 +19,12 @@ const max_spill: Level = 100
 // A filter that takes less than this many decibels off the error isn't worth its place.
 const least_improvement = 0.02
 
-// A narrow dip counts whether it was measured, or is left by the filters so far.
-spec fn is_protected(fit: Fit, curve: Curve, point: Point, width: Int) -> Bool {
-  is_narrow_dip(fit.excess(), point, width) or is_narrow_dip(fit.residual(curve), point, width)
+// A narrow dip counts whether it was measured, or is left by the filters so far. Smoothing can
+// blend one into a wide valley, so the unsmoothed table counts too.
+spec fn is_protected(fit: Fit, curve: Curve, point: Point, limits: Limits) -> Bool {
+  is_narrow_dip(fit.unsmoothed_excess(), point, limits.unsmoothed_dip_width)
+    or is_narrow_dip(fit.excess(), point, limits.dip_width)
+    or is_narrow_dip(fit.residual(curve), point, limits.dip_width)
 }
 
 pub fn suggest(fit: Fit, bank: Bank, limits: Limits) -> Suggestion? {
@@ -40,7 +43,7 @@ pub fn suggest(fit: Fit, bank: Bank, limits: Limits) -> Suggestion? {
   // It doesn't lift a narrow dip.
   claim if result is some(next) {
     every point in 0..point_count {
-      if is_protected(fit, before, point, limits.dip_width) {
+      if is_protected(fit, before, point, limits) {
         next.bank.curve()[point] - before[point] <= max_spill
       }
     }
@@ -83,13 +86,15 @@ data Room { residual: Curve, ceiling: Curve, dip_width: Int }
 
 fn room_for(fit: Fit, curve: Curve, limits: Limits) -> Room {
   claim every point in 0..point_count {
-    if is_protected(fit, curve, point, limits.dip_width) { result.ceiling[point] <= max_spill }
+    if is_protected(fit, curve, point, limits) { result.ceiling[point] <= max_spill }
   }
 
   (excess, residual, dip_width) = (fit.excess(), fit.residual(curve), limits.dip_width)
+  unsmoothed = fit.unsmoothed_excess()
   ceiling = List.filled_by(point_count, point => {
     unused_boost = max(0, limits.max_boost - curve[point])
-    is_in_dip = narrow_dip_at(excess, point, dip_width) is not none
+    is_in_dip = narrow_dip_at(unsmoothed, point, limits.unsmoothed_dip_width) is not none
+      or narrow_dip_at(excess, point, dip_width) is not none
       or narrow_dip_at(residual, point, dip_width) is not none
     if is_in_dip { min(unused_boost, max_spill) } else { unused_boost }
   })

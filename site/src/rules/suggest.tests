@@ -4,12 +4,13 @@ import ./helpers { bank_of }
 import ./sample
 import ./target { Target }
 
-const usual = Limits { dip_width: 16, max_boost: 6000 }
+const usual = Limits { dip_width: 16, unsmoothed_dip_width: 16, max_boost: 6000 }
 const audible = Span { first: 48, last: 463 }
 const null = Filter { hertz: 160.0, gain: -8.0, q: 6.0 }
 
 fn room_with(flaws: [Filter]) -> Fit {
-  Fit { measured: combine(flaws, :khz_48), target: flat, range: audible }
+  measured = combine(flaws, :khz_48)
+  Fit { measured, unsmoothed: measured, target: flat, range: audible }
 }
 
 fn take_all(fit: Fit, limits: Limits = usual) -> Bank {
@@ -20,7 +21,8 @@ fn take_all(fit: Fit, limits: Limits = usual) -> Bank {
 
 test "a narrow dip is left alone, until a narrower width is chosen" {
   expect suggest(room_with([null]), Bank(10), usual) is none
-  expect take_all(room_with([null]), limits: Limits { ..usual, dip_width: 4 }).curve()[144] > 5000
+  narrower = Limits { ..usual, dip_width: 4, unsmoothed_dip_width: 4 }
+  expect take_all(room_with([null]), limits: narrower).curve()[144] > 5000
 }
 
 test "a wide dip is filled, but not if it has a null in it" {
@@ -53,6 +55,7 @@ test "a full bank gets no suggestion" {
 test "the example's booms are tamed, and its crossover is filled" {
   fit = Fit {
     measured: sample.small_room.levels,
+    unsmoothed: sample.small_room.levels,
     target: Target {}.curve_for(sample.small_room),
     range: audible,
   }
