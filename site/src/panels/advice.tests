@@ -1,4 +1,5 @@
 import test_tabs { css, open_tab, wait }
+import ../rules/helpers { five_nulls, treble_dip }
 import ../screen { figure, filter_level, load, settings }
 
 with test_tabs
@@ -49,10 +50,29 @@ test "a suggestion's marker isn't drawn under a filter's dot" {
   expect tab.is_enabled("Add this filter") and tab.count(css(".invitation")) == 0
 }
 
+// A flat table, with a null in each octave from 100 Hz up.
+fn table_with(nulls: Int) -> Text {
+  rows = List.filled_by(nulls, i => "{97 << i} 70\n{100 << i} 60\n{103 << i} 70\n")
+  "20 70\n{rows.join("")}20k 70\n"
+}
+
 test "with nothing to suggest, the page says why" {
   tab = open_tab("/")
-  (nulls, reason) = each((0, "No other filter"), (1, "too narrow to boost"), (7, "Try smoothing"))
-  rows = List.filled_by(nulls, i => "{97 << i} 70\n{100 << i} 60\n{103 << i} 70\n")
-  load(tab, "20 70\n{rows.join("")}20k 70")
+  (nulls, reason) = each(
+    (0, "No other filter"),
+    (1, "too narrow to boost"),
+    (7, "Many narrow dips are in the way of any boost, and no cut was found that helps much."),
+  )
+  load(tab, table_with(nulls))
   expect tab.has_text(css("#advice"), reason) and tab.count(css(".narrow-dip")) == nulls
+}
+
+test "with no boost allowed, the page names that limit and not the hatched dips" {
+  tab = open_tab("/")
+  load(tab, five_nulls + treble_dip)
+  tab.type("Most boost", "0")
+  wait(1s)
+  expect tab.is_visible("Nothing more to suggest")
+  expect tab.texts(css("#advice p"))
+    == ["“Most boost” is 0.0 dB, and no filter was found that helps much within that limit."]
 }
