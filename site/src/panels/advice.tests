@@ -76,3 +76,28 @@ test "with no boost allowed, the page names that limit and not the hatched dips"
   expect tab.texts(css("#advice p"))
     == ["“Most boost” is 0.0 dB, and no filter was found that helps much within that limit."]
 }
+
+test "when only a lower most boost took the suggestion away, the reason names it" {
+  set_time_limit(120s)
+  tab = open_tab("/")
+  load(tab, table_with(each(0, 1, 7)) + "9000 70\n13500 66\n19500 70")
+  tab.type("Smoothing", each("None", "1/12 octave"))
+  expect tab.has_text(css("#advice strong"), "Boost")
+  for limit in ["2.0", "1.5", "1.0", "0.9", "0.5", "0.1", "0.0"] {
+    tab.type("Most boost", limit)
+    wait(1s)
+    if tab.is_disabled("Add this filter") {
+      expect tab.has_text(css("#advice p"), "“Most boost” is {limit} dB")
+    }
+  }
+}
+
+test "under any smoothing, the reason for suggesting nothing doesn't bring up smoothing" {
+  tab = open_tab("/")
+  load(tab, table_with(each(0, 1, 7)))
+  for smoothing in ["None", "1/12 octave", "1/6 octave", "1/3 octave"] {
+    tab.type("Smoothing", smoothing)
+    expect tab.is_visible("Nothing more to suggest")
+    expect not tab.texts(css("#advice p"))[0].lower_ascii().contains("smooth")
+  }
+}
