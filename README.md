@@ -70,6 +70,8 @@ exported file hasn't been loaded into Equalizer APO itself.
   smoothing blends it into a broad valley, so a ragged table may get only cuts. The smoothed curve's
   own narrow dips are protected and hatched as well, and there a dip has to be wider by the
   smoothing's own width to be boosted.
+- **Why is there nothing to suggest?** No suggestion is gentler than 1 dB, so if "Most boost" is
+  from 0.0 to 1.0 dB, the page names that limit. Otherwise it points to the narrow dips, if any.
 
 ## Stet's parts
 

@@ -10,7 +10,7 @@ import ./rules/project { Project }
 import ./rules/suggest { Suggestion }
 
 live saved = storage.slot("project", Project(), on.outside_change: forget_history())
-live settled = @saved.value
+pub live settled = @saved.value
 
 pub var history = undo.History<Project>.new(max_steps: 200)
 

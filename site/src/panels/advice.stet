@@ -1,18 +1,22 @@
 // The suggested next filter, or why there's none.
 import icons { Icon }
+import ../rules/search { least_gain }
 import ../rules/suggest { Suggestion }
 import ../session
 import ../wording
 
-// A measurement with more narrow dips than this hasn't been smoothed, and leaves little room to
-// boost.
+// A measurement with more narrow dips than this is ragged, and leaves little room to boost.
 const many_dips = 6
 
-live why_nothing_helps = if session.narrow_dips.size > many_dips
-    and session.project.smoothing == :off {
-  "Many narrow dips are in the way of any boost. Try smoothing the measurement."
+// This is the limit that the advice was worked out for, even while its slider is moving.
+live max_boost = session.settled.max_boost
+
+live why_nothing_helps = if @max_boost <= least_gain {
+  "“Most boost” is {@max_boost} dB, and no filter was found that helps much within that limit."
+} else if session.narrow_dips.size > many_dips {
+  "Many narrow dips are in the way of any boost, and no cut was found that helps much."
 } else if not session.narrow_dips.is_empty() {
-  "The hatched dips are too narrow to boost, and nothing else was found that helps much."
+  "The hatched dips are too narrow to boost, and nothing else was found that helps much within your limits."
 } else {
   "No other filter was found that helps much within your limits."
 }

@@ -75,6 +75,10 @@ test "with no boost allowed, the page names that limit and not the hatched dips"
   expect tab.is_visible("Nothing more to suggest")
   expect tab.texts(css("#advice p"))
     == ["“Most boost” is 0.0 dB, and no filter was found that helps much within that limit."]
+  tab.type("Most boost", "6")
+  expect not tab.has_text(css("#advice"), "hatched")
+  wait(1s)
+  expect tab.has_text(css("#advice strong"), "Boost")
 }
 
 test "when only a lower most boost took the suggestion away, the reason names it" {

@@ -22,7 +22,7 @@ const refining_rounds = 14
 const harm_weight = 3.0
 
 // A gentler filter than this can hardly be heard, and tends to nibble at the edge of a narrow dip.
-const least_gain: Gain = 1.0
+pub const least_gain: Gain = 1.0
 
 // Returns a few filters that pass `is_allowed`, with the most useful first.
 pub fn Search.proposals(self, is_allowed: fn(Filter, Curve) -> Bool) -> List<Filter> {
