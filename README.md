@@ -49,7 +49,7 @@ and not a panic.
   frequency. The same is proved of the smoothed curve's narrow dips, and of those that earlier filters
   leave in it, and a boost is proved to be centered in a dip of that curve that's wide enough. "Add
   all that help" takes the suggestions one after another, so each filter that it adds has that 0.1 dB.
-  That it does so, and which dips are hatched, are only tested.
+  That it does so is only tested, as are the hatching and the extra width that smoothing asks for.
 - **The volume cut offsets any boost.** It's proved that after the cut no point of the combined curve
   is above 0 dB. Finding crests between those points, and past the graph's ends, is only tested.
 
@@ -69,7 +69,8 @@ exported file hasn't been loaded into Equalizer APO itself.
   and scored smoothed. A dip that's narrow with smoothing off stays protected and hatched, even if
   smoothing blends it into a broad valley, so a ragged table may get only cuts. The smoothed curve's
   own narrow dips are protected and hatched as well, and there a dip has to be wider by the
-  smoothing's own width to be boosted.
+  smoothing's own width to be boosted. Boosts are aimed by the smoothed curve, so ripple that it blends
+  into a wide dip may rise with that dip.
 - **Why is there nothing to suggest?** No suggestion is gentler than 1 dB, so if "Most boost" is
   from 0.0 to 1.0 dB, the page names that limit. Otherwise it points to the narrow dips, if any.
 
