@@ -47,9 +47,9 @@ and not a panic.
   suggestion too. It's proved that, whatever the smoothing, no suggestion lifts the bottom of a narrow
   dip of your table by more than 0.1 dB. It can't be zero, since a filter's skirts reach every
   frequency. The same is proved of the smoothed curve's narrow dips, and of those that earlier filters
-  leave in it, and a boost is proved to be centered in a dip of that curve that's wide enough. "Add
-  all that help" takes the suggestions one after another, so each filter that it adds has that 0.1 dB.
-  That it does so is only tested, as are the hatching and the extra width that smoothing asks for.
+  leave in it, and a boost is proved to be centered in a dip of that curve that's wide enough. The
+  suggestions share that 0.1 dB, however many are taken.
+  That they do is only tested, as are the hatching and the extra width that smoothing asks for.
 - **The volume cut offsets any boost.** It's proved that after the cut no point of the combined curve
   is above 0 dB. Finding crests between those points, and past the graph's ends, is only tested.
 
@@ -71,6 +71,10 @@ exported file hasn't been loaded into Equalizer APO itself.
   own narrow dips are protected and hatched as well, and there a dip has to be wider by the
   smoothing's own width to be boosted. Boosts are aimed by the smoothed curve, so ripple that it blends
   into a wide dip may rise with that dip.
+- **How far may a narrow dip rise?** By 0.1 dB, for all the suggestions together. Each may use three
+  quarters of what's left, so that a boost close by leaves room for one far off. A wide dip near a null
+  may therefore be filled only a little. The list doesn't record who chose a filter, so any that's on
+  and lifts the dip by up to 0.1 dB counts. A bigger lift is your own choice, and doesn't.
 - **Why is there nothing to suggest?** No suggestion is gentler than 1 dB, so if "Most boost" is
   from 0.0 to 1.0 dB, the page names that limit. Otherwise it points to the narrow dips, if any.
 

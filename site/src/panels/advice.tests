@@ -1,5 +1,5 @@
 import test_tabs { css, open_tab, wait }
-import ../rules/helpers { five_nulls, treble_dip }
+import ../rules/helpers { five_nulls, flanked_null, treble_dip }
 import ../screen { figure, filter_level, load, settings }
 
 with test_tabs
@@ -32,6 +32,15 @@ test "adding all that help stops when the equipment is full" {
   tab.click("Add all that help")
   expect figure(tab, "used") == "8 of 8" and tab.is_visible("Your equipment is full")
   expect tab.is_disabled("Add this filter") and tab.count(css(".invitation")) == 0
+}
+
+test "neither button piles boosts onto a null between two wide dips" {
+  tab = open_tab("/")
+  load(tab, flanked_null)
+  expect tab.has_text(css("#advice strong"), "Boost")
+  button = each("Add this filter", "Add all that help")
+  while tab.is_enabled(button) { tab.click(button) }
+  expect filter_level(tab, ".combined", 200.0) <= 0.1
 }
 
 test "a stale suggestion can't be taken while a filter is moving" {

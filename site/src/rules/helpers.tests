@@ -26,4 +26,10 @@ pub const treble_dip: Text = rows_of(["2000 75 / 4000 70 / 8000 75"])
 pub const valley: Text =
   rows_of(["20 75 / 80 75 / 125 70 / 194 70 / 206 70 / 315 70 / 500 75 / 20000 75"])
 
+// A null at 200 Hz, with a wide dip on each side whose boosts would spill onto it.
+pub const flanked_null: Text = rows_of([
+  "20 75 / 61 75 / 72 68 / 112 68 / 131 75 / 193 75 / 200 58 / 207 75 / 306 75 / 355 68",
+  "560 68 / 651 75 / 20000 75",
+])
+
 fn rows_of(lines: [Str]) -> Text { lines.join("\n").replace(" / ", "\n") + "\n" }

@@ -1,4 +1,7 @@
-import ./helpers { five_nulls, measure, null_frequencies, treble_dip, valley }
+import ./filter { Filter }
+import ./helpers {
+  bank_of, five_nulls, flanked_null, measure, null_frequencies, treble_dip, valley,
+}
 import ./target { Preset }
 
 test "the error is scored only where there's a measurement" {
@@ -40,8 +43,9 @@ fn opened_on(table: Str, smoothing: Smoothing) -> Project {
 
 // The decibels by which "Add all that help" lifts each frequency.
 fn lifts(take project: Project, frequencies: [F64]) -> List<F64> {
+  before = project.bank.curve()
   project.take_all_suggestions()
-  curve = project.bank.curve()
+  curve = grid.subtracted(project.bank.curve(), before)
   frequencies.map(hertz => grid.to_decibels(curve[grid.point_nearest(hertz)]))
 }
 
@@ -58,6 +62,45 @@ test "a wide dip is filled, and the smoothed nulls far from it are spared" {
   project = opened_on(five_nulls + treble_dip, each(Smoothing.all))
   expect 4.0 <= lifts(project, [4000.0])[0] <= 6.0
   for lift in lifts(project, null_frequencies) { expect lift <= 0.1 }
+}
+
+test "the boosts on both sides of a null lift it by no more than 0.1 dB together" {
+  project = Project { ..opened_on(flanked_null, each(Smoothing.all)), bank: Bank(each(8, 32)) }
+  expect lifts(project, [200.0])[0] <= 0.1
+}
+
+test "the owner's own cut on a null doesn't let suggestions lift it further" {
+  bank = bank_of([Filter { hertz: 200.0, gain: -1.0, q: 0.5 }])
+  expect 0.0 < lifts(Project { ..opened_on(flanked_null, :off), bank }, [200.0])[0] <= 0.1
+}
+
+test "a boost beside a null leaves room to fill a shallower dip far from it" {
+  project = opened_on(flanked_null + "2000 75\n4000 72\n8000 75", :off)
+  expect project.advice() is :add(first) and first.filter.hertz < 700.0
+  expect lifts(project, [4000.0])[0].is_near(3.0, 0.3) and lifts(project, [200.0])[0] <= 0.1
+}
+
+test "the owner's own boost on a null doesn't keep a dip far from it from being filled" {
+  bank = bank_of([Filter { hertz: 200.0, gain: 2.0, q: 3.0 }])
+  project = Project { ..opened_on(five_nulls + treble_dip, :off), bank }
+  expect 4.0 <= lifts(project, [4000.0])[0] <= 6.0
+}
+
+// The null is at point 200, and each dip is an octave wide.
+test "wherever two wide dips flank a null, all the suggestions lift it by 0.1 dB at most" (
+  gaps: (u8, u8),
+  depth: u8,
+  smoothing: Smoothing,
+  own: Filter?,
+) {
+  var project = Project { ..opened_on("20 75\n20k 75", smoothing), bank: Bank(4) }
+  if own is some(filter) { _ = project.bank.add(filter) }
+  for point in 199..=201 { project.measurement.levels[point] -= 15000 }
+  for first in [120 - Int(gaps.0) % 48, 232 + Int(gaps.1) % 48] {
+    for point in first..first + 48 { project.measurement.levels[point] -= 4000 + 20 * Int(depth) }
+  }
+
+  expect lifts(project, [grid.hertz_at(200)])[0] <= 0.1
 }
 
 test "under smoothing, the chosen width still decides whether a dip is filled" {

@@ -6,15 +6,13 @@ import ./fit { Fit }
 import ./grid { Curve, Level, Point, point_count, points_per_octave }
 import ./headroom { volume_cut }
 import ./search { Search }
+import ./spill { max_spill, spill_left }
 
 // The widths are in grid points, and go with a Fit's `measured` and `unsmoothed` curves.
 pub data Limits { dip_width: Int, unsmoothed_dip_width: Int, max_boost: Level }
 
 // `bank` is the bank with `filter` added.
 pub data Suggestion { filter: Filter, bank: Bank }
-
-// A filter's skirts never quite reach zero, so a narrow dip may rise by a tenth of a decibel.
-const max_spill: Level = 100
 
 // A filter that takes less than this many decibels off the error isn't worth its place.
 const least_improvement = 0.02
@@ -61,7 +59,7 @@ pub fn suggest(fit: Fit, bank: Bank, limits: Limits) -> Suggestion? {
 
   if bank.is_full() { return none }
   curve = bank.curve()
-  room = room_for(fit, curve, limits)
+  room = room_for(fit, bank, limits)
   search = Search { residual: room.residual, range: fit.range, rate: bank.rate }
   for filter in search.proposals((filter, lift) => room.allows(filter, lift)) {
     var next = bank
@@ -84,11 +82,12 @@ fn is_improvement(fit: Fit, before: Curve, after: Curve) -> Bool {
 // What the next filter may do. `ceiling` is the most that it may lift each point.
 data Room { residual: Curve, ceiling: Curve, dip_width: Int }
 
-fn room_for(fit: Fit, curve: Curve, limits: Limits) -> Room {
+fn room_for(fit: Fit, bank: Bank, limits: Limits) -> Room {
   claim every point in 0..point_count {
-    if is_protected(fit, curve, point, limits) { result.ceiling[point] <= max_spill }
+    if is_protected(fit, bank.curve(), point, limits) { result.ceiling[point] <= max_spill }
   }
 
+  (curve, left) = (bank.curve(), spill_left(bank))
   (excess, residual, dip_width) = (fit.excess(), fit.residual(curve), limits.dip_width)
   unsmoothed = fit.unsmoothed_excess()
   ceiling = List.filled_by(point_count, point => {
@@ -96,7 +95,9 @@ fn room_for(fit: Fit, curve: Curve, limits: Limits) -> Room {
     is_in_dip = narrow_dip_at(unsmoothed, point, limits.unsmoothed_dip_width) is not none
       or narrow_dip_at(excess, point, dip_width) is not none
       or narrow_dip_at(residual, point, dip_width) is not none
-    if is_in_dip { min(unused_boost, max_spill) } else { unused_boost }
+
+    // A boost close by would use all that's left, and then no dip could be filled, however far off.
+    if is_in_dip { min(unused_boost, left[point] * 3 / 4) } else { unused_boost }
   })
 
   Room { residual, ceiling, dip_width }
