@@ -18,7 +18,13 @@ pub table Shape | label: Str {
 // The higher a filter's `q`, the narrower its peak or the steeper its shelf.
 pub data Filter { shape: Shape = :peak, hertz: Hertz, gain: Gain, q: Quality, is_on: Bool = true }
 
-pub fn Filter.center(self) -> Point { grid.point_nearest(F64(@hertz)) }
+// The point that's nearest to the filter's frequency.
+pub fn Filter.center(self) -> Point {
+  spec position = grid.position_of(F64(@hertz))
+  claim if 0.0 <= position <= 480.0 { (F64(result) - position).abs() <= 0.501 }
+
+  grid.point_nearest(F64(@hertz))
+}
 
 // This is the steepest that a shelf can be without overshooting.
 pub const shelf_q: Quality = 0.7

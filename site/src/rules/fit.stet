@@ -5,12 +5,24 @@ import ./grid { Curve, Level, Span, point_count }
 // the points in `range` count toward the error.
 pub data Fit { measured: Curve, unsmoothed: Curve, target: Curve, range: Span }
 
-pub fn Fit.corrected(self, correction: Curve) -> Curve { grid.added(@measured, correction) }
+pub fn Fit.corrected(self, correction: Curve) -> Curve {
+  claim every point in 0..point_count { result[point] == @measured[point] + correction[point] }
+
+  grid.added(@measured, correction)
+}
 
 // How much too loud the speaker is at each point, with no filters.
-pub fn Fit.excess(self) -> Curve { grid.subtracted(@measured, @target) }
+pub fn Fit.excess(self) -> Curve {
+  claim every point in 0..point_count { result[point] == @measured[point] - @target[point] }
 
-pub fn Fit.unsmoothed_excess(self) -> Curve { grid.subtracted(@unsmoothed, @target) }
+  grid.subtracted(@measured, @target)
+}
+
+pub fn Fit.unsmoothed_excess(self) -> Curve {
+  claim every point in 0..point_count { result[point] == @unsmoothed[point] - @target[point] }
+
+  grid.subtracted(@unsmoothed, @target)
+}
 
 // How much too loud it still is after a correction.
 pub fn Fit.residual(self, correction: Curve) -> Curve {
@@ -23,6 +35,11 @@ pub fn Fit.residual(self, correction: Curve) -> Curve {
 
 // The measured error, as an exact sum of squares.
 pub fn Fit.error(self, correction: Curve) -> Int {
+  claim result == range_list(@range.first, @range.last + 1).sum(point => {
+    miss = @measured[point] + correction[point] - @target[point]
+    miss * miss
+  })
+
   @residual(correction)[@range.first..@range.last + 1].sum(level => level * level)
 }
 
@@ -34,6 +51,12 @@ pub fn Fit.rms(self, correction: Curve) -> F64 {
 pub data Miss { point: Int, level: Level }
 
 pub fn Fit.worst_miss(self, correction: Curve) -> Miss {
+  claim @range.first <= result.point <= @range.last
+  claim result.level == @residual(correction)[result.point]
+  claim every point in @range.first..=@range.last {
+    @residual(correction)[point].abs() <= result.level.abs()
+  }
+
   residual = @residual(correction)
   worst = grid.farthest_from_zero(residual, @range)
   Miss { point: worst, level: residual[worst] }

@@ -63,6 +63,12 @@ pub table Smoothing | label: Str    | reach: Int {
 }
 
 pub fn Measurement.smoothed(self, smoothing: Smoothing) -> Curve {
+  claim if smoothing == :off { result == @levels }
+  claim every point in smoothing.reach..point_count - smoothing.reach {
+    result[point]
+      == @levels[point - smoothing.reach..point + smoothing.reach + 1].sum() / (2 * smoothing.reach + 1)
+  }
+
   List.filled_by(point_count, point => {
     nearby = @levels[max(0, point - smoothing.reach)..min(point_count, point + smoothing.reach + 1)]
     nearby.sum() / nearby.size

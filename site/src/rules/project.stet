@@ -52,6 +52,11 @@ pub fn Project.load(edit self, measurement: Measurement) {
 }
 
 pub fn Project.fit(self) -> Fit {
+  claim result.unsmoothed == @measurement.levels
+  claim result.measured == @measurement.smoothed(@smoothing)
+  claim result.target == @target.curve_for(@measurement)
+  claim result.range == @scored_range()
+
   Fit {
     measured: @measurement.smoothed(@smoothing),
     unsmoothed: @measurement.levels,
@@ -62,7 +67,11 @@ pub fn Project.fit(self) -> Fit {
 
 // Only what was measured can be scored. If the chosen range has none of that, all of it is.
 fn Project.scored_range(self) -> Span {
+  spec overlaps = @range.first <= @measurement.span.last and @measurement.span.first <= @range.last
   claim @measurement.span.has(result.first) and @measurement.span.has(result.last)
+  claim every point in 0..point_count {
+    result.has(point) == (@measurement.span.has(point) and (@range.has(point) or not overlaps))
+  }
 
   first = max(@range.first, @measurement.span.first)
   last = min(@range.last, @measurement.span.last)
@@ -72,6 +81,11 @@ fn Project.scored_range(self) -> Span {
 // Smoothing makes a dip look wider than it is, so its own width is added to the chosen one.
 pub fn Project.limits(self) -> Limits {
   claim result.dip_width >= @dip_width.points
+  claim result.dip_width == @dip_width.points + 2 * @smoothing.reach
+  claim result.unsmoothed_dip_width == @dip_width.points
+
+  // The setting is in tenths of a decibel, and a level is in thousandths.
+  claim result.max_boost == @max_boost.units * 100
 
   Limits {
     dip_width: @dip_width.points + 2 * @smoothing.reach,

@@ -11,6 +11,19 @@ test "the error is scored only where there's a measurement" {
   expect project.fit().range == Span { first: 0, last: 192 }
 }
 
+// Reads a label such as "2/3 octave".
+fn points_in(label: Str) -> Int? {
+  (top, bottom) = label.cut(' ').0.cut('/')
+  48 * (try top.to_int()) / (try (bottom else "1").to_int())
+}
+
+test "each width and each smoothing is as wide as its label says" {
+  for width in DipWidth.all { expect points_in(width.label) == width.points }
+  for smoothing in Smoothing.all {
+    if smoothing != :off { expect points_in(smoothing.label) == 2 * smoothing.reach }
+  }
+}
+
 test "no smoothing gets a dip boosted that's just under the chosen width" {
   var project = Project {
     ..Project(),
