@@ -22,6 +22,14 @@ pub fn Bank.new(capacity: Capacity, rate: SampleRate = :khz_48) -> Bank {
 
 pub fn Bank.is_full(self) -> Bool { @filters.size == @capacity }
 
+// Whether this is `earlier`, with any number of filters added to its end.
+pub spec fn Bank.extends(self, earlier: Bank) -> Bool {
+  @filters.size >= earlier.filters.size
+    and @filters[..earlier.filters.size] == earlier.filters
+    and @capacity == earlier.capacity
+    and @rate == earlier.rate
+}
+
 // Returns false, and changes nothing, if there's no room.
 pub fn Bank.add(edit self, filter: Filter) -> Bool {
   claim result == (old @filters.size < @capacity)

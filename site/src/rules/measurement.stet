@@ -66,7 +66,8 @@ pub fn Measurement.smoothed(self, smoothing: Smoothing) -> Curve {
   claim if smoothing == :off { result == @levels }
   claim every point in smoothing.reach..point_count - smoothing.reach {
     result[point]
-      == @levels[point - smoothing.reach..point + smoothing.reach + 1].sum() / (2 * smoothing.reach + 1)
+      == @levels[point - smoothing.reach..point + smoothing.reach + 1].sum()
+        / (2 * smoothing.reach + 1)
   }
 
   List.filled_by(point_count, point => {

@@ -1,13 +1,14 @@
 // Everything that the owner has entered.
 import json { Json }
 import ./bank { Bank }
-import ./dips { is_narrow_dip }
+import ./dips { is_narrow_dip, is_wide_dip }
 import ./filter { Tenths }
 import ./fit { Fit }
 import ./grid { Span, point_count }
+import ./headroom { volume_cut }
 import ./measurement { Measurement, Smoothing }
 import ./sample
-import ./suggest { Limits, Suggestion, suggest }
+import ./suggest { Limits, Suggestion, suggest, with_all_suggestions }
 import ./target { Target }
 
 pub table DipWidth | label: Str    | points: Int {
@@ -122,11 +123,56 @@ pub fn Project.advice(self) -> Advice {
     @fit().error(next.bank.curve()) < @fit().error(@bank.curve())
   }
 
+  // It adds the one filter that it names, and leaves the rest of the list alone.
+  claim if result is :add(next) {
+    next.bank.filters == @bank.filters + [next.filter]
+      and next.bank.capacity == @bank.capacity
+      and next.bank.rate == @bank.rate
+  }
+
+  // It keeps within "Most boost", or no further past it than the owner has gone himself.
+  claim if result is :add(next) {
+    volume_cut(next.bank) <= max(@max_boost.units * 100, volume_cut(@bank))
+  }
+
+  // A boost is centered in a dip that's wider than the chosen width.
+  claim if result is :add(next) and next.filter.gain > 0.0 {
+    is_wide_dip(@fit().residual(@bank.curve()), next.filter.center(), @dip_width.points)
+  }
+
   if @bank.is_full() { return :no_room }
   next = suggest(@fit(), @bank, @limits()) else return :nothing_helps
   :add(next)
 }
 
 pub fn Project.take_all_suggestions(edit self) {
-  while @advice() is :add(next) { @bank = next.bank }
+  spec start = old self
+
+  // It only adds filters to the end of the list.
+  claim identical(self, Project { ..start, bank: @bank })
+  claim @bank.extends(start.bank)
+
+  // Together they lift no narrow dip by more than 0.1 dB, be it the table's or the smoothed
+  // curve's.
+  claim if start.fit().unsmoothed_excess() returns table
+      and start.fit().excess() returns smoothed
+      and start.bank.curve() returns before
+      and @bank.curve() returns after {
+    every point in 0..point_count {
+      if is_narrow_dip(table, point, @dip_width.points)
+          or is_narrow_dip(smoothed, point, @dip_width.points + 2 * @smoothing.reach) {
+        after[point] - before[point] <= 100
+      }
+    }
+  }
+
+  // If there are any, they reduce the error, and they keep within "Most boost".
+  claim @bank == start.bank
+    or start.fit().error(@bank.curve()) < start.fit().error(start.bank.curve())
+  claim volume_cut(@bank) <= max(@max_boost.units * 100, volume_cut(start.bank))
+
+  // It doesn't stop while there's still one to take.
+  claim suggest(start.fit(), @bank, start.limits()) is none
+
+  @bank = with_all_suggestions(@fit(), @bank, @limits())
 }

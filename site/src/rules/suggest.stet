@@ -6,7 +6,7 @@ import ./fit { Fit }
 import ./grid { Curve, Level, Point, point_count, points_per_octave }
 import ./headroom { volume_cut }
 import ./search { Search }
-import ./spill { max_spill, spill_left }
+import ./spill { allowance, max_spill, spill_left }
 
 // The widths are in grid points, and go with a Fit's `measured` and `unsmoothed` curves.
 pub data Limits { dip_width: Int, unsmoothed_dip_width: Int, max_boost: Level }
@@ -17,12 +17,15 @@ pub data Suggestion { filter: Filter, bank: Bank }
 // A filter that takes less than this many decibels off the error isn't worth its place.
 const least_improvement = 0.02
 
-// A narrow dip counts whether it was measured, or is left by the filters so far. Smoothing can
-// blend one into a wide valley, so the unsmoothed table counts too.
-spec fn is_protected(fit: Fit, curve: Curve, point: Point, limits: Limits) -> Bool {
+// Smoothing can blend a narrow dip into a wide valley, so the unsmoothed table counts too.
+spec fn is_measured_dip(fit: Fit, point: Point, limits: Limits) -> Bool {
   is_narrow_dip(fit.unsmoothed_excess(), point, limits.unsmoothed_dip_width)
     or is_narrow_dip(fit.excess(), point, limits.dip_width)
-    or is_narrow_dip(fit.residual(curve), point, limits.dip_width)
+}
+
+// A narrow dip counts whether it was measured, or is left by the filters so far.
+spec fn is_protected(fit: Fit, curve: Curve, point: Point, limits: Limits) -> Bool {
+  is_measured_dip(fit, point, limits) or is_narrow_dip(fit.residual(curve), point, limits.dip_width)
 }
 
 pub fn suggest(fit: Fit, bank: Bank, limits: Limits) -> Suggestion? {
@@ -43,6 +46,16 @@ pub fn suggest(fit: Fit, bank: Bank, limits: Limits) -> Suggestion? {
     every point in 0..point_count {
       if is_protected(fit, before, point, limits) {
         next.bank.curve()[point] - before[point] <= max_spill
+      }
+    }
+  }
+
+  // What it does spill there comes out of the allowance that it shares with later suggestions.
+  claim if result is some(next) {
+    every point in 0..point_count {
+      if is_protected(fit, before, point, limits) {
+        next.bank.curve()[point] + allowance(next.bank, point)
+          <= before[point] + allowance(bank, point)
       }
     }
   }
@@ -68,11 +81,46 @@ pub fn suggest(fit: Fit, bank: Bank, limits: Limits) -> Suggestion? {
     if room.allows(filter, grid.subtracted(next_curve, curve))
         and is_improvement(fit, curve, next_curve)
         and volume_cut(next) <= max(limits.max_boost, volume_cut(bank)) {
+      proof spill.spill_is_spent(bank, filter, next)
       return Suggestion { filter, bank: next }
     }
   }
 
   none
+}
+
+// Takes one suggestion after another. The invariants hold however few the owner takes by hand.
+pub fn with_all_suggestions(fit: Fit, start: Bank, limits: Limits) -> Bank {
+  claim result.extends(start)
+  claim every point in 0..point_count {
+    if is_measured_dip(fit, point, limits) {
+      result.curve()[point] - start.curve()[point] <= max_spill
+    }
+  }
+
+  claim result == start or fit.error(result.curve()) < fit.error(start.curve())
+  claim volume_cut(result) <= max(limits.max_boost, volume_cut(start))
+  claim suggest(fit, result, limits) is none
+  claim terminates
+
+  var bank = start
+  while suggest(fit, bank, limits) is some(next) {
+    invariant bank.extends(start)
+    invariant every point in 0..point_count {
+      if is_measured_dip(fit, point, limits) {
+        bank.curve()[point] + allowance(bank, point)
+          <= start.curve()[point] + allowance(start, point)
+      }
+    }
+
+    invariant bank == start or fit.error(bank.curve()) < fit.error(start.curve())
+    invariant volume_cut(bank) <= max(limits.max_boost, volume_cut(start))
+    decreases bank.capacity - bank.filters.size
+
+    bank = next.bank
+  }
+
+  bank
 }
 
 fn is_improvement(fit: Fit, before: Curve, after: Curve) -> Bool {
@@ -84,7 +132,9 @@ data Room { residual: Curve, ceiling: Curve, dip_width: Int }
 
 fn room_for(fit: Fit, bank: Bank, limits: Limits) -> Room {
   claim every point in 0..point_count {
-    if is_protected(fit, bank.curve(), point, limits) { result.ceiling[point] <= max_spill }
+    if is_protected(fit, bank.curve(), point, limits) {
+      result.ceiling[point] <= allowance(bank, point)
+    }
   }
 
   (curve, left) = (bank.curve(), spill_left(bank))
