@@ -41,6 +41,12 @@ pub fn Bank.add(edit self, filter: Filter) -> Bool {
   true
 }
 
+// A copy with one more filter, if there's room for it.
+pub fn Bank.plus(self, filter: Filter) -> Bank? {
+  var next = self
+  if next.add(filter) { next } else { none }
+}
+
 pub fn Bank.set(edit self, index: Int, filter: Filter) {
   require 0 <= index < @filters.size
 

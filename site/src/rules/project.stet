@@ -8,7 +8,7 @@ import ./grid { Span, point_count }
 import ./headroom { volume_cut }
 import ./measurement { Measurement, Smoothing }
 import ./sample
-import ./suggest { Limits, Suggestion, suggest, with_all_suggestions }
+import ./suggest { Limits, Suggestion, choose, proposals, suggest, with_all_suggestions }
 import ./target { Target }
 
 pub table DipWidth | label: Str    | points: Int {
@@ -138,6 +138,12 @@ pub fn Project.advice(self) -> Advice {
   // A boost is centered in a dip that's wider than the chosen width.
   claim if result is :add(next) and next.filter.gain > 0.0 {
     is_wide_dip(@fit().residual(@bank.curve()), next.filter.center(), @dip_width.points)
+  }
+
+  // There's a suggestion unless the list is full, or `choose` finds no proposal worth adding.
+  claim (result is :no_room) == (@bank.filters.size == @bank.capacity)
+  claim if result is :nothing_helps {
+    choose(@fit(), @bank, @limits(), proposals(@fit(), @bank, @limits())) is none
   }
 
   if @bank.is_full() { return :no_room }

@@ -1,7 +1,8 @@
-import ./filter { Filter }
+import ./filter { Filter, nearest_gain, nearest_hertz, nearest_q }
 import ./helpers {
   bank_of, five_nulls, flanked_null, measure, null_frequencies, treble_dip, valley,
 }
+import ./response { SampleRate }
 import ./target { Preset }
 
 test "the error is scored only where there's a measurement" {
@@ -197,4 +198,47 @@ test "a faint notch that smoothing erases still keeps its valley from being boos
   project = Project { ..combed_project(comb, :twelfth, :flat), smoothing: :twelfth }
   expect project.narrow_dips() == [Span { first: 80, last: 80 }]
   expect lifts(project, [grid.hertz_at(80)])[0] <= 0.1
+}
+
+// A flat speaker with one flaw, somewhere from 80 Hz to 3.2 kHz.
+fn flawed(place: u8, decibels: F64, q: F64, smoothing: Smoothing) -> Project {
+  flaw = Filter {
+    hertz: nearest_hertz(grid.hertz_at(96 + Int(place))),
+    gain: nearest_gain(decibels),
+    q: nearest_q(q),
+  }
+
+  var project = opened_on("20 75\n20k 75", smoothing)
+  project.measurement.levels = grid.added(project.measurement.levels, bank_of([flaw]).curve())
+  project
+}
+
+// The share of the error that the first suggestion leaves.
+fn error_left(project: Project) -> F64 {
+  :add(next) = project.advice() else return 1.0
+  project.fit().rms(next.bank.curve()) / project.fit().rms(grid.flat)
+}
+
+test "any lone boom gets a suggestion that takes away most of the error" (
+  place: u8,
+  height: u8,
+  sharpness: u8,
+  smoothing: Smoothing,
+  dip_width: DipWidth,
+  max_boost: MaxBoost,
+  rate: SampleRate,
+) {
+  boomy = flawed(place, 3.0 + F64(height) / 25.0, 1.5 + F64(sharpness) / 50.0, smoothing)
+  expect error_left(Project { ..boomy, dip_width, max_boost, bank: Bank(1, rate: rate) }) < 0.25
+}
+
+test "any lone wide dip gets a suggestion that takes away most of the error" (
+  place: u8,
+  depth: u8,
+  sharpness: u8,
+  smoothing: Smoothing,
+  rate: SampleRate,
+) {
+  thin = flawed(place, -3.0 - F64(depth) / 85.0, 1.0 + F64(sharpness) / 500.0, smoothing)
+  expect error_left(Project { ..thin, bank: Bank(1, rate: rate) }) < 0.25
 }

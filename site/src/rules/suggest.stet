@@ -28,7 +28,44 @@ spec fn is_protected(fit: Fit, curve: Curve, point: Point, limits: Limits) -> Bo
   is_measured_dip(fit, point, limits) or is_narrow_dip(fit.residual(curve), point, limits.dip_width)
 }
 
+// The most that the next filter may lift a point.
+spec fn most_lift(fit: Fit, bank: Bank, limits: Limits, point: Point) -> Int {
+  unused_boost = max(0, limits.max_boost - bank.curve()[point])
+  if not is_protected(fit, bank.curve(), point, limits) { return unused_boost }
+  min(unused_boost, allowance(bank, point) * 3 / 4)
+}
+
+// Whether adding `filter` to `bank`, which gives `next`, keeps every rule and is worth its place.
+spec fn is_worth_adding(fit: Fit, bank: Bank, limits: Limits, filter: Filter, next: Bank) -> Bool {
+  opaque
+
+  (before, after) = (bank.curve(), next.curve())
+  has_room = every point in 0..point_count {
+    after[point] - before[point] <= most_lift(fit, bank, limits, point)
+  }
+
+  is_wide = filter.octaves() * F64(points_per_octave) >= F64(limits.dip_width)
+    and is_wide_dip(fit.residual(before), filter.center(), limits.dip_width)
+  has_room
+    and (filter.gain <= 0.0 or is_wide)
+    and fit.error(after) < fit.error(before)
+    and fit.rms(after) <= fit.rms(before) - 0.02
+    and volume_cut(next) <= max(limits.max_boost, volume_cut(bank))
+}
+
 pub fn suggest(fit: Fit, bank: Bank, limits: Limits) -> Suggestion? {
+  if bank.is_full() { return none }
+  choose(fit, bank, limits, proposals(fit, bank, limits))
+}
+
+pub fn proposals(fit: Fit, bank: Bank, limits: Limits) -> List<Filter> {
+  room = room_for(fit, bank, limits)
+  search = Search { residual: room.residual, range: fit.range, rate: bank.rate }
+  search.proposals((filter, lift) => room.allows(filter, lift))
+}
+
+// Returns the first of `filters` that keeps the rules.
+pub fn choose(fit: Fit, bank: Bank, limits: Limits, filters: [Filter]) -> Suggestion? {
   spec before = bank.curve()
 
   // It adds one filter, and leaves the rest of the bank alone.
@@ -70,17 +107,33 @@ pub fn suggest(fit: Fit, bank: Bank, limits: Limits) -> Suggestion? {
     volume_cut(next.bank) <= max(limits.max_boost, volume_cut(bank))
   }
 
-  if bank.is_full() { return none }
+  // It holds nothing back.
+  claim if result is some(next) {
+    filters.has(next.filter) and is_worth_adding(fit, bank, limits, next.filter, next.bank)
+  }
+
+  claim if result is none {
+    every filter in filters {
+      if bank.plus(filter) returns some(next) {
+        not is_worth_adding(fit, bank, limits, filter, next)
+      }
+    }
+  }
+
   curve = bank.curve()
   room = room_for(fit, bank, limits)
-  search = Search { residual: room.residual, range: fit.range, rate: bank.rate }
-  for filter in search.proposals((filter, lift) => room.allows(filter, lift)) {
-    var next = bank
-    if not next.add(filter) { return none }
+  for filter in filters {
+    next = try bank.plus(filter)
     next_curve = next.curve()
     if room.allows(filter, grid.subtracted(next_curve, curve))
         and is_improvement(fit, curve, next_curve)
         and volume_cut(next) <= max(limits.max_boost, volume_cut(bank)) {
+      prove every point in 0..point_count {
+        if is_protected(fit, curve, point, limits) {
+          next_curve[point] - curve[point] <= allowance(bank, point)
+        }
+      }
+
       proof spill.spill_is_spent(bank, filter, next)
       return Suggestion { filter, bank: next }
     }
@@ -132,10 +185,10 @@ data Room { residual: Curve, ceiling: Curve, dip_width: Int }
 
 fn room_for(fit: Fit, bank: Bank, limits: Limits) -> Room {
   claim every point in 0..point_count {
-    if is_protected(fit, bank.curve(), point, limits) {
-      result.ceiling[point] <= allowance(bank, point)
-    }
+    result.ceiling[point] == most_lift(fit, bank, limits, point)
   }
+
+  claim result.residual == fit.residual(bank.curve()) and result.dip_width == limits.dip_width
 
   (curve, left) = (bank.curve(), spill_left(bank))
   (excess, residual, dip_width) = (fit.excess(), fit.residual(curve), limits.dip_width)
@@ -154,9 +207,10 @@ fn room_for(fit: Fit, bank: Bank, limits: Limits) -> Room {
 }
 
 fn Room.allows(self, filter: Filter, lift: Curve) -> Bool {
-  claim if result {
-    every point in 0..point_count { lift[point] <= @ceiling[point] }
-  }
+  spec fits = every point in 0..point_count { lift[point] <= @ceiling[point] }
+  spec is_wide = filter.octaves() * F64(points_per_octave) >= F64(@dip_width)
+    and is_wide_dip(@residual, filter.center(), @dip_width)
+  claim result == (fits and (filter.gain <= 0.0 or is_wide))
 
   for point in 0..point_count {
     if lift[point] > @ceiling[point] { return false }
