@@ -160,9 +160,15 @@ pub fn set_capacity(capacity: Capacity) {
 }
 
 pub fn take_suggestion() {
-  next = @suggestion else return
-  change(it => it.bank = next.bank)
-  @selected = @bank.filters.size - 1
+  if @suggestion is some(offer) { accept(offer) }
+}
+
+fn accept(offer: Suggestion) {
+  // A proof can't follow the vars, so this is tested at each click that a test makes.
+  tested claim @settled.bank == offer.bank and @selected_filter == offer.filter
+
+  change(it => it.take_suggestion(offer.filter))
+  @selected = @bank.filters.find_last_where(it => it == offer.filter)
 }
 
 pub fn take_all_suggestions() {

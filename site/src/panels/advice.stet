@@ -1,5 +1,7 @@
 // The suggested next filter, or why there's none.
 import icons { Icon }
+import ../rules/bank { Bank }
+import ../rules/project { Project }
 import ../rules/search { least_gain }
 import ../rules/suggest { Suggestion }
 import ../session
@@ -22,6 +24,13 @@ live why_nothing_helps = if @max_boost <= least_gain {
 }
 
 pub view Advice() {
+  // Neither button adds a filter except through the functions whose rules are proved.
+  claim never uses Bank.add except [
+    Project.advice,
+    Project.take_suggestion,
+    Project.take_all_suggestions,
+  ]
+
   <section class="panel advice" aria-label="Next filter">
     <h2><Icon name={icons.sparkles}/>"Next filter"</h2>
     <div id="advice" role="status" class.waiting={session.is_adjusting}>

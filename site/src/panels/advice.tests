@@ -34,6 +34,18 @@ test "adding all that help stops when the equipment is full" {
   expect tab.is_disabled("Add this filter") and tab.count(css(".invitation")) == 0
 }
 
+test "adding all that help is the same as adding each, and is one step to undo" {
+  tab = open_tab("/")
+  tab.click("Add a peak")
+  start = tab.stored(:local, "project")
+  tab.click("Add all that help")
+  all_at_once = tab.stored(:local, "project")
+  tab.click("Undo")
+  expect tab.stored(:local, "project") == start and all_at_once != start
+  while tab.is_enabled("Add this filter") { tab.click("Add this filter") }
+  expect tab.stored(:local, "project") == all_at_once
+}
+
 test "neither button piles boosts onto a null between two wide dips" {
   tab = open_tab("/")
   load(tab, flanked_null)

@@ -2,13 +2,13 @@
 import json { Json }
 import ./bank { Bank }
 import ./dips { is_narrow_dip, is_wide_dip }
-import ./filter { Tenths }
+import ./filter { Filter, Tenths }
 import ./fit { Fit }
 import ./grid { Span, point_count }
 import ./headroom { volume_cut }
 import ./measurement { Measurement, Smoothing }
 import ./sample
-import ./suggest { Limits, Suggestion, choose, proposals, suggest, with_all_suggestions }
+import ./suggest { Limits, Suggestion, proposals, suggest, vet, with_all_suggestions }
 import ./target { Target }
 
 pub table DipWidth | label: Str    | points: Int {
@@ -140,15 +140,32 @@ pub fn Project.advice(self) -> Advice {
     is_wide_dip(@fit().residual(@bank.curve()), next.filter.center(), @dip_width.points)
   }
 
-  // There's a suggestion unless the list is full, or `choose` finds no proposal worth adding.
+  // There's a suggestion unless the list is full, or `vet` finds no proposal worth adding.
   claim (result is :no_room) == (@bank.filters.size == @bank.capacity)
   claim if result is :nothing_helps {
-    choose(@fit(), @bank, @limits(), proposals(@fit(), @bank, @limits())) is none
+    every filter in proposals(@fit(), @bank, @limits()) {
+      vet(@fit(), @bank, @limits(), filter) is none
+    }
   }
 
   if @bank.is_full() { return :no_room }
   next = suggest(@fit(), @bank, @limits()) else return :nothing_helps
   :add(next)
+}
+
+// Adds the filter that the page is offering. It's checked again, which costs far less than a
+// search, so that no rule depends on the offer being up to date.
+pub fn Project.take_suggestion(edit self, filter: Filter) {
+  spec start = old self
+  claim identical(self, Project { ..start, bank: @bank })
+
+  // The advice is never refused, and gives just the list that it promised.
+  claim if start.advice() returns :add(next) and next.filter == filter { @bank == next.bank }
+
+  // Nothing is added unless it passes the check that proves each rule.
+  claim @bank == (vet(start.fit(), start.bank, start.limits(), filter)?.bank else start.bank)
+
+  if vet(@fit(), @bank, @limits(), filter) is some(next) { @bank = next.bank }
 }
 
 pub fn Project.take_all_suggestions(edit self) {

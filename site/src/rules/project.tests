@@ -173,7 +173,8 @@ test "each suggestion lowers the shown error, and spares narrow dips, smoothed o
       }
     }
 
-    project.bank = next.bank
+    project.take_suggestion(next.filter)
+    expect project.bank == next.bank
   }
 
   all_at_once.take_all_suggestions()
@@ -241,4 +242,11 @@ test "any lone wide dip gets a suggestion that takes away most of the error" (
 ) {
   thin = flawed(place, -3.0 - F64(depth) / 85.0, 1.0 + F64(sharpness) / 500.0, smoothing)
   expect error_left(Project { ..thin, bank: Bank(1, rate: rate) }) < 0.25
+}
+
+test "an offer that's gone stale isn't taken if it would now boost a narrow dip" {
+  :add(offer) = opened_on(valley, :off).advice() else panic("a valley needs a boost")
+  var project = opened_on(valley + "200 55", :off)
+  project.take_suggestion(offer.filter)
+  expect project.bank.filters.is_empty()
 }

@@ -54,8 +54,17 @@ spec fn is_worth_adding(fit: Fit, bank: Bank, limits: Limits, filter: Filter, ne
 }
 
 pub fn suggest(fit: Fit, bank: Bank, limits: Limits) -> Suggestion? {
+  claim if result is some(next) { identical(vet(fit, bank, limits, next.filter), result) }
+  claim if result is none and not bank.is_full() {
+    every filter in proposals(fit, bank, limits) { vet(fit, bank, limits, filter) is none }
+  }
+
   if bank.is_full() { return none }
-  choose(fit, bank, limits, proposals(fit, bank, limits))
+  for filter in proposals(fit, bank, limits) {
+    if vet(fit, bank, limits, filter) is some(next) { return next }
+  }
+
+  none
 }
 
 pub fn proposals(fit: Fit, bank: Bank, limits: Limits) -> List<Filter> {
@@ -64,8 +73,8 @@ pub fn proposals(fit: Fit, bank: Bank, limits: Limits) -> List<Filter> {
   search.proposals((filter, lift) => room.allows(filter, lift))
 }
 
-// Returns the first of `filters` that keeps the rules.
-pub fn choose(fit: Fit, bank: Bank, limits: Limits, filters: [Filter]) -> Suggestion? {
+// Makes a suggestion of any filter that keeps the rules.
+pub fn vet(fit: Fit, bank: Bank, limits: Limits, filter: Filter) -> Suggestion? {
   spec before = bank.curve()
 
   // It adds one filter, and leaves the rest of the bank alone.
@@ -107,39 +116,28 @@ pub fn choose(fit: Fit, bank: Bank, limits: Limits, filters: [Filter]) -> Sugges
     volume_cut(next.bank) <= max(limits.max_boost, volume_cut(bank))
   }
 
-  // It holds nothing back.
-  claim if result is some(next) {
-    filters.has(next.filter) and is_worth_adding(fit, bank, limits, next.filter, next.bank)
+  // It refuses no filter that's worth adding.
+  claim if result is some(next) { identical(next.filter, filter) }
+  claim if bank.plus(filter) returns some(next) {
+    (result is not none) == is_worth_adding(fit, bank, limits, filter, next)
   }
 
-  claim if result is none {
-    every filter in filters {
-      if bank.plus(filter) returns some(next) {
-        not is_worth_adding(fit, bank, limits, filter, next)
-      }
+  next = try bank.plus(filter)
+  (curve, next_curve) = (bank.curve(), next.curve())
+  if not room_for(fit, bank, limits).allows(filter, grid.subtracted(next_curve, curve))
+      or not is_improvement(fit, curve, next_curve)
+      or volume_cut(next) > max(limits.max_boost, volume_cut(bank)) {
+    return none
+  }
+
+  prove every point in 0..point_count {
+    if is_protected(fit, curve, point, limits) {
+      next_curve[point] - curve[point] <= allowance(bank, point)
     }
   }
 
-  curve = bank.curve()
-  room = room_for(fit, bank, limits)
-  for filter in filters {
-    next = try bank.plus(filter)
-    next_curve = next.curve()
-    if room.allows(filter, grid.subtracted(next_curve, curve))
-        and is_improvement(fit, curve, next_curve)
-        and volume_cut(next) <= max(limits.max_boost, volume_cut(bank)) {
-      prove every point in 0..point_count {
-        if is_protected(fit, curve, point, limits) {
-          next_curve[point] - curve[point] <= allowance(bank, point)
-        }
-      }
-
-      proof spill.spill_is_spent(bank, filter, next)
-      return Suggestion { filter, bank: next }
-    }
-  }
-
-  none
+  proof spill.spill_is_spent(bank, filter, next)
+  Suggestion { filter, bank: next }
 }
 
 // Takes one suggestion after another. The invariants hold however few the owner takes by hand.

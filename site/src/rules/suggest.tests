@@ -73,11 +73,11 @@ test "in any room, a suggestion lowers the error that's shown" (flaws: [Filter; 
   expect fit.rms(next.bank.curve()).round_to(2) < fit.rms(bank.curve()).round_to(2)
 }
 
-test "a proposal that breaks a rule is passed over for the next" {
+test "a proposal that breaks a rule is refused, and one that helps isn't" {
   boom = Filter { hertz: 2000.0, gain: 6.0, q: 2.0 }
   cure = Filter { ..boom, gain: -6.0 }
   harmful = each(Filter { ..null, gain: 5.0 }, boom, Filter { ..cure, gain: 0.0 })
   fit = room_with([null, boom])
-  expect choose(fit, Bank(2), usual, [harmful]) is none
-  expect choose(fit, Bank(2), usual, [harmful, cure])?.filter == cure
+  expect vet(fit, Bank(2), usual, harmful) is none
+  expect vet(fit, Bank(2), usual, cure)?.filter == cure
 }
