@@ -2,6 +2,7 @@
 import json { Json }
 import ./filter { Filter }
 import ./grid { Curve, Level, point_count }
+import ./headroom { volume_cut }
 import ./response { Response, SampleRate }
 
 pub type Capacity = Int where 1 <= it <= 32, "Enter a number from 1 to 32."
@@ -50,6 +51,9 @@ pub fn Bank.plus(self, filter: Filter) -> Bank? {
 pub fn Bank.set(edit self, index: Int, filter: Filter) {
   require 0 <= index < @filters.size
 
+  claim @filters == (old @filters)[..index] + [filter] + (old @filters)[index + 1..]
+  claim @capacity == old @capacity and @rate == old @rate
+
   @filters[index] = filter
 }
 
@@ -57,6 +61,9 @@ pub fn Bank.switch(edit self, index: Int, is_on: Bool) {
   require 0 <= index < @filters.size
 
   claim @filters[index] == Filter { ..(old @filters)[index], is_on }
+  claim @filters.size == old @filters.size
+  claim every other, filter in old @filters { other == index or @filters[other] == filter }
+  claim @capacity == old @capacity and @rate == old @rate
 
   @filters[index].is_on = is_on
 }
@@ -65,6 +72,7 @@ pub fn Bank.delete(edit self, index: Int) {
   require 0 <= index < @filters.size
 
   claim @filters == (old @filters)[..index] + (old @filters)[index + 1..]
+  claim @capacity == old @capacity and @rate == old @rate
 
   _ = @filters.remove(index)
 }
@@ -107,6 +115,7 @@ pub proof fn switching_off_is_deleting(bank: Bank, index: Int) {
   require 0 <= index < bank.filters.size
 
   claim switched_off(bank, index).curve() == deleted(bank, index).curve()
+  claim volume_cut(switched_off(bank, index)) == volume_cut(deleted(bank, index))
 }
 
 // A claim can't edit a bank, so these two return a changed copy.

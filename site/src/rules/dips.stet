@@ -33,6 +33,7 @@ pub spec fn is_narrow_dip(excess: Curve, bottom: Point, width: Int) -> Bool {
 // them.
 fn hollow(excess: Curve, bottom: Point, rim: Level, width: Int) -> Span? {
   claim (result is not none) == is_hemmed_in(excess, bottom, rim, width)
+  claim if result is some(span) { span.has(bottom) }
 
   var first: Int = bottom, last: Int = bottom
   while first > 0 and excess[first - 1] < rim { first -= 1 }
@@ -56,13 +57,31 @@ pub fn is_wide_dip(excess: Curve, point: Point, width: Int) -> Bool {
 
 // The narrow dips from low to high, with any that touch joined into one.
 pub fn narrow_dips(excess: Curve, width: Int) -> List<Span> {
+  claim every point in 0..point_count {
+    if is_narrow_dip(excess, point, width) { covers(result, point) }
+  }
+
   found = List.filled_by(point_count, point => narrow_dip_at(excess, point, width))
   join(found.filter_map(it => it))
 }
 
+pub spec fn covers(spans: [Span], point: Int) -> Bool {
+  any span in spans { span.has(point) }
+}
+
 pub fn join(dips: [Span]) -> List<Span> {
+  claim every point in 0..point_count { covers(result, point) == covers(dips, point) }
+  claim every i in 1..result.size { result[i - 1].last + 1 < result[i].first }
+
   var joined = List<Span>()
-  for dip in dips.sorted_by(it => it.first) {
+  sorted = dips.sorted_by(it => it.first)
+  for done, dip in sorted {
+    invariant every point in 0..point_count {
+      covers(joined, point) == covers(sorted[..done], point)
+    }
+
+    invariant every span in joined { done > 0 and span.first <= sorted[done - 1].first }
+
     if joined.last() is some(previous) and dip.first <= previous.last + 1 {
       joined[joined.size - 1] = Span { first: previous.first, last: max(previous.last, dip.last) }
     } else {

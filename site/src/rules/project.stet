@@ -97,6 +97,15 @@ pub fn Project.limits(self) -> Limits {
 
 // The dips that are hatched on the graph.
 pub fn Project.narrow_dips(self) -> List<Span> {
+  claim if @fit().unsmoothed_excess() returns table and @fit().excess() returns smoothed {
+    every point in 0..point_count {
+      if is_narrow_dip(table, point, @dip_width.points)
+          or is_narrow_dip(smoothed, point, @dip_width.points + 2 * @smoothing.reach) {
+        dips.covers(result, point)
+      }
+    }
+  }
+
   (fit, limits) = (@fit(), @limits())
   unsmoothed = dips.narrow_dips(fit.unsmoothed_excess(), limits.unsmoothed_dip_width)
 
