@@ -1,13 +1,10 @@
 // Plays pink noise or a song through the filters, so that the owner can hear them on his speakers.
 import browser
 import widgets/toasts
-import ./rules/bank { active_responses }
-import ./rules/grid
 import ./rules/noise
-import ./rules/response { SampleRate }
+import ./rules/playback { chain_for, rate }
 import ./session
 
-const rate = SampleRate.khz_48
 const noise_samples = 4 * 48000
 
 // The name of what's playing.
@@ -71,12 +68,11 @@ fn connect() {
   start.disconnect()
   if @chain_end is some(node) { node.disconnect() }
 
-  var last: AudioNode =
-    GainNode(context(), gain: 10.0.pow(-grid.to_decibels(session.volume_cut) / 20.0))
+  chain = chain_for(session.bank)
+  var last: AudioNode = GainNode(context(), gain: chain.volume)
   start.connect(last)
   if @is_filtered {
-    for response in active_responses(session.bank.filters, rate) {
-      terms = response.coefficients()
+    for terms in chain.stages {
       next = IIRFilterNode(context(), feedforward: terms.feedforward, feedback: terms.feedback)
       last.connect(next)
       last = next
