@@ -1,3 +1,4 @@
+import ./filter { Hundredths }
 import ./helpers { bank_of }
 
 const filters: List<Filter> = [
@@ -32,4 +33,43 @@ test "the spreadsheet has the volume in its column for gains" {
     ",Overall volume,,-0.5,",
     "1,Low shelf,57.5,-12.0,0.70",
   ]
+}
+
+fn read_apo_filter(text: Str) -> Filter? {
+  ["Filter", _, "ON", code, "Fc", hertz, "Hz", "Gain", gain, "dB", "Q", q] =
+    text.words().list() else return none
+  shape = match code {
+    "PK" => Shape.peak
+    "LSC" => :low_shelf
+    "HSC" => :high_shelf
+    else => return none
+  }
+
+  Filter {
+    shape,
+    hertz: try Tenths.read(hertz),
+    gain: try Tenths.read(gain),
+    q: try Hundredths.read(q),
+  }
+}
+
+test "any export reads back as the whole volume cut, and the filters that are on" (
+  list: List<Filter>,
+) {
+  bank = bank_of(list)
+  lines = write(bank, :apo).lines()
+  expect Tenths.read(lines[0].words().list()[1]).map(it => it.units * -100) == volume_cut(bank)
+  expect lines[1..].map(it => read_apo_filter(it))
+    == bank.filters.filter(it => it.is_on).map(it => some(it))
+}
+
+test "a filter that's off is exported just as one that's deleted" (
+  list: [Filter; 3],
+  format: Format,
+) {
+  index = each(0..3)
+  var switched = bank_of(list), deleted = bank_of(list)
+  switched.switch(index, false)
+  deleted.delete(index)
+  expect write(switched, format) == write(deleted, format)
 }
