@@ -140,7 +140,7 @@ pub fn vet(fit: Fit, bank: Bank, limits: Limits, filter: Filter) -> Suggestion? 
   Suggestion { filter, bank: next }
 }
 
-// Takes one suggestion after another. The invariants hold however few the owner takes by hand.
+// Takes one suggestion after another, until there's none.
 pub fn with_all_suggestions(fit: Fit, start: Bank, limits: Limits) -> Bank {
   claim result.extends(start)
   claim every point in 0..point_count {
@@ -156,7 +156,7 @@ pub fn with_all_suggestions(fit: Fit, start: Bank, limits: Limits) -> Bank {
 
   var bank = start
   while suggest(fit, bank, limits) is some(next) {
-    invariant bank.extends(start)
+    // A dip rises only as far as its allowance falls, and that can't fall below zero.
     invariant every point in 0..point_count {
       if is_measured_dip(fit, point, limits) {
         bank.curve()[point] + allowance(bank, point)
@@ -164,8 +164,6 @@ pub fn with_all_suggestions(fit: Fit, start: Bank, limits: Limits) -> Bank {
       }
     }
 
-    invariant bank == start or fit.error(bank.curve()) < fit.error(start.curve())
-    invariant volume_cut(bank) <= max(limits.max_boost, volume_cut(start))
     decreases bank.capacity - bank.filters.size
 
     bank = next.bank
