@@ -11,6 +11,12 @@ It's written in Stet, whose pages are experimental. It has been tried only in Ch
     stet prove          # proves the claims
     stet release        # writes the site to site/dist
 
+## An open question
+
+**How much of a wide dip should be given up to spare a null beside it?** The brief says that a narrow
+dip is never boosted, so all the suggestions together may lift one by only 0.1 dB. A wide dip within
+about two octaves of a null is then filled in part, or not at all. You can still fill it by hand.
+
 ## Using it
 
 The page opens on a made-up example.
@@ -38,26 +44,43 @@ and not a panic.
 
 - **The list never holds more filters than the equipment allows.** This is proved of every list. A
   filter that's off still counts, and the limit can't be lowered below the number in the list.
-- **Switching a filter off gives exactly the same curve as deleting it.** This is proved, and so is
-  that the combined curve is the sum of the filters that are on.
+- **Switching a filter off gives exactly the same curve as deleting it.** This is proved, of the
+  volume cut too. So is that the combined curve is the sum of the filters that are on, and that
+  switching, changing or deleting one leaves the others alone. That the export is the same is tested.
 - **Each suggestion reduces the measured error.** A search proposes filters, and each is checked
-  before it's offered. It's proved that whatever passes adds one filter and lowers the error, and
-  doesn't take the volume cut past your most boost, or further past it.
+  before it's offered. It's proved that the advice adds just the filter that it names, lowers the
+  error, and doesn't take the volume cut past your "Most boost", or further past it. The error is
+  proved to be the sum of the squared misses at just the measured points in your range, or at all the
+  measured points if it has none. Showing that as an RMS in decibels is only tested.
 - **Suggestions never boost a dip narrower than the chosen width.** That's checked on every
-  suggestion too. It's proved that, whatever the smoothing, no suggestion lifts the bottom of a narrow
-  dip of your table by more than 0.1 dB. It can't be zero, since a filter's skirts reach every
-  frequency. The same is proved of the smoothed curve's narrow dips, and of those that earlier filters
-  leave in it, and a boost is proved to be centered in a dip of that curve that's wide enough. The
-  suggestions share that 0.1 dB, however many are taken.
-  That they do is only tested, as are the hatching and the extra width that smoothing asks for.
+  suggestion too. It's proved that, whatever the smoothing and the list, suggestions that are taken one
+  after another lift the bottom of a narrow dip by no more than 0.1 dB in all. It can't be zero, since
+  a filter's skirts reach every frequency. That covers your table's dips and the smoothed curve's. For
+  a dip that only earlier filters make, it's proved of each suggestion alone. Filters already in the
+  list aren't judged again when you change the table or a setting.
+- **A boost is aimed at a wide dip.** It's proved to be centered in a dip of the corrected curve that's
+  wider than your width, where its center is the nearest point of the graph. The logarithm that places
+  a frequency there is only tested, though for every frequency that a filter can have.
+- **The buttons keep those rules.** "Add this filter" checks its filter again, and is proved to add
+  nothing that fails, and to give the list that the advice promised. "Add all that help" is proved to
+  add only to the list's end, to lower the error if it adds anything, to keep to "Most boost", and to
+  stop only when no suggestion is left. These proofs stop at the functions that the buttons call. The
+  compiler checks that their panel calls `Bank.add` in no other way, and the clicks are only tested.
+- **A useful filter isn't held back.** It's proved that there's a suggestion whenever the list has room,
+  and the search proposes a filter that keeps to the limits here and takes 0.02 dB off the error. That
+  the search proposes one is only tested, on generated booms and wide dips too. It may miss the best.
+- **Narrow dips are hatched.** It's proved that the bottom of each, in your table or its smoothed curve,
+  is in a stretch to be hatched. How far those reach, and drawing them, are only tested.
 - **The volume cut offsets any boost.** It's proved that after the cut no point of the combined curve
-  is above 0 dB. Finding crests between those points, and past the graph's ends, is only tested.
+  is above 0 dB. Finding crests between those points, and past the graph's ends, is only tested, as is
+  the cut in the export and in the player.
 
-These are **only tested**: each filter's response, against the cookbook's formulas; the formula for
-the error; that the search finds useful filters; reading, resampling and smoothing a table; the
-target; the exported text; and all that the page draws and does, including saving and undo. For
-listening, the coefficients and the buttons are tested, but nobody has checked the sound by ear. The
-exported file hasn't been loaded into Equalizer APO itself.
+The proofs take these as given, and they're **only tested**: each filter's response and width, against
+the cookbook's formulas; reading and resampling a table; smoothing near the graph's ends, which
+elsewhere is proved to be an average; the target; and that each width is what its label says. So are
+the exported text, and all that the page draws and does, including saving and undo. For listening, the
+volume, the coefficients and the buttons are tested, but not how they're wired to the browser's audio,
+and nobody has checked the sound by ear. The exported file hasn't been loaded into Equalizer APO itself.
 
 ## Where the brief was silent
 
@@ -71,10 +94,10 @@ exported file hasn't been loaded into Equalizer APO itself.
   own narrow dips are protected and hatched as well, and there a dip has to be wider by the
   smoothing's own width to be boosted. Boosts are aimed by the smoothed curve, so ripple that it blends
   into a wide dip may rise with that dip.
-- **How far may a narrow dip rise?** By 0.1 dB, for all the suggestions together. Each may use three
-  quarters of what's left, so that a boost close by leaves room for one far off. A wide dip near a null
-  may therefore be filled only a little. The list doesn't record who chose a filter, so any that's on
-  and lifts the dip by up to 0.1 dB counts. A bigger lift is your own choice, and doesn't.
+- **How do suggestions share a narrow dip's 0.1 dB?** Each may use three quarters of what's left, so
+  that a boost close by leaves room for one far off. The list doesn't record who chose a filter, so any
+  that's on and lifts the dip by up to 0.1 dB counts. A bigger lift is your own choice, and doesn't.
+- **How narrow may a suggested boost be?** No narrower than a dip has to be to get one.
 - **Why is there nothing to suggest?** No suggestion is gentler than 1 dB, so if "Most boost" is
   from 0.0 to 1.0 dB, the page names that limit. Otherwise it points to the narrow dips, if any.
 
