@@ -95,3 +95,13 @@ test "a full export of 55,000 rows is read" {
   tab.click("Use as measurement")
   expect speaker_level(tab, ".measured", 5000.0) == 70.0
 }
+
+test "a table can be used with the keyboard alone" {
+  tab = open_tab("/")
+  tab.paste(css("h1"), boomy)
+  expect tab.is_focused("Table")
+  for _ in 0..5 { tab.press("tab") }
+  expect tab.is_focused("Use as measurement") and tab.value("Table") == boomy
+  tab.press("enter")
+  expect figure(tab, "error") == "3.46 dB"
+}
