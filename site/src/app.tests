@@ -20,6 +20,23 @@ test "the page fits a phone, a tablet and a small laptop" {
   expect not tab.overflows_horizontally(css("html"))
 }
 
+test "Tab and Shift+Tab move on from each control of the page and its dialog" {
+  set_time_limit(120s)
+  tab = open_tab("/")
+  (opener, first, last) =
+    each(("Add a peak", "Get settings", "Pink noise"), ("Paste a table", "Table", "Cancel"))
+  tab.click(opener)
+  tab.focus(first)
+  for (key, goal) in [("tab", last), ("shift+tab", first)] {
+    for _ in 0..60 {
+      if tab.is_focused(goal) { break }
+      tab.press(key)
+    }
+
+    expect tab.is_focused(goal)
+  }
+}
+
 test "random use never breaks the page" {
   set_time_limit(180s)
   open_tab("/").run_random_steps(60)
