@@ -49,6 +49,14 @@ pub view Importer() {
   }
 }
 
+// A CodeField keeps Tab for indenting until Escape is pressed, but here Escape closes the dialog.
+fn leave_table(event: KeyEvent) {
+  if event.key != "Tab" { return }
+  event.prevent_default()
+  last_control = if @outcome is :usable(_) { "use-table" } else { "cancel-table" }
+  Window.focus(if event.shift { last_control } else { "table-name" })
+}
+
 view Form() {
   var keeps_filters = false
 
@@ -71,9 +79,15 @@ view Form() {
     <p class="muted">
       "Each line needs a frequency in Hz and then a loudness in dB, as from REW or a spreadsheet. You can also drop a file here. Nothing leaves this device."
     </p>
-    <CodeField aria-label="Table" autofocus placeholder="63  78.5" value={edit @text}/>
+    <CodeField
+      aria-label="Table"
+      autofocus
+      placeholder="63  78.5"
+      value={edit @text}
+      on.keydown={leave_table(event)}
+    />
     <Summary/>
-    <label>"Name" <input placeholder="Pasted table" value={edit @name}/></label>
+    <label>"Name" <input id="table-name" placeholder="Pasted table" value={edit @name}/></label>
     if not session.bank.filters.is_empty() {
       <label>
         <input type="checkbox" checked={edit @keeps_filters}/>
@@ -84,11 +98,12 @@ view Form() {
       <uploads.FileButton class="ghost" multiple={false} on.files={read_file(value)}>
         "Open a file"
       </uploads.FileButton>
-      <button class="ghost end" on.click={@is_open = false}>"Cancel"</button>
+      <button id="cancel-table" class="ghost end" on.click={@is_open = false}>"Cancel"</button>
       <button disabled={@outcome is :unusable(_)} on.click={use_as_target()}>
         "Use as target"
       </button>
       <button
+        id="use-table"
         class="primary"
         disabled={@outcome is :unusable(_)}
         on.click={session.load(finish() else return, @keeps_filters)}
