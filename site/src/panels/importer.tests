@@ -105,3 +105,20 @@ test "a table can be used with the keyboard alone" {
   tab.press("enter")
   expect figure(tab, "error") == "3.46 dB"
 }
+
+test "a typed table outlasts Escape, and a file that can't be read" {
+  tab = open_tab("/")
+  tab.add_file("left.mdat", "application/octet-stream", [0xac, 0xed, 0xff])
+  tab.click("Paste a table")
+  tab.type("Table", boomy)
+  tab.type("Name", "Left")
+  if each(true, false) {
+    tab.press("escape")
+    tab.click("Paste a table")
+  } else {
+    tab.drop_files("Table", ["left.mdat"])
+    expect tab.is_visible("That file isn't plain text.")
+  }
+
+  expect (tab.value("Table"), tab.value("Name")) == (boomy, "Left")
+}
