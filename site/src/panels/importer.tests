@@ -106,19 +106,36 @@ test "a table can be used with the keyboard alone" {
   expect figure(tab, "error") == "3.46 dB"
 }
 
-test "a typed table outlasts Escape, and a file that can't be read" {
+type Slip = escape | click_outside | drop_bad_file | open_bad_file
+
+test "a typed table outlasts any slip, and goes only when it's used or canceled" {
+  set_time_limit(120s)
   tab = open_tab("/")
   tab.add_file("left.mdat", "application/octet-stream", [0xac, 0xed, 0xff])
   tab.click("Paste a table")
   tab.type("Table", boomy)
   tab.type("Name", "Left")
-  if each(true, false) {
-    tab.press("escape")
-    tab.click("Paste a table")
-  } else {
-    tab.drop_files("Table", ["left.mdat"])
+  for slip in Slip.all {
+    match slip {
+      :escape => {
+        tab.press("escape")
+        tab.click("Paste a table")
+      }
+      :click_outside => {
+        tab.point_at(css("dialog"), -20.0, 20.0)
+        tab.pointer_down()
+        tab.pointer_up()
+      }
+      :drop_bad_file => tab.drop_files("Table", ["left.mdat"])
+      :open_bad_file => tab.type(css("dialog input[type=file]"), "left.mdat")
+    }
+
+    expect (tab.value("Table"), tab.value("Name")) == (boomy, "Left")
     expect tab.is_visible("That file isn't plain text.")
+      == (slip is :drop_bad_file | :open_bad_file)
   }
 
-  expect (tab.value("Table"), tab.value("Name")) == (boomy, "Left")
+  tab.click(each("Cancel", "Use as target", "Use as measurement"))
+  tab.click("Paste a table")
+  expect (tab.value("Table"), tab.value("Name")) == ("", "") and tab.count(css("#summary p")) == 0
 }
