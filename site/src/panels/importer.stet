@@ -19,15 +19,16 @@ type Outcome = usable(Measurement) | unusable(Unusable)
 live found = readings.parse(@text)
 live outcome = Outcome.usable(Measurement("", @found.rows)) catch why { Outcome.unusable(why) }
 
-pub fn open(table: Str = "") {
-  (@is_open, @text, @name, @is_file_unreadable) = (true, table, "", false)
-}
+pub fn open() { (@is_open, @is_file_unreadable) = (true, false) }
+
+fn clear_and_close() { (@is_open, @text, @name) = (false, "", "") }
 
 // A table can be pasted anywhere on the page.
 pub fn offer(event: TextEvent) {
   if @is_open or readings.parse(event.text).rows.size < 2 { return }
   event.prevent_default()
-  open(table: event.text)
+  (@text, @name) = (event.text, "")
+  open()
 }
 
 action read_file(files: List<File>) {
@@ -36,11 +37,10 @@ action read_file(files: List<File>) {
   file = files.first() else return
   contents = await Files.read_text(file)
   @is_file_unreadable = contents is none
-  @text = contents else ""
-  @name = Files.name(file)
+  if contents is some(table) { (@text, @name) = (table, Files.name(file)) }
 }
 
-// A stray click outside doesn't close it, since the table may have been typed by hand.
+// The table may have been typed by hand, so Escape keeps it, and a click outside does nothing.
 pub view Importer() {
   if @is_open {
     <AlertDialog class="importer" aria-label="Paste a table" on.close={@is_open = false}>
@@ -62,11 +62,10 @@ view Form() {
 
   fn finish() -> Measurement? {
     :usable(measurement) = @outcome else return none
-    @is_open = false
-    Measurement {
-      ..measurement,
-      name: if @name.is_blank() { "Pasted table" } else { @name.trim() },
-    }
+    title: Text = if @name.is_blank() { "Pasted table" } else { @name.trim() }
+    named = Measurement { ..measurement, name: title }
+    clear_and_close()
+    named
   }
 
   fn use_as_target() {
@@ -84,6 +83,7 @@ view Form() {
       autofocus
       placeholder="63  78.5"
       value={edit @text}
+      on.input={@is_file_unreadable = false}
       on.keydown={leave_table(event)}
     />
     <Summary/>
@@ -98,7 +98,7 @@ view Form() {
       <uploads.FileButton class="ghost" multiple={false} on.files={read_file(value)}>
         "Open a file"
       </uploads.FileButton>
-      <button id="cancel-table" class="ghost end" on.click={@is_open = false}>"Cancel"</button>
+      <button id="cancel-table" class="ghost end" on.click={clear_and_close()}>"Cancel"</button>
       <button disabled={@outcome is :unusable(_)} on.click={use_as_target()}>
         "Use as target"
       </button>
@@ -123,9 +123,9 @@ view Summary() {
           "Read {@found.rows.size.with_noun("row", "rows")}, covering {wording.span(measurement.span)}."
         </p>
       }
-      :unusable(why) if not @text.is_blank() => <p class="danger">{why.message}</p>
-      :unusable(_) => if @is_file_unreadable { <p class="danger">"That file isn't plain text."</p> }
+      :unusable(why) => if not @text.is_blank() { <p class="danger">{why.message}</p> }
     }
+    if @is_file_unreadable { <p class="danger">"That file isn't plain text."</p> }
     if @found.skipped.first() is some(line) {
       <p class="warning">
         "Skipped {@found.skipped.size.with_noun("line", "lines")} that couldn't be read, starting at line {line}."
