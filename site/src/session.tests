@@ -60,3 +60,11 @@ test "the page still works when nothing can be saved" {
   for _ in 0..2 { tab.click("Add a peak") }
   expect figure(tab, "used") == "2 of 8"
 }
+
+test "a burst of keys is kept, even if the page is reloaded at once" {
+  tab = open_tab("/")
+  tab.click("Add a peak")
+  for _ in 0..5 { tab.press_in("Filter 1", "shift+up") }
+  tab.reload()
+  expect settings(tab, 1) == "1000.0 5.0 1.41"
+}
