@@ -68,3 +68,36 @@ test "a burst of keys is kept, even if the page is reloaded at once" {
   tab.reload()
   expect settings(tab, 1) == "1000.0 5.0 1.41"
 }
+
+type Adjustment = wheel | slider(label: Literal, to: Literal)
+
+test "whatever was being adjusted, the page comes back as it was left" {
+  set_time_limit(120s)
+  tab = open_tab("/")
+  tab.click("Add this filter")
+  before = adjusted(tab)
+  match each(
+    Adjustment.wheel,
+    Adjustment.slider("Most boost", "2"),
+    Adjustment.slider("Lowest frequency", "100"),
+    Adjustment.slider("Tilt", "-1"),
+  ) {
+    :wheel => tab.scroll_by("Filter 1", 0.0, 100.0)
+    :slider(label, to) => tab.type(label, to)
+  }
+
+  left = adjusted(tab)
+  tab.reload()
+  expect adjusted(tab) == left and left != before
+}
+
+fn adjusted(tab: test_tabs.BrowserTab) -> List<Text> {
+  tab.texts(css(".amount")) + [settings(tab, 1)]
+}
+
+test "a tab saves as it's hidden, since a phone may then end it without warning" {
+  tab = open_tab("/")
+  tab.type("Most boost", "2")
+  tab.hide()
+  expect tab.stored(:local, "project") is not none
+}
