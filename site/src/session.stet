@@ -81,6 +81,14 @@ pub action settle_soon() {
   settle()
 }
 
+// A page that's closed or hidden may never reach the end of that pause.
+task settle_on_leaving {
+  loop {
+    await Window.wait_for(["pagehide", "visibilitychange"])
+    settle()
+  }
+}
+
 pub fn abandon() {
   @draft = none
   settle_soon.stop()
