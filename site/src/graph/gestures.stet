@@ -92,6 +92,8 @@ pub fn press(index: Int, event: KeyEvent) {
     else => return
   }
 
+  // The graph has its own use for the arrow keys.
+  event.stop_propagation()
   event.prevent_default()
 }
 

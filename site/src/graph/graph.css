@@ -1,4 +1,5 @@
 #graph { display: block; width: 100%; user-select: none; overflow: visible; outline: none }
+#graph:focus-visible { outline: 2px solid var(--foreground); outline-offset: 2px; border-radius: 4px }
 #graph :global(.suggested) { fill: none; stroke: var(--suggested); stroke-width: 1.5; stroke-dasharray: 2 3 }
 
 .legend { display: flex; flex-wrap: wrap; gap: 0.1rem 0.9rem; margin: 0; padding: 0; list-style: none }

@@ -29,6 +29,20 @@ pub view Graph() {
     gestures.drag(@plot, event)
   }
 
+  fn move_cursor(event: KeyEvent) {
+    if event.ctrl or event.meta or event.alt { return }
+    steps = if event.shift { 10 } else { 1 }
+    change = match event.key {
+      "ArrowLeft" => -steps
+      "ArrowRight" => steps
+      else => return
+    }
+
+    span = session.project.measurement.span
+    @pointed = ((@pointed else session.fit.range.first) + change).clamp(span.first, span.last)
+    event.prevent_default()
+  }
+
   <section class="panel graph" aria-label="Graph">
     <header>
       <h2>{session.project.measurement.name}</h2>
@@ -39,7 +53,9 @@ pub view Graph() {
       viewBox="0 0 {@plot.width} {height}"
       role="group"
       aria-label="Loudness by frequency"
-      tabindex="-1"
+      tabindex="0"
+      on.keydown={move_cursor(event)}
+      on.blur={@pointed = none}
       on.pointermove={follow(event)}
       on.pointerleave={@pointed = none}
       on.pointerup={gestures.release(event)}
@@ -53,7 +69,8 @@ pub view Graph() {
       <Handles plot={@plot}/>
     </svg>
     <p class="hint">
-      "Drag a dot to move its filter, and its side grips to set the width. Double-click to add one."
+      "Drag a dot to move its filter, and its side grips to set the width. Double-click to add one. "
+      "Point at the graph, or use the left and right arrow keys on it, to read its numbers."
     </p>
   </section>
 }
