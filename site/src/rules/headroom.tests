@@ -46,3 +46,14 @@ test "by the cookbook, nothing near a filter is louder after the cut" (
     expect boost <= cut + 0.001 * F64(bank.filters.size)
   }
 }
+
+test "a sharp boost that only just rises out of a wide cut is covered" {
+  sharp = Filter { hertz: 80.4, gain: 15.0, q: 12.0 }
+  expect volume_cut(bank_of([sharp, Filter { ..sharp, gain: -14.7, q: 0.5 }])) == 300
+}
+
+test "a gentle shelf is covered all the way down" {
+  var bank = bank_of([Filter { shape: :low_shelf, hertz: 20.0, gain: 15.0, q: 0.2 }])
+  bank.set_rate(:khz_96)
+  expect volume_cut(bank) == 15000
+}
