@@ -1,5 +1,5 @@
 import ./cookbook
-import ./filter { Filter }
+import ./filter { Filter, nearest_gain }
 import ./helpers { bank_of }
 
 const lift = Filter { hertz: 1000.0, gain: 4.0, q: 1.0 }
@@ -56,4 +56,29 @@ test "a gentle shelf is covered all the way down" {
   var bank = bank_of([Filter { shape: :low_shelf, hertz: 20.0, gain: 15.0, q: 0.2 }])
   bank.set_rate(:khz_96)
   expect volume_cut(bank) == 15000
+}
+
+// The crest is at each of 40 places that are 0.1% apart, so some fall between any two samples.
+test "lowering the whole curve lowers the cut by just as much, wherever a sharp crest is" (
+  place: u16,
+  left_over: u8,
+  rate: SampleRate,
+) {
+  tenths = 1 + Int(left_over) % 5
+  for nudge in 0..40 {
+    hertz = filter.Tenths.units((1000 + Int(place)) * (1000 + nudge) / 1000)
+
+    // A low shelf and a high one with the same settings are flat together.
+    low = Filter { shape: :low_shelf, hertz, gain: nearest_gain(F64(tenths) / 10.0 - 15.0), q: 0.7 }
+    var bank =
+      bank_of([Filter { hertz, gain: 15.0, q: 12.0 }, low, Filter { ..low, shape: :high_shelf }])
+    bank.set_rate(rate)
+    expect volume_cut(bank) == 100 * tenths
+  }
+}
+
+test "any one filter's whole gain is offset" (lone: Filter, rate: SampleRate) {
+  var bank = bank_of([Filter { ..lone, hertz: each(lone.hertz, 20.0, 20000.0), is_on: true }])
+  bank.set_rate(rate)
+  expect volume_cut(bank) >= lone.gain.units * 100
 }
