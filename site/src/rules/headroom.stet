@@ -7,8 +7,9 @@ import ./response { Response, SampleRate }
 const volume_step = 100
 
 // A shelf goes on rising past the ends of the graph, so this sweep of the warped scale runs from
-// under 1 Hz to the very top of what the equipment can play.
-const sweep: List<F64> = List.filled_by(26 * 48, step => (F64(step) / 48.0 - 16.0).exp2())
+// 0 Hz to the very top of what the equipment can play.
+const sweep: List<F64> =
+  [0.0] + List.filled_by(26 * 48, step => (F64(step) / 48.0 - 16.0).exp2()) + [1e6]
 
 const steps_across_a_crest = 64
 
@@ -26,14 +27,15 @@ fn highest_boost(bank: Bank) -> Level {
   max(on_graph, highest_crest(active_responses(bank.filters, bank.rate)))
 }
 
-// A sharp crest can hide between two steps of the sweep, so each one gets a closer look.
+// A sharp crest can hide between two steps of the sweep, even two that are under 0 dB, so each one
+// gets a closer look.
 fn highest_crest(responses: [Response]) -> Level {
   claim result >= 0
 
   levels = sweep.map(warped => total_at(responses, warped))
   var highest = max(0, levels.max() else 0)
   for step in 1..levels.size - 1 {
-    if levels[step] > max(0, levels[step - 1]) and levels[step] >= levels[step + 1] {
+    if levels[step] > levels[step - 1] and levels[step] >= levels[step + 1] {
       highest = max(highest, highest_between(responses, sweep[step - 1], sweep[step + 1]))
     }
   }
