@@ -40,3 +40,9 @@ test "a table reads back" (rows: List<(u16, i8)>) {
   text = rows.map(((hertz, level)) => "{hertz}.5{separator}{level}").join("\n")
   expect pairs(text) == rows.map(((hertz, level)) => (F64(hertz) + 0.5, F64(level)))
 }
+
+test "a mark in a frequency isn't taken for the other kind" {
+  expect pairs("31,5;70,5\n16.000;60,0") == [(31.5, 70.5), (16000.0, 60.0)]
+  expect pairs("800 70\n1,25 kHz 72") == [(800.0, 70.0), (1250.0, 72.0)]
+  expect pairs("3 runs\tleft, right\n31.5\t70\n1,000\t72") == [(31.5, 70.0), (1000.0, 72.0)]
+}
