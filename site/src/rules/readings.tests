@@ -46,3 +46,33 @@ test "a mark in a frequency isn't taken for the other kind" {
   expect pairs("800 70\n1,25 kHz 72") == [(800.0, 70.0), (1250.0, 72.0)]
   expect pairs("3 runs\tleft, right\n31.5\t70\n1,000\t72") == [(31.5, 70.0), (1000.0, 72.0)]
 }
+
+type Notation = plain | grouped | kilohertz
+
+// A table from 192 kHz equipment ends at 96 kHz.
+type TensOfHertz = Int where 1 <= it <= 9600
+
+test "a table reads back with either decimal mark, however its thousands are written" (
+  rows: List<(TensOfHertz, i8)>,
+  has_tenths: Bool,
+) {
+  (decimal, thousands) = each((".", ","), (",", "."))
+  (notation, separator) = (each(Notation.all), each(" ", "\t", ";"))
+
+  // Only a decimal comma somewhere else can show that 1.000 is a thousand.
+  tenths = if has_tenths or (notation == :grouped and thousands == ".") { "{decimal}0" } else { "" }
+  var text: Text = each("", "3 runs{separator}left,right\n")
+  for (tens, level) in rows {
+    (whole, rest) = (tens / 100, (tens % 100).zero_pad(2))
+    frequency = match notation {
+      :grouped if whole > 0 => "{whole}{thousands}{rest}0"
+      :kilohertz => "{whole}{decimal}{rest} kHz"
+      else => "{tens * 10}"
+    }
+
+    text.add("{frequency}{separator}{level}{tenths}\n")
+  }
+
+  expect pairs(text).map(((hertz, level)) => (hertz.round_to(6), level))
+    == rows.map(((tens, level)) => (F64(tens) * 10.0, F64(level)))
+}
