@@ -13,7 +13,8 @@ data Cells { frequency: Text, loudness: Text }
 // The first column is the frequency and the second is the loudness. Any others are ignored.
 pub fn parse(text: Str) -> Readings {
   lines = text.replace("\r\n", "\n").replace("\r", "\n").lines().map(line => tidy(line))
-  has_decimal_commas = lines.any(line => starts_like_number(line) and shows_decimal_comma(line))
+  has_decimal_commas =
+    lines.any(line => shows_decimal_comma(line) and read_line(line, true) is not none)
   var found = Readings {}
   for index, line in lines {
     if read_line(line, has_decimal_commas) is some(reading) {
@@ -57,15 +58,22 @@ fn cells_of(line: Str) -> Cells? {
 // "1,000" could be one or a thousand, so it's a thousand unless some other number settles it.
 fn shows_decimal_comma(line: Str) -> Bool {
   cells = cells_of(line) else return false
-  if cells.loudness.has(',') { return true }
-  (whole, some(rest)) = cells.frequency.cut(',') else return false
-  whole.size > 2 or rest.cut('.').0.size != 3
+  cells.loudness.has(',')
+    or (cells.frequency.has(',') and not may_mark_thousands(cells.frequency, ','))
+}
+
+// Whether `mark` is followed by just three digits, in a frequency that's under 100,000 Hz.
+fn may_mark_thousands(frequency: Str, mark: u8) -> Bool {
+  (whole, some(rest)) = frequency.bytes.cut(mark) else return false
+  digit_count = rest.find_where(it => not it.is_digit()) else rest.size
+  whole.size <= 2 and digit_count == 3 and not rest.ends_with("k")
 }
 
 fn read_line(line: Str, has_decimal_commas: Bool) -> Reading? {
   cells = try cells_of(line)
   comma = if has_decimal_commas { "." } else { "" }
-  hertz = try read_hertz(cells.frequency.replace(",", comma))
+  dot = if has_decimal_commas and may_mark_thousands(cells.frequency, '.') { "" } else { "." }
+  hertz = try read_hertz(cells.frequency.replace(".", dot).replace(",", comma))
   decibels = try cells.loudness.replace(",", comma).to_float()
   if not (hertz.is_finite() and hertz >= 0.0 and decibels.abs() <= most_decibels) { return none }
   Reading { hertz, decibels }
