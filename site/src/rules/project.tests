@@ -250,3 +250,7 @@ test "an offer that's gone stale isn't taken if it would now boost a narrow dip"
   project.take_suggestion(offer.filter)
   expect project.bank.filters.is_empty()
 }
+
+test "a shallow narrow dip isn't filled by a boost that's aimed at its slope" {
+  expect flawed(100, -1.9, 5.0, :off).advice() is :nothing_helps
+}
