@@ -48,9 +48,24 @@ pub fn narrow_dip_at(excess: Curve, bottom: Point, width: Int) -> Span? {
   hollow(excess, bottom, rim_above(excess[bottom]), width)
 }
 
+// Whether `point` is in a shallow dip that's narrow at half of its depth, or on the way down to
+// one.
+pub spec fn is_on_ripple(excess: Curve, point: Point, width: Int) -> Bool {
+  any bottom in 0..point_count {
+    is_downhill = every between in min(point, bottom)..=max(point, bottom) {
+      excess[between] <= excess[point]
+    }
+
+    -2000 < excess[bottom] < 0
+      and is_downhill
+      and is_hemmed_in(excess, bottom, excess[bottom] / 2, width)
+  }
+}
+
 // Whether a boost may be centered here. This goes for a dip of any depth, so it rules out ripple.
 pub fn is_wide_dip(excess: Curve, point: Point, width: Int) -> Bool {
   claim result == (excess[point] < 0 and not is_hemmed_in(excess, point, excess[point] / 2, width))
+  claim if result { not is_on_ripple(excess, point, width) }
 
   excess[point] < 0 and hollow(excess, point, excess[point] / 2, width) is none
 }

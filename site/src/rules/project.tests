@@ -254,3 +254,23 @@ test "an offer that's gone stale isn't taken if it would now boost a narrow dip"
 test "a shallow narrow dip isn't filled by a boost that's aimed at its slope" {
   expect flawed(100, -1.9, 5.0, :off).advice() is :nothing_helps
 }
+
+// The dip is a V or a bell, and is from 60% to 95% of the chosen width at half of its depth.
+test "no lone dip that's narrower than the chosen width is boosted, whatever its depth and shape" (
+  place: u8,
+  narrowness: u8,
+  smoothing: Smoothing,
+  dip_width: DipWidth,
+  is_bell: Bool,
+) {
+  var project = Project { ..opened_on("20 75\n20k 75", smoothing), dip_width }
+  (bottom, depth) = (110 + Int(place), each(1.3, 1.9, 2.5, 8.0))
+  half_width = F64(dip_width.points) * (0.95 - F64(narrowness) / 730.0) / 2.0
+  for point in 0..point_count {
+    away = F64((point - bottom).abs()) / half_width
+    share = if is_bell { 1.0 / (1.0 + away * away) } else { max(0.0, 1.0 - away / 2.0) }
+    project.measurement.levels[point] -= grid.to_level(depth * share)
+  }
+
+  expect lifts(project, [grid.hertz_at(bottom)])[0] <= 0.1
+}
