@@ -35,10 +35,15 @@ fn hollow(excess: Curve, bottom: Point, rim: Level, width: Int) -> Span? {
   claim (result is not none) == is_hemmed_in(excess, bottom, rim, width)
   claim if result is some(span) { span.has(bottom) }
 
-  var first: Int = bottom, last: Int = bottom
+  span = stretch_under(excess, bottom, rim)
+  if span.first == 0 or span.last == point_count - 1 or span.size() > width { return none }
+  span
+}
+
+fn stretch_under(excess: Curve, point: Point, rim: Level) -> Span {
+  var first: Int = point, last: Int = point
   while first > 0 and excess[first - 1] < rim { first -= 1 }
   while last < point_count - 1 and excess[last + 1] < rim { last += 1 }
-  if first == 0 or last == point_count - 1 or last - first + 1 > width { return none }
   Span { first, last }
 }
 
@@ -64,10 +69,26 @@ pub spec fn is_on_ripple(excess: Curve, point: Point, width: Int) -> Bool {
 
 // Whether a boost may be centered here. This goes for a dip of any depth, so it rules out ripple.
 pub fn is_wide_dip(excess: Curve, point: Point, width: Int) -> Bool {
-  claim result == (excess[point] < 0 and not is_hemmed_in(excess, point, excess[point] / 2, width))
+  spec halfway = half_depth(excess, point)
+  claim result == (excess[point] < halfway and not is_hemmed_in(excess, point, halfway, width))
+  claim if result {
+    excess[point] < 0 and not is_hemmed_in(excess, point, excess[point] / 2, width)
+  }
+
   claim if result { not is_on_ripple(excess, point, width) }
 
-  excess[point] < 0 and hollow(excess, point, excess[point] / 2, width) is none
+  rim = half_depth(excess, point)
+  excess[point] < rim and hollow(excess, point, rim, width) is none
+}
+
+// Any dip is wide from far enough up its slope, so a shallow point is judged by the bottom that it
+// leads to. That stops at ripple's depth, since a narrow dip that's deeper can't be lifted anyway.
+fn half_depth(excess: Curve, point: Point) -> Level {
+  claim min(excess[point], -2000) / 2 <= result <= excess[point] / 2
+
+  dip = stretch_under(excess, point, excess[point] / 2)
+  bottom = excess[dip.first..dip.last + 1].min() else panic("a span is never empty")
+  min(excess[point], max(bottom, -least_depth)) / 2
 }
 
 // The narrow dips from low to high, with any that touch joined into one.
