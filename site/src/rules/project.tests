@@ -274,3 +274,11 @@ test "no lone dip that's narrower than the chosen width is boosted, whatever its
 
   expect lifts(project, [grid.hertz_at(bottom)])[0] <= 0.1
 }
+
+test "a null that falls between two points of the graph isn't boosted" {
+  rows = each(
+    "195.8 70\n197.2 70\n198.6 70\n200 64\n201.5 70\n203 70",
+    "197.5 70\n198 70\n198.5 70\n199 70\n199.5 70\n200 55\n200.5 70\n201 70",
+  )
+  expect lifts(opened_on(valley + rows, :off), [200.0])[0] <= 0.1
+}
