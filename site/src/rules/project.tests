@@ -2,6 +2,7 @@ import ./filter { Filter, nearest_gain, nearest_hertz, nearest_q }
 import ./helpers {
   bank_of, five_nulls, flanked_null, measure, null_frequencies, treble_dip, valley,
 }
+import ./readings
 import ./response { SampleRate }
 import ./target { Preset }
 
@@ -281,4 +282,32 @@ test "a null that falls between two points of the graph isn't boosted" {
     "197.5 70\n198 70\n198.5 70\n199 70\n199.5 70\n200 55\n200.5 70\n201 70",
   )
   expect lifts(opened_on(valley + rows, :off), [200.0])[0] <= 0.1
+}
+
+// The valley is 5 dB deep and two octaves wide, and one row in it is 3.1 dB or more under the rest.
+test "however dense the table, a null of one row is hatched and not boosted" (
+  density: u8,
+  place: u8,
+  depth: u8,
+  smoothing: Smoothing,
+  dip_width: DipWidth,
+) {
+  (rows_per_octave, null) = (48 + 2 * Int(density), 200.0 + F64(place))
+  rows = List.filled_by(6 * rows_per_octave, index => {
+    octaves = F64(index - 3 * rows_per_octave) / F64(rows_per_octave)
+    level = if octaves.abs() < 1.0 { 70.0 } else { 75.0 }
+    notch = if octaves == 0.0 { 3.1 + F64(depth) / 10.0 } else { 0.0 }
+    readings.Reading { hertz: null * octaves.exp2(), decibels: level - notch }
+  })
+
+  project = Project {
+    ..Project(),
+    measurement: Measurement("Test", rows),
+    smoothing,
+    dip_width,
+    bank: Bank(2),
+  }
+
+  expect project.narrow_dips().any(it => it.has(grid.point_nearest(null)))
+  expect lifts(project, [null])[0] <= 0.1
 }
