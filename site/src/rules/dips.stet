@@ -9,8 +9,12 @@ const least_depth = 2 * one_decibel
 
 // A dip is measured across where it has risen 3 dB from its bottom, or halfway back to the target
 // if that comes first. So a notch in a broad valley, or in a hump, is a dip of its own.
+spec fn rim_of(bottom: Int) -> Int {
+  bottom + (if -6000 < bottom <= -2000 { -bottom / 2 } else { 3000 })
+}
+
 fn rim_above(bottom: Level) -> Level {
-  claim result == bottom + (if -6000 < bottom <= -2000 { -bottom / 2 } else { 3000 })
+  claim result == rim_of(bottom)
 
   rise = 3 * one_decibel
   bottom + (if bottom <= -least_depth { min(rise, -bottom / 2) } else { rise })
@@ -26,7 +30,23 @@ pub spec fn is_hemmed_in(excess: Curve, bottom: Int, rim: Int, width: Int) -> Bo
 }
 
 pub spec fn is_narrow_dip(excess: Curve, bottom: Point, width: Int) -> Bool {
-  is_hemmed_in(excess, bottom, rim_above(excess[bottom]), width)
+  is_hemmed_in(excess, bottom, rim_of(excess[bottom]), width)
+}
+
+// An excess that has several levels at each point, from `low` to `high`.
+pub data Band { low: Curve, high: Curve }
+
+pub spec fn Band.is_narrow_dip(self, bottom: Point, width: Int) -> Bool {
+  is_hemmed_in(@high, bottom, rim_of(@low[bottom]), width)
+}
+
+// A band has every narrow dip of a curve that's inside it, so only the band needs searching.
+pub proof fn band_keeps_dips(band: Band, excess: Curve, width: Int) {
+  require every point in 0..point_count { band.low[point] <= excess[point] <= band.high[point] }
+
+  claim every point in 0..point_count {
+    if is_narrow_dip(excess, point, width) { band.is_narrow_dip(point, width) }
+  }
 }
 
 // Returns the points round `bottom` that are under `rim`, if there are no more than `width` of
@@ -51,6 +71,12 @@ pub fn narrow_dip_at(excess: Curve, bottom: Point, width: Int) -> Span? {
   claim (result is not none) == is_narrow_dip(excess, bottom, width)
 
   hollow(excess, bottom, rim_above(excess[bottom]), width)
+}
+
+pub fn Band.narrow_dip_at(self, bottom: Point, width: Int) -> Span? {
+  claim (result is not none) == @is_narrow_dip(bottom, width)
+
+  hollow(@high, bottom, rim_above(@low[bottom]), width)
 }
 
 // Whether `point` is in a shallow dip that's narrow at half of its depth, or on the way down to
@@ -97,7 +123,15 @@ pub fn narrow_dips(excess: Curve, width: Int) -> List<Span> {
     if is_narrow_dip(excess, point, width) { covers(result, point) }
   }
 
-  found = List.filled_by(point_count, point => narrow_dip_at(excess, point, width))
+  Band { low: excess, high: excess }.narrow_dips(width)
+}
+
+pub fn Band.narrow_dips(self, width: Int) -> List<Span> {
+  claim every point in 0..point_count {
+    if @is_narrow_dip(point, width) { covers(result, point) }
+  }
+
+  found = List.filled_by(point_count, point => @narrow_dip_at(point, width))
   join(found.filter_map(it => it))
 }
 

@@ -1,9 +1,17 @@
 // How far a corrected response is from the target.
+import ./dips { Band }
 import ./grid { Curve, Level, Span, point_count }
+import ./measurement { Scatter }
 
 // `measured` is what's drawn and scored, and `unsmoothed` is the same before any smoothing. Only
 // the points in `range` count toward the error.
-pub data Fit { measured: Curve, unsmoothed: Curve, target: Curve, range: Span }
+pub data Fit {
+  measured: Curve,
+  unsmoothed: Curve,
+  target: Curve,
+  range: Span,
+  scatter: Scatter = Scatter {},
+}
 
 pub fn Fit.corrected(self, correction: Curve) -> Curve {
   claim every point in 0..point_count { result[point] == @measured[point] + correction[point] }
@@ -22,6 +30,21 @@ pub fn Fit.unsmoothed_excess(self) -> Curve {
   claim every point in 0..point_count { result[point] == @unsmoothed[point] - @target[point] }
 
   grid.subtracted(@unsmoothed, @target)
+}
+
+// The same, for the quietest and the loudest of the table's rows at each point.
+pub fn Fit.rows(self) -> Band {
+  claim every point in 0..point_count {
+    excess = @unsmoothed[point] - @target[point]
+    result.low[point] == excess - @scatter.below[point]
+      and result.high[point] == excess + @scatter.above[point]
+  }
+
+  excess = @unsmoothed_excess()
+  Band {
+    low: List.filled_by(point_count, point => excess[point] - @scatter.below[point]),
+    high: List.filled_by(point_count, point => excess[point] + @scatter.above[point]),
+  }
 }
 
 // How much too loud it still is after a correction.

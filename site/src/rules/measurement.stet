@@ -1,9 +1,18 @@
 // A table of readings, moved onto the grid.
-import ./grid { Curve, Span, point_count }
+import ./grid { Curve, Point, Span, point_count }
 import ./readings { Reading }
 
 // `span` is what the table covers. Outside it, `levels` stay as they are at its ends.
-pub data Measurement { name: Text, levels: Curve, span: Span }
+pub data Measurement { name: Text, levels: Curve, span: Span, scatter: Scatter = Scatter {} }
+
+type Margins = List<Size> where it.size == point_count
+
+// How far the rows that are nearest to each point go below and above its level. A level is an
+// average, which can hide a sharp null.
+pub data Scatter {
+  below: Margins = List.filled(point_count, 0),
+  above: Margins = List.filled(point_count, 0),
+}
 
 pub table Unusable | message: Str {
   no_rows          | "No rows were found. Each line needs a frequency and then a loudness, such as 63 78.5."
@@ -22,7 +31,27 @@ pub fn Measurement.new(name: Str, rows: [Reading]) -> Measurement {
   if first >= last { fail Unusable.out_of_range }
 
   levels = List.filled_by(point_count, point => grid.to_level(interpolate(knots, F64(point))))
-  Measurement { name, levels, span: Span { first, last } }
+  Measurement { name, levels, span: Span { first, last }, scatter: scatter_of(rows, levels) }
+}
+
+fn scatter_of(rows: [Reading], levels: Curve) -> Scatter {
+  var scatter = Scatter {}
+  for row in without_repeats(rows) {
+    point = Point.of(grid.position_of(row.hertz).round().to_int() else continue) else continue
+    gap = grid.to_level(row.decibels) - levels[point]
+    scatter.below[point] = max(scatter.below[point], -gap)
+    scatter.above[point] = max(scatter.above[point], gap)
+  }
+
+  scatter
+}
+
+// Two runs that disagree at one frequency don't make a dip, so they're averaged.
+fn without_repeats(rows: [Reading]) -> List<Reading> {
+  var groups = Map<u64, List<Reading>>()
+  for row in rows { groups.get_or_insert(row.hertz.bits(), []).push(row) }
+  groups.values()
+    .map(same => Reading { ..same[0], decibels: same.sum(it => it.decibels) / F64(same.size) })
 }
 
 fn knots_of(rows: [Reading]) -> List<Knot> {

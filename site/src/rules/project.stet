@@ -53,7 +53,7 @@ pub fn Project.load(edit self, measurement: Measurement) {
 }
 
 pub fn Project.fit(self) -> Fit {
-  claim result.unsmoothed == @measurement.levels
+  claim result.unsmoothed == @measurement.levels and result.scatter == @measurement.scatter
   claim result.measured == @measurement.smoothed(@smoothing)
   claim result.target == @target.curve_for(@measurement)
   claim result.range == @scored_range()
@@ -63,6 +63,7 @@ pub fn Project.fit(self) -> Fit {
     unsmoothed: @measurement.levels,
     target: @target.curve_for(@measurement),
     range: @scored_range(),
+    scatter: @measurement.scatter,
   }
 }
 
@@ -106,8 +107,15 @@ pub fn Project.narrow_dips(self) -> List<Span> {
     }
   }
 
+  claim if @fit().rows() returns rows {
+    every point in 0..point_count {
+      if rows.is_narrow_dip(point, @dip_width.points) { dips.covers(result, point) }
+    }
+  }
+
   (fit, limits) = (@fit(), @limits())
-  unsmoothed = dips.narrow_dips(fit.unsmoothed_excess(), limits.unsmoothed_dip_width)
+  unsmoothed = fit.rows().narrow_dips(limits.unsmoothed_dip_width)
+  proof dips.band_keeps_dips(fit.rows(), fit.unsmoothed_excess(), @dip_width.points)
 
   // This runs on every frame of a drag, so the same curve isn't searched twice.
   if @smoothing == :off { return unsmoothed }
@@ -124,6 +132,16 @@ pub fn Project.advice(self) -> Advice {
       and next.bank.curve() returns after {
     every point in 0..point_count {
       if is_narrow_dip(excess, point, @dip_width.points) { after[point] - before[point] <= 100 }
+    }
+  }
+
+  // Nor one that's too sharp for the graph to draw.
+  claim if result is :add(next)
+      and @fit().rows() returns rows
+      and @bank.curve() returns before
+      and next.bank.curve() returns after {
+    every point in 0..point_count {
+      if rows.is_narrow_dip(point, @dip_width.points) { after[point] - before[point] <= 100 }
     }
   }
 
@@ -187,12 +205,14 @@ pub fn Project.take_all_suggestions(edit self) {
   // Together they lift no narrow dip by more than 0.1 dB, be it the table's or the smoothed
   // curve's.
   claim if start.fit().unsmoothed_excess() returns table
+      and start.fit().rows() returns rows
       and start.fit().excess() returns smoothed
       and start.bank.curve() returns before
       and @bank.curve() returns after {
     every point in 0..point_count {
       if is_narrow_dip(table, point, @dip_width.points)
-          or is_narrow_dip(smoothed, point, @dip_width.points + 2 * @smoothing.reach) {
+          or is_narrow_dip(smoothed, point, @dip_width.points + 2 * @smoothing.reach)
+          or rows.is_narrow_dip(point, @dip_width.points) {
         after[point] - before[point] <= 100
       }
     }

@@ -311,3 +311,23 @@ test "however dense the table, a null of one row is hatched and not boosted" (
   expect project.narrow_dips().any(it => it.has(grid.point_nearest(null)))
   expect lifts(project, [null])[0] <= 0.1
 }
+
+test "a wide valley is filled, however dense the table and however steep its sides" (density: u8) {
+  rows_per_octave = 12 + 2 * Int(density)
+  rows = List.filled_by(8 * rows_per_octave, index => {
+    octaves = F64(index) / F64(rows_per_octave) - 4.0
+    readings.Reading {
+      hertz: 400.0 * octaves.exp2(),
+      decibels: if octaves.abs() < 1.0 { 70.0 } else { 75.0 },
+    }
+  })
+
+  project = Project { ..Project(), measurement: Measurement("Test", rows), bank: Bank(1) }
+  expect project.narrow_dips().is_empty() and lifts(project, [400.0])[0] >= 4.0
+}
+
+test "a project that was saved with no scatter still opens" {
+  (before, some(after)) =
+    json.encode(Project()).cut_text(`,"scatter":`) else panic("it has a scatter")
+  expect json.try_decode<Project>("{before}{after.cut('}').1 else ""}") == Project()
+}

@@ -17,9 +17,11 @@ pub data Suggestion { filter: Filter, bank: Bank }
 // A filter that takes less than this many decibels off the error isn't worth its place.
 const least_improvement = 0.02
 
-// Smoothing can blend a narrow dip into a wide valley, so the unsmoothed table counts too.
+// Smoothing can blend a narrow dip into a wide valley, so the unsmoothed table counts too, down to
+// its single rows.
 spec fn is_measured_dip(fit: Fit, point: Point, limits: Limits) -> Bool {
-  is_narrow_dip(fit.unsmoothed_excess(), point, limits.unsmoothed_dip_width)
+  fit.rows().is_narrow_dip(point, limits.unsmoothed_dip_width)
+    or is_narrow_dip(fit.unsmoothed_excess(), point, limits.unsmoothed_dip_width)
     or is_narrow_dip(fit.excess(), point, limits.dip_width)
 }
 
@@ -188,10 +190,11 @@ fn room_for(fit: Fit, bank: Bank, limits: Limits) -> Room {
 
   (curve, left) = (bank.curve(), spill_left(bank))
   (excess, residual, dip_width) = (fit.excess(), fit.residual(curve), limits.dip_width)
-  unsmoothed = fit.unsmoothed_excess()
+  rows = fit.rows()
+  proof dips.band_keeps_dips(rows, fit.unsmoothed_excess(), limits.unsmoothed_dip_width)
   ceiling = List.filled_by(point_count, point => {
     unused_boost = max(0, limits.max_boost - curve[point])
-    is_in_dip = narrow_dip_at(unsmoothed, point, limits.unsmoothed_dip_width) is not none
+    is_in_dip = rows.narrow_dip_at(point, limits.unsmoothed_dip_width) is not none
       or narrow_dip_at(excess, point, dip_width) is not none
       or narrow_dip_at(residual, point, dip_width) is not none
 
