@@ -331,3 +331,7 @@ test "a project that was saved with no scatter still opens" {
     json.encode(Project()).cut_text(`,"scatter":`) else panic("it has a scatter")
   expect json.try_decode<Project>("{before}{after.cut('}').1 else ""}") == Project()
 }
+
+test "a null at the end of a table isn't taken for a wide dip" {
+  expect lifts(opened_on("20 75\n185 75\n195 60\n200 62", :off), [195.0])[0] <= 0.1
+}
