@@ -335,3 +335,28 @@ test "a project that was saved with no scatter still opens" {
 test "a null at the end of a table isn't taken for a wide dip" {
   expect lifts(opened_on("20 75\n185 75\n195 60\n200 62", :off), [195.0])[0] <= 0.1
 }
+
+test "a lone dip at either end of a table isn't boosted unless it was measured to be wide" (
+  width: u8,
+  depth: u8,
+  smoothing: Smoothing,
+  dip_width: DipWidth,
+) {
+  span = each(Span { first: 0, last: 480 }, Span { first: 60, last: 400 })
+  (end, size) = (each(span.first, span.last), dip_width.points - Int(width) % dip_width.points)
+  rows = List.filled_by(span.size(), index => {
+    point = span.first + index
+    dip = if (point - end).abs() < size { 2.0 + F64(depth) / 10.0 } else { 0.0 }
+    readings.Reading { hertz: grid.hertz_at(point), decibels: 75.0 - dip }
+  })
+
+  project = Project {
+    measurement: Measurement("Test", rows),
+    bank: Bank(2),
+    range: span,
+    smoothing,
+    dip_width,
+  }
+
+  expect lifts(project, [grid.hertz_at(end)])[0] <= 0.1
+}
