@@ -93,10 +93,23 @@ pub spec fn is_on_ripple(excess: Curve, point: Point, width: Int) -> Bool {
   }
 }
 
+// As `is_hemmed_in`, but on either side the `measured` points may run out first.
+spec fn is_cut_short(excess: Curve, measured: Span, point: Point, rim: Int, width: Int) -> Bool {
+  any first in measured.first..=point {
+    any last in point..=measured.last {
+      last - first + 1 <= width
+        and (first == measured.first or excess[first - 1] >= rim)
+        and (last == measured.last or excess[last + 1] >= rim)
+    }
+  }
+}
+
 // Whether a boost may be centered here. This goes for a dip of any depth, so it rules out ripple.
-pub fn is_wide_dip(excess: Curve, point: Point, width: Int) -> Bool {
+// Only the `measured` points count toward its width, since the rest are made up.
+pub fn is_wide_dip(excess: Curve, measured: Span, point: Point, width: Int) -> Bool {
   spec halfway = half_depth(excess, point)
-  claim result == (excess[point] < halfway and not is_hemmed_in(excess, point, halfway, width))
+  spec is_in_dip = measured.has(point) and excess[point] < halfway
+  claim result == (is_in_dip and not is_cut_short(excess, measured, point, halfway, width))
   claim if result {
     excess[point] < 0 and not is_hemmed_in(excess, point, excess[point] / 2, width)
   }
@@ -104,7 +117,12 @@ pub fn is_wide_dip(excess: Curve, point: Point, width: Int) -> Bool {
   claim if result { not is_on_ripple(excess, point, width) }
 
   rim = half_depth(excess, point)
-  excess[point] < rim and hollow(excess, point, rim, width) is none
+  if not measured.has(point) or excess[point] >= rim { return false }
+  dip = stretch_under(excess, point, rim)
+  (first, last) = (max(dip.first, measured.first), min(dip.last, measured.last))
+  prove first == measured.first or excess[first - 1] >= rim
+  prove last == measured.last or excess[last + 1] >= rim
+  last - first + 1 > width
 }
 
 // Any dip is wide from far enough up its slope, so a shallow point is judged by the bottom that it

@@ -3,12 +3,13 @@ import ./dips { Band }
 import ./grid { Curve, Level, Span, point_count }
 import ./measurement { Scatter }
 
-// `measured` is what's drawn and scored, and `unsmoothed` is the same before any smoothing. Only
-// the points in `range` count toward the error.
+// `measured` is what's drawn and scored, and `unsmoothed` is the same before any smoothing. The
+// table covers `span`, and only the points in `range` count toward the error.
 pub data Fit {
   measured: Curve,
   unsmoothed: Curve,
   target: Curve,
+  span: Span = Span { first: 0, last: point_count - 1 },
   range: Span,
   scatter: Scatter = Scatter {},
 }

@@ -56,12 +56,13 @@ pub fn Project.fit(self) -> Fit {
   claim result.unsmoothed == @measurement.levels and result.scatter == @measurement.scatter
   claim result.measured == @measurement.smoothed(@smoothing)
   claim result.target == @target.curve_for(@measurement)
-  claim result.range == @scored_range()
+  claim result.span == @measurement.span and result.range == @scored_range()
 
   Fit {
     measured: @measurement.smoothed(@smoothing),
     unsmoothed: @measurement.levels,
     target: @target.curve_for(@measurement),
+    span: @measurement.span,
     range: @scored_range(),
     scatter: @measurement.scatter,
   }
@@ -162,9 +163,14 @@ pub fn Project.advice(self) -> Advice {
     volume_cut(next.bank) <= max(@max_boost.units * 100, volume_cut(@bank))
   }
 
-  // A boost is centered in a dip that's wider than the chosen width.
+  // A boost is centered in a dip that was measured to be wider than the chosen width.
   claim if result is :add(next) and next.filter.gain > 0.0 {
-    is_wide_dip(@fit().residual(@bank.curve()), next.filter.center(), @dip_width.points)
+    is_wide_dip(
+      @fit().residual(@bank.curve()),
+      @measurement.span,
+      next.filter.center(),
+      @dip_width.points,
+    )
   }
 
   // There's a suggestion unless the list is full, or `vet` finds no proposal worth adding.

@@ -3,7 +3,7 @@ import ./bank { Bank }
 import ./dips { is_narrow_dip, is_wide_dip, narrow_dip_at }
 import ./filter { Filter }
 import ./fit { Fit }
-import ./grid { Curve, Level, Point, point_count, points_per_octave }
+import ./grid { Curve, Level, Point, Span, point_count, points_per_octave }
 import ./headroom { volume_cut }
 import ./search { Search }
 import ./spill { allowance, max_spill, spill_left }
@@ -47,7 +47,7 @@ spec fn is_worth_adding(fit: Fit, bank: Bank, limits: Limits, filter: Filter, ne
   }
 
   is_wide = filter.octaves() * F64(points_per_octave) >= F64(limits.dip_width)
-    and is_wide_dip(fit.residual(before), filter.center(), limits.dip_width)
+    and is_wide_dip(fit.residual(before), fit.span, filter.center(), limits.dip_width)
   has_room
     and (filter.gain <= 0.0 or is_wide)
     and fit.error(after) < fit.error(before)
@@ -110,7 +110,7 @@ pub fn vet(fit: Fit, bank: Bank, limits: Limits, filter: Filter) -> Suggestion? 
 
   // A boost is centered in a dip that's wide enough.
   claim if result is some(next) and next.filter.gain > 0.0 {
-    is_wide_dip(fit.residual(before), next.filter.center(), limits.dip_width)
+    is_wide_dip(fit.residual(before), fit.span, next.filter.center(), limits.dip_width)
   }
 
   // It never costs more volume than the owner allowed, or had already given up himself.
@@ -179,7 +179,7 @@ fn is_improvement(fit: Fit, before: Curve, after: Curve) -> Bool {
 }
 
 // What the next filter may do. `ceiling` is the most that it may lift each point.
-data Room { residual: Curve, ceiling: Curve, dip_width: Int }
+data Room { residual: Curve, span: Span, ceiling: Curve, dip_width: Int }
 
 fn room_for(fit: Fit, bank: Bank, limits: Limits) -> Room {
   claim every point in 0..point_count {
@@ -187,6 +187,7 @@ fn room_for(fit: Fit, bank: Bank, limits: Limits) -> Room {
   }
 
   claim result.residual == fit.residual(bank.curve()) and result.dip_width == limits.dip_width
+  claim result.span == fit.span
 
   (curve, left) = (bank.curve(), spill_left(bank))
   (excess, residual, dip_width) = (fit.excess(), fit.residual(curve), limits.dip_width)
@@ -202,13 +203,13 @@ fn room_for(fit: Fit, bank: Bank, limits: Limits) -> Room {
     if is_in_dip { min(unused_boost, left[point] * 3 / 4) } else { unused_boost }
   })
 
-  Room { residual, ceiling, dip_width }
+  Room { residual, span: fit.span, ceiling, dip_width }
 }
 
 fn Room.allows(self, filter: Filter, lift: Curve) -> Bool {
   spec fits = every point in 0..point_count { lift[point] <= @ceiling[point] }
   spec is_wide = filter.octaves() * F64(points_per_octave) >= F64(@dip_width)
-    and is_wide_dip(@residual, filter.center(), @dip_width)
+    and is_wide_dip(@residual, @span, filter.center(), @dip_width)
   claim result == (fits and (filter.gain <= 0.0 or is_wide))
 
   for point in 0..point_count {
@@ -219,5 +220,5 @@ fn Room.allows(self, filter: Filter, lift: Curve) -> Bool {
 
   // A boost that's itself narrower than a wide dip could only be filling some ripple in it.
   width = filter.octaves() * F64(points_per_octave)
-  width >= F64(@dip_width) and is_wide_dip(@residual, filter.center(), @dip_width)
+  width >= F64(@dip_width) and is_wide_dip(@residual, @span, filter.center(), @dip_width)
 }
