@@ -360,3 +360,9 @@ test "a lone dip at either end of a table isn't boosted unless it was measured t
 
   expect lifts(project, [grid.hertz_at(end)])[0] <= 0.1
 }
+
+const two_dips = "20 75\n100 75\n200 67\n400 75\n3000 75\n6000 67\n12000 75\n20000 75\n"
+
+test "a boom is still cut when the best boosts would pass the most boost" {
+  expect lifts(opened_on("{two_dips}52 75\n60 79\n69 75", :off), [60.0])[0] <= -3.0
+}
