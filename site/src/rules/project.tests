@@ -366,3 +366,46 @@ const two_dips = "20 75\n100 75\n200 67\n400 75\n3000 75\n6000 67\n12000 75\n200
 test "a boom is still cut when the best boosts would pass the most boost" {
   expect lifts(opened_on("{two_dips}52 75\n60 79\n69 75", :off), [60.0])[0] <= -3.0
 }
+
+// A flat speaker with two dips that are an octave wide and 6 to 12 dB deep. The low one is from 160
+// to 320 Hz, and the high one from 5.1 to 10.2 kHz.
+data TwoDips { low: u8, high: u8, low_depth: u8, high_depth: u8 }
+
+fn TwoDips.frequencies(self) -> List<F64> {
+  [160.0 * (F64(@low) / 255.0).exp2(), 5120.0 * (F64(@high) / 255.0).exp2()]
+}
+
+fn TwoDips.project(self, max_boost: MaxBoost, rate: SampleRate) -> Project {
+  var project = Project { ..opened_on("20 75\n20k 75", :off), max_boost, bank: Bank(8, rate: rate) }
+  for index, depth in [@low_depth, @high_depth] {
+    for point in 0..point_count {
+      share = max(0.0, 1.0 - (grid.hertz_at(point) / @frequencies()[index]).log2().abs())
+      project.measurement.levels[point] -= grid.to_level(share * (6.0 + F64(depth) / 42.5))
+    }
+  }
+
+  project
+}
+
+test "whatever dips there are, the suggestions don't run out while a boom is left" (
+  room: TwoDips,
+  max_boost: MaxBoost,
+  rate: SampleRate,
+  has_own_boost: Bool,
+) {
+  var project = room.project(max_boost, rate)
+  for point in 66..=86 {
+    project.measurement.levels[point] += 400 * (10 - (point - 76).abs())
+  }
+
+  if has_own_boost {
+    _ = project.bank.add(Filter {
+      hertz: nearest_hertz(room.frequencies()[1]),
+      gain: max_boost,
+      q: 1.41,
+    })
+  }
+
+  project.take_all_suggestions()
+  expect project.bank.is_full() or project.fit().residual(project.bank.curve())[76] < 1500
+}
