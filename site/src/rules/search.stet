@@ -28,7 +28,12 @@ pub const least_gain: Gain = 1.0
 pub fn Search.proposals(self, is_allowed: fn(Filter, Curve) -> Bool) -> List<Filter> {
   var trials = @starting_guesses().filter_map(guess => @with_best_gain(guess, is_allowed))
   trials.sort_by(trial => -trial.merit)
+
+  // Every boost may yet be refused for the volume that it costs, so the best cut is always kept.
+  best_cut = copy trials.first_where(trial => trial.guess.decibels < 0.0)
   trials.truncate(trials_to_refine)
+  if best_cut is some(cut) and not trials.has(cut) { trials.push(cut) }
+
   refined = trials.map(trial => @refine(trial, is_allowed))
   refined.sorted_by(trial => -trial.merit).map(trial => trial.guess.filter())
 }
