@@ -409,3 +409,7 @@ test "whatever dips there are, the suggestions don't run out while a boom is lef
   project.take_all_suggestions()
   expect project.bank.is_full() or project.fit().residual(project.bank.curve())[76] < 1500
 }
+
+test "a boost that could use all of the most boost leaves room to fill another dip" {
+  for lift in lifts(opened_on(two_dips, :off), [200.0, 6000.0]) { expect 5.0 <= lift <= 6.0 }
+}
