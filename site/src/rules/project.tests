@@ -413,3 +413,15 @@ test "whatever dips there are, the suggestions don't run out while a boom is lef
 test "a boost that could use all of the most boost leaves room to fill another dip" {
   for lift in lifts(opened_on(two_dips, :off), [200.0, 6000.0]) { expect 5.0 <= lift <= 6.0 }
 }
+
+// No boost is gentler than 1 dB, so a little more than that may be left unused.
+test "two wide dips that are far apart are both filled nearly to the most boost" (
+  room: TwoDips,
+  limit: u8,
+  rate: SampleRate,
+) {
+  max_boost = Tenths.units(15 + Int(limit) % 46)
+  for lift in lifts(room.project(max_boost, rate), room.frequencies()) {
+    expect F64(max_boost) - 1.2 <= lift <= F64(max_boost)
+  }
+}
