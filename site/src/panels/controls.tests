@@ -31,12 +31,12 @@ test "the example's soft crossover is boosted, unless it counts as a narrow dip"
     and filter_level(tab, ".combined", 186.0) <= 0.0
 }
 
-test "suggestions keep to the most boost" {
+test "suggestions keep 0.1 dB under the most boost" {
   tab = open_tab("/")
   tab.type("Most boost", "2")
   wait(1s)
   tab.click("Add all that help")
-  expect figure(tab, "cut") == "−2.0 dB"
+  expect figure(tab, "cut") == "−1.9 dB"
 }
 
 test "the range decides what's scored and suggested, and its thumbs follow Undo" {

@@ -5,7 +5,7 @@ import ./filter { Filter }
 import ./fit { Fit }
 import ./grid { Curve, Level, Point, Span, point_count, points_per_octave }
 import ./headroom { volume_cut }
-import ./search { Search }
+import ./search { Search, least_gain }
 import ./spill { allowance, max_spill, spill_left }
 
 // The widths are in grid points, and go with a Fit's `measured` and `unsmoothed` curves.
@@ -72,7 +72,21 @@ pub fn suggest(fit: Fit, bank: Bank, limits: Limits) -> Suggestion? {
 pub fn proposals(fit: Fit, bank: Bank, limits: Limits) -> List<Filter> {
   room = room_for(fit, bank, limits)
   search = Search { residual: room.residual, range: fit.range, rate: bank.rate }
-  search.proposals((filter, lift) => room.allows(filter, lift))
+  unused_boost = bank.curve().map(level => max(0, limits.max_boost - level))
+  search.proposals((filter, lift) => {
+    (filter.gain <= least_gain or leaves_some_boost(lift, unused_boost))
+      and room.allows(filter, lift)
+  })
+}
+
+// A boost that went right up to the limit would leave no room for the skirt of any other. So it
+// leaves 0.1 dB, or a quarter of what's unused if that's less.
+fn leaves_some_boost(lift: Curve, unused_boost: [Level]) -> Bool {
+  for point, unused in unused_boost {
+    if lift[point] > unused - min(grid.one_decibel / 10, unused / 4) { return false }
+  }
+
+  true
 }
 
 // Makes a suggestion of any filter that keeps the rules.
