@@ -425,3 +425,8 @@ test "two wide dips that are far apart are both filled nearly to the most boost"
     expect F64(max_boost) - 1.2 <= lift <= F64(max_boost)
   }
 }
+
+test "a deep dip is filled a little, if that's all that the most boost allows" {
+  room = TwoDips { low: 7, high: 74, low_depth: 36, high_depth: 241 }
+  for lift in lifts(room.project(1.5, :khz_96), room.frequencies()) { expect lift >= 0.9 }
+}
