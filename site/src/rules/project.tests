@@ -430,3 +430,18 @@ test "a deep dip is filled a little, if that's all that the most boost allows" {
   room = TwoDips { low: 7, high: 74, low_depth: 36, high_depth: 241 }
   for lift in lifts(room.project(1.5, :khz_96), room.frequencies()) { expect lift >= 0.9 }
 }
+
+test "any lone wide dip is boosted, under any limit that has room for the gentlest boost" (
+  place: u8,
+  depth: u8,
+  limit: u8,
+  rate: SampleRate,
+) {
+  max_boost = Tenths.units(10 + Int(limit) % 111)
+  var project = Project { ..opened_on("20 75\n20k 75", :off), max_boost, bank: Bank(1, rate: rate) }
+  for offset in 0..48 {
+    project.measurement.levels[80 + Int(place) + offset] -= 3000 + 80 * Int(depth)
+  }
+
+  expect project.advice() is :add(next) and next.filter.gain > 0.0
+}
