@@ -90,8 +90,8 @@ fn Search.with_best_gain(self, guess: Guess, is_allowed: fn(Filter, Curve) -> Bo
     weight += F64(curve[point]).powi(2)
   }
 
-  for share in [1.0, 0.6, 0.3] {
-    decibels = -guess.decibels * share * overlap / weight
+  (ideal, gentlest) = (-guess.decibels * overlap / weight, F64(least_gain))
+  for decibels in [ideal, 0.6 * ideal, 0.3 * ideal, ideal.clamp(-gentlest, gentlest)] {
     if @attempt(Guess { ..guess, decibels }, is_allowed) is some(trial) { return trial }
   }
 
