@@ -1,6 +1,6 @@
 import test_tabs { css, open_tab, wait }
 import ../rules/helpers { five_nulls, flanked_null, treble_dip }
-import ../screen { figure, filter_level, load, settings }
+import ../screen { add_peak, figure, filter_level, load, settings }
 
 with test_tabs
 
@@ -125,4 +125,16 @@ test "under any smoothing, the reason for suggesting nothing doesn't bring up sm
     expect tab.is_visible("Nothing more to suggest")
     expect not tab.texts(css("#advice p"))[0].lower_ascii().contains("smooth")
   }
+}
+
+test "when the list has used up the most boost, the page names it and not the hatched dips" {
+  set_time_limit(120s)
+  tab = open_tab("/")
+  load(tab, table_with(1) + "2000 70\n4000 58\n8000 70")
+  add_peak(tab, "4000", each("5.5", "6", "7"), "1")
+  if tab.is_enabled("Add all that help") { tab.click("Add all that help") }
+  expect tab.has_text(css("#advice p"), "“Most boost” is 6.0 dB")
+  tab.type("Most boost", "12")
+  wait(1s)
+  expect tab.has_text(css("#advice strong"), "Boost")
 }
