@@ -1,6 +1,8 @@
 // The suggested next filter, or why there's none.
 import icons { Icon }
 import ../rules/bank { Bank }
+import ../rules/filter { Tenths }
+import ../rules/headroom { volume_cut }
 import ../rules/project { Project }
 import ../rules/search { least_gain }
 import ../rules/suggest { Suggestion }
@@ -12,8 +14,9 @@ const many_dips = 6
 
 // This is the limit that the advice was worked out for, even while its slider is moving.
 live max_boost = session.settled.max_boost
+live unused_boost = @max_boost - Tenths.units(volume_cut(session.settled.bank) / 100)
 
-live why_nothing_helps = if @max_boost <= least_gain {
+live why_nothing_helps = if @unused_boost <= least_gain {
   "“Most boost” is {@max_boost} dB, and no filter was found that helps much within that limit."
 } else if session.narrow_dips.size > many_dips {
   "Many narrow dips are in the way of any boost, and no cut was found that helps much."
