@@ -11,11 +11,29 @@ It's written in Stet, whose pages are experimental. It has been tried only in Ch
     stet prove          # proves the claims
     stet release        # writes the site to site/dist
 
-## An open question
+## Open questions
 
 **How much of a wide dip should be given up to spare a null beside it?** The brief says that a narrow
 dip is never boosted, so all the suggestions together may lift one by only 0.1 dB. A wide dip within
 about two octaves of a null is then filled in part, or not at all. You can still fill it by hand.
+A null of just one row counts, so a dense table that wasn't smoothed before export may get only cuts.
+
+**Is a dip that runs off the end of the table a null or a roll-off?** It's taken for a roll-off, as is
+one at the very end of the graph. It gets a boost only if the measured part is wide, but it isn't
+hatched, and rises with a wide dip beside it. Sparing it would rule out most treble shelves.
+
+**Should a notch in a wide valley be spared if it's under 3 dB deep?** It now rises with the valley,
+by as much as "Most boost". A lower threshold would leave fewer real tables with any boost.
+
+**Should the page warn when the list boosts a narrow dip?** A filter isn't judged again once it's in
+the list. So a boost stays if you choose a greater width, and suggestions that were taken while others
+were off can pass the 0.1 dB once they're all on.
+
+**Should a treble peak's width be given as it's drawn?** The list, the grips and the least width of a
+boost go by Q alone. At 48 kHz, a peak of "1.00 octaves" covers 0.7 at 10 kHz, and 0.4 at 16 kHz.
+
+**Should a preset keep a pasted target?** Flat, Warm and Bassy replace it, which is the only way to
+remove one. Undo brings it back, until the page is reloaded.
 
 ## Using it
 
@@ -23,6 +41,7 @@ The page opens on a made-up example.
 
 1. **Paste a table** with a frequency and a loudness on each line, or open a text file. Tabs, spaces,
    commas, semicolons, decimal commas and headings are understood. A table can also be your target.
+   1.000 Hz is a thousand only among decimal commas, and a space can't mark thousands.
 2. **Set your limits:** how many filters your equipment has, the narrowest dip to boost, the most
    boost, and the range to correct. A new measurement moves the range's start to where its bass does.
 3. **Add filters.** Take the suggestion, or double-click the graph. Drag a dot to move its filter and
@@ -31,7 +50,8 @@ The page opens on a made-up example.
 5. **Copy the settings** as a plain list, for Equalizer APO, or for a spreadsheet.
 
 On a dot, the arrow keys move it (further with Shift), Page Up, Page Down and the wheel change its
-width, Enter switches it, and Delete deletes it. Escape cancels a drag, and Ctrl+Z undoes.
+width, Enter switches it, and Delete deletes it. Escape cancels a drag, and Ctrl+Z undoes. On the
+graph itself, the left and right arrow keys read out each point.
 
 The filters are the Audio EQ Cookbook's peaks and shelves, up to 15 dB and a Q of 12. Equipment that
 defines Q another way will give another curve. Curves are sampled 48 times an octave. The target is
@@ -55,12 +75,14 @@ and not a panic.
 - **Suggestions never boost a dip narrower than the chosen width.** That's checked on every
   suggestion too. It's proved that, whatever the smoothing and the list, suggestions that are taken one
   after another lift the bottom of a narrow dip by no more than 0.1 dB in all. It can't be zero, since
-  a filter's skirts reach every frequency. That covers your table's dips and the smoothed curve's. For
-  a dip that only earlier filters make, it's proved of each suggestion alone. Filters already in the
-  list aren't judged again when you change the table or a setting.
+  a filter's skirts reach every frequency. That covers your table's dips, at the nearest point of the
+  graph, and the smoothed curve's. Finding the quietest and loudest rows at each point is only tested.
+  For a dip that only earlier filters make, it's proved of each suggestion alone. The open questions
+  above say what the rule leaves out.
 - **A boost is aimed at a wide dip.** It's proved to be centered in a dip of the corrected curve that's
-  wider than your width, where its center is the nearest point of the graph. The logarithm that places
-  a frequency there is only tested, though for every frequency that a filter can have.
+  wider than your width, counting only what was measured, and never on a narrow ripple or its slope.
+  Its center is the nearest point of the graph. The logarithm that places a frequency there is only
+  tested, though for every frequency that a filter can have.
 - **The buttons keep those rules.** "Add this filter" checks its filter again, and is proved to add
   nothing that fails, and to give the list that the advice promised. "Add all that help" is proved to
   add only to the list's end, to lower the error if it adds anything, to keep to "Most boost", and to
@@ -68,15 +90,16 @@ and not a panic.
   compiler checks that their panel calls `Bank.add` in no other way, and the clicks are only tested.
 - **A useful filter isn't held back.** It's proved that there's a suggestion whenever the list has room,
   and the search proposes a filter that keeps to the limits here and takes 0.02 dB off the error. That
-  the search proposes one is only tested, on generated booms and wide dips too. It may miss the best.
+  the search proposes one is only tested, on generated booms and wide dips too, alone and together.
+  It may miss the best.
 - **Narrow dips are hatched.** It's proved that the bottom of each, in your table or its smoothed curve,
   is in a stretch to be hatched. How far those reach, and drawing them, are only tested.
 - **The volume cut offsets any boost.** It's proved that after the cut no point of the combined curve
   is above 0 dB. Finding crests between those points, and past the graph's ends, is only tested, as is
   the cut in the export and in the player.
 
-The proofs take these as given, and they're **only tested**: each filter's response and width, against
-the cookbook's formulas; reading and resampling a table; smoothing near the graph's ends, which
+The proofs take these as given, and they're **only tested**: each filter's response, and its width in
+the bass, by the cookbook; reading and resampling a table; smoothing near the graph's ends, which
 elsewhere is proved to be an average; the target; and that each width is what its label says. So are
 the exported text, and all that the page draws and does, including saving and undo. For listening, the
 volume, the coefficients and the buttons are tested, but not how they're wired to the browser's audio,
@@ -98,8 +121,12 @@ and nobody has checked the sound by ear. The exported file hasn't been loaded in
   that a boost close by leaves room for one far off. The list doesn't record who chose a filter, so any
   that's on and lifts the dip by up to 0.1 dB counts. A bigger lift is your own choice, and doesn't.
 - **How narrow may a suggested boost be?** No narrower than a dip has to be to get one.
-- **Why is there nothing to suggest?** No suggestion is gentler than 1 dB, so if "Most boost" is
-  from 0.0 to 1.0 dB, the page names that limit. Otherwise it points to the narrow dips, if any.
+- **Why does a boost stop 0.1 dB short of "Most boost"?** That leaves room for the skirts of boosts
+  elsewhere. A boost of your own that reaches the limit can keep any other from being suggested.
+- **Why is there nothing to suggest?** No suggestion is gentler than 1 dB, so if no more than that is
+  left of "Most boost", the page names that limit. Otherwise it points to the narrow dips, if any.
+- **What isn't saved?** Undo's history, and a table that's still in its dialog, last until a reload.
+  Escape keeps that table, and Cancel clears it. A browser that crashes may lose the last minute.
 
 ## Stet's parts
 
