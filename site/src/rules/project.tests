@@ -1,6 +1,7 @@
 import ./filter { Filter, nearest_gain, nearest_hertz, nearest_q }
 import ./helpers {
-  bank_of, five_nulls, flanked_null, measure, null_frequencies, treble_dip, valley,
+  bank_of, begins_in_null, ends_in_null, five_nulls, flanked_null, measure, null_frequencies,
+  rows_of, treble_dip, valley,
 }
 import ./readings
 import ./response { SampleRate }
@@ -359,6 +360,26 @@ test "a lone dip at either end of a table isn't boosted unless it was measured t
   }
 
   expect lifts(project, [grid.hertz_at(end)])[0] <= 0.1
+}
+
+fn is_hatched(project: Project, hertz: F64) -> Bool {
+  project.narrow_dips().any(it => it.has(grid.point_nearest(hertz)))
+}
+
+test "a null that the table cuts off is hatched, and doesn't rise with the valley beside it" {
+  (table, null) = each((ends_in_null, 293.0), (begins_in_null, 200.0))
+  project = opened_on(table, each(Smoothing.all))
+  expect lifts(project, [null])[0] <= 0.1
+  expect is_hatched(project, null)
+}
+
+test "a wide dip at the table's end is filled, and so is one beside a roll-off" {
+  (table, hertz) = each(
+    ("20 75 / 125 75 / 190 69 / 300 69", 250.0),
+    ("20 75 / 4000 75 / 8000 69 / 19000 69 / 20000 50", 12000.0),
+  )
+  project = opened_on(rows_of([table]), :off)
+  expect project.narrow_dips().is_empty() and 4.0 <= lifts(project, [hertz])[0] <= 6.0
 }
 
 const two_dips = "20 75\n100 75\n200 67\n400 75\n3000 75\n6000 67\n12000 75\n20000 75\n"
