@@ -382,6 +382,44 @@ test "a wide dip at the table's end is filled, and so is one beside a roll-off" 
   expect project.narrow_dips().is_empty() and 4.0 <= lifts(project, [hertz])[0] <= 6.0
 }
 
+// A table with a row for each point, which runs from `end` to the top or the bottom of the graph.
+// Its first octave is a valley or a hump, and its first `null_size` rows are lower than that.
+fn cut_at(end: F64, runs_up: Bool, null_size: Int, null_depth: F64, beside: F64) -> Measurement {
+  direction = if runs_up { 1.0 } else { -1.0 }
+  rows = List.filled_by(point_count, index => readings.Reading {
+    hertz: end * (direction * F64(index) / 48.0).exp2(),
+    decibels: 75.0
+      + (if index < null_size + 48 { beside } else { 0.0 })
+      - (if index < null_size { null_depth } else { 0.0 }),
+  })
+
+  Measurement("Test", rows)
+}
+
+test "wherever a table stops from 100 Hz to 10 kHz, a narrow dip there is hatched and not boosted" (
+  place: u8,
+  runs_up: Bool,
+  size: u8,
+  depth: u8,
+  beside: i8,
+  smoothing: Smoothing,
+  dip_width: DipWidth,
+) {
+  end = 100.0 * 100.0.pow(F64(place) / 255.0)
+  null_size = dip_width.points - Int(size) % dip_width.points
+  var project = Project { ..Project(), smoothing, dip_width, bank: Bank(2) }
+  project.load(cut_at(end, runs_up, null_size, 3.1 + F64(depth) / 10.0, F64(beside) / 16.0))
+  expect is_hatched(project, end)
+  expect lifts(project, [end])[0] <= 0.1
+}
+
+test "an end cuts a dip off from exactly 100 Hz to exactly 10 kHz, and is otherwise a roll-off" {
+  end = each(50.0, 99.9, 100.0, 1000.0, 10000.0, 10001.0, 15000.0)
+  measurement = cut_at(end, each(true, false), 4, 20.0, -6.0)
+  project = Project { ..Project(), measurement, smoothing: each(Smoothing.all) }
+  expect is_hatched(project, end) == (100.0 <= end <= 10000.0)
+}
+
 const two_dips = "20 75\n100 75\n200 67\n400 75\n3000 75\n6000 67\n12000 75\n20000 75\n"
 
 test "a boom is still cut when the best boosts would pass the most boost" {
