@@ -18,10 +18,6 @@ dip is never boosted, so all the suggestions together may lift one by only 0.1 d
 about two octaves of a null is then filled in part, or not at all. You can still fill it by hand.
 A null of just one row counts, so a dense table that wasn't smoothed before export may get only cuts.
 
-**Is a dip that runs off the end of the table a null or a roll-off?** It's taken for a roll-off, as is
-one at the very end of the graph. It gets a boost only if the measured part is wide, but it isn't
-hatched, and rises with a wide dip beside it. Sparing it would rule out most treble shelves.
-
 **Should a notch in a wide valley be spared if it's under 3 dB deep?** It now rises with the valley,
 by as much as "Most boost". A lower threshold would leave fewer real tables with any boost.
 
@@ -111,6 +107,11 @@ and nobody has checked the sound by ear. The exported file hasn't been loaded in
   target if that comes first. So a notch inside a broad valley is a narrow dip, and keeps that valley
   from being boosted. Ripple that's less than 2 dB under the target, and 3 dB under its sides, is
   never aimed at, but may rise along with a wide dip near it.
+- **What if my table ends inside a dip?** Where it begins or ends anywhere from 100 Hz to 10 kHz, the
+  dip is narrow if its measured part is no wider than your width. The foot of a boom counts too, since
+  it can't be told from a notch. An end below 100 Hz or above 10 kHz is taken for a roll-off: it gets a
+  boost only if the measured part is wide, but it isn't hatched, and rises with a wide dip beside it.
+  A table that was saved before this rule has those limits to the graph's nearest point, or about 1%.
 - **What does smoothing do to that?** It's off until you choose it. Then the measurement is drawn
   and scored smoothed. A dip that's narrow with smoothing off stays protected and hatched, even if
   smoothing blends it into a broad valley, so a ragged table may get only cuts. The smoothed curve's

@@ -1,6 +1,6 @@
 import test_tabs { css, open_tab, wait }
-import ../rules/helpers { five_nulls, flanked_null, treble_dip }
-import ../screen { add_peak, figure, filter_level, load, settings }
+import ../rules/helpers { begins_in_null, ends_in_null, five_nulls, flanked_null, treble_dip }
+import ../screen { add_peak, figure, filter_level, is_hatched, load, settings }
 
 with test_tabs
 
@@ -53,6 +53,14 @@ test "neither button piles boosts onto a null between two wide dips" {
   button = each("Add this filter", "Add all that help")
   while tab.is_enabled(button) { tab.click(button) }
   expect filter_level(tab, ".combined", 200.0) <= 0.1
+}
+
+test "a null at either end of the table is drawn hatched, and isn't boosted" {
+  tab = open_tab("/")
+  (table, null) = each((ends_in_null, 293.0), (begins_in_null, 200.0))
+  load(tab, table)
+  if tab.is_enabled("Add all that help") { tab.click("Add all that help") }
+  expect is_hatched(tab, null) and filter_level(tab, ".combined", null) <= 0.1
 }
 
 test "a stale suggestion can't be taken while a filter is moving" {

@@ -29,15 +29,42 @@ pub spec fn is_hemmed_in(excess: Curve, bottom: Int, rim: Int, width: Int) -> Bo
   }
 }
 
-pub spec fn is_narrow_dip(excess: Curve, bottom: Point, width: Int) -> Bool {
-  is_hemmed_in(excess, bottom, rim_of(excess[bottom]), width)
+// A table's first and last points, each only if it cuts off a dip there. Any other end is taken for
+// a roll-off.
+pub data CutEnds { first: Point? = none, last: Point? = none }
+
+fn CutEnds.start(self) -> Point { @first else 0 }
+
+fn CutEnds.stop(self) -> Point { @last else point_count - 1 }
+
+// As `is_hemmed_in`, but a cut end will do for a side. A table that's so short that it has neither
+// side is a dip only if the rim is under the target, or else a flat one would count.
+spec fn is_hemmed_by_ends(excess: Curve, ends: CutEnds, bottom: Int, rim: Int, width: Int) -> Bool {
+  any first in ends.start()..=bottom {
+    any last in bottom..=ends.stop() {
+      rises_before = first > ends.start() and excess[first - 1] >= rim
+      rises_after = last < ends.stop() and excess[last + 1] >= rim
+      last - first + 1 <= width
+        and (rises_before or ends.first == first)
+        and (rises_after or ends.last == last)
+        and (rises_before or rises_after or rim < 0)
+    }
+  }
+}
+
+spec fn is_hollow(excess: Curve, ends: CutEnds, bottom: Int, rim: Int, width: Int) -> Bool {
+  is_hemmed_in(excess, bottom, rim, width) or is_hemmed_by_ends(excess, ends, bottom, rim, width)
+}
+
+pub spec fn is_narrow_dip(excess: Curve, ends: CutEnds, bottom: Point, width: Int) -> Bool {
+  is_hollow(excess, ends, bottom, rim_of(excess[bottom]), width)
 }
 
 // An excess that has several levels at each point, from `low` to `high`.
-pub data Band { low: Curve, high: Curve }
+pub data Band { low: Curve, high: Curve, ends: CutEnds }
 
 pub spec fn Band.is_narrow_dip(self, bottom: Point, width: Int) -> Bool {
-  is_hemmed_in(@high, bottom, rim_of(@low[bottom]), width)
+  is_hollow(@high, @ends, bottom, rim_of(@low[bottom]), width)
 }
 
 // A band has every narrow dip of a curve that's inside it, so only the band needs searching.
@@ -45,19 +72,28 @@ pub proof fn band_keeps_dips(band: Band, excess: Curve, width: Int) {
   require every point in 0..point_count { band.low[point] <= excess[point] <= band.high[point] }
 
   claim every point in 0..point_count {
-    if is_narrow_dip(excess, point, width) { band.is_narrow_dip(point, width) }
+    if is_narrow_dip(excess, band.ends, point, width) { band.is_narrow_dip(point, width) }
   }
 }
 
-// Returns the points round `bottom` that are under `rim`, if there are no more than `width` of
-// them.
-fn hollow(excess: Curve, bottom: Point, rim: Level, width: Int) -> Span? {
-  claim (result is not none) == is_hemmed_in(excess, bottom, rim, width)
+// Returns the points round `bottom` that are under `rim`, as far as any cut end, if there are no
+// more than `width` of them.
+fn hollow(excess: Curve, ends: CutEnds, bottom: Point, rim: Level, width: Int) -> Span? {
+  claim (result is not none) == is_hollow(excess, ends, bottom, rim, width)
   claim if result is some(span) { span.has(bottom) }
 
-  span = stretch_under(excess, bottom, rim)
-  if span.first == 0 or span.last == point_count - 1 or span.size() > width { return none }
-  span
+  whole = stretch_under(excess, bottom, rim)
+  is_hemmed = whole.first > 0 and whole.last < point_count - 1 and whole.size() <= width
+  if not ends.start() <= bottom <= ends.stop() {
+    return if is_hemmed { whole } else { none }
+  }
+
+  part = Span { first: max(whole.first, ends.start()), last: min(whole.last, ends.stop()) }
+  (rises_before, rises_after) = (part.first > ends.start(), part.last < ends.stop())
+  has_sides = (rises_before or ends.first is not none)
+    and (rises_after or ends.last is not none)
+    and (rises_before or rises_after or rim < 0)
+  if is_hemmed or (has_sides and part.size() <= width) { part } else { none }
 }
 
 fn stretch_under(excess: Curve, point: Point, rim: Level) -> Span {
@@ -67,16 +103,16 @@ fn stretch_under(excess: Curve, point: Point, rim: Level) -> Span {
   Span { first, last }
 }
 
-pub fn narrow_dip_at(excess: Curve, bottom: Point, width: Int) -> Span? {
-  claim (result is not none) == is_narrow_dip(excess, bottom, width)
+pub fn narrow_dip_at(excess: Curve, ends: CutEnds, bottom: Point, width: Int) -> Span? {
+  claim (result is not none) == is_narrow_dip(excess, ends, bottom, width)
 
-  hollow(excess, bottom, rim_above(excess[bottom]), width)
+  hollow(excess, ends, bottom, rim_above(excess[bottom]), width)
 }
 
 pub fn Band.narrow_dip_at(self, bottom: Point, width: Int) -> Span? {
   claim (result is not none) == @is_narrow_dip(bottom, width)
 
-  hollow(@high, bottom, rim_above(@low[bottom]), width)
+  hollow(@high, @ends, bottom, rim_above(@low[bottom]), width)
 }
 
 // Whether `point` is in a shallow dip that's narrow at half of its depth, or on the way down to
@@ -136,12 +172,12 @@ fn half_depth(excess: Curve, point: Point) -> Level {
 }
 
 // The narrow dips from low to high, with any that touch joined into one.
-pub fn narrow_dips(excess: Curve, width: Int) -> List<Span> {
+pub fn narrow_dips(excess: Curve, ends: CutEnds, width: Int) -> List<Span> {
   claim every point in 0..point_count {
-    if is_narrow_dip(excess, point, width) { covers(result, point) }
+    if is_narrow_dip(excess, ends, point, width) { covers(result, point) }
   }
 
-  Band { low: excess, high: excess }.narrow_dips(width)
+  Band { low: excess, high: excess, ends }.narrow_dips(width)
 }
 
 pub fn Band.narrow_dips(self, width: Int) -> List<Span> {

@@ -1,4 +1,5 @@
 const everywhere = Span { first: 0, last: 480 }
+const uncut = CutEnds {}
 
 // Each step is a first point, a last point, and the level that's added from one to the other.
 fn stepped(steps: [(Int, Int, Level)]) -> Curve {
@@ -7,28 +8,44 @@ fn stepped(steps: [(Int, Int, Level)]) -> Curve {
 
 test "a dip is narrow up to the chosen width, and wide past it" {
   excess = stepped([(100, 115, -8000)])
-  expect narrow_dips(excess, 16) == [Span { first: 100, last: 115 }]
+  expect narrow_dips(excess, uncut, 16) == [Span { first: 100, last: 115 }]
   expect not is_wide_dip(excess, everywhere, 108, 16)
-  expect narrow_dips(excess, 15).is_empty() and is_wide_dip(excess, everywhere, 108, 15)
+  expect narrow_dips(excess, uncut, 15).is_empty() and is_wide_dip(excess, everywhere, 108, 15)
 }
 
 test "a notch is found inside a deeper valley, and on top of a hump" {
   excess = stepped([(100, 200, each(-9000, 9000)), (150, 153, -3000)])
-  expect narrow_dips(excess, 16) == [Span { first: 150, last: 153 }]
+  expect narrow_dips(excess, uncut, 16) == [Span { first: 150, last: 153 }]
 }
 
 test "ripple isn't marked, but a boost can't be aimed at it" {
   ripple = stepped([(100, 103, -1999)])
-  expect narrow_dips(ripple, 16).is_empty() and not is_wide_dip(ripple, everywhere, 101, 16)
-  expect narrow_dips(stepped([(100, 103, -2000)]), 16).size == 1
+  expect narrow_dips(ripple, uncut, 16).is_empty() and not is_wide_dip(ripple, everywhere, 101, 16)
+  expect narrow_dips(stepped([(100, 103, -2000)]), uncut, 16).size == 1
 }
 
 test "a peak isn't a dip, and nor is a roll-off at either end" {
   excess = stepped([(0, 5, -9000), (100, 103, 9000), (477, 480, -9000)])
-  expect narrow_dips(excess, 16).is_empty() and not is_wide_dip(excess, everywhere, 101, 16)
+  expect narrow_dips(excess, uncut, 16).is_empty() and not is_wide_dip(excess, everywhere, 101, 16)
 }
 
 test "dips that are apart are listed apart" {
   excess = stepped([(100, 102, -9000), (110, 111, -4000)])
-  expect narrow_dips(excess, 8) == [Span { first: 100, last: 102 }, Span { first: 110, last: 111 }]
+  expect narrow_dips(excess, uncut, 8)
+    == [Span { first: 100, last: 102 }, Span { first: 110, last: 111 }]
+}
+
+test "a dip that's cut off is narrow up to the chosen width, counting only what was measured" {
+  (ends, step, measured) = each(
+    (CutEnds { last: 200 }, (185, 480, -8000), Span { first: 185, last: 200 }),
+    (CutEnds { first: 200 }, (0, 215, -8000), Span { first: 200, last: 215 }),
+  )
+  expect narrow_dips(stepped([step]), ends, 16) == [measured]
+  expect narrow_dips(stepped([step]), ends, 15).is_empty()
+}
+
+test "a table that's shorter than the chosen width is a dip only if it's 2 dB under the target" {
+  ends = CutEnds { first: 200, last: 210 }
+  expect narrow_dips(stepped([(0, 480, each(-1999, 0, 5000))]), ends, 16).is_empty()
+  expect narrow_dips(stepped([(0, 480, -2000)]), ends, 16) == [Span { first: 200, last: 210 }]
 }

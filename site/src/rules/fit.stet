@@ -1,5 +1,5 @@
 // How far a corrected response is from the target.
-import ./dips { Band }
+import ./dips { Band, CutEnds }
 import ./grid { Curve, Level, Span, point_count }
 import ./measurement { Scatter }
 
@@ -10,6 +10,7 @@ pub data Fit {
   unsmoothed: Curve,
   target: Curve,
   span: Span = Span { first: 0, last: point_count - 1 },
+  ends: CutEnds = CutEnds {},
   range: Span,
   scatter: Scatter = Scatter {},
 }
@@ -35,6 +36,7 @@ pub fn Fit.unsmoothed_excess(self) -> Curve {
 
 // The same, for the quietest and the loudest of the table's rows at each point.
 pub fn Fit.rows(self) -> Band {
+  claim result.ends == @ends
   claim every point in 0..point_count {
     excess = @unsmoothed[point] - @target[point]
     result.low[point] == excess - @scatter.below[point]
@@ -45,6 +47,7 @@ pub fn Fit.rows(self) -> Band {
   Band {
     low: List.filled_by(point_count, point => excess[point] - @scatter.below[point]),
     high: List.filled_by(point_count, point => excess[point] + @scatter.above[point]),
+    ends: @ends,
   }
 }
 

@@ -1,9 +1,19 @@
 // A table of readings, moved onto the grid.
+import ./dips { CutEnds }
 import ./grid { Curve, Point, Span, point_count }
 import ./readings { Reading }
 
 // `span` is what the table covers. Outside it, `levels` stay as they are at its ends.
-pub data Measurement { name: Text, levels: Curve, span: Span, scatter: Scatter = Scatter {} }
+pub data Measurement {
+  name: Text,
+  levels: Curve,
+  span: Span,
+  scatter: Scatter = Scatter {},
+  extent: Extent? = none,
+}
+
+// The table's lowest and highest frequencies, which `span` rounds. Older projects lack them.
+pub data Extent { lowest: F64, highest: F64 }
 
 type Margins = List<Size> where it.size == point_count
 
@@ -31,7 +41,45 @@ pub fn Measurement.new(name: Str, rows: [Reading]) -> Measurement {
   if first >= last { fail Unusable.out_of_range }
 
   levels = List.filled_by(point_count, point => grid.to_level(interpolate(knots, F64(point))))
-  Measurement { name, levels, span: Span { first, last }, scatter: scatter_of(rows, levels) }
+  Measurement {
+    name,
+    levels,
+    span: Span { first, last },
+    scatter: scatter_of(rows, levels),
+    extent: extent_of(rows),
+  }
+}
+
+fn extent_of(rows: [Reading]) -> Extent? {
+  pitched = rows.map(it => it.hertz).filter(it => grid.position_of(it).is_finite())
+  Extent { lowest: try pitched.min(), highest: try pitched.max() }
+}
+
+// No speaker rolls off in this stretch, so a table that ends in it has just stopped.
+const midrange = Extent { lowest: 100.0, highest: 10000.0 }
+
+pub fn Measurement.cut_ends(self) -> CutEnds {
+  claim result.first is none or result.first == @span.first
+  claim result.last is none or result.last == @span.last
+  claim if @extent is some(extent) {
+    (result.first is not none) == (100.0 <= extent.lowest <= 10000.0)
+      and (result.last is not none) == (100.0 <= extent.highest <= 10000.0)
+  }
+
+  CutEnds {
+    first: cut_end(@span.first, @extent?.lowest),
+    last: cut_end(@span.last, @extent?.highest),
+  }
+}
+
+fn cut_end(point: Point, hertz: F64?) -> Point? {
+  is_cut = if hertz is some(exact) {
+    midrange.lowest <= exact <= midrange.highest
+  } else {
+    grid.point_nearest(midrange.lowest) <= point <= grid.point_nearest(midrange.highest)
+  }
+
+  if is_cut { point } else { none }
 }
 
 fn scatter_of(rows: [Reading], levels: Curve) -> Scatter {

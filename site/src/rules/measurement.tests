@@ -16,6 +16,11 @@ test "readings outside the grid still shape its ends" {
   expect found.span == Span { first: 0, last: 480 } and found.levels[0] == 65000
 }
 
+test "the cut ends go by the lowest and highest rows that have a pitch" {
+  expect measure("320 70\n0 12\n160 70").cut_ends() == CutEnds { first: 144, last: 192 }
+  expect measure("99.9 70\n100 70\n10000 70\n10001 70").cut_ends() == CutEnds {}
+}
+
 test "a table that draws no line is refused" {
   expect measure("hello") fails Unusable.no_rows
   expect measure(

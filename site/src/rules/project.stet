@@ -57,12 +57,14 @@ pub fn Project.fit(self) -> Fit {
   claim result.measured == @measurement.smoothed(@smoothing)
   claim result.target == @target.curve_for(@measurement)
   claim result.span == @measurement.span and result.range == @scored_range()
+  claim result.ends == @measurement.cut_ends()
 
   Fit {
     measured: @measurement.smoothed(@smoothing),
     unsmoothed: @measurement.levels,
     target: @target.curve_for(@measurement),
     span: @measurement.span,
+    ends: @measurement.cut_ends(),
     range: @scored_range(),
     scatter: @measurement.scatter,
   }
@@ -99,10 +101,12 @@ pub fn Project.limits(self) -> Limits {
 
 // The dips that are hatched on the graph.
 pub fn Project.narrow_dips(self) -> List<Span> {
-  claim if @fit().unsmoothed_excess() returns table and @fit().excess() returns smoothed {
+  claim if @measurement.cut_ends() returns ends
+      and @fit().unsmoothed_excess() returns table
+      and @fit().excess() returns smoothed {
     every point in 0..point_count {
-      if is_narrow_dip(table, point, @dip_width.points)
-          or is_narrow_dip(smoothed, point, @dip_width.points + 2 * @smoothing.reach) {
+      if is_narrow_dip(table, ends, point, @dip_width.points)
+          or is_narrow_dip(smoothed, ends, point, @dip_width.points + 2 * @smoothing.reach) {
         dips.covers(result, point)
       }
     }
@@ -120,7 +124,7 @@ pub fn Project.narrow_dips(self) -> List<Span> {
 
   // This runs on every frame of a drag, so the same curve isn't searched twice.
   if @smoothing == :off { return unsmoothed }
-  dips.join(unsmoothed + dips.narrow_dips(fit.excess(), limits.dip_width))
+  dips.join(unsmoothed + dips.narrow_dips(fit.excess(), fit.ends, limits.dip_width))
 }
 
 pub type Advice = add(Suggestion) | no_room | nothing_helps
@@ -129,10 +133,13 @@ pub fn Project.advice(self) -> Advice {
   // Whatever the smoothing, it lifts no narrow dip of the table itself by more than 0.1 dB.
   claim if result is :add(next)
       and grid.subtracted(@measurement.levels, @target.curve_for(@measurement)) returns excess
+      and @measurement.cut_ends() returns ends
       and @bank.curve() returns before
       and next.bank.curve() returns after {
     every point in 0..point_count {
-      if is_narrow_dip(excess, point, @dip_width.points) { after[point] - before[point] <= 100 }
+      if is_narrow_dip(excess, ends, point, @dip_width.points) {
+        after[point] - before[point] <= 100
+      }
     }
   }
 
@@ -213,11 +220,12 @@ pub fn Project.take_all_suggestions(edit self) {
   claim if start.fit().unsmoothed_excess() returns table
       and start.fit().rows() returns rows
       and start.fit().excess() returns smoothed
+      and start.measurement.cut_ends() returns ends
       and start.bank.curve() returns before
       and @bank.curve() returns after {
     every point in 0..point_count {
-      if is_narrow_dip(table, point, @dip_width.points)
-          or is_narrow_dip(smoothed, point, @dip_width.points + 2 * @smoothing.reach)
+      if is_narrow_dip(table, ends, point, @dip_width.points)
+          or is_narrow_dip(smoothed, ends, point, @dip_width.points + 2 * @smoothing.reach)
           or rows.is_narrow_dip(point, @dip_width.points) {
         after[point] - before[point] <= 100
       }

@@ -169,7 +169,7 @@ test "each suggestion lowers the shown error, and spares narrow dips, smoothed o
     expect project.fit().rms(after).round_to(2) < project.fit().rms(before).round_to(2)
     for (excess, points) in judged_curves(project) {
       for point in 0..point_count {
-        if dips.narrow_dip_at(excess, point, points) is not none {
+        if dips.narrow_dip_at(excess, project.measurement.cut_ends(), point, points) is not none {
           expect after[point] - before[point] <= 100
         }
       }
@@ -189,7 +189,9 @@ test "a point is hatched once if it's in a narrow dip, smoothed or not, and othe
   preset: Preset,
 ) {
   project = Project { ..combed_project(comb, width, preset), smoothing: each(Smoothing.all) }
-  narrow = judged_curves(project).flat_map(((excess, points)) => dips.narrow_dips(excess, points))
+  ends = project.measurement.cut_ends()
+  narrow =
+    judged_curves(project).flat_map(((excess, points)) => dips.narrow_dips(excess, ends, points))
   hatched = project.narrow_dips()
   for point in 0..point_count {
     expect hatched.count(it => it.has(point)) == min(1, narrow.count(it => it.has(point)))
@@ -418,6 +420,14 @@ test "an end cuts a dip off from exactly 100 Hz to exactly 10 kHz, and is otherw
   measurement = cut_at(end, each(true, false), 4, 20.0, -6.0)
   project = Project { ..Project(), measurement, smoothing: each(Smoothing.all) }
   expect is_hatched(project, end) == (100.0 <= end <= 10000.0)
+}
+
+test "a project that was saved with no extent opens, and its ends go by the nearest point" {
+  (end, is_cut) = each((98.0, false), (100.0, true), (10000.0, true), (10100.0, false))
+  project = Project { ..Project(), measurement: cut_at(end, each(true, false), 4, 20.0, -6.0) }
+  (before, some(after)) = json.encode(project).cut_text(`,"extent":`) else panic("it has an extent")
+  opened = json.decode<Project>("{before}{after.cut('}').1 else ""}")
+  expect opened.measurement.extent is none and is_hatched(opened, end) == is_cut
 }
 
 const two_dips = "20 75\n100 75\n200 67\n400 75\n3000 75\n6000 67\n12000 75\n20000 75\n"

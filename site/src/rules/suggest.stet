@@ -21,13 +21,14 @@ const least_improvement = 0.02
 // its single rows.
 spec fn is_measured_dip(fit: Fit, point: Point, limits: Limits) -> Bool {
   fit.rows().is_narrow_dip(point, limits.unsmoothed_dip_width)
-    or is_narrow_dip(fit.unsmoothed_excess(), point, limits.unsmoothed_dip_width)
-    or is_narrow_dip(fit.excess(), point, limits.dip_width)
+    or is_narrow_dip(fit.unsmoothed_excess(), fit.ends, point, limits.unsmoothed_dip_width)
+    or is_narrow_dip(fit.excess(), fit.ends, point, limits.dip_width)
 }
 
 // A narrow dip counts whether it was measured, or is left by the filters so far.
 spec fn is_protected(fit: Fit, curve: Curve, point: Point, limits: Limits) -> Bool {
-  is_measured_dip(fit, point, limits) or is_narrow_dip(fit.residual(curve), point, limits.dip_width)
+  is_measured_dip(fit, point, limits)
+    or is_narrow_dip(fit.residual(curve), fit.ends, point, limits.dip_width)
 }
 
 // The most that the next filter may lift a point.
@@ -210,8 +211,8 @@ fn room_for(fit: Fit, bank: Bank, limits: Limits) -> Room {
   ceiling = List.filled_by(point_count, point => {
     unused_boost = max(0, limits.max_boost - curve[point])
     is_in_dip = rows.narrow_dip_at(point, limits.unsmoothed_dip_width) is not none
-      or narrow_dip_at(excess, point, dip_width) is not none
-      or narrow_dip_at(residual, point, dip_width) is not none
+      or narrow_dip_at(excess, fit.ends, point, dip_width) is not none
+      or narrow_dip_at(residual, fit.ends, point, dip_width) is not none
 
     // A boost close by would use all that's left, and then no dip could be filled, however far off.
     if is_in_dip { min(unused_boost, left[point] * 3 / 4) } else { unused_boost }

@@ -35,7 +35,7 @@ test "a null isn't boosted when the owner's own cut has made it look wide" {
   sharp = Filter { ..null, gain: -2.5 }
   bank = bank_of([Filter { hertz: 160.0, gain: -6.0, q: 0.5 }])
   fit = room_with([sharp])
-  expect narrow_dip_at(fit.residual(bank.curve()), 144, 16) is none
+  expect narrow_dip_at(fit.residual(bank.curve()), fit.ends, 144, 16) is none
   next = suggest(fit, bank, usual)?.bank else bank
   expect next.curve()[144] <= -5900
 }
