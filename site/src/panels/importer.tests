@@ -1,4 +1,5 @@
 import test_tabs { css, open_tab }
+import ../rules/helpers { rows_of }
 import ../screen { figure, load, speaker_level }
 
 with test_tabs
@@ -40,6 +41,31 @@ test "the dialog says what's wrong with a table, and Cancel changes nothing" {
   ]
   tab.click("Cancel")
   expect tab.is_disabled("Undo")
+}
+
+test "the dialog names the first row whose columns differ, and the table can be used" {
+  set_time_limit(120s)
+  tab = open_tab("/")
+  tab.click("Paste a table")
+  for (table, line) in [
+    ("20 61 / 63 84 / 500 77 / 1 000 72 / 2 000 74", 4),
+    ("48000 Hz 24 bit / 20 75 / 63 84 / 500 75 / 10000 75", 1),
+    ("100\t75\t10 / \t80\t-170 / 500\t75\t5 / 20000\t75\t0", 2),
+  ] {
+    tab.type("Table", rows_of([table]))
+    expect tab.texts(css("#summary .warning")) == [
+      "Line {line} has a different number of columns from other rows, so check how the table was read.",
+    ]
+    expect tab.is_enabled("Use as measurement") and tab.is_enabled("Use as target")
+  }
+
+  for table in [
+    "Freq SPL Phase / 20 70 -45 / 63 84 10 / 1000 75 0",
+    "20 Hz 61 dB / 63 84 / 1 kHz 75 dB",
+  ] {
+    tab.type("Table", rows_of([table]))
+    expect tab.has_text(css("#summary"), "Read 3 rows") and tab.count(css("#summary .warning")) == 0
+  }
 }
 
 test "a table that's pasted on the page opens the dialog, and other text doesn't" {
