@@ -2,8 +2,9 @@
 
 pub data Reading { hertz: F64, decibels: F64 }
 
-// `skipped` has the numbers of the lines that look like data but couldn't be read.
-pub data Readings { rows: List<Reading> = [], skipped: List<Int> = [] }
+// `skipped` has the numbers of the lines that look like data but couldn't be read. `odd_line` is
+// the number of the first row that hasn't the usual count of filled columns, and may be misread.
+pub data Readings { rows: List<Reading> = [], skipped: List<Int> = [], odd_line: Int? = none }
 
 // No measurement comes near this, so a bigger number means that the columns are something else.
 const most_decibels = 300.0

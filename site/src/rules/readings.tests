@@ -76,3 +76,36 @@ test "a table reads back with either decimal mark, however its thousands are wri
   expect pairs(text).map(((hertz, level)) => (hertz.round_to(6), level))
     == rows.map(((tens, level)) => (F64(tens) * 10.0, F64(level)))
 }
+
+// What may follow a row's loudness. Only a number or a word fills a column.
+table Extra | cell: Str | is_filled: Bool {
+  number    | "-45"     | true
+  word      | "bit"     | true
+  blank     | ""        | false
+  decibels  | "dB"      | false
+  hertz     | "Hz"      | false
+  kilohertz | "kHz"     | false
+}
+
+data WrittenRow { extras: [Extra; 3], has_units: Bool, follows_remark: Bool }
+
+test "in any table, the odd line is the first row that lacks the commonest count of columns" (
+  rows: List<WrittenRow>,
+) {
+  separator = each(" ", "\t", ",", ", ", ";")
+  var lines: List<Text> = ["Frequency and loudness"], written = List<(Int, Int)>()
+  for row in rows {
+    if row.follows_remark { lines.push("# 1 2 3 4 5 6") }
+    start: List<Text> = if row.has_units { ["1kHz", "75dB"] } else { ["1000", "75"] }
+    lines.push((start + row.extras.map(it => "{it.cell}")).join(separator))
+    written.push((lines.size, 2 + row.extras.count(it => it.is_filled)))
+  }
+
+  found = parse(lines.join("\n"))
+  counted = written.filter(it => not found.skipped.has(it.0))
+  expect counted.size == found.rows.size
+
+  // Sorts are stable, so a tie goes to the smallest count.
+  usual = [2, 3, 4, 5].sorted_by(count => -counted.count(it => it.1 == count))[0]
+  expect found.odd_line == counted.first_where(it => it.1 != usual)?.0
+}
