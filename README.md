@@ -38,6 +38,9 @@ The page opens on a made-up example.
 1. **Paste a table** with a frequency and a loudness on each line, or open a text file. Tabs, spaces,
    commas, semicolons, decimal commas and headings are understood. A table can also be your target.
    1.000 Hz is a thousand only among decimal commas, and a space can't mark thousands.
+   If the rows don't all fill the same number of columns, the dialog names the first odd one. That
+   misses a misread row with the usual count, such as "1 000 72" among rows of three columns, or a
+   table whose rows are all misread alike. If most rows are misread, the one that it names is sound.
 2. **Set your limits:** how many filters your equipment has, the narrowest dip to boost, the most
    boost, and the range to correct. A new measurement moves the range's start to where its bass does.
 3. **Add filters.** Take the suggestion, or double-click the graph. Drag a dot to move its filter and

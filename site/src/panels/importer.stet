@@ -131,6 +131,11 @@ view Summary() {
         "Skipped {@found.skipped.size.with_noun("line", "lines")} that couldn't be read, starting at line {line}."
       </p>
     }
+    if @found.odd_line is some(line) {
+      <p class="warning">
+        "Line {line} has a different number of columns from other rows, so check how the table was read."
+      </p>
+    }
   </div>
 }
 
