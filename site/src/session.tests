@@ -54,6 +54,26 @@ test "a saved project with too many filters isn't loaded" {
   expect figure(tab, "used") == "0 of 8"
 }
 
+const unreadable_notice = "Your saved work couldn't be opened, so this is the example. Your next change will replace the saved work."
+
+test "saved work that can't be read gets a notice, which stays until there's a change" {
+  tab = open_tab("/")
+  expect not tab.is_visible(unreadable_notice)
+  tab.click("Add a peak")
+  text = tab.stored(:local, "project") else panic("nothing was saved")
+  tab.store(:local, "project", text[..text.size - 20], is_heard: false)
+  for _ in 0..2 {
+    tab.reload()
+    expect tab.is_visible(unreadable_notice) and figure(tab, "used") == "0 of 8"
+    expect tab.has_text(css(".graph h2"), "Example")
+  }
+
+  tab.click("Add a peak")
+  expect not tab.is_visible(unreadable_notice)
+  tab.reload()
+  expect not tab.is_visible(unreadable_notice) and figure(tab, "used") == "1 of 8"
+}
+
 test "the page still works when nothing can be saved" {
   tab = open_tab("/")
   tab.set_storage_full(true)
