@@ -1,3 +1,4 @@
+import json
 import test_tabs { css, open_tab, wait }
 import ./screen { add_peak, figure, point_at, settings }
 
@@ -72,6 +73,39 @@ test "saved work that can't be read gets a notice, which stays until there's a c
   expect not tab.is_visible(unreadable_notice)
   tab.reload()
   expect not tab.is_visible(unreadable_notice) and figure(tab, "used") == "1 of 8"
+}
+
+fn opened_with(saved: Str) -> test_tabs.BrowserTab {
+  tab = test_tabs.open_blank_tab()
+  tab.store(:local, "project", saved)
+  tab.visit("/")
+  tab
+}
+
+test "however the saved work is damaged, the page says so and leaves it alone" {
+  set_time_limit(120s)
+  sound = json.encode(Project())
+  damaged =
+    each<Text>("", "null", "\{}", sound + "x", sound.replace(`"capacity":8`, `"capacity":0`))
+  tab = opened_with(damaged)
+  expect tab.is_visible(unreadable_notice)
+  for button in ["Paste a table", "Cancel", "With filters", "Flat"] { tab.click(button) }
+  tab.hide()
+  tab.show()
+  wait(1m)
+  expect tab.is_visible(unreadable_notice) and tab.stored(:local, "project") == damaged
+}
+
+test "any change takes the notice away, even one that's undone or can't be saved" {
+  set_time_limit(120s)
+  tab = opened_with("\{")
+  expect tab.is_visible(unreadable_notice)
+  tab.set_storage_full(each(false, true))
+  if each(false, true) { tab.type("Most boost", "2") } else { tab.click("Add this filter") }
+  wait(1s)
+  expect not tab.is_visible(unreadable_notice)
+  tab.click("Undo")
+  expect not tab.is_visible(unreadable_notice)
 }
 
 test "the page still works when nothing can be saved" {
