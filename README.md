@@ -131,6 +131,7 @@ and nobody has checked the sound by ear. The exported file hasn't been loaded in
   left of "Most boost", the page names that limit. Otherwise it points to the narrow dips, if any.
 - **What isn't saved?** Undo's history, and a table that's still in its dialog, last until a reload.
   Escape keeps that table, and Cancel clears it. A browser that crashes may lose the last minute.
+  If the saved work can't be read, the page shows the example, and says so until a change replaces it.
 
 ## Stet's parts
 

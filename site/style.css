@@ -22,6 +22,7 @@
 .top h1 { font-size: 1.2rem; margin: 0 }
 .top p { margin: 0; font-size: 0.8rem }
 .top > .row { --gap: 0.5rem }
+.app > .alert { margin: 0 0 0.75rem }
 
 main { display: grid; grid-template-columns: minmax(0, 1fr) 19rem; gap: 0.75rem; align-items: start }
 .work, .controls { display: grid; grid-template-columns: minmax(0, 1fr); gap: 0.75rem }

@@ -9,6 +9,7 @@ import ./panels/filter_list { FilterList }
 import ./panels/importer { Importer }
 import ./panels/listen { Listen }
 import ./panels/settings { Settings }
+import ./session
 import ./toolbar { Toolbar }
 
 view Page() {
@@ -19,6 +20,11 @@ view Page() {
     on.paste={importer.offer(event)}
   >
     <Toolbar/>
+    if session.is_saved_work_unreadable {
+      <p class="alert warning" role="alert">
+        "Your saved work couldn't be opened, so this is the example. Your next change will replace the saved work."
+      </p>
+    }
     <main>
       <div class="work">
         <Figures/>

@@ -12,6 +12,10 @@ import ./rules/suggest { Suggestion }
 live saved = storage.slot("project", Project(), on.outside_change: forget_history())
 pub live settled = @saved.value
 
+// The example stands in for saved work that can't be read, until there's a change, even one that
+// fails to save.
+pub live is_saved_work_unreadable = @saved.is_unreadable and not @saved.has_failed
+
 pub var history = undo.History<Project>.new(max_steps: 200)
 
 // During a drag, or a burst of small adjustments, the page shows this in place of `settled`.

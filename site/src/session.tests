@@ -75,30 +75,36 @@ test "saved work that can't be read gets a notice, which stays until there's a c
   expect not tab.is_visible(unreadable_notice) and figure(tab, "used") == "1 of 8"
 }
 
-fn opened_with(saved: Str) -> test_tabs.BrowserTab {
-  tab = test_tabs.open_blank_tab()
-  tab.store(:local, "project", saved)
-  tab.visit("/")
-  tab
+fn reload_with(tab: test_tabs.BrowserTab, saved: Str) {
+  tab.store(:local, "project", saved, is_heard: false)
+  tab.reload()
 }
 
 test "however the saved work is damaged, the page says so and leaves it alone" {
   set_time_limit(120s)
-  sound = json.encode(Project())
-  damaged =
-    each<Text>("", "null", "\{}", sound + "x", sound.replace(`"capacity":8`, `"capacity":0`))
-  tab = opened_with(damaged)
-  expect tab.is_visible(unreadable_notice)
-  for button in ["Paste a table", "Cancel", "With filters", "Flat"] { tab.click(button) }
-  tab.hide()
-  tab.show()
-  wait(1m)
-  expect tab.is_visible(unreadable_notice) and tab.stored(:local, "project") == damaged
+  (tab, sound) = (open_tab("/"), json.encode(Project()))
+  texts: List<Text> = [
+    "",
+    "null",
+    "\{}",
+    sound + "x",
+    sound.replace(`"capacity":8`, `"capacity":0`),
+  ]
+  for damaged in texts {
+    reload_with(tab, damaged)
+    expect tab.is_visible(unreadable_notice)
+    for button in ["Paste a table", "Cancel", "With filters", "Flat"] { tab.click(button) }
+    tab.hide()
+    tab.show()
+    wait(1s)
+    expect tab.is_visible(unreadable_notice) and tab.stored(:local, "project") == damaged
+  }
 }
 
 test "any change takes the notice away, even one that's undone or can't be saved" {
   set_time_limit(120s)
-  tab = opened_with("\{")
+  tab = open_tab("/")
+  reload_with(tab, "\{")
   expect tab.is_visible(unreadable_notice)
   tab.set_storage_full(each(false, true))
   if each(false, true) { tab.type("Most boost", "2") } else { tab.click("Add this filter") }
