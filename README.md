@@ -6,10 +6,10 @@ server, and keeps your work there.
 
 It's written in Stet, whose pages are experimental. It has been tried only in Chromium.
 
-    stet run --watch    # serves the page, and needs Node 22.15 or later
-    stet test           # runs the tests, some of which need Chromium
-    stet prove          # proves the claims
-    stet release        # writes the site to site/dist
+    stet run --watch        # serves the page, and needs Node 22.15 or later
+    stet test --scripts     # runs the tests, some of which need Chromium and Python 3.10
+    stet prove              # proves the claims
+    stet release --scripts  # writes the site to site/dist
 
 ## Open questions
 
@@ -100,9 +100,10 @@ and not a panic.
 The proofs take these as given, and they're **only tested**: each filter's response, and its width in
 the bass, by the cookbook; reading and resampling a table; smoothing near the graph's ends, which
 elsewhere is proved to be an average; the target; and that each width is what its label says. So are
-the exported text, and all that the page draws and does, including saving and undo. For listening, the
-volume, the coefficients and the buttons are tested, but not how they're wired to the browser's audio,
-and nobody has checked the sound by ear. The exported file hasn't been loaded into Equalizer APO itself.
+the exported text, and all that the page draws and does, including saving and undo. The scripts in test/
+record what the built page plays in Chromium, and measure its volume cut and its filters. Plain
+`stet test` leaves them out. Nobody has checked the sound by ear, and the exported file hasn't been
+loaded into Equalizer APO itself.
 
 ## Where the brief was silent
 
