@@ -17,6 +17,7 @@ def take(tab, step):
     match step:
         case "song":
             tab.do("chooseSong", TONES)
+            tab.do("finishLoading")
         case "boost":
             add_peak(tab, 1, "1000", "6.0")
         case "cut":

@@ -36,14 +36,19 @@
     return new File(["RIFF", words(36 + size), "WAVEfmt ", format, "data", words(size), samples], "song.wav")
   }
 
-  const loads = []
+  // A song stays loading until a step lets its file be read, and then lets it be decoded.
+  const held = []
   for (const [owner, method] of [[Blob, "arrayBuffer"], [BaseAudioContext, "decodeAudioData"]]) {
     const real = owner.prototype[method]
     owner.prototype[method] = function (...args) {
       const load = real.apply(this, args)
-      loads.push(load)
-      return load
+      return new Promise(resolve => held.push(async () => resolve(await load)))
     }
+  }
+
+  async function releaseHeld() {
+    for (const release of held.splice(0)) await release()
+    await nextFrame()
   }
 
   window.listener = {
@@ -67,10 +72,12 @@
       field.files = chosen.files
       field.dispatchEvent(new Event("change", { bubbles: true }))
       await nextFrame()
-      while (loads.length) {
-        await loads.shift()
-        await nextFrame()
-      }
+    },
+
+    advanceLoading: releaseHeld,
+
+    async finishLoading() {
+      while (held.length) await releaseHeld()
     },
 
     // The decibels by which each tone was changed, and then the level of all that was played.
