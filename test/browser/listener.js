@@ -11,15 +11,15 @@
 
   const nextFrame = () => new Promise(done => requestAnimationFrame(() => setTimeout(done)))
 
-  async function control(name) {
+  async function control(...names) {
     for (let frame = 0; frame < 600; frame++) {
       const found = [...document.querySelectorAll("button, label, input")].find(
-        it => it.ariaLabel === name || it.textContent.trim() === name,
+        it => names.includes(it.ariaLabel) || names.includes(it.textContent.trim()),
       )
       if (found) return found
       await nextFrame()
     }
-    throw new Error(`Nothing is called "${name}".`)
+    throw new Error(`Nothing is called "${names}".`)
   }
 
   // Each tone is a tenth of full volume.
@@ -52,9 +52,13 @@
   }
 
   window.listener = {
-    async click(name) {
-      ;(await control(name)).click()
+    // Clicks whichever of these is showing, and returns what it said.
+    async click(...names) {
+      const target = await control(...names)
+      const words = target.textContent.trim()
+      target.click()
       await nextFrame()
+      return words
     },
 
     async type(name, text) {
