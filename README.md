@@ -45,7 +45,8 @@ The page opens on a made-up example.
    boost, and the range to correct. A new measurement moves the range's start to where its bass does.
 3. **Add filters.** Take the suggestion, or double-click the graph. Drag a dot to move its filter and
    a side grip to set its width, or type in the list.
-4. **Listen** to pink noise or a song, with the filters and without.
+4. **Listen** to pink noise or a song, with the filters and without. The volume cut always applies.
+   Stop and "Pink noise" also drop a song that's still loading.
 5. **Copy the settings** as a plain list, for Equalizer APO, or for a spreadsheet.
 
 On a dot, the arrow keys move it (further with Shift), Page Up, Page Down and the wheel change its

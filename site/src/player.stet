@@ -26,6 +26,7 @@ task follow_filters {
 pub fn set_filtered(is_wanted: Bool) { @is_filtered = is_wanted }
 
 pub fn play_noise() {
+  play_file.stop()
   buffer = AudioBuffer(length: noise_samples, sample_rate: rate.hertz)
   buffer.copy_to_channel(Float32Array(noise.pink(noise_samples)), 0)
   play(buffer, "pink noise")
@@ -42,7 +43,13 @@ pub action play_file(file: File) {
   play(buffer, Files.name(file))
 }
 
+// A song that's still loading is dropped too, or it would start afterward.
 pub fn stop() {
+  play_file.stop()
+  silence()
+}
+
+fn silence() {
   if @source.take() is some(node) { node.stop() }
   @playing = none
 }
@@ -54,7 +61,7 @@ fn context() -> AudioContext {
 }
 
 fn play(buffer: AudioBuffer, name: Str) {
-  stop()
+  silence()
   node = AudioBufferSourceNode(context(), buffer: buffer, loop_value: true)
   (@source, @playing) = (node, name)
   connect()
