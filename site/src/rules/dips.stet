@@ -37,6 +37,8 @@ fn CutEnds.start(self) -> Point { @first else 0 }
 
 fn CutEnds.stop(self) -> Point { @last else point_count - 1 }
 
+fn CutEnds.has(self, point: Int) -> Bool { @start() <= point <= @stop() }
+
 // As `is_hemmed_in`, but a cut end will do for a side. A table that's so short that it has neither
 // side is a dip only if the rim is under the target, or else a flat one would count.
 spec fn is_hemmed_by_ends(excess: Curve, ends: CutEnds, bottom: Int, rim: Int, width: Int) -> Bool {
@@ -63,6 +65,8 @@ pub spec fn is_narrow_dip(excess: Curve, ends: CutEnds, bottom: Point, width: In
 // An excess that has several levels at each point, from `low` to `high`.
 pub data Band { low: Curve, high: Curve, ends: CutEnds }
 
+pub fn Band.of(excess: Curve, ends: CutEnds) -> Band { Band { low: excess, high: excess, ends } }
+
 pub spec fn Band.is_narrow_dip(self, bottom: Point, width: Int) -> Bool {
   is_hollow(@high, @ends, bottom, rim_of(@low[bottom]), width)
 }
@@ -84,7 +88,7 @@ fn hollow(excess: Curve, ends: CutEnds, bottom: Point, rim: Level, width: Int) -
 
   whole = stretch_under(excess, bottom, rim)
   is_hemmed = whole.first > 0 and whole.last < point_count - 1 and whole.size() <= width
-  if not ends.start() <= bottom <= ends.stop() {
+  if not ends.has(bottom) {
     return if is_hemmed { whole } else { none }
   }
 
@@ -113,6 +117,28 @@ pub fn Band.narrow_dip_at(self, bottom: Point, width: Int) -> Span? {
   claim (result is not none) == @is_narrow_dip(bottom, width)
 
   hollow(@high, @ends, bottom, rim_above(@low[bottom]), width)
+}
+
+// A steep dip is narrow from its slopes too, but its bottom is where nothing under its rim is
+// lower.
+pub spec fn Band.is_bottom(self, point: Point, width: Int) -> Bool {
+  is_lowest = every other in 0..point_count {
+    is_under_rim = every between in min(point, other)..=max(point, other) {
+      between == point or @high[between] < rim_of(@low[point])
+    }
+
+    is_past_cut = @ends.has(point) and not @ends.has(other)
+    if is_under_rim and not is_past_cut { @low[other] >= @low[point] }
+  }
+
+  @is_narrow_dip(point, width) and is_lowest
+}
+
+pub fn Band.has_bottom_at(self, point: Point, width: Int) -> Bool {
+  claim result == @is_bottom(point, width)
+
+  dip = @narrow_dip_at(point, width) else return false
+  @low[dip.first..dip.last + 1].all(level => level >= @low[point])
 }
 
 // Whether `point` is in a shallow dip that's narrow at half of its depth, or on the way down to
@@ -177,7 +203,7 @@ pub fn narrow_dips(excess: Curve, ends: CutEnds, width: Int) -> List<Span> {
     if is_narrow_dip(excess, ends, point, width) { covers(result, point) }
   }
 
-  Band { low: excess, high: excess, ends }.narrow_dips(width)
+  Band.of(excess, ends).narrow_dips(width)
 }
 
 pub fn Band.narrow_dips(self, width: Int) -> List<Span> {

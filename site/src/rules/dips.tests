@@ -49,3 +49,33 @@ test "a table that's shorter than the chosen width is a dip only if it's 2 dB un
   expect narrow_dips(stepped([(0, 480, each(-1999, 0, 5000))]), ends, 16).is_empty()
   expect narrow_dips(stepped([(0, 480, -2000)]), ends, 16) == [Span { first: 200, last: 210 }]
 }
+
+fn bottoms(excess: Curve, ends: CutEnds) -> List<Int> {
+  band = Band.of(excess, ends)
+  List.filled_by(point_count, point => point).filter(point => band.has_bottom_at(point, 16))
+}
+
+test "a dip's bottom is its lowest point, or all of them if it's flat, and not its slopes" {
+  expect bottoms(stepped([(100, 106, -5000), (102, 102, -1000)]), uncut) == [102]
+  expect bottoms(stepped([(100, 106, -5000), (102, 103, -9000)]), uncut) == [102, 103]
+  expect bottoms(stepped([(100, 140, -5000)]), uncut).is_empty()
+}
+
+test "two nulls in one hatched stretch each have a bottom" {
+  excess = stepped([(100, 106, -5000), (101, 101, -9000), (105, 105, -4000)])
+  expect narrow_dips(excess, uncut, 16).size == 1 and bottoms(excess, uncut) == [101, 105]
+}
+
+test "a cut-off dip's bottom is among the points that were measured" {
+  excess = stepped([(198, 480, -5000), (200, 480, -1000), (201, 480, -1000)])
+  expect bottoms(excess, CutEnds { last: 200 }) == [200]
+}
+
+test "every stretch that's hatched has a bottom" (steps: List<(u8, u8, i8)>, last: u8?) {
+  excess = stepped(
+    steps.map(((first, size, level)) => (Int(first), Int(first) + Int(size) % 24, 100 * Int(level)))
+  )
+  ends = CutEnds { last: last.map(it => Int(it)) }
+  found = bottoms(excess, ends)
+  for dip in narrow_dips(excess, ends, 16) { expect found.any(point => dip.has(point)) }
+}
