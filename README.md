@@ -21,10 +21,6 @@ A null of just one row counts, so a dense table that wasn't smoothed before expo
 **Should a notch in a wide valley be spared if it's under 3 dB deep?** It now rises with the valley,
 by as much as "Most boost". A lower threshold would leave fewer real tables with any boost.
 
-**Should the page warn when the list boosts a narrow dip?** A filter isn't judged again once it's in
-the list. So a boost stays if you choose a greater width, and suggestions that were taken while others
-were off can pass the 0.1 dB once they're all on.
-
 **Should a treble peak's width be given as it's drawn?** The list, the grips and the least width of a
 boost go by Q alone. At 48 kHz, a peak of "1.00 octaves" covers 0.7 at 10 kHz, and 0.4 at 16 kHz.
 
@@ -44,7 +40,8 @@ The page opens on a made-up example.
 2. **Set your limits:** how many filters your equipment has, the narrowest dip to boost, the most
    boost, and the range to correct. A new measurement moves the range's start to where its bass does.
 3. **Add filters.** Take the suggestion, or double-click the graph. Drag a dot to move its filter and
-   a side grip to set its width, or type in the list.
+   a side grip to set its width, or type in the list. If the list lifts the bottom of a hatched dip by
+   more than 0.1 dB, a warning above it names the greatest lift. It changes and blocks nothing.
 4. **Listen** to pink noise or a song, with the filters and without. The volume cut always applies.
    Stop and "Pink noise" also drop a song that's still loading.
 5. **Copy the settings** as a plain list, for Equalizer APO, or for a spreadsheet.
@@ -94,6 +91,10 @@ and not a panic.
   It may miss the best.
 - **Narrow dips are hatched.** It's proved that the bottom of each, in your table or its smoothed curve,
   is in a stretch to be hatched. How far those reach, and drawing them, are only tested.
+- **The boost warning shows exactly when the list lifts a hatched dip's bottom by more than 0.1 dB.**
+  This is proved of the function that the page asks, at the points of the graph. So is that it names
+  the greatest lift, and the lowest frequency on a tie, and that the dip is hatched. That every hatched
+  stretch has a bottom is only tested, as is the warning's wording.
 - **The volume cut offsets any boost.** It's proved that after the cut no point of the combined curve
   is above 0 dB. Finding crests between those points, and past the graph's ends, is only tested, as is
   the cut in the export and in the player.
@@ -126,6 +127,9 @@ loaded into Equalizer APO itself.
 - **How do suggestions share a narrow dip's 0.1 dB?** Each may use three quarters of what's left, so
   that a boost close by leaves room for one far off. The list doesn't record who chose a filter, so any
   that's on and lifts the dip by up to 0.1 dB counts. A bigger lift is your own choice, and doesn't.
+- **Where is a dip's bottom, for the warning?** At the dip's lowest point against the target, or all
+  along a flat floor. Under smoothing, both the table's and the smoothed curve's count. Lifts are
+  compared to a thousandth of a decibel before they're rounded, so a warning may read "0.1 dB".
 - **How narrow may a suggested boost be?** No narrower than a dip has to be to get one.
 - **Why does a boost stop 0.1 dB short of "Most boost"?** That leaves room for the skirts of boosts
   elsewhere. A boost of your own that reaches the limit can keep any other from being suggested.

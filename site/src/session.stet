@@ -38,6 +38,7 @@ pub live bank = @project.bank
 pub live correction = @bank.curve()
 pub live volume_cut = headroom.volume_cut(@bank)
 pub live narrow_dips = @project.narrow_dips()
+pub live boosted_dip = @project.boosted_dip()
 
 // The search is too slow to run on every frame, so it waits until an adjustment has settled.
 pub live advice = @settled.advice()

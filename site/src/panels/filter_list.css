@@ -3,6 +3,9 @@
 #filters :global(td) { padding-block: 0.25rem }
 #filters :global(tr:has(.selected)) { background: #ffffff0d }
 .row { --gap: 0.4rem }
+/* Where it fits, the warning shares the heading's line, so that the rows don't move when it shows. */
+#boost-warning { margin-inline-end: auto }
+#boost-warning p { display: flex; align-items: center; gap: 0.4rem }
 .switch { display: flex; align-items: center; gap: 0.6rem }
 .input, select { width: 7.5rem }
 .input input { min-width: 0; font-variant-numeric: tabular-nums }

@@ -4,7 +4,9 @@ import icons { Icon }
 import extra/data_table
 import ../colors { hue }
 import ../rules/filter { Filter, Shape, one_octave_q, shelf_q }
+import ../rules/grid
 import ../session
+import ../wording
 
 data Row { index: Int }
 Row is fields.Fields
@@ -27,6 +29,7 @@ pub view FilterList() {
   <section class="panel" id="filters" aria-label="Filters" tabindex="-1">
     <header>
       <h2>"Filters"</h2>
+      <BoostWarning/>
       <div class="row">
         for shape in Shape.all {
           <button
@@ -64,6 +67,18 @@ pub view FilterList() {
       }
     </data_table.Table>
   </section>
+}
+
+view BoostWarning() {
+  <div id="boost-warning" role="status">
+    if session.boosted_dip is some(dip) {
+      lift = grid.to_decibels(dip.lift).to_fixed(1)
+      <p class="warning">
+        <Icon name={icons.triangle_alert}/>
+        "Your filters boost the narrow dip at {wording.point(dip.bottom)} by {lift} dB."
+      </p>
+    }
+  </div>
 }
 
 view Cell(row: Row, field: Text) {

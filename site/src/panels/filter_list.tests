@@ -1,4 +1,5 @@
 import test_tabs { css, open_tab }
+import ../rules/helpers { lone_null }
 import ../screen {
   add_peak, enter, figure, filter_level, load, number, settings, speaker_level, y_of_gain,
 }
@@ -75,4 +76,34 @@ test "a filter's own curve, the headroom's line and the worst miss are each its 
   expect filter_level(tab, ".own-curve.selected", 640.0) == 7.0
   expect number(tab, css(".headroom line"), "y1") == y_of_gain(tab, 5.0)
   expect tab.texts(css("#miss dd")) == ["+5.0 dB at 640 Hz"]
+}
+
+fn warnings(tab: test_tabs.BrowserTab) -> List<Text> { tab.texts(css("#filters #boost-warning p")) }
+
+test "a boost on a null gets a warning, until it's switched off, deleted or made a cut" {
+  set_time_limit(120s)
+  tab = open_tab("/")
+  load(tab, lone_null)
+  add_peak(tab, "200", "4.0", "1.41")
+  warning: List<Text> = ["Your filters boost the narrow dip at 199 Hz by 4.0 dB."]
+  expect warnings(tab) == warning and filter_level(tab, ".combined", 200.0) == 4.0
+  for button in ["Filter 1 on", "Delete filter 1"] {
+    tab.click(button)
+    expect warnings(tab).is_empty()
+    tab.click("Undo")
+    expect warnings(tab) == warning
+  }
+
+  enter(tab, "Filter 1 gain", "-4.0")
+  expect warnings(tab).is_empty()
+}
+
+test "the example's suggestions bring no warning, and one follows a filter as it moves" {
+  tab = open_tab("/")
+  tab.click("Add all that help")
+  expect figure(tab, "used") == "6 of 8" and warnings(tab).is_empty()
+  tab.click("Delete all")
+  add_peak(tab, "186", "0", "4")
+  tab.press_in("Filter 1", "shift+up")
+  expect warnings(tab) == ["Your filters boost the narrow dip at 185 Hz by 1.0 dB."]
 }

@@ -122,6 +122,10 @@ pub fn Band.narrow_dip_at(self, bottom: Point, width: Int) -> Span? {
 // A steep dip is narrow from its slopes too, but its bottom is where nothing under its rim is
 // lower.
 pub spec fn Band.is_bottom(self, point: Point, width: Int) -> Bool {
+  opaque
+
+  claim if result { @is_narrow_dip(point, width) }
+
   is_lowest = every other in 0..point_count {
     is_under_rim = every between in min(point, other)..=max(point, other) {
       between == point or @high[between] < rim_of(@low[point])

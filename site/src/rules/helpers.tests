@@ -32,6 +32,9 @@ pub const flanked_null: Text = rows_of([
   "560 68 / 651 75 / 20000 75",
 ])
 
+pub const lone_null: Text =
+  rows_of(["20 75 / 160 75 / 194 75 / 200 55 / 206 75 / 250 75 / 20000 75"])
+
 // These two stop inside a null, which is at 293 Hz in the first and at 200 Hz in the second.
 pub const ends_in_null: Text = rows_of(["20 75 / 125 75 / 190 69 / 285 69 / 293 55 / 300 57.5"])
 pub const begins_in_null: Text = rows_of(["200 55 / 206 69 / 315 69 / 500 75 / 20000 75"])

@@ -1,13 +1,14 @@
 // Everything that the owner has entered.
 import json { Json }
 import ./bank { Bank }
-import ./dips { is_narrow_dip, is_wide_dip }
+import ./dips { Band, is_narrow_dip, is_wide_dip }
 import ./filter { Filter, Tenths }
 import ./fit { Fit }
-import ./grid { Span, point_count }
+import ./grid { Level, Point, Span, point_count }
 import ./headroom { volume_cut }
 import ./measurement { Measurement, Smoothing }
 import ./sample
+import ./spill { max_spill }
 import ./suggest { Limits, Suggestion, proposals, suggest, vet, with_all_suggestions }
 import ./target { Target }
 
@@ -125,6 +126,68 @@ pub fn Project.narrow_dips(self) -> List<Span> {
   // This runs on every frame of a drag, so the same curve isn't searched twice.
   if @smoothing == :off { return unsmoothed }
   dips.join(unsmoothed + dips.narrow_dips(fit.excess(), fit.ends, limits.dip_width))
+}
+
+// Whether a hatched dip has its bottom here, be it the table's or the smoothed curve's.
+spec fn Project.is_dip_bottom(self, point: Point) -> Bool {
+  smoothed = Band.of(@fit().excess(), @measurement.cut_ends())
+  @fit().rows().is_bottom(point, @dip_width.points)
+    or (@smoothing != :off and smoothed.is_bottom(point, @dip_width.points + 2 * @smoothing.reach))
+}
+
+pub data BoostedDip { bottom: Point, lift: Level }
+
+// The hatched dip that the owner is warned of.
+pub fn Project.boosted_dip(self) -> BoostedDip? {
+  spec curve = @bank.curve()
+
+  // There's one just when the list lifts a bottom by more than 0.1 dB.
+  claim (result is none) == (every point in 0..point_count {
+    if @is_dip_bottom(point) { curve[point] <= 100 }
+  })
+
+  claim if result is some(dip) {
+    @is_dip_bottom(dip.bottom) and dip.lift == curve[dip.bottom] and dip.lift > 100
+  }
+
+  // It has the greatest lift, and on a tie the lowest frequency.
+  claim if result is some(dip) {
+    every point in 0..point_count {
+      if @is_dip_bottom(point) {
+        curve[point] < dip.lift or (curve[point] == dip.lift and point >= dip.bottom)
+      }
+    }
+  }
+
+  // The owner is never sent to look for a dip that isn't hatched.
+  claim if result is some(dip) and @narrow_dips() returns hatched {
+    dips.covers(hatched, dip.bottom)
+  }
+
+  (fit, limits) = (@fit(), @limits())
+  (rows, smoothed) = (fit.rows(), Band.of(fit.excess(), fit.ends))
+  var worst: BoostedDip? = none
+  for point, lift in @bank.curve() {
+    invariant every earlier in 0..point {
+      if @is_dip_bottom(earlier) {
+        if worst is some(dip) {
+          curve[earlier] < dip.lift or (curve[earlier] == dip.lift and earlier >= dip.bottom)
+        } else {
+          curve[earlier] <= max_spill
+        }
+      }
+    }
+
+    invariant if worst is some(dip) { dip.bottom < point }
+
+    if lift <= (worst?.lift else max_spill) { continue }
+    if rows.has_bottom_at(point, limits.unsmoothed_dip_width)
+        or (@smoothing != :off and smoothed.has_bottom_at(point, limits.dip_width)) {
+      worst = BoostedDip { bottom: point, lift }
+    }
+  }
+
+  worst
 }
 
 pub type Advice = add(Suggestion) | no_room | nothing_helps

@@ -1,7 +1,7 @@
 import ./filter { Filter, nearest_gain, nearest_hertz, nearest_q }
 import ./helpers {
-  bank_of, begins_in_null, ends_in_null, five_nulls, flanked_null, measure, null_frequencies,
-  rows_of, treble_dip, valley,
+  bank_of, begins_in_null, ends_in_null, five_nulls, flanked_null, lone_null, measure,
+  null_frequencies, rows_of, treble_dip, valley,
 }
 import ./readings
 import ./response { SampleRate }
@@ -180,7 +180,7 @@ test "each suggestion lowers the shown error, and spares narrow dips, smoothed o
   }
 
   all_at_once.take_all_suggestions()
-  expect all_at_once.bank == project.bank
+  expect all_at_once.bank == project.bank and all_at_once.boosted_dip() is none
 }
 
 test "a point is hatched once if it's in a narrow dip, smoothed or not, and otherwise never" (
@@ -513,4 +513,65 @@ test "any lone wide dip is boosted, under any limit that has room for the gentle
   }
 
   expect project.advice() is :add(next) and next.filter.gain > 0.0
+}
+
+fn warning_for(table: Str, filters: [Filter]) -> BoostedDip? {
+  Project { ..opened_on(table, :off), bank: bank_of(filters) }.boosted_dip()
+}
+
+test "a lift of exactly 0.1 dB gets no warning, and a cut beside a boost counts" {
+  boost = Filter { hertz: 198.7, gain: 0.1, q: 1.0 }
+  expect warning_for(lone_null, [boost]) is none
+  expect warning_for(lone_null, [boost, boost]) == BoostedDip { bottom: 159, lift: 200 }
+  expect warning_for(lone_null, [boost, boost, Filter { ..boost, gain: -0.1 }]) is none
+}
+
+test "the warning names the most boosted null, and the lowest of those that tie" {
+  hertz = each(null_frequencies)
+  peak = Filter { hertz: nearest_hertz(hertz), gain: 3.0, q: 2.0 }
+  expect warning_for(five_nulls, [peak])?.bottom == grid.point_nearest(hertz)
+  shelf = Filter { shape: :low_shelf, hertz: 20000.0, gain: 3.0, q: 0.7 }
+  expect warning_for(five_nulls, [shelf]) == BoostedDip { bottom: 144, lift: 3000 }
+}
+
+test "a boost beside a null is judged by the null's bottom, and not by its slope" {
+  project = Project {
+    ..flawed(100, -12.0, 6.0, :off),
+    bank: bank_of([Filter { hertz: 500.0, gain: 3.0, q: 2.0 }]),
+  }
+
+  expect project.boosted_dip() == BoostedDip { bottom: 196, lift: project.bank.curve()[196] }
+}
+
+test "a suggested boost gets a warning once a greater width makes its dip narrow" {
+  var project = Project {
+    ..opened_on("20 75\n160 75\n200 67\n250 75\n20000 75", :off),
+    dip_width: :twelfth,
+  }
+
+  project.take_all_suggestions()
+  expect project.boosted_dip() is none
+  expect Project { ..project, dip_width: :third }.boosted_dip()?.bottom == 159
+}
+
+test "a boost on a null that the table cuts off gets a warning, under any smoothing" {
+  (table, null) = each((ends_in_null, 293.0), (begins_in_null, 200.0))
+  bank = bank_of([Filter { hertz: nearest_hertz(null), gain: 4.0, q: 1.41 }])
+  dip = Project { ..opened_on(table, each(Smoothing.all)), bank }.boosted_dip()
+  expect dip?.bottom == grid.point_nearest(null)
+}
+
+test "a list that lifts everything gets a warning just when something is hatched" (
+  comb: Comb,
+  width: DipWidth,
+  preset: Preset,
+  smoothing: Smoothing,
+) {
+  bank = bank_of([Filter { shape: :low_shelf, hertz: 20000.0, gain: 0.2, q: 0.7 }])
+  project = Project { ..combed_project(comb, width, preset), smoothing, bank }
+  match project.narrow_dips().first() {
+    some(lowest) =>
+      expect project.boosted_dip() is some(dip) and lowest.has(dip.bottom) and dip.lift == 200
+    none => expect project.boosted_dip() is none
+  }
 }
