@@ -11,22 +11,6 @@ It's written in Stet, whose pages are experimental. It has been tried only in Ch
     stet prove              # proves the claims
     stet release --scripts  # writes the site to site/dist
 
-## Open questions
-
-**How much of a wide dip should be given up to spare a null beside it?** The brief says that a narrow
-dip is never boosted, so all the suggestions together may lift one by only 0.1 dB. A wide dip within
-about two octaves of a null is then filled in part, or not at all. You can still fill it by hand.
-A null of just one row counts, so a dense table that wasn't smoothed before export may get only cuts.
-
-**Should a notch in a wide valley be spared if it's under 3 dB deep?** It now rises with the valley,
-by as much as "Most boost". A lower threshold would leave fewer real tables with any boost.
-
-**Should a treble peak's width be given as it's drawn?** The list, the grips and the least width of a
-boost go by Q alone. At 48 kHz, a peak of "1.00 octaves" covers 0.7 at 10 kHz, and 0.4 at 16 kHz.
-
-**Should a preset keep a pasted target?** Flat, Warm and Bassy replace it, which is the only way to
-remove one. Undo brings it back, until the page is reloaded.
-
 ## Using it
 
 The page opens on a made-up example.
@@ -73,9 +57,10 @@ and not a panic.
   suggestion too. It's proved that, whatever the smoothing and the list, suggestions that are taken one
   after another lift the bottom of a narrow dip by no more than 0.1 dB in all. It can't be zero, since
   a filter's skirts reach every frequency. That covers your table's dips, at the nearest point of the
-  graph, and the smoothed curve's. Finding the quietest and loudest rows at each point is only tested.
-  For a dip that only earlier filters make, it's proved of each suggestion alone. The open questions
-  above say what the rule leaves out.
+  graph, and the smoothed curve's, including any that the table cuts off from 100 Hz to 10 kHz. Finding
+  the table's ends, and the quietest and loudest rows at each point, is only tested. For a dip that
+  only earlier filters make, it's proved of each suggestion alone. The decisions below say what the
+  rule leaves out.
 - **A boost is aimed at a wide dip.** It's proved to be centered in a dip of the corrected curve that's
   wider than your width, counting only what was measured, and never on a narrow ripple or its slope.
   Its center is the nearest point of the graph. The logarithm that places a frequency there is only
@@ -98,14 +83,34 @@ and not a panic.
 - **The volume cut offsets any boost.** It's proved that after the cut no point of the combined curve
   is above 0 dB. Finding crests between those points, and past the graph's ends, is only tested, as is
   the cut in the export and in the player.
+- **The dialog warns of odd rows.** It's proved that a line is picked just when the rows' counts of
+  columns differ. Counting them, which line is picked, and showing it are only tested.
 
 The proofs take these as given, and they're **only tested**: each filter's response, and its width in
 the bass, by the cookbook; reading and resampling a table; smoothing near the graph's ends, which
 elsewhere is proved to be an average; the target; and that each width is what its label says. So are
 the exported text, and all that the page draws and does, including saving and undo. The scripts in test/
-record what the built page plays in Chromium, and measure its volume cut and its filters. Plain
+record what the built page plays in Chromium, and measure its volume cut, its filters and Stop. Plain
 `stet test` leaves them out. Nobody has checked the sound by ear, and the exported file hasn't been
 loaded into Equalizer APO itself.
+
+## The owner's decisions
+
+- **A table that begins or ends anywhere from 100 Hz to 10 kHz cuts off a dip there.** That dip is
+  narrow if its measured part is no wider than your width. The foot of a boom counts too, since it
+  can't be told from a notch. A table that was saved before this rule has those limits to the graph's
+  nearest point, or about 1%.
+- **An end below 100 Hz or above 10 kHz is a roll-off.** It gets a boost only if the measured part is
+  wide, but it isn't hatched, and rises with a wide dip beside it.
+- **Suggestions share a narrow dip's 0.1 dB, and each may use three quarters of what's left,** so that
+  a boost close by leaves room for one far off. The list doesn't record who chose a filter, so any
+  that's on and lifts the dip by up to 0.1 dB counts. A bigger lift is your own choice, and doesn't.
+  A wide dip within about two octaves of a null is filled in part, or not at all, unless by hand. A
+  null of just one row counts, so a dense table that wasn't smoothed before export may get only cuts.
+- **A notch under 3 dB deep rises with its valley,** by as much as "Most boost".
+- **A filter's width goes by Q alone,** in the list, the grips and the least width of a boost. At
+  48 kHz, a peak of "1.00 octaves" covers 0.7 at 10 kHz, and 0.4 at 16 kHz.
+- **A preset replaces a pasted target.** Undo brings it back, until the page is reloaded.
 
 ## Where the brief was silent
 
@@ -113,20 +118,14 @@ loaded into Equalizer APO itself.
   target if that comes first. So a notch inside a broad valley is a narrow dip, and keeps that valley
   from being boosted. Ripple that's less than 2 dB under the target, and 3 dB under its sides, is
   never aimed at, but may rise along with a wide dip near it.
-- **What if my table ends inside a dip?** Where it begins or ends anywhere from 100 Hz to 10 kHz, the
-  dip is narrow if its measured part is no wider than your width. The foot of a boom counts too, since
-  it can't be told from a notch. An end below 100 Hz or above 10 kHz is taken for a roll-off: it gets a
-  boost only if the measured part is wide, but it isn't hatched, and rises with a wide dip beside it.
-  A table that was saved before this rule has those limits to the graph's nearest point, or about 1%.
-- **What does smoothing do to that?** It's off until you choose it. Then the measurement is drawn
+- **What if the whole table is no wider than your width?** With both ends cut off, and no side that
+  rises 3 dB, it's a dip only if it's 2 dB or more under the target.
+- **What does smoothing do to a dip?** It's off until you choose it. Then the measurement is drawn
   and scored smoothed. A dip that's narrow with smoothing off stays protected and hatched, even if
   smoothing blends it into a broad valley, so a ragged table may get only cuts. The smoothed curve's
   own narrow dips are protected and hatched as well, and there a dip has to be wider by the
   smoothing's own width to be boosted. Boosts are aimed by the smoothed curve, so ripple that it blends
   into a wide dip may rise with that dip.
-- **How do suggestions share a narrow dip's 0.1 dB?** Each may use three quarters of what's left, so
-  that a boost close by leaves room for one far off. The list doesn't record who chose a filter, so any
-  that's on and lifts the dip by up to 0.1 dB counts. A bigger lift is your own choice, and doesn't.
 - **Where is a dip's bottom, for the warning?** At the dip's lowest point against the target, or all
   along a flat floor. Under smoothing, both the table's and the smoothed curve's count. Lifts are
   compared to a thousandth of a decibel before they're rounded, so a warning may read "0.1 dB".
