@@ -38,6 +38,28 @@ The filters are the Audio EQ Cookbook's peaks and shelves, up to 15 dB and a Q o
 defines Q another way will give another curve. Curves are sampled 48 times an octave. The target is
 set at the measurement's median level, and the error is the RMS distance from it within the range.
 
+## Seats
+
+A room's bass changes from seat to seat, so you can keep up to eight measurements and fit one list of
+filters to them all. Use the first as the measurement. Then paste each of the others and choose **Add
+as another seat**, which keeps your filters, target, limits and range. A seat is refused if it and all
+the others, on or off, would have less than an octave of the graph in common. "Use as measurement"
+replaces all the seats.
+
+- **The page draws, scores and corrects the average** of the seats that are on. That's the plain mean
+  of their decibels, over the frequencies that they all cover. Each seat is drawn faintly behind it,
+  shifted so that its own target lies on the average's.
+- **The seat list** switches and deletes seats, though never the last one that's on. It gives each
+  one's error with the filters and without, and marks any that the filters make worse. A seat is scored
+  as if it had been pasted alone, but at the average's points, so its overall loudness doesn't count.
+- **Any seat's narrow dips** are hatched, protected and warned of, as well as the average's own.
+- **No suggestion leaves a seat worse off** than it is with no filters, though a seat may give back some
+  of what it has gained. If the best filter would, a gentler one is suggested. If that leaves nothing,
+  the page names the seat. Your own filters are never blocked.
+
+Seats and their switches are saved, and each change can be undone. A project that was saved before
+there were seats opens as one.
+
 ## The rules, and what's proved
 
 The rules are in site/src/rules, which has no vars or views. A proof covers the calls that return,
