@@ -30,6 +30,17 @@ pub fn Span.has(self, point: Int) -> Bool { @first <= point <= @last }
 
 pub fn Span.size(self) -> Int { @last - @first + 1 }
 
+// The points that are in every one of the spans, if there are any.
+pub fn overlap(spans: [Span]) -> Span? {
+  claim every point in 0..point_count {
+    (result is some(shared) and shared.has(point)) == (every span in spans { span.has(point) })
+  }
+
+  first = spans.map(it => it.first).max() else 0
+  last = spans.map(it => it.last).min() else point_count - 1
+  if first <= last { Span { first, last } } else { none }
+}
+
 pub fn farthest_from_zero(curve: Curve, span: Span) -> Point {
   var found = span.first
   for point in span.first..=span.last {

@@ -2,6 +2,7 @@ import ./bank { Bank }
 import ./filter { Filter }
 import ./measurement { Measurement }
 import ./readings
+import ./seats { Seats }
 
 // Filters past the 32nd are left out.
 pub fn bank_of(filters: [Filter]) -> Bank {
@@ -38,5 +39,31 @@ pub const lone_null: Text =
 // These two stop inside a null, which is at 293 Hz in the first and at 200 Hz in the second.
 pub const ends_in_null: Text = rows_of(["20 75 / 125 75 / 190 69 / 285 69 / 293 55 / 300 57.5"])
 pub const begins_in_null: Text = rows_of(["200 55 / 206 69 / 315 69 / 500 75 / 20000 75"])
+
+// The tables of the ticket "Fit the whole sofa", by their letters.
+pub table seat_table(letter: Str) -> Str {
+  "A" => "20 75 / 40 75 / 60 87 / 90 75 / 20000 75"
+  "B" => "20 65 / 40 65 / 60 71 / 90 65 / 20000 65"
+  "C" => "20 75 / 40 75 / 60 77 / 90 75 / 20000 75"
+  "D" => "20 75 / 20000 75"
+  "E" => "20 75 / 100 75 / 140 70 / 280 70 / 400 75 / 20000 75"
+  "F" => "20 75 / 100 75 / 140 70 / 190 70 / 196 65 / 204 65 / 210 70 / 280 70 / 400 75 / 20000 75"
+  "G" => "20 75 / 40 75 / 60 81 / 90 75 / 300 75"
+  else => letter
+}
+
+// A seat is given by its letter, or else by its rows, and is named after that.
+pub fn seat(letter: Str) -> Measurement {
+  Measurement { ..measure(rows_of([seat_table(letter)])), name: letter }
+}
+
+pub fn seats_of(measurements: [Measurement]) -> Seats {
+  var seats = Seats(measurements[0])
+  for measurement in measurements[1..] {
+    if not seats.add(measurement) { panic("{measurement.name} was refused") }
+  }
+
+  seats
+}
 
 pub fn rows_of(lines: [Str]) -> Text { lines.join("\n").replace(" / ", "\n") + "\n" }
