@@ -1,5 +1,11 @@
 import json
 import test_tabs { css, open_tab, wait }
+import ./rules/bank { Bank }
+import ./rules/grid { Span }
+import ./rules/helpers { seat }
+import ./rules/measurement { Scatter }
+import ./rules/seats { Seats }
+import ./rules/target { Target }
 import ./screen { add_peak, figure, point_at, settings }
 
 with test_tabs
@@ -80,6 +86,36 @@ fn reload_with(tab: test_tabs.BrowserTab, saved: Str) {
   tab.reload()
 }
 
+// This is how the page wrote a project before it had seats.
+fn saved_before_seats(table: Measurement) -> Text {
+  [
+    `{"measurement":`,
+    `{"name":"Den","levels":[` + table.levels.map(it => "{it}").join(",") + `],`,
+    `"span":{"first":0,"last":478},"extent":{"lowest":20,"highest":20000}},`,
+    `"smoothing":"sixth","target":{"bass":3.0,"tilt":-0.4,"offset":1.0},`,
+    `"bank":{"filters":[{"shape":"peak","hertz":60.0,"gain":-6.0,"q":2.00,"is_on":false}],`,
+    `"capacity":3,"rate":"khz_96"},"range":{"first":10,"last":400},`,
+    `"dip_width":"half","max_boost":4.5}`,
+  ].join("")
+}
+
+test "a project that was saved before there were seats opens as one, with nothing lost" {
+  (tab, table) = (open_tab("/"), seat("A"))
+  reload_with(tab, saved_before_seats(table))
+  expect tab.texts(css(".graph h2")) == ["Den"] and not tab.is_visible(unreadable_notice)
+  tab.click("Filter 1 on")
+  filters = Bank(3, rate: :khz_96).plus(Filter { hertz: 60.0, gain: -6.0, q: 2.0 })
+  expect json.decode<Project>(tab.stored(:local, "project") else "") == Project {
+    seats: Seats(Measurement { ..table, name: "Den", scatter: Scatter {} }),
+    smoothing: :sixth,
+    target: Target { bass: 3.0, tilt: -0.4, offset: 1.0 },
+    bank: filters else panic("it has room"),
+    range: Span { first: 10, last: 400 },
+    dip_width: :half,
+    max_boost: 4.5,
+  }
+}
+
 test "however the saved work is damaged, the page says so and leaves it alone" {
   set_time_limit(120s)
   (tab, sound) = (open_tab("/"), json.encode(Project()))
@@ -89,6 +125,7 @@ test "however the saved work is damaged, the page says so and leaves it alone" {
     "\{}",
     sound + "x",
     sound.replace(`"capacity":8`, `"capacity":0`),
+    sound.replace(`"is_on":true`, `"is_on":false`),
   ]
   for damaged in texts {
     reload_with(tab, damaged)

@@ -18,8 +18,7 @@ task follow_window {
 }
 
 // A small screen gets a narrower drawing and not a shrunken one, so that its text can be read.
-live plot =
-  Plot(F64((@window_width - 40).clamp(300, 900)), session.fit, session.project.measurement.span)
+live plot = Plot(F64((@window_width - 40).clamp(300, 900)), session.fit, session.fit.span)
 
 pub view Graph() {
   var pointed: Point? = none
@@ -38,14 +37,14 @@ pub view Graph() {
       else => return
     }
 
-    span = session.project.measurement.span
+    span = session.fit.span
     @pointed = ((@pointed else session.fit.range.first) + change).clamp(span.first, span.last)
     event.prevent_default()
   }
 
   <section class="panel graph" aria-label="Graph">
     <header>
-      <h2>{session.project.measurement.name}</h2>
+      <h2>{session.fit.name}</h2>
       <Legend/>
     </header>
     <svg

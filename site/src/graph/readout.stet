@@ -6,7 +6,7 @@ import ./plot { Lane, Plot, filter_lane }
 
 pub view Readout(plot: Plot, pointed: Point?) {
   <g class="readout">
-    if pointed is some(point) and session.project.measurement.span.has(point) {
+    if pointed is some(point) and session.fit.span.has(point) {
       <Cursor plot={plot} point={point}/>
     }
     if session.selected_filter is some(filter) {

@@ -6,7 +6,7 @@ import ./plot { Plot, left }
 
 pub view SpeakerLane(plot: Plot) {
   live lane = plot.speaker
-  live span = session.project.measurement.span
+  live span = session.fit.span
   live corrected = session.fit.corrected(session.correction)
 
   <g class="speaker-lane">

@@ -6,6 +6,7 @@ import ./measurement { Scatter }
 // `measured` is what's drawn and scored, and `unsmoothed` is the same before any smoothing. The
 // table covers `span`, and only the points in `range` count toward the error.
 pub data Fit {
+  name: Text = "",
   measured: Curve,
   unsmoothed: Curve,
   target: Curve,

@@ -42,13 +42,13 @@ pub const begins_in_null: Text = rows_of(["200 55 / 206 69 / 315 69 / 500 75 / 2
 
 // The tables of the ticket "Fit the whole sofa", by their letters.
 pub table seat_table(letter: Str) -> Str {
-  "A" => "20 75 / 40 75 / 60 87 / 90 75 / 20000 75"
-  "B" => "20 65 / 40 65 / 60 71 / 90 65 / 20000 65"
-  "C" => "20 75 / 40 75 / 60 77 / 90 75 / 20000 75"
-  "D" => "20 75 / 20000 75"
-  "E" => "20 75 / 100 75 / 140 70 / 280 70 / 400 75 / 20000 75"
-  "F" => "20 75 / 100 75 / 140 70 / 190 70 / 196 65 / 204 65 / 210 70 / 280 70 / 400 75 / 20000 75"
-  "G" => "20 75 / 40 75 / 60 81 / 90 75 / 300 75"
+  "A"  => "20 75 / 40 75 / 60 87 / 90 75 / 20000 75"
+  "B"  => "20 65 / 40 65 / 60 71 / 90 65 / 20000 65"
+  "C"  => "20 75 / 40 75 / 60 77 / 90 75 / 20000 75"
+  "D"  => "20 75 / 20000 75"
+  "E"  => "20 75 / 100 75 / 140 70 / 280 70 / 400 75 / 20000 75"
+  "F"  => "20 75 / 100 75 / 140 70 / 190 70 / 196 65 / 204 65 / 210 70 / 280 70 / 400 75 / 20000 75"
+  "G"  => "20 75 / 40 75 / 60 81 / 90 75 / 300 75"
   else => letter
 }
 

@@ -1,5 +1,6 @@
 // Everything that the owner has entered.
 import json { Json }
+import ./average { average }
 import ./bank { Bank }
 import ./dips { Band, is_narrow_dip, is_wide_dip }
 import ./filter { Filter, Tenths }
@@ -8,6 +9,7 @@ import ./grid { Level, Point, Span, point_count }
 import ./headroom { volume_cut }
 import ./measurement { Measurement, Smoothing }
 import ./sample
+import ./seats { Seats }
 import ./spill { max_spill }
 import ./suggest { Limits, Suggestion, proposals, suggest, vet, with_all_suggestions }
 import ./target { Target }
@@ -26,6 +28,33 @@ pub table DipWidth | label: Str    | points: Int {
 pub type MaxBoost = Tenths where 0.0 <= it <= 12.0
 
 pub data Project {
+  seats: Seats,
+  smoothing: Smoothing = :off,
+  target: Target = Target {},
+  bank: Bank,
+  range: Span,
+  dip_width: DipWidth = :third,
+  max_boost: MaxBoost = 6.0,
+}
+
+pub Project is Json {
+  is_saved = true
+  version = 2
+  fn upgrade(take old: ProjectV1) -> Project {
+    Project {
+      seats: Seats(old.measurement),
+      smoothing: old.smoothing,
+      target: old.target,
+      bank: old.bank,
+      range: old.range,
+      dip_width: old.dip_width,
+      max_boost: old.max_boost,
+    }
+  }
+}
+
+// A project as it was saved before there were seats.
+data ProjectV1 {
   measurement: Measurement,
   smoothing: Smoothing = :off,
   target: Target = Target {},
@@ -35,11 +64,11 @@ pub data Project {
   max_boost: MaxBoost = 6.0,
 }
 
-pub Project is Json
+pub ProjectV1 is Json
 
 pub fn Project.new() -> Project {
   range = Span { first: grid.point_nearest(45.0), last: grid.point_nearest(16000.0) }
-  Project { measurement: sample.small_room, bank: Bank(8), range }
+  Project { seats: Seats(sample.small_room), bank: Bank(8), range }
 }
 
 // A speaker that's still quiet above this frequency is thin, and not just out of bass.
@@ -47,41 +76,48 @@ const highest_roll_off = 120.0
 
 // The range is made to start where the new speaker's bass does, since nothing can fill in the rest.
 pub fn Project.load(edit self, measurement: Measurement) {
-  @measurement = measurement
+  @seats = Seats(measurement)
   bass_start = @fit().excess().find_where(level => level > -2 * grid.one_decibel) else 0
   first = min(bass_start, grid.point_nearest(highest_roll_off))
   @range = Span { first: min(first, @range.last), last: @range.last }
 }
 
+// What's drawn, scored and corrected.
+pub fn Project.measurement(self) -> Measurement { average(@seats.on()) }
+
 pub fn Project.fit(self) -> Fit {
-  claim result.unsmoothed == @measurement.levels and result.scatter == @measurement.scatter
-  claim result.measured == @measurement.smoothed(@smoothing)
-  claim result.target == @target.curve_for(@measurement)
-  claim result.span == @measurement.span and result.range == @scored_range()
-  claim result.ends == @measurement.cut_ends()
+  measurement = @measurement()
+  @fit_of(measurement, @scored_range(measurement.span))
+}
+
+fn Project.fit_of(self, measurement: Measurement, range: Span) -> Fit {
+  claim result.unsmoothed == measurement.levels and result.scatter == measurement.scatter
+  claim result.measured == measurement.smoothed(@smoothing)
+  claim result.target == @target.curve_for(measurement)
+  claim result.span == measurement.span and result.range == range
+  claim result.ends == measurement.cut_ends()
 
   Fit {
-    measured: @measurement.smoothed(@smoothing),
-    unsmoothed: @measurement.levels,
-    target: @target.curve_for(@measurement),
-    span: @measurement.span,
-    ends: @measurement.cut_ends(),
-    range: @scored_range(),
-    scatter: @measurement.scatter,
+    name: measurement.name,
+    measured: measurement.smoothed(@smoothing),
+    unsmoothed: measurement.levels,
+    target: @target.curve_for(measurement),
+    span: measurement.span,
+    ends: measurement.cut_ends(),
+    range,
+    scatter: measurement.scatter,
   }
 }
 
 // Only what was measured can be scored. If the chosen range has none of that, all of it is.
-fn Project.scored_range(self) -> Span {
-  spec overlaps = @range.first <= @measurement.span.last and @measurement.span.first <= @range.last
-  claim @measurement.span.has(result.first) and @measurement.span.has(result.last)
+fn Project.scored_range(self, measured: Span) -> Span {
+  spec overlaps = @range.first <= measured.last and measured.first <= @range.last
+  claim measured.has(result.first) and measured.has(result.last)
   claim every point in 0..point_count {
-    result.has(point) == (@measurement.span.has(point) and (@range.has(point) or not overlaps))
+    result.has(point) == (measured.has(point) and (@range.has(point) or not overlaps))
   }
 
-  first = max(@range.first, @measurement.span.first)
-  last = min(@range.last, @measurement.span.last)
-  if first <= last { Span { first, last } } else { @measurement.span }
+  grid.overlap([@range, measured]) else measured
 }
 
 // Smoothing makes a dip look wider than it is, so its own width is added to the chosen one.
@@ -102,7 +138,7 @@ pub fn Project.limits(self) -> Limits {
 
 // The dips that are hatched on the graph.
 pub fn Project.narrow_dips(self) -> List<Span> {
-  claim if @measurement.cut_ends() returns ends
+  claim if @measurement().cut_ends() returns ends
       and @fit().unsmoothed_excess() returns table
       and @fit().excess() returns smoothed {
     every point in 0..point_count {
@@ -130,7 +166,7 @@ pub fn Project.narrow_dips(self) -> List<Span> {
 
 // Whether a hatched dip has its bottom here, be it the table's or the smoothed curve's.
 spec fn Project.is_dip_bottom(self, point: Point) -> Bool {
-  smoothed = Band.of(@fit().excess(), @measurement.cut_ends())
+  smoothed = Band.of(@fit().excess(), @measurement().cut_ends())
   @fit().rows().is_bottom(point, @dip_width.points)
     or (@smoothing != :off and smoothed.is_bottom(point, @dip_width.points + 2 * @smoothing.reach))
 }
@@ -195,8 +231,8 @@ pub type Advice = add(Suggestion) | no_room | nothing_helps
 pub fn Project.advice(self) -> Advice {
   // Whatever the smoothing, it lifts no narrow dip of the table itself by more than 0.1 dB.
   claim if result is :add(next)
-      and grid.subtracted(@measurement.levels, @target.curve_for(@measurement)) returns excess
-      and @measurement.cut_ends() returns ends
+      and grid.subtracted(@measurement().levels, @target.curve_for(@measurement())) returns excess
+      and @measurement().cut_ends() returns ends
       and @bank.curve() returns before
       and next.bank.curve() returns after {
     every point in 0..point_count {
@@ -237,7 +273,7 @@ pub fn Project.advice(self) -> Advice {
   claim if result is :add(next) and next.filter.gain > 0.0 {
     is_wide_dip(
       @fit().residual(@bank.curve()),
-      @measurement.span,
+      @measurement().span,
       next.filter.center(),
       @dip_width.points,
     )
@@ -283,7 +319,7 @@ pub fn Project.take_all_suggestions(edit self) {
   claim if start.fit().unsmoothed_excess() returns table
       and start.fit().rows() returns rows
       and start.fit().excess() returns smoothed
-      and start.measurement.cut_ends() returns ends
+      and start.measurement().cut_ends() returns ends
       and start.bank.curve() returns before
       and @bank.curve() returns after {
     every point in 0..point_count {

@@ -8,7 +8,7 @@ import ./response { SampleRate }
 import ./target { Preset }
 
 test "the error is scored only where there's a measurement" {
-  var project = Project { ..Project(), measurement: measure("20 70\n320 70") }
+  var project = Project { ..Project(), seats: Seats(measure("20 70\n320 70")) }
   expect project.fit().range == Span { first: 56, last: 192 }
   project.range = Span { first: 300, last: 400 }
   expect project.fit().range == Span { first: 0, last: 192 }
@@ -30,16 +30,15 @@ test "each width and each smoothing is as wide as its label says" {
 test "no smoothing gets a dip boosted that's just under the chosen width" {
   var project = Project {
     ..Project(),
-    measurement: measure("20 70\n20k 70"),
+    seats: Seats(measure("20 70\n20k 70")),
     smoothing: each(Smoothing.all),
     dip_width: each(DipWidth.all),
   }
 
   depth = each(1500, 4000, 20000)
-  for point in 200..200 + project.dip_width.points - 1 {
-    project.measurement.levels[point] -= depth
-  }
-
+  var dip = grid.flat
+  for point in 200..200 + project.dip_width.points - 1 { dip[point] -= depth }
+  project.add_flaws(dip)
   expect project.advice() is :nothing_helps
 }
 
@@ -55,6 +54,12 @@ fn opened_on(table: Str, smoothing: Smoothing) -> Project {
   var project = Project()
   project.load(measure(table))
   Project { ..project, smoothing }
+}
+
+// Adds a curve to the project's only table.
+fn Project.add_flaws(edit self, flaws: grid.Curve) {
+  table = @measurement()
+  @seats = Seats(Measurement { ..table, levels: grid.added(table.levels, flaws) })
 }
 
 // The decibels by which "Add all that help" lifts each frequency.
@@ -111,11 +116,13 @@ test "wherever two wide dips flank a null, all the suggestions lift it by 0.1 dB
 ) {
   var project = Project { ..opened_on("20 75\n20k 75", smoothing), bank: Bank(4) }
   if own is some(filter) { _ = project.bank.add(filter) }
-  for point in 199..=201 { project.measurement.levels[point] -= 15000 }
+  var flaws = grid.flat
+  for point in 199..=201 { flaws[point] -= 15000 }
   for first in [120 - Int(gaps.0) % 48, 232 + Int(gaps.1) % 48] {
-    for point in first..first + 48 { project.measurement.levels[point] -= 4000 + 20 * Int(depth) }
+    for point in first..first + 48 { flaws[point] -= 4000 + 20 * Int(depth) }
   }
 
+  project.add_flaws(flaws)
   expect lifts(project, [grid.hertz_at(200)])[0] <= 0.1
 }
 
@@ -153,7 +160,7 @@ fn judged_curves(project: Project) -> List<(grid.Curve, Int)> {
 }
 
 fn combed_project(comb: Comb, dip_width: DipWidth, preset: Preset) -> Project {
-  Project { ..Project(), measurement: comb.measurement(), target: preset.target(), dip_width }
+  Project { ..Project(), seats: Seats(comb.measurement()), target: preset.target(), dip_width }
 }
 
 test "each suggestion lowers the shown error, and spares narrow dips, smoothed or not" (
@@ -169,7 +176,7 @@ test "each suggestion lowers the shown error, and spares narrow dips, smoothed o
     expect project.fit().rms(after).round_to(2) < project.fit().rms(before).round_to(2)
     for (excess, points) in judged_curves(project) {
       for point in 0..point_count {
-        if dips.narrow_dip_at(excess, project.measurement.cut_ends(), point, points) is not none {
+        if dips.narrow_dip_at(excess, project.fit().ends, point, points) is not none {
           expect after[point] - before[point] <= 100
         }
       }
@@ -189,7 +196,7 @@ test "a point is hatched once if it's in a narrow dip, smoothed or not, and othe
   preset: Preset,
 ) {
   project = Project { ..combed_project(comb, width, preset), smoothing: each(Smoothing.all) }
-  ends = project.measurement.cut_ends()
+  ends = project.fit().ends
   narrow =
     judged_curves(project).flat_map(((excess, points)) => dips.narrow_dips(excess, ends, points))
   hatched = project.narrow_dips()
@@ -214,7 +221,7 @@ fn flawed(place: u8, decibels: F64, q: F64, smoothing: Smoothing) -> Project {
   }
 
   var project = opened_on("20 75\n20k 75", smoothing)
-  project.measurement.levels = grid.added(project.measurement.levels, bank_of([flaw]).curve())
+  project.add_flaws(bank_of([flaw]).curve())
   project
 }
 
@@ -270,12 +277,14 @@ test "no lone dip that's narrower than the chosen width is boosted, whatever its
   var project = Project { ..opened_on("20 75\n20k 75", smoothing), dip_width }
   (bottom, depth) = (110 + Int(place), each(1.3, 1.9, 2.5, 8.0))
   half_width = F64(dip_width.points) * (0.95 - F64(narrowness) / 730.0) / 2.0
+  var dip = grid.flat
   for point in 0..point_count {
     away = F64((point - bottom).abs()) / half_width
     share = if is_bell { 1.0 / (1.0 + away * away) } else { max(0.0, 1.0 - away / 2.0) }
-    project.measurement.levels[point] -= grid.to_level(depth * share)
+    dip[point] -= grid.to_level(depth * share)
   }
 
+  project.add_flaws(dip)
   expect lifts(project, [grid.hertz_at(bottom)])[0] <= 0.1
 }
 
@@ -305,7 +314,7 @@ test "however dense the table, a null of one row is hatched and not boosted" (
 
   project = Project {
     ..Project(),
-    measurement: Measurement("Test", rows),
+    seats: Seats(Measurement("Test", rows)),
     smoothing,
     dip_width,
     bank: Bank(2),
@@ -325,13 +334,17 @@ test "a wide valley is filled, however dense the table and however steep its sid
     }
   })
 
-  project = Project { ..Project(), measurement: Measurement("Test", rows), bank: Bank(1) }
+  project = Project { ..Project(), seats: Seats(Measurement("Test", rows)), bank: Bank(1) }
   expect project.narrow_dips().is_empty() and lifts(project, [400.0])[0] >= 4.0
 }
 
+fn saved_earlier(measurement: Measurement) -> ProjectV1 {
+  ProjectV1 { measurement, bank: Project().bank, range: Project().range }
+}
+
 test "a project that was saved with no scatter still opens" {
-  (before, some(after)) =
-    json.encode(Project()).cut_text(`,"scatter":`) else panic("it has a scatter")
+  (before, some(after)) = json.encode(saved_earlier(sample.small_room)).cut_text(`,"scatter":`)
+    else panic("it has a scatter")
   expect json.try_decode<Project>("{before}{after.cut('}').1 else ""}") == Project()
 }
 
@@ -354,7 +367,7 @@ test "a lone dip at either end of a table isn't boosted unless it was measured t
   })
 
   project = Project {
-    measurement: Measurement("Test", rows),
+    seats: Seats(Measurement("Test", rows)),
     bank: Bank(2),
     range: span,
     smoothing,
@@ -418,16 +431,16 @@ test "wherever a table stops from 100 Hz to 10 kHz, a narrow dip there is hatche
 test "an end cuts a dip off from exactly 100 Hz to exactly 10 kHz, and is otherwise a roll-off" {
   end = each(50.0, 99.9, 100.0, 1000.0, 10000.0, 10001.0, 15000.0)
   measurement = cut_at(end, each(true, false), 4, 20.0, -6.0)
-  project = Project { ..Project(), measurement, smoothing: each(Smoothing.all) }
+  project = Project { ..Project(), seats: Seats(measurement), smoothing: each(Smoothing.all) }
   expect is_hatched(project, end) == (100.0 <= end <= 10000.0)
 }
 
 test "a project that was saved with no extent opens, and its ends go by the nearest point" {
   (end, is_cut) = each((98.0, false), (100.0, true), (10000.0, true), (10100.0, false))
-  project = Project { ..Project(), measurement: cut_at(end, each(true, false), 4, 20.0, -6.0) }
+  project = saved_earlier(cut_at(end, each(true, false), 4, 20.0, -6.0))
   (before, some(after)) = json.encode(project).cut_text(`,"extent":`) else panic("it has an extent")
   opened = json.decode<Project>("{before}{after.cut('}').1 else ""}")
-  expect opened.measurement.extent is none and is_hatched(opened, end) == is_cut
+  expect opened.measurement().extent is none and is_hatched(opened, end) == is_cut
 }
 
 const two_dips = "20 75\n100 75\n200 67\n400 75\n3000 75\n6000 67\n12000 75\n20000 75\n"
@@ -446,13 +459,15 @@ fn TwoDips.frequencies(self) -> List<F64> {
 
 fn TwoDips.project(self, max_boost: MaxBoost, rate: SampleRate) -> Project {
   var project = Project { ..opened_on("20 75\n20k 75", :off), max_boost, bank: Bank(8, rate: rate) }
+  var flaws = grid.flat
   for index, depth in [@low_depth, @high_depth] {
     for point in 0..point_count {
       share = max(0.0, 1.0 - (grid.hertz_at(point) / @frequencies()[index]).log2().abs())
-      project.measurement.levels[point] -= grid.to_level(share * (6.0 + F64(depth) / 42.5))
+      flaws[point] -= grid.to_level(share * (6.0 + F64(depth) / 42.5))
     }
   }
 
+  project.add_flaws(flaws)
   project
 }
 
@@ -463,10 +478,9 @@ test "whatever dips there are, the suggestions don't run out while a boom is lef
   has_own_boost: Bool,
 ) {
   var project = room.project(max_boost, rate)
-  for point in 66..=86 {
-    project.measurement.levels[point] += 400 * (10 - (point - 76).abs())
-  }
-
+  var boom = grid.flat
+  for point in 66..=86 { boom[point] += 400 * (10 - (point - 76).abs()) }
+  project.add_flaws(boom)
   if has_own_boost {
     _ = project.bank.add(Filter {
       hertz: nearest_hertz(room.frequencies()[1]),
@@ -508,10 +522,9 @@ test "any lone wide dip is boosted, under any limit that has room for the gentle
 ) {
   max_boost = Tenths.units(10 + Int(limit) % 111)
   var project = Project { ..opened_on("20 75\n20k 75", :off), max_boost, bank: Bank(1, rate: rate) }
-  for offset in 0..48 {
-    project.measurement.levels[80 + Int(place) + offset] -= 3000 + 80 * Int(depth)
-  }
-
+  var dip = grid.flat
+  for offset in 0..48 { dip[80 + Int(place) + offset] -= 3000 + 80 * Int(depth) }
+  project.add_flaws(dip)
   expect project.advice() is :add(next) and next.filter.gain > 0.0
 }
 
