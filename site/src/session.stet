@@ -2,11 +2,11 @@
 import storage
 import extra/undo
 import widgets/toasts
-import ./rules/bank { Capacity }
+import ./rules/bank { Bank, Capacity }
 import ./rules/filter { Filter }
 import ./rules/headroom
 import ./rules/measurement { Measurement }
-import ./rules/project { Project }
+import ./rules/project { Project, most_boosted }
 import ./rules/suggest { Suggestion }
 
 live saved = storage.slot("project", Project(), on.outside_change: forget_history())
@@ -33,12 +33,18 @@ pub live selected_filter: Filter? = if @selected is some(index) {
   none
 }
 
-pub live fit = @project.fit()
+// This comes out the same while a filter is dragged, so what follows from it isn't worked out again.
+live unfiltered = Project { ..@project, bank: Bank(1) }
+
+pub live sofa = @unfiltered.sofa()
+pub live fit = @sofa.average
+pub live narrow_dips = @unfiltered.narrow_dips()
+live dip_bottoms = @unfiltered.dip_bottoms()
+
 pub live bank = @project.bank
 pub live correction = @bank.curve()
 pub live volume_cut = headroom.volume_cut(@bank)
-pub live narrow_dips = @project.narrow_dips()
-pub live boosted_dip = @project.boosted_dip()
+pub live boosted_dip = most_boosted(@dip_bottoms, @correction)
 
 // The search is too slow to run on every frame, so it waits until an adjustment has settled.
 pub live advice = @settled.advice()

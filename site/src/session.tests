@@ -1,6 +1,5 @@
 import json
 import test_tabs { css, open_tab, wait }
-import ./rules/bank { Bank }
 import ./rules/grid { Span }
 import ./rules/helpers { seat }
 import ./rules/measurement { Scatter }

@@ -23,6 +23,15 @@ pub fn subtracted(a: Curve, b: Curve) -> Curve {
   List.filled_by(point_count, point => a[point] - b[point])
 }
 
+// Whether something holds at each point.
+pub type Marks = List<Bool> where it.size == point_count
+
+pub fn marked_in_any(each_marks: [Marks]) -> Marks {
+  claim every point in 0..point_count { result[point] == (any marks in each_marks { marks[point] }) }
+
+  List.filled_by(point_count, point => each_marks.any(marks => marks[point]))
+}
+
 // A run of points that includes both of its ends.
 pub data Span { first: Point, last: Point } where first <= last
 

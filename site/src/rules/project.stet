@@ -5,11 +5,12 @@ import ./bank { Bank }
 import ./dips { Band, is_narrow_dip, is_wide_dip }
 import ./filter { Filter, Tenths }
 import ./fit { Fit }
-import ./grid { Level, Point, Span, point_count }
+import ./grid { Curve, Level, Marks, Point, Span, point_count }
 import ./headroom { volume_cut }
 import ./measurement { Measurement, Smoothing }
 import ./sample
 import ./seats { Seats }
+import ./sofa { Sofa }
 import ./spill { max_spill }
 import ./suggest { Limits, Suggestion, proposals, suggest, vet, with_all_suggestions }
 import ./target { Target }
@@ -90,6 +91,17 @@ pub fn Project.fit(self) -> Fit {
   @fit_of(measurement, @scored_range(measurement.span))
 }
 
+pub fn Project.sofa(self) -> Sofa {
+  claim identical(result.average, @fit()) and result.seats.size == @seats.on().size
+  claim every index, table in @seats.on() {
+    identical(result.seats[index], @fit_of(table, @fit().range))
+  }
+
+  mean = @fit()
+  Sofa { average: mean, seats: @seats.on().map(table => @fit_of(table, mean.range)) }
+}
+
+// A table as it would be if it were pasted alone, but scored in `range`.
 fn Project.fit_of(self, measurement: Measurement, range: Span) -> Fit {
   claim result.unsmoothed == measurement.levels and result.scatter == measurement.scatter
   claim result.measured == measurement.smoothed(@smoothing)
@@ -136,76 +148,91 @@ pub fn Project.limits(self) -> Limits {
   }
 }
 
-// The dips that are hatched on the graph.
+// Whether a table has a narrow dip here, as it's drawn, in its single rows, or once it's smoothed.
+spec fn Project.has_narrow_dip(self, fit: Fit, point: Point) -> Bool {
+  is_narrow_dip(fit.unsmoothed_excess(), fit.ends, point, @dip_width.points)
+    or fit.rows().is_narrow_dip(point, @dip_width.points)
+    or is_narrow_dip(fit.excess(), fit.ends, point, @dip_width.points + 2 * @smoothing.reach)
+}
+
+// The dips that are hatched on the graph, be they the average's or any seat's.
 pub fn Project.narrow_dips(self) -> List<Span> {
-  claim if @measurement().cut_ends() returns ends
-      and @fit().unsmoothed_excess() returns table
-      and @fit().excess() returns smoothed {
+  claim every fit in @sofa().fits() {
     every point in 0..point_count {
-      if is_narrow_dip(table, ends, point, @dip_width.points)
-          or is_narrow_dip(smoothed, ends, point, @dip_width.points + 2 * @smoothing.reach) {
-        dips.covers(result, point)
-      }
+      if @has_narrow_dip(fit, point) { dips.covers(result, point) }
     }
   }
 
-  claim if @fit().rows() returns rows {
-    every point in 0..point_count {
-      if rows.is_narrow_dip(point, @dip_width.points) { dips.covers(result, point) }
-    }
-  }
+  dips.join(@sofa().fits().flat_map(fit => @narrow_dips_of(fit)))
+}
 
-  (fit, limits) = (@fit(), @limits())
+fn Project.narrow_dips_of(self, fit: Fit) -> List<Span> {
+  limits = @limits()
   unsmoothed = fit.rows().narrow_dips(limits.unsmoothed_dip_width)
   proof dips.band_keeps_dips(fit.rows(), fit.unsmoothed_excess(), @dip_width.points)
 
-  // This runs on every frame of a drag, so the same curve isn't searched twice.
+  // This runs on every frame while a slider moves, so the same curve isn't searched twice.
   if @smoothing == :off { return unsmoothed }
-  dips.join(unsmoothed + dips.narrow_dips(fit.excess(), fit.ends, limits.dip_width))
+  unsmoothed + dips.narrow_dips(fit.excess(), fit.ends, limits.dip_width)
 }
 
-// Whether a hatched dip has its bottom here, be it the table's or the smoothed curve's.
-spec fn Project.is_dip_bottom(self, point: Point) -> Bool {
-  smoothed = Band.of(@fit().excess(), @measurement().cut_ends())
-  @fit().rows().is_bottom(point, @dip_width.points)
+// Whether a hatched dip has its bottom here, be it a table's or its smoothed curve's.
+spec fn Project.is_dip_bottom(self, fit: Fit, point: Point) -> Bool {
+  smoothed = Band.of(fit.excess(), fit.ends)
+  fit.rows().is_bottom(point, @dip_width.points)
     or (@smoothing != :off and smoothed.is_bottom(point, @dip_width.points + 2 * @smoothing.reach))
+}
+
+// The points at which the owner is warned of a boost.
+pub fn Project.dip_bottoms(self) -> Marks {
+  claim every point in 0..point_count {
+    result[point] == (any fit in @sofa().fits() { @is_dip_bottom(fit, point) })
+  }
+
+  // The owner is never sent to look for a dip that isn't hatched.
+  claim if @narrow_dips() returns hatched {
+    every point in 0..point_count { if result[point] { dips.covers(hatched, point) } }
+  }
+
+  grid.marked_in_any(@sofa().fits().map(fit => @dip_bottoms_of(fit)))
+}
+
+fn Project.dip_bottoms_of(self, fit: Fit) -> Marks {
+  claim every point in 0..point_count { result[point] == @is_dip_bottom(fit, point) }
+
+  (limits, rows, smoothed) = (@limits(), fit.rows(), Band.of(fit.excess(), fit.ends))
+  List.filled_by(point_count, point => {
+    rows.has_bottom_at(point, limits.unsmoothed_dip_width)
+      or (@smoothing != :off and smoothed.has_bottom_at(point, limits.dip_width))
+  })
 }
 
 pub data BoostedDip { bottom: Point, lift: Level }
 
-// The hatched dip that the owner is warned of.
-pub fn Project.boosted_dip(self) -> BoostedDip? {
-  spec curve = @bank.curve()
-
+// The hatched dip that the owner is warned of, where `curve` is the list's.
+pub fn most_boosted(bottoms: Marks, curve: Curve) -> BoostedDip? {
   // There's one just when the list lifts a bottom by more than 0.1 dB.
   claim (result is none) == (every point in 0..point_count {
-    if @is_dip_bottom(point) { curve[point] <= 100 }
+    if bottoms[point] { curve[point] <= 100 }
   })
 
   claim if result is some(dip) {
-    @is_dip_bottom(dip.bottom) and dip.lift == curve[dip.bottom] and dip.lift > 100
+    bottoms[dip.bottom] and dip.lift == curve[dip.bottom] and dip.lift > 100
   }
 
   // It has the greatest lift, and on a tie the lowest frequency.
   claim if result is some(dip) {
     every point in 0..point_count {
-      if @is_dip_bottom(point) {
+      if bottoms[point] {
         curve[point] < dip.lift or (curve[point] == dip.lift and point >= dip.bottom)
       }
     }
   }
 
-  // The owner is never sent to look for a dip that isn't hatched.
-  claim if result is some(dip) and @narrow_dips() returns hatched {
-    dips.covers(hatched, dip.bottom)
-  }
-
-  (fit, limits) = (@fit(), @limits())
-  (rows, smoothed) = (fit.rows(), Band.of(fit.excess(), fit.ends))
   var worst: BoostedDip? = none
-  for point, lift in @bank.curve() {
+  for point, lift in curve {
     invariant every earlier in 0..point {
-      if @is_dip_bottom(earlier) {
+      if bottoms[earlier] {
         if worst is some(dip) {
           curve[earlier] < dip.lift or (curve[earlier] == dip.lift and earlier >= dip.bottom)
         } else {
@@ -216,9 +243,7 @@ pub fn Project.boosted_dip(self) -> BoostedDip? {
 
     invariant if worst is some(dip) { dip.bottom < point }
 
-    if lift <= (worst?.lift else max_spill) { continue }
-    if rows.has_bottom_at(point, limits.unsmoothed_dip_width)
-        or (@smoothing != :off and smoothed.has_bottom_at(point, limits.dip_width)) {
+    if bottoms[point] and lift > (worst?.lift else max_spill) {
       worst = BoostedDip { bottom: point, lift }
     }
   }
@@ -229,26 +254,12 @@ pub fn Project.boosted_dip(self) -> BoostedDip? {
 pub type Advice = add(Suggestion) | no_room | nothing_helps
 
 pub fn Project.advice(self) -> Advice {
-  // Whatever the smoothing, it lifts no narrow dip of the table itself by more than 0.1 dB.
-  claim if result is :add(next)
-      and grid.subtracted(@measurement().levels, @target.curve_for(@measurement())) returns excess
-      and @measurement().cut_ends() returns ends
-      and @bank.curve() returns before
-      and next.bank.curve() returns after {
-    every point in 0..point_count {
-      if is_narrow_dip(excess, ends, point, @dip_width.points) {
-        after[point] - before[point] <= 100
+  // Whatever the smoothing, it lifts no narrow dip of the average or of a seat by more than 0.1 dB.
+  claim if result is :add(next) and @bank.curve() returns before and next.bank.curve() returns after {
+    every fit in @sofa().fits() {
+      every point in 0..point_count {
+        if @has_narrow_dip(fit, point) { after[point] - before[point] <= 100 }
       }
-    }
-  }
-
-  // Nor one that's too sharp for the graph to draw.
-  claim if result is :add(next)
-      and @fit().rows() returns rows
-      and @bank.curve() returns before
-      and next.bank.curve() returns after {
-    every point in 0..point_count {
-      if rows.is_narrow_dip(point, @dip_width.points) { after[point] - before[point] <= 100 }
     }
   }
 
@@ -282,13 +293,13 @@ pub fn Project.advice(self) -> Advice {
   // There's a suggestion unless the list is full, or `vet` finds no proposal worth adding.
   claim (result is :no_room) == (@bank.filters.size == @bank.capacity)
   claim if result is :nothing_helps {
-    every filter in proposals(@fit(), @bank, @limits()) {
-      vet(@fit(), @bank, @limits(), filter) is none
+    every filter in proposals(@sofa(), @bank, @limits()) {
+      vet(@sofa(), @bank, @limits(), filter) is none
     }
   }
 
   if @bank.is_full() { return :no_room }
-  next = suggest(@fit(), @bank, @limits()) else return :nothing_helps
+  next = suggest(@sofa(), @bank, @limits()) else return :nothing_helps
   :add(next)
 }
 
@@ -302,9 +313,9 @@ pub fn Project.take_suggestion(edit self, filter: Filter) {
   claim if start.advice() returns :add(next) and next.filter == filter { @bank == next.bank }
 
   // Nothing is added unless it passes the check that proves each rule.
-  claim @bank == (vet(start.fit(), start.bank, start.limits(), filter)?.bank else start.bank)
+  claim @bank == (vet(start.sofa(), start.bank, start.limits(), filter)?.bank else start.bank)
 
-  if vet(@fit(), @bank, @limits(), filter) is some(next) { @bank = next.bank }
+  if vet(@sofa(), @bank, @limits(), filter) is some(next) { @bank = next.bank }
 }
 
 pub fn Project.take_all_suggestions(edit self) {
@@ -314,19 +325,11 @@ pub fn Project.take_all_suggestions(edit self) {
   claim identical(self, Project { ..start, bank: @bank })
   claim @bank.extends(start.bank)
 
-  // Together they lift no narrow dip by more than 0.1 dB, be it the table's or the smoothed
-  // curve's.
-  claim if start.fit().unsmoothed_excess() returns table
-      and start.fit().rows() returns rows
-      and start.fit().excess() returns smoothed
-      and start.measurement().cut_ends() returns ends
-      and start.bank.curve() returns before
-      and @bank.curve() returns after {
-    every point in 0..point_count {
-      if is_narrow_dip(table, ends, point, @dip_width.points)
-          or is_narrow_dip(smoothed, ends, point, @dip_width.points + 2 * @smoothing.reach)
-          or rows.is_narrow_dip(point, @dip_width.points) {
-        after[point] - before[point] <= 100
+  // Together they lift no narrow dip by more than 0.1 dB, be it the average's or a seat's.
+  claim if start.bank.curve() returns before and @bank.curve() returns after {
+    every fit in start.sofa().fits() {
+      every point in 0..point_count {
+        if start.has_narrow_dip(fit, point) { after[point] - before[point] <= 100 }
       }
     }
   }
@@ -337,7 +340,7 @@ pub fn Project.take_all_suggestions(edit self) {
   claim volume_cut(@bank) <= max(@max_boost.units * 100, volume_cut(start.bank))
 
   // It doesn't stop while there's still one to take.
-  claim suggest(start.fit(), @bank, start.limits()) is none
+  claim suggest(start.sofa(), @bank, start.limits()) is none
 
-  @bank = with_all_suggestions(@fit(), @bank, @limits())
+  @bank = with_all_suggestions(@sofa(), @bank, @limits())
 }

@@ -528,6 +528,8 @@ test "any lone wide dip is boosted, under any limit that has room for the gentle
   expect project.advice() is :add(next) and next.filter.gain > 0.0
 }
 
+fn Project.boosted_dip(self) -> BoostedDip? { most_boosted(@dip_bottoms(), @bank.curve()) }
+
 fn warning_for(table: Str, filters: [Filter]) -> BoostedDip? {
   Project { ..opened_on(table, :off), bank: bank_of(filters) }.boosted_dip()
 }

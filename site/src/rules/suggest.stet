@@ -3,9 +3,10 @@ import ./bank { Bank }
 import ./dips { is_narrow_dip, is_wide_dip, narrow_dip_at }
 import ./filter { Filter }
 import ./fit { Fit }
-import ./grid { Curve, Level, Point, Span, point_count, points_per_octave }
+import ./grid { Curve, Level, Marks, Point, Span, point_count, points_per_octave }
 import ./headroom { volume_cut }
 import ./search { Search, least_gain }
+import ./sofa { Sofa }
 import ./spill { allowance, max_spill, spill_left }
 
 // The widths are in grid points, and go with a Fit's `measured` and `unsmoothed` curves.
@@ -26,53 +27,73 @@ spec fn is_measured_dip(fit: Fit, point: Point, limits: Limits) -> Bool {
 }
 
 // A narrow dip counts whether it was measured, or is left by the filters so far.
-spec fn is_protected(fit: Fit, curve: Curve, point: Point, limits: Limits) -> Bool {
+spec fn is_narrow_at(fit: Fit, curve: Curve, point: Point, limits: Limits) -> Bool {
   is_measured_dip(fit, point, limits)
     or is_narrow_dip(fit.residual(curve), fit.ends, point, limits.dip_width)
 }
 
+// Averaging hides a seat's null, but someone still sits in it.
+spec fn has_measured_dip(sofa: Sofa, point: Point, limits: Limits) -> Bool {
+  any fit in sofa.fits() { is_measured_dip(fit, point, limits) }
+}
+
+spec fn is_protected(sofa: Sofa, curve: Curve, point: Point, limits: Limits) -> Bool {
+  any fit in sofa.fits() { is_narrow_at(fit, curve, point, limits) }
+}
+
 // The most that the next filter may lift a point.
-spec fn most_lift(fit: Fit, bank: Bank, limits: Limits, point: Point) -> Int {
+spec fn most_lift(sofa: Sofa, bank: Bank, limits: Limits, point: Point) -> Int {
   unused_boost = max(0, limits.max_boost - bank.curve()[point])
-  if not is_protected(fit, bank.curve(), point, limits) { return unused_boost }
+  if not is_protected(sofa, bank.curve(), point, limits) { return unused_boost }
   min(unused_boost, allowance(bank, point) * 3 / 4)
 }
 
 // Whether adding `filter` to `bank`, which gives `next`, keeps every rule and is worth its place.
-spec fn is_worth_adding(fit: Fit, bank: Bank, limits: Limits, filter: Filter, next: Bank) -> Bool {
+spec fn is_worth_adding(
+  sofa: Sofa,
+  bank: Bank,
+  limits: Limits,
+  filter: Filter,
+  next: Bank,
+) -> Bool {
   opaque
 
   (before, after) = (bank.curve(), next.curve())
   has_room = every point in 0..point_count {
-    after[point] - before[point] <= most_lift(fit, bank, limits, point)
+    after[point] - before[point] <= most_lift(sofa, bank, limits, point)
   }
 
   is_wide = filter.octaves() * F64(points_per_octave) >= F64(limits.dip_width)
-    and is_wide_dip(fit.residual(before), fit.span, filter.center(), limits.dip_width)
+    and is_wide_dip(
+      sofa.average.residual(before),
+      sofa.average.span,
+      filter.center(),
+      limits.dip_width,
+    )
   has_room
     and (filter.gain <= 0.0 or is_wide)
-    and fit.error(after) < fit.error(before)
-    and fit.rms(after) <= fit.rms(before) - 0.02
+    and sofa.average.error(after) < sofa.average.error(before)
+    and sofa.average.rms(after) <= sofa.average.rms(before) - 0.02
     and volume_cut(next) <= max(limits.max_boost, volume_cut(bank))
 }
 
-pub fn suggest(fit: Fit, bank: Bank, limits: Limits) -> Suggestion? {
-  claim if result is some(next) { identical(vet(fit, bank, limits, next.filter), result) }
+pub fn suggest(sofa: Sofa, bank: Bank, limits: Limits) -> Suggestion? {
+  claim if result is some(next) { identical(vet(sofa, bank, limits, next.filter), result) }
   claim if result is none and not bank.is_full() {
-    every filter in proposals(fit, bank, limits) { vet(fit, bank, limits, filter) is none }
+    every filter in proposals(sofa, bank, limits) { vet(sofa, bank, limits, filter) is none }
   }
 
   if bank.is_full() { return none }
-  for filter in proposals(fit, bank, limits) {
-    if vet(fit, bank, limits, filter) is some(next) { return next }
+  for filter in proposals(sofa, bank, limits) {
+    if vet(sofa, bank, limits, filter) is some(next) { return next }
   }
 
   none
 }
 
-pub fn proposals(fit: Fit, bank: Bank, limits: Limits) -> List<Filter> {
-  room = room_for(fit, bank, limits)
-  search = Search { residual: room.residual, range: fit.range, rate: bank.rate }
+pub fn proposals(sofa: Sofa, bank: Bank, limits: Limits) -> List<Filter> {
+  room = room_for(sofa, bank, limits)
+  search = Search { residual: room.residual, range: sofa.average.range, rate: bank.rate }
   unused_boost = bank.curve().map(level => max(0, limits.max_boost - level))
   search.proposals((filter, lift) => {
     (filter.gain <= least_gain or leaves_some_boost(lift, unused_boost))
@@ -91,7 +112,7 @@ fn leaves_some_boost(lift: Curve, unused_boost: [Level]) -> Bool {
 }
 
 // Makes a suggestion of any filter that keeps the rules.
-pub fn vet(fit: Fit, bank: Bank, limits: Limits, filter: Filter) -> Suggestion? {
+pub fn vet(sofa: Sofa, bank: Bank, limits: Limits, filter: Filter) -> Suggestion? {
   spec before = bank.curve()
 
   // It adds one filter, and leaves the rest of the bank alone.
@@ -102,12 +123,14 @@ pub fn vet(fit: Fit, bank: Bank, limits: Limits, filter: Filter) -> Suggestion? 
   }
 
   // It reduces the measured error.
-  claim if result is some(next) { fit.error(next.bank.curve()) < fit.error(before) }
+  claim if result is some(next) {
+    sofa.average.error(next.bank.curve()) < sofa.average.error(before)
+  }
 
   // It doesn't lift a narrow dip.
   claim if result is some(next) {
     every point in 0..point_count {
-      if is_protected(fit, before, point, limits) {
+      if is_protected(sofa, before, point, limits) {
         next.bank.curve()[point] - before[point] <= max_spill
       }
     }
@@ -116,7 +139,7 @@ pub fn vet(fit: Fit, bank: Bank, limits: Limits, filter: Filter) -> Suggestion? 
   // What it does spill there comes out of the allowance that it shares with later suggestions.
   claim if result is some(next) {
     every point in 0..point_count {
-      if is_protected(fit, before, point, limits) {
+      if is_protected(sofa, before, point, limits) {
         next.bank.curve()[point] + allowance(next.bank, point)
           <= before[point] + allowance(bank, point)
       }
@@ -125,7 +148,12 @@ pub fn vet(fit: Fit, bank: Bank, limits: Limits, filter: Filter) -> Suggestion? 
 
   // A boost is centered in a dip that's wide enough.
   claim if result is some(next) and next.filter.gain > 0.0 {
-    is_wide_dip(fit.residual(before), fit.span, next.filter.center(), limits.dip_width)
+    is_wide_dip(
+      sofa.average.residual(before),
+      sofa.average.span,
+      next.filter.center(),
+      limits.dip_width,
+    )
   }
 
   // It never costs more volume than the owner allowed, or had already given up himself.
@@ -136,19 +164,19 @@ pub fn vet(fit: Fit, bank: Bank, limits: Limits, filter: Filter) -> Suggestion? 
   // It refuses no filter that's worth adding.
   claim if result is some(next) { identical(next.filter, filter) }
   claim if bank.plus(filter) returns some(next) {
-    (result is not none) == is_worth_adding(fit, bank, limits, filter, next)
+    (result is not none) == is_worth_adding(sofa, bank, limits, filter, next)
   }
 
   next = try bank.plus(filter)
   (curve, next_curve) = (bank.curve(), next.curve())
-  if not room_for(fit, bank, limits).allows(filter, grid.subtracted(next_curve, curve))
-      or not is_improvement(fit, curve, next_curve)
+  if not room_for(sofa, bank, limits).allows(filter, grid.subtracted(next_curve, curve))
+      or not is_improvement(sofa.average, curve, next_curve)
       or volume_cut(next) > max(limits.max_boost, volume_cut(bank)) {
     return none
   }
 
   prove every point in 0..point_count {
-    if is_protected(fit, curve, point, limits) {
+    if is_protected(sofa, curve, point, limits) {
       next_curve[point] - curve[point] <= allowance(bank, point)
     }
   }
@@ -158,24 +186,24 @@ pub fn vet(fit: Fit, bank: Bank, limits: Limits, filter: Filter) -> Suggestion? 
 }
 
 // Takes one suggestion after another, until there's none.
-pub fn with_all_suggestions(fit: Fit, start: Bank, limits: Limits) -> Bank {
+pub fn with_all_suggestions(sofa: Sofa, start: Bank, limits: Limits) -> Bank {
   claim result.extends(start)
   claim every point in 0..point_count {
-    if is_measured_dip(fit, point, limits) {
+    if has_measured_dip(sofa, point, limits) {
       result.curve()[point] - start.curve()[point] <= max_spill
     }
   }
 
-  claim result == start or fit.error(result.curve()) < fit.error(start.curve())
+  claim result == start or sofa.average.error(result.curve()) < sofa.average.error(start.curve())
   claim volume_cut(result) <= max(limits.max_boost, volume_cut(start))
-  claim suggest(fit, result, limits) is none
+  claim suggest(sofa, result, limits) is none
   claim terminates
 
   var bank = start
-  while suggest(fit, bank, limits) is some(next) {
+  while suggest(sofa, bank, limits) is some(next) {
     // A dip rises only as far as its allowance falls, and that can't fall below zero.
     invariant every point in 0..point_count {
-      if is_measured_dip(fit, point, limits) {
+      if has_measured_dip(sofa, point, limits) {
         bank.curve()[point] + allowance(bank, point)
           <= start.curve()[point] + allowance(start, point)
       }
@@ -196,29 +224,38 @@ fn is_improvement(fit: Fit, before: Curve, after: Curve) -> Bool {
 // What the next filter may do. `ceiling` is the most that it may lift each point.
 data Room { residual: Curve, span: Span, ceiling: Curve, dip_width: Int }
 
-fn room_for(fit: Fit, bank: Bank, limits: Limits) -> Room {
+fn room_for(sofa: Sofa, bank: Bank, limits: Limits) -> Room {
   claim every point in 0..point_count {
-    result.ceiling[point] == most_lift(fit, bank, limits, point)
+    result.ceiling[point] == most_lift(sofa, bank, limits, point)
   }
 
-  claim result.residual == fit.residual(bank.curve()) and result.dip_width == limits.dip_width
-  claim result.span == fit.span
+  claim result.residual == sofa.average.residual(bank.curve())
+    and result.dip_width == limits.dip_width
+  claim result.span == sofa.average.span
 
   (curve, left) = (bank.curve(), spill_left(bank))
-  (excess, residual, dip_width) = (fit.excess(), fit.residual(curve), limits.dip_width)
-  rows = fit.rows()
-  proof dips.band_keeps_dips(rows, fit.unsmoothed_excess(), limits.unsmoothed_dip_width)
+  is_in_dip = grid.marked_in_any(sofa.fits().map(fit => narrow_points(fit, curve, limits)))
   ceiling = List.filled_by(point_count, point => {
     unused_boost = max(0, limits.max_boost - curve[point])
-    is_in_dip = rows.narrow_dip_at(point, limits.unsmoothed_dip_width) is not none
-      or narrow_dip_at(excess, fit.ends, point, dip_width) is not none
-      or narrow_dip_at(residual, fit.ends, point, dip_width) is not none
 
     // A boost close by would use all that's left, and then no dip could be filled, however far off.
-    if is_in_dip { min(unused_boost, left[point] * 3 / 4) } else { unused_boost }
+    if is_in_dip[point] { min(unused_boost, left[point] * 3 / 4) } else { unused_boost }
   })
 
-  Room { residual, span: fit.span, ceiling, dip_width }
+  residual = sofa.average.residual(curve)
+  Room { residual, span: sofa.average.span, ceiling, dip_width: limits.dip_width }
+}
+
+fn narrow_points(fit: Fit, curve: Curve, limits: Limits) -> Marks {
+  claim every point in 0..point_count { result[point] == is_narrow_at(fit, curve, point, limits) }
+
+  (rows, excess, residual) = (fit.rows(), fit.excess(), fit.residual(curve))
+  proof dips.band_keeps_dips(rows, fit.unsmoothed_excess(), limits.unsmoothed_dip_width)
+  List.filled_by(point_count, point => {
+    rows.narrow_dip_at(point, limits.unsmoothed_dip_width) is not none
+      or narrow_dip_at(excess, fit.ends, point, limits.dip_width) is not none
+      or narrow_dip_at(residual, fit.ends, point, limits.dip_width) is not none
+  })
 }
 
 fn Room.allows(self, filter: Filter, lift: Curve) -> Bool {

@@ -13,14 +13,16 @@ fn room_with(flaws: [Filter]) -> Fit {
   Fit { measured, unsmoothed: measured, target: flat, range: audible }
 }
 
+fn alone(fit: Fit) -> Sofa { Sofa { average: fit, seats: [fit] } }
+
 fn take_all(fit: Fit, limits: Limits = usual) -> Bank {
   var bank = Bank(10)
-  while suggest(fit, bank, limits) is some(next) { bank = next.bank }
+  while suggest(alone(fit), bank, limits) is some(next) { bank = next.bank }
   bank
 }
 
 test "a narrow dip is left alone, until a narrower width is chosen" {
-  expect suggest(room_with([null]), Bank(10), usual) is none
+  expect suggest(alone(room_with([null])), Bank(10), usual) is none
   narrower = Limits { ..usual, dip_width: 4, unsmoothed_dip_width: 4 }
   expect take_all(room_with([null]), limits: narrower).curve()[144] > 5000
 }
@@ -36,7 +38,7 @@ test "a null isn't boosted when the owner's own cut has made it look wide" {
   bank = bank_of([Filter { hertz: 160.0, gain: -6.0, q: 0.5 }])
   fit = room_with([sharp])
   expect narrow_dip_at(fit.residual(bank.curve()), fit.ends, 144, 16) is none
-  next = suggest(fit, bank, usual)?.bank else bank
+  next = suggest(alone(fit), bank, usual)?.bank else bank
   expect next.curve()[144] <= -5900
 }
 
@@ -48,8 +50,8 @@ test "a deep dip is filled only as far as the boost limit" {
 
 test "a full bank gets no suggestion" {
   fit = room_with([Filter { ..null, gain: 8.0 }, Filter { hertz: 3000.0, gain: 5.0, q: 1.0 }])
-  first = suggest(fit, Bank(1), usual) else panic("a boom needs a filter")
-  expect suggest(fit, first.bank, usual) is none
+  first = suggest(alone(fit), Bank(1), usual) else panic("a boom needs a filter")
+  expect suggest(alone(fit), first.bank, usual) is none
 }
 
 test "the example's booms are tamed, and its crossover is filled" {
@@ -69,7 +71,7 @@ test "the example's booms are tamed, and its crossover is filled" {
 
 test "in any room, a suggestion lowers the error that's shown" (flaws: [Filter; 3], own: Filter) {
   (fit, bank) = (room_with(flaws), bank_of([own]))
-  next = suggest(fit, bank, usual) else return
+  next = suggest(alone(fit), bank, usual) else return
   expect fit.rms(next.bank.curve()).round_to(2) < fit.rms(bank.curve()).round_to(2)
 }
 
@@ -78,6 +80,6 @@ test "a proposal that breaks a rule is refused, and one that helps isn't" {
   cure = Filter { ..boom, gain: -6.0 }
   harmful = each(Filter { ..null, gain: 5.0 }, boom, Filter { ..cure, gain: 0.0 })
   fit = room_with([null, boom])
-  expect vet(fit, Bank(2), usual, harmful) is none
-  expect vet(fit, Bank(2), usual, cure)?.filter == cure
+  expect vet(alone(fit), Bank(2), usual, harmful) is none
+  expect vet(alone(fit), Bank(2), usual, cure)?.filter == cure
 }
