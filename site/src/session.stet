@@ -33,7 +33,8 @@ pub live selected_filter: Filter? = if @selected is some(index) {
   none
 }
 
-// This comes out the same while a filter is dragged, so what follows from it isn't worked out again.
+// This comes out the same while a filter is dragged, so what follows from it isn't worked out
+// again.
 live unfiltered = Project { ..@project, bank: Bank(1) }
 
 pub live sofa = @unfiltered.sofa()

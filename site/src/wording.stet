@@ -32,6 +32,12 @@ pub fn effect(filter: Filter) -> Text {
   "{verb} {filter.gain.abs()} dB {place} {frequency(F64(filter.hertz))}"
 }
 
+pub fn names(all: [Text]) -> Text {
+  quoted = all.map(it => "“{it}”")
+  if quoted.size < 2 { return quoted.join("") }
+  "{quoted[..quoted.size - 1].join(", ")} and {quoted[quoted.size - 1]}"
+}
+
 fn trimmed(number: F64, places: Int) -> Text {
   var text = number.to_fixed(places)
   while text.has('.') and (text.ends_with("0") or text.ends_with(".")) {
@@ -44,3 +50,4 @@ fn trimmed(number: F64, places: Int) -> Text {
 expect [20.0, 57.4, 99.99, 123.4].map(frequency) == ["20 Hz", "57.4 Hz", "100 Hz", "123 Hz"]
 expect [999.7, 2230.0, 16020.0].map(frequency) == ["1 kHz", "2.23 kHz", "16 kHz"]
 expect [4260, -4260, -20].map(change) == ["+4.3 dB", "−4.3 dB", "0.0 dB"]
+expect names(["A"]) == "“A”" and names(["A", "B", "C"]) == "“A”, “B” and “C”"

@@ -43,6 +43,12 @@ pub view Advice() {
           <strong>"Your equipment is full"</strong>
           <p>"Delete a filter to make room for another suggestion."</p>
         }
+        :unfair_to(names) => {
+          <strong>"Nothing more to suggest"</strong>
+          <p>
+            "A filter would help the average, but it would leave {wording.names(names)} worse off than with no filters."
+          </p>
+        }
         :nothing_helps => {
           <strong>"Nothing more to suggest"</strong>
           <p>{@why_nothing_helps}</p>

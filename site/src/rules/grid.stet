@@ -27,7 +27,9 @@ pub fn subtracted(a: Curve, b: Curve) -> Curve {
 pub type Marks = List<Bool> where it.size == point_count
 
 pub fn marked_in_any(each_marks: [Marks]) -> Marks {
-  claim every point in 0..point_count { result[point] == (any marks in each_marks { marks[point] }) }
+  claim every point in 0..point_count {
+    result[point] == (any marks in each_marks { marks[point] })
+  }
 
   List.filled_by(point_count, point => each_marks.any(marks => marks[point]))
 }

@@ -12,7 +12,10 @@ import ./sample
 import ./seats { Seats }
 import ./sofa { Sofa }
 import ./spill { max_spill }
-import ./suggest { Limits, Suggestion, proposals, suggest, vet, with_all_suggestions }
+import ./suggest {
+  Limits, Suggestion, first_vetted, proposals, spared_seats, suggest, vet, vet_for_average,
+  with_all_suggestions,
+}
 import ./target { Target }
 
 pub table DipWidth | label: Str    | points: Int {
@@ -191,7 +194,9 @@ pub fn Project.dip_bottoms(self) -> Marks {
 
   // The owner is never sent to look for a dip that isn't hatched.
   claim if @narrow_dips() returns hatched {
-    every point in 0..point_count { if result[point] { dips.covers(hatched, point) } }
+    every point in 0..point_count {
+      if result[point] { dips.covers(hatched, point) }
+    }
   }
 
   grid.marked_in_any(@sofa().fits().map(fit => @dip_bottoms_of(fit)))
@@ -251,11 +256,14 @@ pub fn most_boosted(bottoms: Marks, curve: Curve) -> BoostedDip? {
   worst
 }
 
-pub type Advice = add(Suggestion) | no_room | nothing_helps
+// `unfair_to` names the seats for whose sake a filter was turned down.
+pub type Advice = add(Suggestion) | no_room | unfair_to(List<Text>) | nothing_helps
 
 pub fn Project.advice(self) -> Advice {
   // Whatever the smoothing, it lifts no narrow dip of the average or of a seat by more than 0.1 dB.
-  claim if result is :add(next) and @bank.curve() returns before and next.bank.curve() returns after {
+  claim if result is :add(next)
+      and @bank.curve() returns before
+      and next.bank.curve() returns after {
     every fit in @sofa().fits() {
       every point in 0..point_count {
         if @has_narrow_dip(fit, point) { after[point] - before[point] <= 100 }
@@ -266,6 +274,13 @@ pub fn Project.advice(self) -> Advice {
   // It reduces the error that the page shows, which does follow the smoothing.
   claim if result is :add(next) {
     @fit().error(next.bank.curve()) < @fit().error(@bank.curve())
+  }
+
+  // It takes no seat's error above what that has with no filters, or any further above it.
+  claim if result is :add(next) {
+    every seat in @sofa().seats {
+      seat.error(next.bank.curve()) <= max(seat.error(grid.flat), seat.error(@bank.curve()))
+    }
   }
 
   // It adds the one filter that it names, and leaves the rest of the list alone.
@@ -292,15 +307,32 @@ pub fn Project.advice(self) -> Advice {
 
   // There's a suggestion unless the list is full, or `vet` finds no proposal worth adding.
   claim (result is :no_room) == (@bank.filters.size == @bank.capacity)
-  claim if result is :nothing_helps {
+  claim if result is :nothing_helps | :unfair_to(_) {
     every filter in proposals(@sofa(), @bank, @limits()) {
       vet(@sofa(), @bank, @limits(), filter) is none
     }
   }
 
+  // Seats are named just when a proposal is turned down only for their sake.
+  claim if result is :nothing_helps {
+    every filter in proposals(@sofa(), @bank, @limits()) {
+      vet_for_average(@sofa(), @bank, @limits(), filter) is none
+    }
+  }
+
+  claim if result is :unfair_to(names) {
+    not names.is_empty() and any filter in proposals(@sofa(), @bank, @limits()) {
+      vet_for_average(@sofa(), @bank, @limits(), filter) is some(next)
+        and names == @sofa().worse_off(@bank.curve(), next.bank.curve())
+    }
+  }
+
   if @bank.is_full() { return :no_room }
-  next = suggest(@sofa(), @bank, @limits()) else return :nothing_helps
-  :add(next)
+  (sofa, limits) = (@sofa(), @limits())
+  filters = proposals(sofa, @bank, limits)
+  if first_vetted(sofa, @bank, limits, filters) is some(next) { return :add(next) }
+  names = spared_seats(sofa, @bank, limits, filters)
+  if names.is_empty() { :nothing_helps } else { :unfair_to(names) }
 }
 
 // Adds the filter that the page is offering. It's checked again, which costs far less than a
@@ -338,6 +370,12 @@ pub fn Project.take_all_suggestions(edit self) {
   claim @bank == start.bank
     or start.fit().error(@bank.curve()) < start.fit().error(start.bank.curve())
   claim volume_cut(@bank) <= max(@max_boost.units * 100, volume_cut(start.bank))
+
+  // Together they take no seat's error above what that has with no filters, or any further above
+  // it.
+  claim every seat in start.sofa().seats {
+    seat.error(@bank.curve()) <= max(seat.error(grid.flat), seat.error(start.bank.curve()))
+  }
 
   // It doesn't stop while there's still one to take.
   claim suggest(start.sofa(), @bank, start.limits()) is none

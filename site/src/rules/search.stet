@@ -14,6 +14,8 @@ data Trial { guess: Guess, merit: F64 }
 
 const near_enough = grid.one_decibel / 2
 const starting_widths = [0.13, 0.33, 0.8, 2.0]
+const gentle_widths = [0.13, 0.25, 0.45, 0.8, 1.3, 2.0]
+const gentle_spacing = 3
 const trials_to_refine = 5
 const refining_rounds = 14
 
@@ -26,7 +28,30 @@ pub const least_gain: Gain = 1.0
 
 // Returns a few filters that pass `is_allowed`, with the most useful first.
 pub fn Search.proposals(self, is_allowed: fn(Filter, Curve) -> Bool) -> List<Filter> {
+  @best_of(@starting_guesses().filter_map(guess => @with_best_gain(guess, is_allowed)), is_allowed)
+}
+
+// The same, for when so little is allowed that those starting guesses may all be refused. It also
+// starts from the gentlest peaks, at many more places and widths.
+pub fn Search.thorough_proposals(self, is_allowed: fn(Filter, Curve) -> Bool) -> List<Filter> {
   var trials = @starting_guesses().filter_map(guess => @with_best_gain(guess, is_allowed))
+  for point in @range.first..=@range.last by gentle_spacing {
+    if @residual[point].abs() <= near_enough { continue }
+    decibels = F64(if @residual[point] > 0 { -least_gain } else { least_gain })
+    for octaves in gentle_widths {
+      guess = Guess { shape: :peak, position: F64(point), octaves, decibels }
+      if @attempt(guess, is_allowed) is some(trial) { trials.push(trial) }
+    }
+  }
+
+  @best_of(trials, is_allowed)
+}
+
+fn Search.best_of(
+  self,
+  take trials: List<Trial>,
+  is_allowed: fn(Filter, Curve) -> Bool,
+) -> List<Filter> {
   trials.sort_by(trial => -trial.merit)
 
   // Every boost may yet be refused for the volume that it costs, so the best cut is always kept.
@@ -36,6 +61,11 @@ pub fn Search.proposals(self, is_allowed: fn(Filter, Curve) -> Bool) -> List<Fil
 
   refined = trials.map(trial => @refine(trial, is_allowed))
   refined.sorted_by(trial => -trial.merit).map(trial => trial.guess.filter())
+}
+
+// Puts filters in the order of `proposals`.
+pub fn Search.ranked(self, filters: [Filter]) -> List<Filter> {
+  filters.sorted_by(filter => -@merit(curve_of(filter, @rate)))
 }
 
 fn Guess.filter(self) -> Filter {
@@ -126,14 +156,17 @@ fn Search.attempt(self, guess: Guess, is_allowed: fn(Filter, Curve) -> Bool) -> 
   filter = guess.filter()
   if filter.gain.abs() < least_gain or not @suits_range(filter) { return none }
   curve = curve_of(filter, @rate)
-  if not is_allowed(filter, curve) { return none }
+  merit = @merit(curve)
+  if merit > 0.0 and is_allowed(filter, curve) { Trial { guess, merit } } else { none }
+}
 
+fn Search.merit(self, curve: Curve) -> F64 {
   var merit = 0.0
   for point in @range.first..=@range.last {
     merit += merit_of(F64(curve[point]), F64(@residual[point]))
   }
 
-  if merit > 0.0 { Trial { guess, merit } } else { none }
+  merit
 }
 
 fn merit_of(change: F64, before: F64) -> F64 {

@@ -1,8 +1,31 @@
 // The seats that are on, and their average, which one list of filters has to suit.
 import ./fit { Fit }
+import ./grid { Curve }
 
 // Each seat has its own target, but is scored at the average's points.
 pub data Sofa { average: Fit, seats: List<Fit> }
 
 // Every curve whose narrow dips count.
 pub fn Sofa.fits(self) -> List<Fit> { [@average] + @seats }
+
+// Whether changing the correction from `before` to `after` leaves every seat no worse off.
+pub fn Sofa.is_fair(self, before: Curve, after: Curve) -> Bool {
+  claim result == (every seat in @seats {
+    seat.error(after) <= seat.error(grid.flat) or seat.error(after) <= seat.error(before)
+  })
+
+  not @seats.any(seat => is_worse_off(seat, before, after))
+}
+
+// The names of the seats that such a change would be unfair to.
+pub fn Sofa.worse_off(self, before: Curve, after: Curve) -> List<Text> {
+  claim result.is_empty() == @is_fair(before, after)
+
+  @seats.filter(seat => is_worse_off(seat, before, after)).map(seat => seat.name)
+}
+
+// A seat may give back what it has gained, but no more.
+fn is_worse_off(seat: Fit, before: Curve, after: Curve) -> Bool {
+  error = seat.error(after)
+  error > seat.error(before) and error > seat.error(grid.flat)
+}

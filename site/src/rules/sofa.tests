@@ -1,10 +1,11 @@
 import ./bank { Bank }
-import ./filter { Filter }
-import ./grid { flat, point_count, point_nearest }
+import ./filter { Filter, Hundredths, Tenths }
+import ./grid { point_nearest }
 import ./helpers { bank_of, seat, seats_of }
 import ./measurement { Measurement, Smoothing }
-import ./project { DipWidth, Project, most_boosted }
+import ./project { Advice, DipWidth, Project, most_boosted }
 import ./seats { Seats }
+import ./suggest { vet }
 import ./target { Preset }
 
 const the_cut = Filter { hertz: 60.0, gain: -6.0, q: 2.0 }
@@ -114,6 +115,117 @@ test "what a seat has hatched alone is hatched among the others, and no suggesti
 
     for point, is_bottom in alone.dip_bottoms() {
       if is_bottom { expect bottoms[point] and curve[point] <= 100 }
+    }
+  }
+}
+
+test "where the best cut would overdo one seat, a gentler one is suggested" {
+  project = lettered("A C")
+  expect errors(project) == [1.41, 2.41, 0.40]
+  expect project.advice() is :add(next)
+    and 55.0 < next.filter.hertz < 65.0
+    and next.filter.gain < 0.0
+  left = errors(project, filters: after_all_suggestions(project).filters)
+  expect left[0] <= 0.69 and left[2] <= 0.40
+}
+
+test "with nothing to suggest, just the seats that stood in the way are named" {
+  expect lettered("A D").advice() == Advice.unfair_to(["D"])
+  quiet = Measurement { ..seat("20 60 / 20000 60"), name: "Quiet" }
+  expect seated([seat("D"), seat("A"), quiet]).advice() == Advice.unfair_to(["D", "Quiet"])
+  expect lettered(each("D D", "E F")).advice() is :nothing_helps
+}
+
+test "an offer that's gone stale isn't taken if it's now unfair to a seat" {
+  :add(offer) = lettered("A").advice() else panic("a boom needs a cut")
+  var project = lettered("A D")
+  project.take_suggestion(offer.filter)
+  expect project.bank.filters.is_empty()
+}
+
+// Both seats boom at 60 Hz, but only the first has a bump at 2 kHz.
+test "a seat may give back some of what it has gained" {
+  bumpy = seat("20 75 / 40 75 / 60 87 / 90 75 / 1400 75 / 2000 81 / 2800 75 / 20000 75")
+  project = Project {
+    ..seated([bumpy, seat("A")]),
+    bank: bank_of([Filter { ..the_cut, gain: -11.0, q: 3.0 }]),
+  }
+
+  :add(next) = project.advice() else panic("the bump needs a cut")
+  expect 1800.0 < next.filter.hertz < 2200.0
+  (before, after) =
+    (errors(project, filters: project.bank.filters), errors(project, filters: next.bank.filters))
+  expect before[2] < after[2] < 2.41
+}
+
+test "a seat that the owner has made worse may be helped part of the way back" {
+  project = Project {
+    ..lettered("A D"),
+    bank: bank_of([Filter { hertz: 2000.0, gain: 6.0, q: 1.0 }, the_cut]),
+  }
+
+  :add(next) = project.advice() else panic("his boost needs a cut")
+  expect 0.0
+    < errors(project, filters: next.bank.filters)[2]
+    < errors(project, filters: project.bank.filters)[2]
+}
+
+// The seats boom at different pitches, so only a wide cut between those suits them all.
+test "a fair filter is found where no gentler gain of the best one is fair" {
+  booms: List<List<Filter>> = [
+    [Filter { hertz: 138.0, gain: 2.4, q: 4.96 }, Filter { hertz: 115.0, gain: 2.9, q: 2.0 }],
+    [Filter { hertz: 50.4, gain: 2.8, q: 4.63 }],
+    [Filter { hertz: 135.0, gain: 1.4, q: 2.42 }, Filter { hertz: 150.0, gain: 3.6, q: 1.67 }],
+  ]
+
+  tables = booms.map(it => Measurement { ..seat("D"), levels: bank_of(it).curve() })
+  expect seated(tables).advice() is :add(next) and 60.0 < next.filter.hertz < 110.0
+}
+
+// This is worked out from the ticket's words, with the seat pasted alone.
+fn error_alone(project: Project, table: Measurement, bank: Bank) -> Int {
+  Project { ..project, seats: Seats(table), range: project.fit().range }.fit().error(bank.curve())
+}
+
+test "in any room, each suggestion helps the average and leaves nobody worse off" (
+  spots: [Spot; 3],
+  own: Filter?,
+  smoothing: Smoothing,
+  preset: Preset,
+) {
+  set_time_limit(180s)
+  tables = spots.map(it => it.table())
+  var project = Project { ..seated(tables), smoothing, target: preset.target(), bank: Bank(3) }
+  if own is some(filter) { _ = project.bank.add(filter) }
+  while project.advice() is :add(next) {
+    expect project.fit().error(next.bank.curve()) < project.fit().error(project.bank.curve())
+    for table in tables {
+      most = max(error_alone(project, table, Bank(1)), error_alone(project, table, project.bank))
+      expect error_alone(project, table, next.bank) <= most
+    }
+
+    project.bank = next.bank
+  }
+}
+
+// One seat has a boom of 12 dB, and the other has one of under 4 dB that's somewhere near it.
+test "a cut is suggested whenever some gentler cut on the boom would keep every rule" (
+  height: u8,
+  place: u8,
+  reach: u8,
+  smoothing: Smoothing,
+) {
+  set_time_limit(180s)
+  (top, side) = (50.0 + F64(place) / 12.0, 1.15 + F64(reach) / 400.0)
+  mild =
+    seat("20 75 / {top / side} 75 / {top} {75.0 + F64(height) / 64.0} / {top * side} 75 / 20000 75")
+  project = Project { ..seated([seat("A"), mild]), smoothing }
+  if project.advice() is :add(_) { return }
+  expect project.advice() == Advice.unfair_to([mild.name])
+  for q in [Hundredths.units(150), 2.0, 2.5, 3.0, 4.0, 6.0, 8.0] {
+    for hertz in [Tenths.units(540), 57.0, 60.0, 63.0, 66.0] {
+      cut = Filter { hertz, gain: -1.0, q }
+      expect vet(project.sofa(), project.bank, project.limits(), cut) is none
     }
   }
 }

@@ -1,10 +1,11 @@
 // Chooses the next filter. The search may propose anything, since each rule is checked here.
 import ./bank { Bank }
 import ./dips { is_narrow_dip, is_wide_dip, narrow_dip_at }
-import ./filter { Filter }
+import ./filter { Filter, Tenths }
 import ./fit { Fit }
 import ./grid { Curve, Level, Marks, Point, Span, point_count, points_per_octave }
 import ./headroom { volume_cut }
+import ./response { curve_of }
 import ./search { Search, least_gain }
 import ./sofa { Sofa }
 import ./spill { allowance, max_spill, spill_left }
@@ -48,7 +49,7 @@ spec fn most_lift(sofa: Sofa, bank: Bank, limits: Limits, point: Point) -> Int {
   min(unused_boost, allowance(bank, point) * 3 / 4)
 }
 
-// Whether adding `filter` to `bank`, which gives `next`, keeps every rule and is worth its place.
+// Whether adding `filter` to `bank`, which gives `next`, keeps every limit and is worth its place.
 spec fn is_worth_adding(
   sofa: Sofa,
   bank: Bank,
@@ -84,21 +85,66 @@ pub fn suggest(sofa: Sofa, bank: Bank, limits: Limits) -> Suggestion? {
   }
 
   if bank.is_full() { return none }
-  for filter in proposals(sofa, bank, limits) {
+  first_vetted(sofa, bank, limits, proposals(sofa, bank, limits))
+}
+
+pub fn first_vetted(sofa: Sofa, bank: Bank, limits: Limits, filters: [Filter]) -> Suggestion? {
+  for filter in filters {
     if vet(sofa, bank, limits, filter) is some(next) { return next }
   }
 
   none
 }
 
+// Takes the first of the filters that's turned down only for some seats' sake, and names those.
+pub fn spared_seats(sofa: Sofa, bank: Bank, limits: Limits, filters: [Filter]) -> List<Text> {
+  for filter in filters {
+    next = vet_for_average(sofa, bank, limits, filter) else continue
+    names = sofa.worse_off(bank.curve(), next.bank.curve())
+    if not names.is_empty() { return names }
+  }
+
+  []
+}
+
+// The best filters for the average. If any is unfair to a seat, fair ones are put before them.
 pub fn proposals(sofa: Sofa, bank: Bank, limits: Limits) -> List<Filter> {
-  room = room_for(sofa, bank, limits)
+  (room, curve) = (room_for(sofa, bank, limits), bank.curve())
   search = Search { residual: room.residual, range: sofa.average.range, rate: bank.rate }
-  unused_boost = bank.curve().map(level => max(0, limits.max_boost - level))
-  search.proposals((filter, lift) => {
-    (filter.gain <= least_gain or leaves_some_boost(lift, unused_boost))
-      and room.allows(filter, lift)
+  unused_boost = curve.map(level => max(0, limits.max_boost - level))
+  best = search.proposals((filter, lift) => room.invites(filter, lift, unused_boost))
+  if best.all(filter => is_fair(sofa, bank, filter)) { return best }
+
+  // A gentler gain often does, but so may another width or place, which takes a search of its own.
+  gentler = best.filter_map(filter => strongest_fair(sofa, bank, filter))
+  others = search.thorough_proposals((filter, lift) => {
+    room.invites(filter, lift, unused_boost) and sofa.is_fair(curve, grid.added(curve, lift))
   })
+
+  search.ranked(gentler + others) + best
+}
+
+fn is_fair(sofa: Sofa, bank: Bank, filter: Filter) -> Bool {
+  curve = bank.curve()
+  sofa.is_fair(curve, grid.added(curve, curve_of(filter, bank.rate)))
+}
+
+// The filter with as much of its gain as is fair to every seat, unless that's too little to hear.
+fn strongest_fair(sofa: Sofa, bank: Bank, filter: Filter) -> Filter? {
+  for tenths in reverse least_gain.units..=filter.gain.abs().units {
+    gentler = Filter {
+      ..filter,
+      gain: Tenths.units(if filter.gain < 0.0 { -tenths } else { tenths }),
+    }
+
+    if is_fair(sofa, bank, gentler) { return gentler }
+  }
+
+  none
+}
+
+fn Room.invites(self, filter: Filter, lift: Curve, unused_boost: [Level]) -> Bool {
+  (filter.gain <= least_gain or leaves_some_boost(lift, unused_boost)) and @allows(filter, lift)
 }
 
 // A boost that went right up to the limit would leave no room for the skirt of any other. So it
@@ -113,6 +159,20 @@ fn leaves_some_boost(lift: Curve, unused_boost: [Level]) -> Bool {
 
 // Makes a suggestion of any filter that keeps the rules.
 pub fn vet(sofa: Sofa, bank: Bank, limits: Limits, filter: Filter) -> Suggestion? {
+  // It refuses what would be refused anyway, and what's unfair to a seat, and nothing else.
+  claim if vet_for_average(sofa, bank, limits, filter) is some(next)
+      and sofa.is_fair(bank.curve(), next.bank.curve()) {
+    identical(result, some(next))
+  } else {
+    result is none
+  }
+
+  next = try vet_for_average(sofa, bank, limits, filter)
+  if sofa.is_fair(bank.curve(), next.bank.curve()) { next } else { none }
+}
+
+// This checks every rule but the one that no seat is left worse off.
+pub fn vet_for_average(sofa: Sofa, bank: Bank, limits: Limits, filter: Filter) -> Suggestion? {
   spec before = bank.curve()
 
   // It adds one filter, and leaves the rest of the bank alone.
@@ -195,6 +255,7 @@ pub fn with_all_suggestions(sofa: Sofa, start: Bank, limits: Limits) -> Bank {
   }
 
   claim result == start or sofa.average.error(result.curve()) < sofa.average.error(start.curve())
+  claim sofa.is_fair(start.curve(), result.curve())
   claim volume_cut(result) <= max(limits.max_boost, volume_cut(start))
   claim suggest(sofa, result, limits) is none
   claim terminates
