@@ -1,5 +1,6 @@
 // Helpers for the page tests, which read the graph as a person does, against its axes' numbers.
 import test_tabs { BrowserTab, css }
+import ./rules/helpers { rows_of, seat_table }
 
 pub fn number(tab: BrowserTab, target: Str, attribute: Str) -> F64 {
   tab.attribute(target, attribute)?.to_float() else panic("{target} has no {attribute}")
@@ -78,3 +79,19 @@ pub fn load(tab: BrowserTab, table: Str) {
   tab.paste("Table", table)
   tab.click("Use as measurement")
 }
+
+// Opens the dialog on one of the tables that `seat_table` knows.
+pub fn offer_seat(tab: BrowserTab, letter: Str, name: Str) {
+  tab.paste(css("h1"), rows_of([seat_table(letter)]))
+  if not name.is_empty() { tab.type("Name", name) }
+}
+
+// The first is used as the measurement, and the rest are added. Each is named by its letter.
+pub fn load_seats(tab: BrowserTab, letters: Str) {
+  for index, letter in letters.words().list() {
+    offer_seat(tab, letter, letter)
+    tab.click(if index == 0 { "Use as measurement" } else { "Add as another seat" })
+  }
+}
+
+pub fn title(tab: BrowserTab) -> Text { tab.texts(css(".graph h2")).join("") }

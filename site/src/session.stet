@@ -37,6 +37,8 @@ pub live selected_filter: Filter? = if @selected is some(index) {
 // again.
 live unfiltered = Project { ..@project, bank: Bank(1) }
 
+pub live seats = @unfiltered.seats
+pub live is_example = @unfiltered.is_example()
 pub live sofa = @unfiltered.sofa()
 pub live fit = @sofa.average
 pub live narrow_dips = @unfiltered.narrow_dips()
@@ -170,6 +172,8 @@ pub fn load(measurement: Measurement, keeps_filters: Bool) {
     if not keeps_filters { it.bank.clear() }
   })
 }
+
+pub fn add_seat(measurement: Measurement) { change(it => _ = it.seats.add(measurement)) }
 
 pub fn set_capacity(capacity: Capacity) {
   change(it => _ = it.bank.resize(capacity))

@@ -5,6 +5,7 @@ import widgets/dialog { AlertDialog }
 import ../graph/plot { Lane, Plot }
 import ../rules/measurement { Measurement, Unusable }
 import ../rules/readings { Readings }
+import ../rules/seats { Refusal }
 import ../rules/target { Target }
 import ../session
 import ../wording
@@ -18,6 +19,12 @@ type Outcome = usable(Measurement) | unusable(Unusable)
 
 live found = readings.parse(@text)
 live outcome = Outcome.usable(Measurement("", @found.rows)) catch why { Outcome.unusable(why) }
+
+live seat_refusal: Refusal? = if @outcome is :usable(table) and not session.is_example {
+  session.seats.refusal(table.span)
+} else {
+  none
+}
 
 pub fn open() { (@is_open, @is_file_unreadable) = (true, false) }
 
@@ -60,9 +67,9 @@ fn leave_table(event: KeyEvent) {
 view Form() {
   var keeps_filters = false
 
-  fn finish() -> Measurement? {
+  fn finish(unnamed: Str = "Pasted table") -> Measurement? {
     :usable(measurement) = @outcome else return none
-    title: Text = if @name.is_blank() { "Pasted table" } else { @name.trim() }
+    title: Text = if @name.is_blank() { unnamed } else { @name.trim() }
     named = Measurement { ..measurement, name: title }
     clear_and_close()
     named
@@ -71,6 +78,10 @@ view Form() {
   fn use_as_target() {
     table = finish() else return
     session.change(it => it.target = Target { pasted: table })
+  }
+
+  fn add_seat() {
+    session.add_seat(finish(unnamed: session.seats.free_name()) else return)
   }
 
   <uploads.DropZone class="stack" on.files={read_file(value)}>
@@ -102,6 +113,14 @@ view Form() {
       <button disabled={@outcome is :unusable(_)} on.click={use_as_target()}>
         "Use as target"
       </button>
+      if not session.is_example {
+        <button
+          disabled={@outcome is :unusable(_) or @seat_refusal is not none}
+          on.click={add_seat()}
+        >
+          "Add as another seat"
+        </button>
+      }
       <button
         id="use-table"
         class="primary"
@@ -136,6 +155,7 @@ view Summary() {
         "Line {line} has a different number of columns from other rows, so check how the table was read."
       </p>
     }
+    if @seat_refusal is some(why) { <p id="seat-refusal" class="warning">{why.message}</p> }
   </div>
 }
 

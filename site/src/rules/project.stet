@@ -75,6 +75,8 @@ pub fn Project.new() -> Project {
   Project { seats: Seats(sample.small_room), bank: Bank(8), range }
 }
 
+pub fn Project.is_example(self) -> Bool { @seats == Seats(sample.small_room) }
+
 // A speaker that's still quiet above this frequency is thin, and not just out of bass.
 const highest_roll_off = 120.0
 
