@@ -8,6 +8,7 @@ import ./panels/figures { Figures }
 import ./panels/filter_list { FilterList }
 import ./panels/importer { Importer }
 import ./panels/listen { Listen }
+import ./panels/seat_list { SeatList }
 import ./panels/settings { Settings }
 import ./session
 import ./toolbar { Toolbar }
@@ -29,6 +30,7 @@ view Page() {
       <div class="work">
         <Figures/>
         <Graph/>
+        if not session.is_example { <SeatList/> }
         <FilterList/>
         <Settings/>
       </div>

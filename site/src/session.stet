@@ -175,6 +175,10 @@ pub fn load(measurement: Measurement, keeps_filters: Bool) {
 
 pub fn add_seat(measurement: Measurement) { change(it => _ = it.seats.add(measurement)) }
 
+pub fn switch_seat(index: Int, is_on: Bool) { change(it => it.seats.switch(index, is_on)) }
+
+pub fn delete_seat(index: Int) { change(it => it.seats.delete(index)) }
+
 pub fn set_capacity(capacity: Capacity) {
   change(it => _ = it.bank.resize(capacity))
   surplus = @bank.filters.size - capacity

@@ -27,6 +27,14 @@ pub fn Seats.new(measurement: Measurement) -> Seats {
 // The measurements of the seats that are on.
 pub fn Seats.on(self) -> List<Measurement> { @all.filter(it => it.is_on).map(it => it.measurement) }
 
+// Where a seat's measurement is among those, unless it's off.
+pub fn Seats.place_among_on(self, index: Int) -> Int? {
+  claim (result is not none) == (@all.get(index)?.is_on == true)
+  claim if result is some(place) { @on()[place] == @all[index].measurement }
+
+  if (try @all.get(index)).is_on { @all[..index].count(it => it.is_on) } else { none }
+}
+
 pub table Refusal | message: Str {
   full            | "There are eight seats already. Delete one to add this as another."
   too_far_apart   | "This can't be another seat, since it and all the others, on or off, would have less than an octave in common."
