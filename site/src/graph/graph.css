@@ -6,6 +6,7 @@
 .legend li { display: flex; align-items: center; gap: 0.35rem; margin: 0; font-size: 0.75rem; color: var(--muted-foreground) }
 .legend li::before { content: ""; width: 1rem }
 .key-measured::before { border-top: 2px solid var(--measured) }
+.key-seat::before { border-top: 1px solid var(--measured); opacity: 0.6 }
 .key-corrected::before { border-top: 3px solid var(--corrected) }
 .key-target::before { border-top: 2px dashed var(--target) }
 .key-error::before { height: 0.7rem; background: linear-gradient(var(--too-loud) 50%, var(--too-quiet) 50%) }

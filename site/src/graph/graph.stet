@@ -18,7 +18,7 @@ task follow_window {
 }
 
 // A small screen gets a narrower drawing and not a shrunken one, so that its text can be read.
-live plot = Plot(F64((@window_width - 40).clamp(300, 900)), session.fit, session.fit.span)
+live plot = Plot(F64((@window_width - 40).clamp(300, 900)), session.sofa)
 
 pub view Graph() {
   var pointed: Point? = none
@@ -77,6 +77,7 @@ pub view Graph() {
 view Legend() {
   <ul class="legend" aria-label="Legend">
     <li class="key-measured">"Measured"</li>
+    if session.sofa.seats.size > 1 { <li class="key-seat">"Each seat"</li> }
     <li class="key-corrected">"Corrected"</li>
     <li class="key-target">"Target"</li>
     <li class="key-error">"Error"</li>

@@ -1,7 +1,7 @@
 // Where things go on the graph. It has two lanes that share a frequency axis, with the speaker's
 // response above and the filters below.
-import ../rules/fit { Fit }
 import ../rules/grid { Curve, Span, point_count }
+import ../rules/sofa { Sofa }
 
 // A lane shows from `low` decibels at its `bottom` to `high` at its `top`.
 pub data Lane { top: F64, bottom: F64, low: F64, high: F64 }
@@ -15,8 +15,14 @@ pub const whole = Span { first: 0, last: point_count - 1 }
 
 // The scale doesn't depend on the filters, so it holds still while one is dragged. A roll-off or a
 // null that's far under the target runs off the bottom.
-pub fn Plot.new(width: F64, fit: Fit, span: Span) -> Plot {
-  (measured_low, measured_high) = extremes(fit.measured, span)
+pub fn Plot.new(width: F64, sofa: Sofa) -> Plot {
+  (fit, span) = (sofa.average, sofa.average.span)
+  var (measured_low, measured_high) = extremes(fit.measured, span)
+  for seat in sofa.seats {
+    (seat_low, seat_high) = extremes(sofa.aligned(seat), span)
+    (measured_low, measured_high) = (min(measured_low, seat_low), max(measured_high, seat_high))
+  }
+
   (target_low, target_high) = extremes(fit.target, span)
   low = (measured_low - 2.0).clamp(target_low - 15.0, target_low - 8.0)
   high = max(measured_high + 3.0, target_high + 8.0)

@@ -14,6 +14,7 @@ pub view SpeakerLane(plot: Plot) {
     <clipPath id="speaker-lane"><Strip plot={plot} from={left} to={plot.right()}/></clipPath>
     <g clip-path="url(#speaker-lane)">
       <NarrowDips plot={plot}/>
+      if session.sofa.seats.size > 1 { <SeatCurves plot={plot}/> }
       <RemainingError plot={plot} corrected={@corrected}/>
       <polyline class="measured" points={plot.line(@lane, session.fit.measured, @span)}/>
       <polyline class="target" points={plot.line(@lane, session.fit.target, @span)}/>
@@ -42,6 +43,14 @@ view Strip(plot: Plot, from: F64, to: F64, ...rect) {
     height={plot.speaker.bottom - plot.speaker.top}
     ...
   />
+}
+
+view SeatCurves(plot: Plot) {
+  <g>
+    for index, seat in session.sofa.seats key index {
+      <polyline class="seat-curve" points={plot.line(plot.speaker, session.sofa.aligned(seat), seat.span)}/>
+    }
+  </g>
 }
 
 view NarrowDips(plot: Plot) {

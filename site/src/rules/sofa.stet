@@ -1,12 +1,21 @@
 // The seats that are on, and their average, which one list of filters has to suit.
 import ./fit { Fit }
-import ./grid { Curve }
+import ./grid { Curve, point_count }
 
 // Each seat has its own target, but is scored at the average's points.
 pub data Sofa { average: Fit, seats: List<Fit> }
 
 // Every curve whose narrow dips count.
 pub fn Sofa.fits(self) -> List<Fit> { [@average] + @seats }
+
+// A seat's curve, shifted so that its own target would lie on the average's.
+pub fn Sofa.aligned(self, seat: Fit) -> Curve {
+  claim every point in 0..point_count {
+    result[point] - @average.target[point] == seat.measured[point] - seat.target[point]
+  }
+
+  grid.added(seat.excess(), @average.target)
+}
 
 // Whether changing the correction from `before` to `after` leaves every seat no worse off.
 pub fn Sofa.is_fair(self, before: Curve, after: Curve) -> Bool {
