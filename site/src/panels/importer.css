@@ -1,4 +1,4 @@
-.importer { width: 38rem; max-width: calc(100vw - 1.5rem); --code-min-height: 11rem; --code-max-height: 11rem }
+.importer { width: 44rem; max-width: calc(100vw - 1.5rem); --code-min-height: 11rem; --code-max-height: 11rem }
 .stack { --gap: 0.7rem }
 footer { --gap: 0.4rem }
 h2, p { margin: 0 }
