@@ -86,7 +86,8 @@ fn hollow(excess: Curve, ends: CutEnds, bottom: Point, rim: Level, width: Int) -
   claim (result is not none) == is_hollow(excess, ends, bottom, rim, width)
   claim if result is some(span) { span.has(bottom) }
 
-  whole = stretch_under(excess, bottom, rim)
+  // A stretch that goes further than this is too wide already, and every seat's points are tried.
+  whole = stretch_under(excess, bottom, rim, reach: width)
   is_hemmed = whole.first > 0 and whole.last < point_count - 1 and whole.size() <= width
   if not ends.has(bottom) {
     return if is_hemmed { whole } else { none }
@@ -100,10 +101,10 @@ fn hollow(excess: Curve, ends: CutEnds, bottom: Point, rim: Level, width: Int) -
   if is_hemmed or (has_sides and part.size() <= width) { part } else { none }
 }
 
-fn stretch_under(excess: Curve, point: Point, rim: Level) -> Span {
+fn stretch_under(excess: Curve, point: Point, rim: Level, reach: Int = point_count) -> Span {
   var first: Int = point, last: Int = point
-  while first > 0 and excess[first - 1] < rim { first -= 1 }
-  while last < point_count - 1 and excess[last + 1] < rim { last += 1 }
+  while first > 0 and point - first < reach and excess[first - 1] < rim { first -= 1 }
+  while last < point_count - 1 and last - point < reach and excess[last + 1] < rim { last += 1 }
   Span { first, last }
 }
 
