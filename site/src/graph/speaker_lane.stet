@@ -48,7 +48,10 @@ view Strip(plot: Plot, from: F64, to: F64, ...rect) {
 view SeatCurves(plot: Plot) {
   <g>
     for index, seat in session.sofa.seats key index {
-      <polyline class="seat-curve" points={plot.line(plot.speaker, session.sofa.aligned(seat), seat.span)}/>
+      <polyline
+        class="seat-curve"
+        points={plot.line(plot.speaker, session.sofa.aligned(seat), seat.span)}
+      />
     }
   </g>
 }

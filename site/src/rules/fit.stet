@@ -52,6 +52,21 @@ pub fn Fit.rows(self) -> Band {
   }
 }
 
+// All three of those, which are what a table's dips are judged by.
+pub type Excesses {
+  pub readonly smoothed: Curve,
+  pub readonly table: Curve,
+  pub readonly rows: Band,
+}
+  claim every point in 0..point_count { @rows.low[point] <= @table[point] <= @rows.high[point] }
+
+pub fn Fit.excesses(self) -> Excesses {
+  claim result.smoothed == @excess() and result.table == @unsmoothed_excess()
+  claim result.rows == @rows()
+
+  Excesses { smoothed: @excess(), table: @unsmoothed_excess(), rows: @rows() }
+}
+
 // How much too loud it still is after a correction.
 pub fn Fit.residual(self, correction: Curve) -> Curve {
   claim every point in 0..point_count {

@@ -4,7 +4,7 @@ import ./average { average }
 import ./bank { Bank }
 import ./dips { Band, is_narrow_dip, is_wide_dip }
 import ./filter { Filter, Tenths }
-import ./fit { Fit }
+import ./fit { Excesses, Fit }
 import ./grid { Curve, Level, Marks, Point, Span, point_count }
 import ./headroom { volume_cut }
 import ./measurement { Measurement, Smoothing }
@@ -92,6 +92,8 @@ pub fn Project.load(edit self, measurement: Measurement) {
 pub fn Project.measurement(self) -> Measurement { average(@seats.on()) }
 
 pub fn Project.fit(self) -> Fit {
+  claim identical(result, @fit_of(@measurement(), @scored_range(@measurement().span)))
+
   measurement = @measurement()
   @fit_of(measurement, @scored_range(measurement.span))
 }
@@ -104,6 +106,27 @@ pub fn Project.sofa(self) -> Sofa {
 
   mean = @fit()
   Sofa { average: mean, seats: @seats.on().map(table => @fit_of(table, mean.range)) }
+}
+
+// The curves, the figures and the hatching all follow from the sofa.
+pub proof fn seat_off_is_seat_deleted(project: Project, index: Int) {
+  require 0 <= index < project.seats.all.size
+
+  claim if seats.switched_off(project.seats, index) returns off
+      and seats.deleted(project.seats, index) returns gone
+      and Project { ..project, seats: off }.sofa() returns with_it_off
+      and Project { ..project, seats: gone }.sofa() returns without_it {
+    identical(with_it_off, without_it)
+  }
+
+  claim if seats.switched_off(project.seats, index) returns off
+      and seats.deleted(project.seats, index) returns gone
+      and Project { ..project, seats: off }.advice() returns with_it_off
+      and Project { ..project, seats: gone }.advice() returns without_it {
+    identical(with_it_off, without_it)
+  }
+
+  seats.switching_off_is_deleting(project.seats, index)
 }
 
 // A table as it would be if it were pasted alone, but scored in `range`.
@@ -154,44 +177,65 @@ pub fn Project.limits(self) -> Limits {
 }
 
 // Whether a table has a narrow dip here, as it's drawn, in its single rows, or once it's smoothed.
-spec fn Project.has_narrow_dip(self, fit: Fit, point: Point) -> Bool {
-  is_narrow_dip(fit.unsmoothed_excess(), fit.ends, point, @dip_width.points)
-    or fit.rows().is_narrow_dip(point, @dip_width.points)
-    or is_narrow_dip(fit.excess(), fit.ends, point, @dip_width.points + 2 * @smoothing.reach)
+spec fn Project.has_narrow_dip(self, excess: Excesses, point: Point) -> Bool {
+  is_narrow_dip(excess.table, excess.rows.ends, point, @dip_width.points)
+    or excess.rows.is_narrow_dip(point, @dip_width.points)
+    or is_narrow_dip(
+      excess.smoothed,
+      excess.rows.ends,
+      point,
+      @dip_width.points + 2 * @smoothing.reach,
+    )
 }
 
 // The dips that are hatched on the graph, be they the average's or any seat's.
 pub fn Project.narrow_dips(self) -> List<Span> {
-  claim every fit in @sofa().fits() {
+  claim every excess in @sofa().excesses() {
     every point in 0..point_count {
-      if @has_narrow_dip(fit, point) { dips.covers(result, point) }
+      if @has_narrow_dip(excess, point) { dips.covers(result, point) }
     }
   }
 
-  dips.join(@sofa().fits().flat_map(fit => @narrow_dips_of(fit)))
+  var found = List<Span>()
+  excesses = @sofa().excesses()
+  for done, excess in excesses {
+    invariant every earlier in excesses[..done] {
+      every point in 0..point_count {
+        if @has_narrow_dip(earlier, point) { dips.covers(found, point) }
+      }
+    }
+
+    found += @narrow_dips_of(excess)
+  }
+
+  dips.join(found)
 }
 
-fn Project.narrow_dips_of(self, fit: Fit) -> List<Span> {
+fn Project.narrow_dips_of(self, excess: Excesses) -> List<Span> {
+  claim every point in 0..point_count {
+    if @has_narrow_dip(excess, point) { dips.covers(result, point) }
+  }
+
   limits = @limits()
-  unsmoothed = fit.rows().narrow_dips(limits.unsmoothed_dip_width)
-  proof dips.band_keeps_dips(fit.rows(), fit.unsmoothed_excess(), @dip_width.points)
+  unsmoothed = excess.rows.narrow_dips(limits.unsmoothed_dip_width)
+  proof dips.band_keeps_dips(excess.rows, excess.table, @dip_width.points)
 
   // This runs on every frame while a slider moves, so the same curve isn't searched twice.
-  if @smoothing == :off { return unsmoothed }
-  unsmoothed + dips.narrow_dips(fit.excess(), fit.ends, limits.dip_width)
+  if @smoothing == :off and excess.smoothed == excess.table { return unsmoothed }
+  unsmoothed + dips.narrow_dips(excess.smoothed, excess.rows.ends, limits.dip_width)
 }
 
 // Whether a hatched dip has its bottom here, be it a table's or its smoothed curve's.
-spec fn Project.is_dip_bottom(self, fit: Fit, point: Point) -> Bool {
-  smoothed = Band.of(fit.excess(), fit.ends)
-  fit.rows().is_bottom(point, @dip_width.points)
+spec fn Project.is_dip_bottom(self, excess: Excesses, point: Point) -> Bool {
+  smoothed = Band.of(excess.smoothed, excess.rows.ends)
+  excess.rows.is_bottom(point, @dip_width.points)
     or (@smoothing != :off and smoothed.is_bottom(point, @dip_width.points + 2 * @smoothing.reach))
 }
 
 // The points at which the owner is warned of a boost.
 pub fn Project.dip_bottoms(self) -> Marks {
   claim every point in 0..point_count {
-    result[point] == (any fit in @sofa().fits() { @is_dip_bottom(fit, point) })
+    result[point] == (any excess in @sofa().excesses() { @is_dip_bottom(excess, point) })
   }
 
   // The owner is never sent to look for a dip that isn't hatched.
@@ -201,13 +245,13 @@ pub fn Project.dip_bottoms(self) -> Marks {
     }
   }
 
-  grid.marked_in_any(@sofa().fits().map(fit => @dip_bottoms_of(fit)))
+  grid.marked_in_any(@sofa().excesses().map(excess => @dip_bottoms_of(excess)))
 }
 
-fn Project.dip_bottoms_of(self, fit: Fit) -> Marks {
-  claim every point in 0..point_count { result[point] == @is_dip_bottom(fit, point) }
+fn Project.dip_bottoms_of(self, excess: Excesses) -> Marks {
+  claim every point in 0..point_count { result[point] == @is_dip_bottom(excess, point) }
 
-  (limits, rows, smoothed) = (@limits(), fit.rows(), Band.of(fit.excess(), fit.ends))
+  (limits, rows, smoothed) = (@limits(), excess.rows, Band.of(excess.smoothed, excess.rows.ends))
   List.filled_by(point_count, point => {
     rows.has_bottom_at(point, limits.unsmoothed_dip_width)
       or (@smoothing != :off and smoothed.has_bottom_at(point, limits.dip_width))
@@ -266,9 +310,9 @@ pub fn Project.advice(self) -> Advice {
   claim if result is :add(next)
       and @bank.curve() returns before
       and next.bank.curve() returns after {
-    every fit in @sofa().fits() {
+    every excess in @sofa().excesses() {
       every point in 0..point_count {
-        if @has_narrow_dip(fit, point) { after[point] - before[point] <= 100 }
+        if @has_narrow_dip(excess, point) { after[point] - before[point] <= 100 }
       }
     }
   }
@@ -361,9 +405,9 @@ pub fn Project.take_all_suggestions(edit self) {
 
   // Together they lift no narrow dip by more than 0.1 dB, be it the average's or a seat's.
   claim if start.bank.curve() returns before and @bank.curve() returns after {
-    every fit in start.sofa().fits() {
+    every excess in start.sofa().excesses() {
       every point in 0..point_count {
-        if start.has_narrow_dip(fit, point) { after[point] - before[point] <= 100 }
+        if start.has_narrow_dip(excess, point) { after[point] - before[point] <= 100 }
       }
     }
   }

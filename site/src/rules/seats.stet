@@ -19,20 +19,26 @@ pub type Seats { pub readonly all: List<Seat> }
 pub Seats is Json
 
 pub fn Seats.new(measurement: Measurement) -> Seats {
-  claim result.all == [Seat { measurement }]
+  claim identical(result.all, [Seat { measurement }])
 
   Seats { all: [Seat { measurement }] }
 }
 
 // The measurements of the seats that are on.
-pub fn Seats.on(self) -> List<Measurement> { @all.filter(it => it.is_on).map(it => it.measurement) }
+pub fn Seats.on(self) -> List<Measurement> {
+  claim result.size == @all.count(it => it.is_on) and result.size >= 1
+
+  @all.filter(it => it.is_on).map(it => it.measurement)
+}
 
 // Where a seat's measurement is among those, unless it's off.
 pub fn Seats.place_among_on(self, index: Int) -> Int? {
   claim (result is not none) == (@all.get(index)?.is_on == true)
-  claim if result is some(place) { @on()[place] == @all[index].measurement }
+  claim if result is some(place) { identical(@on()[place], @all[index].measurement) }
 
-  if (try @all.get(index)).is_on { @all[..index].count(it => it.is_on) } else { none }
+  seat = try @all.get(index)
+  prove identical(@all, @all[..index] + [seat] + @all[index + 1..])
+  if seat.is_on { @all[..index].filter(it => it.is_on).size } else { none }
 }
 
 pub table Refusal | message: Str {
@@ -60,7 +66,11 @@ pub fn Seats.refusal(self, span: Span) -> Refusal? {
 // Returns false, and changes nothing, if the seat is refused.
 pub fn Seats.add(edit self, measurement: Measurement) -> Bool {
   claim result == ((old self).refusal(measurement.span) is none)
-  claim if result { @all == old @all + [Seat { measurement }] } else { identical(self, old self) }
+  claim if result {
+    identical(@all, old @all + [Seat { measurement }])
+  } else {
+    identical(self, old self)
+  }
 
   if @refusal(measurement.span) is not none { return false }
   @all.push(Seat { measurement })
@@ -88,9 +98,13 @@ pub fn Seats.is_last_on(self, index: Int) -> Bool {
 pub fn Seats.switch(edit self, index: Int, is_on: Bool) {
   require 0 <= index < @all.size
 
-  claim @all[index] == Seat { ..(old @all)[index], is_on: is_on or (old self).is_last_on(index) }
+  claim identical(@all[index], Seat {
+    ..(old @all)[index],
+    is_on: is_on or (old self).is_last_on(index),
+  })
+
   claim @all.size == old @all.size
-  claim every other, seat in old @all { other == index or @all[other] == seat }
+  claim every other, seat in old @all { other == index or identical(@all[other], seat) }
 
   if not @is_last_on(index) { @all[index].is_on = is_on }
 }
@@ -102,8 +116,29 @@ pub fn Seats.delete(edit self, index: Int) {
   claim if (old self).is_last_on(index) {
     identical(self, old self)
   } else {
-    @all == (old @all)[..index] + (old @all)[index + 1..]
+    identical(@all, (old @all)[..index] + (old @all)[index + 1..])
   }
 
   if not @is_last_on(index) { _ = @all.remove(index) }
+}
+
+pub proof fn switching_off_is_deleting(seats: Seats, index: Int) {
+  require 0 <= index < seats.all.size
+
+  claim identical(switched_off(seats, index).on(), deleted(seats, index).on())
+}
+
+// A claim can't edit the seats, so these two return a changed copy.
+pub fn switched_off(take seats: Seats, index: Int) -> Seats {
+  require 0 <= index < seats.all.size
+
+  seats.switch(index, false)
+  seats
+}
+
+pub fn deleted(take seats: Seats, index: Int) -> Seats {
+  require 0 <= index < seats.all.size
+
+  seats.delete(index)
+  seats
 }

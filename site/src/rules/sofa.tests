@@ -20,7 +20,7 @@ fn lettered(letters: Str) -> Project { seated(letters.words().list().map(it => s
 
 // The average's error, and then each seat's.
 fn errors(project: Project, filters: [Filter] = []) -> List<F64> {
-  project.sofa().fits().map(it => it.rms(bank_of(filters).curve()).round_to(2))
+  ([project.fit()] + project.sofa().seats).map(it => it.rms(bank_of(filters).curve()).round_to(2))
 }
 
 fn after_all_suggestions(take project: Project) -> Bank {

@@ -2,7 +2,7 @@
 import ./bank { Bank }
 import ./dips { is_narrow_dip, is_wide_dip, narrow_dip_at }
 import ./filter { Filter, Tenths }
-import ./fit { Fit }
+import ./fit { Excesses, Fit }
 import ./grid { Curve, Level, Marks, Point, Span, point_count, points_per_octave }
 import ./headroom { volume_cut }
 import ./response { curve_of }
@@ -21,31 +21,22 @@ const least_improvement = 0.02
 
 // Smoothing can blend a narrow dip into a wide valley, so the unsmoothed table counts too, down to
 // its single rows.
-spec fn is_measured_dip(fit: Fit, point: Point, limits: Limits) -> Bool {
-  fit.rows().is_narrow_dip(point, limits.unsmoothed_dip_width)
-    or is_narrow_dip(fit.unsmoothed_excess(), fit.ends, point, limits.unsmoothed_dip_width)
-    or is_narrow_dip(fit.excess(), fit.ends, point, limits.dip_width)
+spec fn is_measured_dip(excess: Excesses, point: Point, limits: Limits) -> Bool {
+  excess.rows.is_narrow_dip(point, limits.unsmoothed_dip_width)
+    or is_narrow_dip(excess.table, excess.rows.ends, point, limits.unsmoothed_dip_width)
+    or is_narrow_dip(excess.smoothed, excess.rows.ends, point, limits.dip_width)
 }
 
 // A narrow dip counts whether it was measured, or is left by the filters so far.
-spec fn is_narrow_at(fit: Fit, curve: Curve, point: Point, limits: Limits) -> Bool {
-  is_measured_dip(fit, point, limits)
-    or is_narrow_dip(fit.residual(curve), fit.ends, point, limits.dip_width)
-}
-
-// Averaging hides a seat's null, but someone still sits in it.
-spec fn has_measured_dip(sofa: Sofa, point: Point, limits: Limits) -> Bool {
-  any fit in sofa.fits() { is_measured_dip(fit, point, limits) }
-}
-
-spec fn is_protected(sofa: Sofa, curve: Curve, point: Point, limits: Limits) -> Bool {
-  any fit in sofa.fits() { is_narrow_at(fit, curve, point, limits) }
+spec fn is_protected(excess: Excesses, curve: Curve, point: Point, limits: Limits) -> Bool {
+  is_measured_dip(excess, point, limits)
+    or is_narrow_dip(grid.added(excess.smoothed, curve), excess.rows.ends, point, limits.dip_width)
 }
 
 // The most that the next filter may lift a point.
 spec fn most_lift(sofa: Sofa, bank: Bank, limits: Limits, point: Point) -> Int {
   unused_boost = max(0, limits.max_boost - bank.curve()[point])
-  if not is_protected(sofa, bank.curve(), point, limits) { return unused_boost }
+  if not protected_points(sofa, bank.curve(), limits)[point] { return unused_boost }
   min(unused_boost, allowance(bank, point) * 3 / 4)
 }
 
@@ -89,6 +80,11 @@ pub fn suggest(sofa: Sofa, bank: Bank, limits: Limits) -> Suggestion? {
 }
 
 pub fn first_vetted(sofa: Sofa, bank: Bank, limits: Limits, filters: [Filter]) -> Suggestion? {
+  claim if result is some(next) { identical(vet(sofa, bank, limits, next.filter), result) }
+  claim if result is none {
+    every filter in filters { vet(sofa, bank, limits, filter) is none }
+  }
+
   for filter in filters {
     if vet(sofa, bank, limits, filter) is some(next) { return next }
   }
@@ -98,10 +94,23 @@ pub fn first_vetted(sofa: Sofa, bank: Bank, limits: Limits, filters: [Filter]) -
 
 // Takes the first of the filters that's turned down only for some seats' sake, and names those.
 pub fn spared_seats(sofa: Sofa, bank: Bank, limits: Limits, filters: [Filter]) -> List<Text> {
+  claim if result.is_empty() {
+    every filter in filters {
+      if vet_for_average(sofa, bank, limits, filter) is some(next) {
+        sofa.is_fair(bank.curve(), next.bank.curve())
+      }
+    }
+  } else {
+    any filter in filters {
+      vet_for_average(sofa, bank, limits, filter) is some(next)
+        and result == sofa.worse_off(bank.curve(), next.bank.curve())
+    }
+  }
+
   for filter in filters {
     next = vet_for_average(sofa, bank, limits, filter) else continue
-    names = sofa.worse_off(bank.curve(), next.bank.curve())
-    if not names.is_empty() { return names }
+    (before, after) = (bank.curve(), next.bank.curve())
+    if not sofa.is_fair(before, after) { return sofa.worse_off(before, after) }
   }
 
   []
@@ -187,10 +196,10 @@ pub fn vet_for_average(sofa: Sofa, bank: Bank, limits: Limits, filter: Filter) -
     sofa.average.error(next.bank.curve()) < sofa.average.error(before)
   }
 
-  // It doesn't lift a narrow dip.
+  // It doesn't lift a narrow dip, be it the average's or a seat's.
   claim if result is some(next) {
     every point in 0..point_count {
-      if is_protected(sofa, before, point, limits) {
+      if protected_points(sofa, before, limits)[point] {
         next.bank.curve()[point] - before[point] <= max_spill
       }
     }
@@ -199,7 +208,7 @@ pub fn vet_for_average(sofa: Sofa, bank: Bank, limits: Limits, filter: Filter) -
   // What it does spill there comes out of the allowance that it shares with later suggestions.
   claim if result is some(next) {
     every point in 0..point_count {
-      if is_protected(sofa, before, point, limits) {
+      if protected_points(sofa, before, limits)[point] {
         next.bank.curve()[point] + allowance(next.bank, point)
           <= before[point] + allowance(bank, point)
       }
@@ -236,7 +245,7 @@ pub fn vet_for_average(sofa: Sofa, bank: Bank, limits: Limits, filter: Filter) -
   }
 
   prove every point in 0..point_count {
-    if is_protected(sofa, curve, point, limits) {
+    if protected_points(sofa, curve, limits)[point] {
       next_curve[point] - curve[point] <= allowance(bank, point)
     }
   }
@@ -248,14 +257,19 @@ pub fn vet_for_average(sofa: Sofa, bank: Bank, limits: Limits, filter: Filter) -
 // Takes one suggestion after another, until there's none.
 pub fn with_all_suggestions(sofa: Sofa, start: Bank, limits: Limits) -> Bank {
   claim result.extends(start)
-  claim every point in 0..point_count {
-    if has_measured_dip(sofa, point, limits) {
-      result.curve()[point] - start.curve()[point] <= max_spill
+  claim every excess in sofa.excesses() {
+    every point in 0..point_count {
+      if is_measured_dip(excess, point, limits) {
+        result.curve()[point] - start.curve()[point] <= max_spill
+      }
     }
   }
 
   claim result == start or sofa.average.error(result.curve()) < sofa.average.error(start.curve())
-  claim sofa.is_fair(start.curve(), result.curve())
+  claim every seat in sofa.seats {
+    seat.error(result.curve()) <= max(seat.error(grid.flat), seat.error(start.curve()))
+  }
+
   claim volume_cut(result) <= max(limits.max_boost, volume_cut(start))
   claim suggest(sofa, result, limits) is none
   claim terminates
@@ -263,11 +277,17 @@ pub fn with_all_suggestions(sofa: Sofa, start: Bank, limits: Limits) -> Bank {
   var bank = start
   while suggest(sofa, bank, limits) is some(next) {
     // A dip rises only as far as its allowance falls, and that can't fall below zero.
-    invariant every point in 0..point_count {
-      if has_measured_dip(sofa, point, limits) {
-        bank.curve()[point] + allowance(bank, point)
-          <= start.curve()[point] + allowance(start, point)
+    invariant every excess in sofa.excesses() {
+      every point in 0..point_count {
+        if is_measured_dip(excess, point, limits) {
+          bank.curve()[point] + allowance(bank, point)
+            <= start.curve()[point] + allowance(start, point)
+        }
       }
+    }
+
+    invariant every seat in sofa.seats {
+      seat.error(bank.curve()) <= max(seat.error(grid.flat), seat.error(start.curve()))
     }
 
     decreases bank.capacity - bank.filters.size
@@ -295,7 +315,7 @@ fn room_for(sofa: Sofa, bank: Bank, limits: Limits) -> Room {
   claim result.span == sofa.average.span
 
   (curve, left) = (bank.curve(), spill_left(bank))
-  is_in_dip = grid.marked_in_any(sofa.fits().map(fit => narrow_points(fit, curve, limits)))
+  is_in_dip = protected_points(sofa, curve, limits)
   ceiling = List.filled_by(point_count, point => {
     unused_boost = max(0, limits.max_boost - curve[point])
 
@@ -307,15 +327,26 @@ fn room_for(sofa: Sofa, bank: Bank, limits: Limits) -> Room {
   Room { residual, span: sofa.average.span, ceiling, dip_width: limits.dip_width }
 }
 
-fn narrow_points(fit: Fit, curve: Curve, limits: Limits) -> Marks {
-  claim every point in 0..point_count { result[point] == is_narrow_at(fit, curve, point, limits) }
+// Averaging hides a seat's null, but someone still sits in it.
+fn protected_points(sofa: Sofa, curve: Curve, limits: Limits) -> Marks {
+  claim every point in 0..point_count {
+    result[point] == (any excess in sofa.excesses() { is_protected(excess, curve, point, limits) })
+  }
 
-  (rows, excess, residual) = (fit.rows(), fit.excess(), fit.residual(curve))
-  proof dips.band_keeps_dips(rows, fit.unsmoothed_excess(), limits.unsmoothed_dip_width)
+  grid.marked_in_any(sofa.excesses().map(excess => narrow_points(excess, curve, limits)))
+}
+
+fn narrow_points(excess: Excesses, curve: Curve, limits: Limits) -> Marks {
+  claim every point in 0..point_count {
+    result[point] == is_protected(excess, curve, point, limits)
+  }
+
+  (rows, residual) = (excess.rows, grid.added(excess.smoothed, curve))
+  proof dips.band_keeps_dips(rows, excess.table, limits.unsmoothed_dip_width)
   List.filled_by(point_count, point => {
     rows.narrow_dip_at(point, limits.unsmoothed_dip_width) is not none
-      or narrow_dip_at(excess, fit.ends, point, limits.dip_width) is not none
-      or narrow_dip_at(residual, fit.ends, point, limits.dip_width) is not none
+      or narrow_dip_at(excess.smoothed, rows.ends, point, limits.dip_width) is not none
+      or narrow_dip_at(residual, rows.ends, point, limits.dip_width) is not none
   })
 }
 
