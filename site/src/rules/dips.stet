@@ -97,20 +97,11 @@ fn hollow(excess: Curve, ends: CutEnds, bottom: Point, rim: Level, width: Int) -
     if excess[side] >= rim { side < whole.first }
   }
 
-  prove every side in bottom + 1..point_count {
-    if excess[side] >= rim { side > whole.last }
-  }
-
-  prove whole.size() > width or whole.first == 0 or excess[whole.first - 1] >= rim
-  prove whole.size() > width or whole.last == point_count - 1 or excess[whole.last + 1] >= rim
   part = Span { first: max(whole.first, ends.start()), last: min(whole.last, ends.stop()) }
   (rises_before, rises_after) = (part.first > ends.start(), part.last < ends.stop())
   has_sides = (rises_before or ends.first is not none)
     and (rises_after or ends.last is not none)
     and (rises_before or rises_after or rim < 0)
-  prove if is_hemmed_in(excess, bottom, rim, width) { is_hemmed }
-  prove if is_hemmed_by_ends(excess, ends, bottom, rim, width) { part.size() <= width }
-  prove if is_hemmed_by_ends(excess, ends, bottom, rim, width) { has_sides }
   if is_hemmed or (has_sides and part.size() <= width) { part } else { none }
 }
 

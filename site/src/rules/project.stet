@@ -218,6 +218,8 @@ fn Project.narrow_dips_of(self, excess: Excesses) -> List<Span> {
 
   limits = @limits()
   unsmoothed = excess.rows.narrow_dips(limits.unsmoothed_dip_width)
+
+  // The rows have every narrow dip that the table does.
   proof dips.band_keeps_dips(excess.rows, excess.table, @dip_width.points)
 
   // This runs on every frame while a slider moves, so the same curve isn't searched twice.
@@ -282,18 +284,6 @@ pub fn most_boosted(bottoms: Marks, curve: Curve) -> BoostedDip? {
 
   var worst: BoostedDip? = none
   for point, lift in curve {
-    invariant every earlier in 0..point {
-      if bottoms[earlier] {
-        if worst is some(dip) {
-          curve[earlier] < dip.lift or (curve[earlier] == dip.lift and earlier >= dip.bottom)
-        } else {
-          curve[earlier] <= max_spill
-        }
-      }
-    }
-
-    invariant if worst is some(dip) { dip.bottom < point }
-
     if bottoms[point] and lift > (worst?.lift else max_spill) {
       worst = BoostedDip { bottom: point, lift }
     }

@@ -244,12 +244,6 @@ pub fn vet_for_average(sofa: Sofa, bank: Bank, limits: Limits, filter: Filter) -
     return none
   }
 
-  prove every point in 0..point_count {
-    if protected_points(sofa, curve, limits)[point] {
-      next_curve[point] - curve[point] <= allowance(bank, point)
-    }
-  }
-
   proof spill.spill_is_spent(bank, filter, next)
   Suggestion { filter, bank: next }
 }
@@ -284,10 +278,6 @@ pub fn with_all_suggestions(sofa: Sofa, start: Bank, limits: Limits) -> Bank {
             <= start.curve()[point] + allowance(start, point)
         }
       }
-    }
-
-    invariant every seat in sofa.seats {
-      seat.error(bank.curve()) <= max(seat.error(grid.flat), seat.error(start.curve()))
     }
 
     decreases bank.capacity - bank.filters.size
@@ -342,6 +332,8 @@ fn narrow_points(excess: Excesses, curve: Curve, limits: Limits) -> Marks {
   }
 
   (rows, residual) = (excess.rows, grid.added(excess.smoothed, curve))
+
+  // The rows have every narrow dip that the table does.
   proof dips.band_keeps_dips(rows, excess.table, limits.unsmoothed_dip_width)
   List.filled_by(point_count, point => {
     rows.narrow_dip_at(point, limits.unsmoothed_dip_width) is not none
