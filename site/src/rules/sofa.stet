@@ -1,6 +1,6 @@
 // The seats that are on, and their average, which one list of filters has to suit.
 import ./fit { Excesses, Fit }
-import ./grid { Curve, point_count }
+import ./grid { Curve, Span, point_count }
 
 // Each seat has its own target, but is scored at the average's points.
 pub data Sofa { average: Fit, seats: List<Fit> }
@@ -42,4 +42,25 @@ pub fn Sofa.worse_off(self, before: Curve, after: Curve) -> List<Text> {
 fn is_worse_off(seat: Fit, before: Curve, after: Curve) -> Bool {
   error = seat.error(after)
   error > seat.error(before) and error > seat.error(grid.flat)
+}
+
+// How far a filter may go at one seat. The search tries thousands, which `is_fair` is too slow for.
+pub type Leeway { residual: Curve, range: Span, most_error: Int }
+
+pub fn Sofa.leeways(self, before: Curve) -> List<Leeway> {
+  @seats.map(seat => Leeway {
+    residual: seat.residual(before),
+    range: seat.range,
+    most_error: max(seat.error(before), seat.error(grid.flat)),
+  })
+}
+
+pub fn Leeway.allows(self, lift: Curve) -> Bool {
+  var error = 0
+  for point in @range.first..=@range.last {
+    miss = @residual[point] + lift[point]
+    error += miss * miss
+  }
+
+  error <= @most_error
 }

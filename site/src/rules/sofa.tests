@@ -229,3 +229,14 @@ test "a cut is suggested whenever some gentler cut on the boom would keep every 
     }
   }
 }
+
+test "the search's quick check of a seat agrees with the rule" (
+  spots: [Spot; 2],
+  own: Filter,
+  next: Filter,
+) {
+  sofa = seated(spots.map(it => it.table())).sofa()
+  (before, after) = (bank_of([own]).curve(), bank_of([own, next]).curve())
+  expect sofa.leeways(before).all(it => it.allows(bank_of([next]).curve()))
+    == sofa.is_fair(before, after)
+}

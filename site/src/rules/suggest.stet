@@ -5,9 +5,9 @@ import ./filter { Filter, Tenths }
 import ./fit { Excesses, Fit }
 import ./grid { Curve, Level, Marks, Point, Span, point_count, points_per_octave }
 import ./headroom { volume_cut }
-import ./response { curve_of }
+import ./response { SampleRate, curve_of }
 import ./search { Search, least_gain }
-import ./sofa { Sofa }
+import ./sofa { Leeway, Sofa }
 import ./spill { allowance, max_spill, spill_left }
 
 // The widths are in grid points, and go with a Fit's `measured` and `unsmoothed` curves.
@@ -122,31 +122,29 @@ pub fn proposals(sofa: Sofa, bank: Bank, limits: Limits) -> List<Filter> {
   search = Search { residual: room.residual, range: sofa.average.range, rate: bank.rate }
   unused_boost = curve.map(level => max(0, limits.max_boost - level))
   best = search.proposals((filter, lift) => room.invites(filter, lift, unused_boost))
-  if best.all(filter => is_fair(sofa, bank, filter)) { return best }
+  leeways = sofa.leeways(curve)
+  if best.all(filter => is_within(leeways, curve_of(filter, bank.rate))) { return best }
 
   // A gentler gain often does, but so may another width or place, which takes a search of its own.
-  gentler = best.filter_map(filter => strongest_fair(sofa, bank, filter))
+  gentler = best.filter_map(filter => strongest_within(leeways, filter, bank.rate))
   others = search.thorough_proposals((filter, lift) => {
-    room.invites(filter, lift, unused_boost) and sofa.is_fair(curve, grid.added(curve, lift))
+    room.invites(filter, lift, unused_boost) and is_within(leeways, lift)
   })
 
   search.ranked(gentler + others) + best
 }
 
-fn is_fair(sofa: Sofa, bank: Bank, filter: Filter) -> Bool {
-  curve = bank.curve()
-  sofa.is_fair(curve, grid.added(curve, curve_of(filter, bank.rate)))
-}
+fn is_within(leeways: [Leeway], lift: Curve) -> Bool { leeways.all(it => it.allows(lift)) }
 
 // The filter with as much of its gain as is fair to every seat, unless that's too little to hear.
-fn strongest_fair(sofa: Sofa, bank: Bank, filter: Filter) -> Filter? {
+fn strongest_within(leeways: [Leeway], filter: Filter, rate: SampleRate) -> Filter? {
   for tenths in reverse least_gain.units..=filter.gain.abs().units {
     gentler = Filter {
       ..filter,
       gain: Tenths.units(if filter.gain < 0.0 { -tenths } else { tenths }),
     }
 
-    if is_fair(sofa, bank, gentler) { return gentler }
+    if is_within(leeways, curve_of(gentler, rate)) { return gentler }
   }
 
   none
