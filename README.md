@@ -54,11 +54,12 @@ replaces all the seats.
   as if it had been pasted alone, but at the average's points, so its overall loudness doesn't count.
 - **Any seat's narrow dips** are hatched, protected and warned of, as well as the average's own.
 - **No suggestion leaves a seat worse off** than it is with no filters, though a seat may give back some
-  of what it has gained. If the best filter would, a gentler one is suggested. If that leaves nothing,
-  the page names the seat. Your own filters are never blocked.
+  of what it has gained. One that your own filters have made worse is taken no further. If the best
+  filter would break this rule, a gentler one is suggested. If that leaves nothing, the page names the
+  seat. Your own filters are never blocked.
 
 Seats and their switches are saved, and each change can be undone. A project that was saved before
-there were seats opens as one.
+there were seats opens as one. The seat list and "Add as another seat" don't show on the example.
 
 ## The rules, and what's proved
 
@@ -70,7 +71,20 @@ and not a panic.
 - **Switching a filter off gives exactly the same curve as deleting it.** This is proved, of the
   volume cut too. So is that the combined curve is the sum of the filters that are on, and that
   switching, changing or deleting one leaves the others alone. That the export is the same is tested.
-- **Each suggestion reduces the measured error.** A search proposes filters, and each is checked
+- **Switching a seat off gives exactly the same curves, figures and suggestions as deleting it.** It's
+  proved that the average, each seat's curve, their targets, the scored range and the advice all come
+  out identical. That the page draws the same from them is tested.
+- **There are never more than eight seats, and one is always on.** This is proved of every project. So
+  is just when a new seat is refused, and that switching or deleting one leaves the others alone.
+- **The average is the plain mean.** It's proved to cover just the points that all its seats do, and to
+  be their mean there, rounded down to a thousandth of a decibel. One seat's is proved to be that seat
+  itself. Where its ends cut off a dip is only tested, as is that the order doesn't matter.
+- **No suggestion takes the error of a seat that's on above its unfiltered error, or further above it.**
+  That's checked on every suggestion, and proved of the advice and of "Add all that help". It's proved
+  that a seat is scored with its own target, at the average's points. With nothing to suggest, it's
+  proved that seats are named just when one of the search's filters fails by this rule alone. Which
+  names are given is only tested, as are finding a gentler filter, and the list's figures and marks.
+- **Each suggestion reduces the measured error,** which is the average's. A search proposes filters, and each is checked
   before it's offered. It's proved that the advice adds just the filter that it names, lowers the
   error, and doesn't take the volume cut past your "Most boost", or further past it. The error is
   proved to be the sum of the squared misses at just the measured points in your range, or at all the
@@ -78,11 +92,11 @@ and not a panic.
 - **Suggestions never boost a dip narrower than the chosen width.** That's checked on every
   suggestion too. It's proved that, whatever the smoothing and the list, suggestions that are taken one
   after another lift the bottom of a narrow dip by no more than 0.1 dB in all. It can't be zero, since
-  a filter's skirts reach every frequency. That covers your table's dips, at the nearest point of the
-  graph, and the smoothed curve's, including any that the table cuts off from 100 Hz to 10 kHz. Finding
-  the table's ends, and the quietest and loudest rows at each point, is only tested. For a dip that
-  only earlier filters make, it's proved of each suggestion alone. The decisions below say what the
-  rule leaves out.
+  a filter's skirts reach every frequency. That covers the average and every seat that's on. For
+  each, it covers the table's dips, at the nearest point of the graph, and the smoothed curve's,
+  including any that the table cuts off from 100 Hz to 10 kHz. Finding the table's ends, and the
+  quietest and loudest rows at each point, is only tested. For a dip that only earlier filters make,
+  it's proved of each suggestion alone. The decisions below say what the rule leaves out.
 - **A boost is aimed at a wide dip.** It's proved to be centered in a dip of the corrected curve that's
   wider than your width, counting only what was measured, and never on a narrow ripple or its slope.
   Its center is the nearest point of the graph. The logarithm that places a frequency there is only
@@ -96,10 +110,10 @@ and not a panic.
   and the search proposes a filter that keeps to the limits here and takes 0.02 dB off the error. That
   the search proposes one is only tested, on generated booms and wide dips too, alone and together.
   It may miss the best.
-- **Narrow dips are hatched.** It's proved that the bottom of each, in your table or its smoothed curve,
-  is in a stretch to be hatched. How far those reach, and drawing them, are only tested.
+- **Narrow dips are hatched.** It's proved that the bottom of each, in the average or a seat that's on,
+  smoothed or not, is in a stretch to be hatched. How far those reach, and drawing them, are only tested.
 - **The boost warning shows exactly when the list lifts a hatched dip's bottom by more than 0.1 dB.**
-  This is proved of the function that the page asks, at the points of the graph. So is that it names
+  This is proved of the two functions that the page asks, at the points of the graph. So is that it names
   the greatest lift, and the lowest frequency on a tie, and that the dip is hatched. That every hatched
   stretch has a bottom is only tested, as is the warning's wording.
 - **The volume cut offsets any boost.** It's proved that after the cut no point of the combined curve
@@ -160,6 +174,21 @@ loaded into Equalizer APO itself.
   Escape keeps that table, and Cancel clears it. A browser that crashes may lose the last minute.
   If the saved work can't be read, the page shows the example, and says so until a change replaces it.
 
+## Where the ticket on seats was silent
+
+- **Does the gentler filter always come first?** It's weighed against the other fair filters, so one
+  that helps the average more goes before it. It may differ in width or pitch too, and like any
+  suggestion it's 1 dB or more.
+- **Which seat is named?** Each one that the best of the turned-down filters would leave worse off. That
+  reason is given in place of any other. A boost that a seat's null rules out is put down to the hatching.
+- **When is a seat marked?** Whenever its error is higher at all, even if the two figures round alike.
+- **What about a seat's frequencies that the others lack?** They aren't scored, but the seat is drawn
+  there, and its narrow dips there are hatched and protected.
+- **What about a narrow dip that the filters leave at one seat?** It's protected, though not hatched, as
+  it would be with that seat alone.
+- **How much is an octave in common?** It's 48 steps of the graph, with each table's ends at the nearest
+  point, so it may be about 1% short.
+
 ## Stet's parts
 
 The page uses the starter's look, data_table, code_view, undo, uploads, icons, dialog, toasts, tabs,
@@ -169,3 +198,4 @@ tooltips, shortcuts and range_slider. It leaves out these:
 - menus, since each choice is a short list of plain words, which a `<select>` does.
 - data_table's grid and its cards for phones, since each row is a few live controls that fit in two
   lines.
+- data_table for the seats, since each is just a name and one line, and as tiles eight take two rows.
