@@ -424,8 +424,22 @@ test "wherever a table stops from 100 Hz to 10 kHz, a narrow dip there is hatche
   null_size = dip_width.points - Int(size) % dip_width.points
   var project = Project { ..Project(), smoothing, dip_width, bank: Bank(2) }
   project.load(cut_at(end, runs_up, null_size, 3.1 + F64(depth) / 10.0, F64(beside) / 16.0))
-  expect is_hatched(project, end)
+  expect is_hatched(project, end) == shows_a_side(project.measurement(), null_size)
   expect lifts(project, [end])[0] <= 0.1
+}
+
+// A null may run off the top of the graph. All that's left is then a flat table, which is no dip,
+// unless its last point is already 3 dB up the null's side.
+fn shows_a_side(table: Measurement, null_size: Int) -> Bool {
+  null_size < table.span.size()
+    or table.levels[table.span.last] >= table.levels[table.span.first] + 3000
+}
+
+test "a null that fills all of a table's part of the graph is neither hatched nor boosted" {
+  (null_size, is_dip) = each((95, true), (96, false))
+  var project = Project { ..Project(), smoothing: :sixth, dip_width: :two }
+  project.load(cut_at(5220.0, true, null_size, 3.1, 0.0))
+  expect is_hatched(project, 5220.0) == is_dip and lifts(project, [5220.0])[0] <= 0.1
 }
 
 test "an end cuts a dip off from exactly 100 Hz to exactly 10 kHz, and is otherwise a roll-off" {
