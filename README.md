@@ -198,4 +198,4 @@ tooltips, shortcuts and range_slider. It leaves out these:
 - menus, since each choice is a short list of plain words, which a `<select>` does.
 - data_table's grid and its cards for phones, since each row is a few live controls that fit in two
   lines.
-- data_table for the seats, since each is just a name and one line, and as tiles eight take two rows.
+- data_table for the seats, since each is just a name and one line, and tiles keep them near the graph.

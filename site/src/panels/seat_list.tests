@@ -140,6 +140,7 @@ test "the list and the dialog fit a phone, even with a long name" {
   offer_seat(tab, "D", "measurement_of_the_left_end_of_the_sofa_2027_01_08.txt")
   expect not tab.overflows_horizontally(css("dialog"))
   tab.click("Add as another seat")
+  expect tab.has_text(css("#advice"), "sofa") and not tab.overflows_horizontally(css("#advice"))
   add_the_cut(tab)
   expect marked(tab).size == 1 and not tab.overflows_horizontally(css("html"))
   tab.click("A on")
