@@ -21,8 +21,8 @@ The page opens on a made-up example.
    If the rows don't all fill the same number of columns, the dialog names the first odd one. That
    misses a misread row with the usual count, such as "1 000 72" among rows of three columns, or a
    table whose rows are all misread alike. If most rows are misread, the one that it names is sound.
-2. **Set your limits:** how many filters your equipment has, the narrowest dip to boost, the most
-   boost, and the range to correct. A new measurement moves the range's start to where its bass does.
+2. **Set your limits:** how many filters your equipment has, its gain step, the narrowest dip to boost,
+   the most boost, and the range to correct. A new measurement moves the range's start to where its bass does.
 3. **Add filters.** Take the suggestion, or double-click the graph. Drag a dot to move its filter and
    a side grip to set its width, or type in the list. If the list lifts the bottom of a hatched dip by
    more than 0.1 dB, a warning above it names the greatest lift. It changes and blocks nothing.
@@ -60,6 +60,24 @@ replaces all the seats.
 
 Seats and their switches are saved, and each change can be undone. A project that was saved before
 there were seats opens as one. The seat list and "Add as another seat" don't show on the example.
+
+## The gain step
+
+If your equipment takes gains only in half or whole decibels, choose that **Gain step** under "Your
+equipment". Every filter's gain and the overall volume are then a whole number of steps, and the graph,
+the figures, the sound and the export all use those numbers. Frequencies and Q aren't affected.
+
+- **Choosing a step rounds each gain in the list** to the nearest step, whether its filter is on or off.
+  Halfway goes toward zero, and a filter that rounds to 0.0 dB stays. A finer step doesn't bring the old
+  gains back, but one Undo restores both them and the old step.
+- **A gain that you type, drag or get by a double-click** is rounded the same way. One that's typed past
+  15 dB, or with a second decimal, is refused and not rounded.
+- **On a dot, the up and down arrow keys** move it by one step, or by 1 dB with Shift.
+- **Suggested gains** come in the same steps.
+- **The volume cut is rounded up** to a step, so that it still offsets any boost.
+
+The step starts at 0.1 dB, also in a project that was saved before there was a choice. It's saved, and a
+new measurement keeps it.
 
 ## The rules, and what's proved
 
