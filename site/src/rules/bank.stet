@@ -1,6 +1,7 @@
 // The list of filters, and the curve that they make together.
 import json { Json }
 import ./filter { Filter }
+import ./gain_step { GainStep }
 import ./grid { Curve, Level, point_count }
 import ./headroom { volume_cut }
 import ./response { Response, SampleRate }
@@ -12,13 +13,16 @@ pub type Bank {
   pub readonly filters: List<Filter>,
   pub readonly capacity: Capacity,
   pub readonly rate: SampleRate,
+  pub readonly step: GainStep = :tenth,
 }
   claim @filters.size <= @capacity
+  // allow(slow-guard): there are 32 at most.
+  claim every filter in @filters { @step.divides(filter.gain) }
 
 pub Bank is Json
 
-pub fn Bank.new(capacity: Capacity, rate: SampleRate = :khz_48) -> Bank {
-  Bank { filters: [], capacity, rate }
+pub fn Bank.new(capacity: Capacity, rate: SampleRate = :khz_48, step: GainStep = :tenth) -> Bank {
+  Bank { filters: [], capacity, rate, step }
 }
 
 pub fn Bank.is_full(self) -> Bool { @filters.size == @capacity }
@@ -29,16 +33,22 @@ pub spec fn Bank.extends(self, earlier: Bank) -> Bool {
     and @filters[..earlier.filters.size] == earlier.filters
     and @capacity == earlier.capacity
     and @rate == earlier.rate
+    and @step == earlier.step
 }
 
-// Returns false, and changes nothing, if there's no room.
+// The gain is rounded to a step. Returns false, and changes nothing, if there's no room.
 pub fn Bank.add(edit self, filter: Filter) -> Bool {
   claim result == (old @filters.size < @capacity)
-  claim if result { @filters == old @filters + [filter] } else { identical(self, old self) }
-  claim @capacity == old @capacity and @rate == old @rate
+  claim if result {
+    @filters == old @filters + [@step.rounded(filter)]
+  } else {
+    identical(self, old self)
+  }
+
+  claim @capacity == old @capacity and @rate == old @rate and @step == old @step
 
   if @is_full() { return false }
-  @filters.push(filter)
+  @filters.push(@step.rounded(filter))
   true
 }
 
@@ -48,13 +58,14 @@ pub fn Bank.plus(self, filter: Filter) -> Bank? {
   if next.add(filter) { next } else { none }
 }
 
+// The gain is rounded to a step.
 pub fn Bank.set(edit self, index: Int, filter: Filter) {
   require 0 <= index < @filters.size
 
-  claim @filters == (old @filters)[..index] + [filter] + (old @filters)[index + 1..]
-  claim @capacity == old @capacity and @rate == old @rate
+  claim @filters == (old @filters)[..index] + [@step.rounded(filter)] + (old @filters)[index + 1..]
+  claim @capacity == old @capacity and @rate == old @rate and @step == old @step
 
-  @filters[index] = filter
+  @filters[index] = @step.rounded(filter)
 }
 
 pub fn Bank.switch(edit self, index: Int, is_on: Bool) {
@@ -63,7 +74,7 @@ pub fn Bank.switch(edit self, index: Int, is_on: Bool) {
   claim @filters[index] == Filter { ..(old @filters)[index], is_on }
   claim @filters.size == old @filters.size
   claim every other, filter in old @filters { other == index or @filters[other] == filter }
-  claim @capacity == old @capacity and @rate == old @rate
+  claim @capacity == old @capacity and @rate == old @rate and @step == old @step
 
   @filters[index].is_on = is_on
 }
@@ -72,7 +83,7 @@ pub fn Bank.delete(edit self, index: Int) {
   require 0 <= index < @filters.size
 
   claim @filters == (old @filters)[..index] + (old @filters)[index + 1..]
-  claim @capacity == old @capacity and @rate == old @rate
+  claim @capacity == old @capacity and @rate == old @rate and @step == old @step
 
   _ = @filters.remove(index)
 }
@@ -91,6 +102,19 @@ pub fn Bank.resize(edit self, capacity: Capacity) -> Bool {
 }
 
 pub fn Bank.set_rate(edit self, rate: SampleRate) { @rate = rate }
+
+// Rounds every gain, whether its filter is on or off.
+pub fn Bank.set_step(edit self, step: GainStep) {
+  claim @step == step and @filters.size == old @filters.size
+  claim every index, filter in old @filters {
+    @filters[index] == Filter { ..filter, gain: step.round(filter.gain) }
+  }
+
+  claim @capacity == old @capacity and @rate == old @rate
+
+  @filters = @filters.map(filter => step.rounded(filter))
+  @step = step
+}
 
 // The combined curve.
 pub fn Bank.curve(self) -> Curve { combine(@filters, @rate) }

@@ -1,0 +1,32 @@
+// The steps in which the equipment takes a gain, be it a filter's or the overall volume.
+import ./filter { Filter, Gain, Tenths }
+
+pub table GainStep | label: Str | tenths: Int {
+  tenth            | "0.1 dB"   | 1
+  half             | "0.5 dB"   | 5
+  whole            | "1 dB"     | 10
+}
+
+// Whether a gain is a whole number of steps.
+pub fn GainStep.divides(self, gain: Gain) -> Bool { gain.units % @tenths == 0 }
+
+pub fn GainStep.round(self, gain: Gain) -> Gain {
+  // It's the nearest step, and halfway goes toward zero.
+  spec moved = (result.units - gain.units).abs()
+  claim @divides(result) and 2 * moved <= @tenths
+  claim if 2 * moved == @tenths { result.units.abs() < gain.units.abs() }
+
+  // A gain that the equipment takes is left alone, and a cut never becomes a boost.
+  claim if @divides(gain) or self == :tenth { result == gain }
+  claim (gain >= 0.0 or result <= 0.0) and (gain <= 0.0 or result >= 0.0)
+
+  tenths = (gain.units.abs() + (@tenths - 1) / 2) / @tenths * @tenths
+  Tenths.units(if gain < 0.0 { -tenths } else { tenths })
+}
+
+// The filter as the equipment would take it.
+pub fn GainStep.rounded(self, filter: Filter) -> Filter {
+  claim result == Filter { ..filter, gain: @round(filter.gain) }
+
+  Filter { ..filter, gain: @round(filter.gain) }
+}

@@ -1,0 +1,19 @@
+test "each step is as big as its label says" {
+  for step in GainStep.all {
+    expect Tenths.read(step.label.cut(' ').0) == Tenths.units(step.tenths)
+  }
+}
+
+// Tries every gain that the equipment takes.
+fn nearest_by_trying(step: GainStep, thousandths: Int) -> Gain? {
+  settings = List.filled_by(300 / step.tenths + 1, index => index * step.tenths - 150)
+  nearest = try settings.min_by(tenths => ((100 * tenths - thousandths).abs(), tenths.abs()))
+  Tenths.units(nearest)
+}
+
+test "every gain goes to the nearest step, and halfway goes toward zero" {
+  step = each(GainStep.all)
+  for tenths in -150..=150 {
+    expect step.round(Tenths.units(tenths)) == nearest_by_trying(step, 100 * tenths)
+  }
+}
