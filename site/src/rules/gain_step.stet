@@ -1,11 +1,15 @@
 // The steps in which the equipment takes a gain, be it a filter's or the overall volume.
 import ./filter { Filter, Gain, Tenths }
+import ./grid { Level }
 
 pub table GainStep | label: Str | tenths: Int {
   tenth            | "0.1 dB"   | 1
   half             | "0.5 dB"   | 5
   whole            | "1 dB"     | 10
 }
+
+// The step in a level's thousandths of a decibel.
+pub fn GainStep.level(self) -> Level { 100 * @tenths }
 
 // Whether a gain is a whole number of steps.
 pub fn GainStep.divides(self, gain: Gain) -> Bool { gain.units % @tenths == 0 }

@@ -3,9 +3,6 @@ import ./bank { Bank, active_responses, total_at }
 import ./grid { Level, point_count }
 import ./response { Response, SampleRate }
 
-// Equipment is set in tenths of a decibel.
-const volume_step = 100
-
 // A shelf goes on rising past the ends of the graph, so this sweep of the warped scale runs from
 // 0 Hz to the very top of what the equipment can play.
 const sweep: List<F64> =
@@ -13,13 +10,13 @@ const sweep: List<F64> =
 
 const steps_across_a_crest = 64
 
-// Returns the cut as a positive level, rounded up.
+// Returns the cut as a positive level, rounded up to a step.
 pub fn volume_cut(bank: Bank) -> Level {
   claim every level in bank.curve() { level - result <= 0 }
-  claim result >= 0 and result % volume_step == 0
-  claim highest_boost(bank) <= result < highest_boost(bank) + volume_step
+  claim result >= 0 and result % bank.step.level() == 0
+  claim highest_boost(bank) <= result < highest_boost(bank) + bank.step.level()
 
-  highest_boost(bank).ceil_div(volume_step) * volume_step
+  highest_boost(bank).ceil_div(bank.step.level()) * bank.step.level()
 }
 
 fn highest_boost(bank: Bank) -> Level {

@@ -1,5 +1,6 @@
 import ./cookbook
 import ./filter { Filter, nearest_gain }
+import ./gain_step { GainStep }
 import ./helpers { bank_of }
 
 const lift = Filter { hertz: 1000.0, gain: 4.0, q: 1.0 }
@@ -81,4 +82,18 @@ test "any one filter's whole gain is offset" (lone: Filter, rate: SampleRate) {
   var bank = bank_of([Filter { ..lone, hertz: each(lone.hertz, 20.0, 20000.0), is_on: true }])
   bank.set_rate(rate)
   expect volume_cut(bank) >= lone.gain.units * 100
+}
+
+test "the cut is rounded up to a step, and one that's on a step already stays" {
+  (step, cut) = each((GainStep.tenth, 4800), (GainStep.half, 5000), (GainStep.whole, 5000))
+  low = Filter { hertz: 100.0, gain: 4.0, q: 1.41 }
+  var bank = bank_of([low, Filter { ..low, hertz: 200.0 }], step: step)
+  expect volume_cut(bank) == cut
+  bank.switch(1, false)
+  expect volume_cut(bank) == 4000
+}
+
+test "a boost that's only just past a step takes all of the next one" {
+  far_apart = [lift, Filter { ..lift, hertz: 50.0 }]
+  expect GainStep.all.map(step => volume_cut(bank_of(far_apart, step: step))) == [4100, 4500, 5000]
 }

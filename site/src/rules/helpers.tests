@@ -1,12 +1,13 @@
 import ./bank { Bank }
 import ./filter { Filter }
+import ./gain_step { GainStep }
 import ./measurement { Measurement }
 import ./readings
 import ./seats { Seats }
 
 // Filters past the 32nd are left out.
-pub fn bank_of(filters: [Filter]) -> Bank {
-  var bank = Bank(32)
+pub fn bank_of(filters: [Filter], step: GainStep = :tenth) -> Bank {
+  var bank = Bank(32, step: step)
   for filter in filters { _ = bank.add(filter) }
   bank
 }

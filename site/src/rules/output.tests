@@ -1,4 +1,5 @@
 import ./filter { Hundredths }
+import ./gain_step { GainStep }
 import ./helpers { bank_of }
 
 const filters: List<Filter> = [
@@ -55,8 +56,9 @@ fn read_apo_filter(text: Str) -> Filter? {
 
 test "any export reads back as the whole volume cut, and the filters that are on" (
   list: List<Filter>,
+  step: GainStep,
 ) {
-  bank = bank_of(list)
+  bank = bank_of(list, step: step)
   lines = write(bank, :apo).lines()
   expect Tenths.read(lines[0].words().list()[1]).map(it => it.units * -100) == volume_cut(bank)
   expect lines[1..].map(it => read_apo_filter(it))
