@@ -1,5 +1,5 @@
 // The steps in which the equipment takes a gain, be it a filter's or the overall volume.
-import ./filter { Filter, Gain, Tenths }
+import ./filter { Filter, Gain, Tenths, nearest_gain }
 import ./grid { Level }
 
 pub table GainStep | label: Str | tenths: Int {
@@ -26,6 +26,16 @@ pub fn GainStep.round(self, gain: Gain) -> Gain {
 
   tenths = (gain.units.abs() + (@tenths - 1) / 2) / @tenths * @tenths
   Tenths.units(if gain < 0.0 { -tenths } else { tenths })
+}
+
+// The same for any number of decibels. Going by way of tenths would take 2.54 to 2.5, and so to 2.
+pub fn GainStep.nearest(self, decibels: F64) -> Gain {
+  claim @divides(result)
+
+  // Halfway between two tenths goes away from zero, as it did before there were other steps.
+  if self == :tenth { return nearest_gain(decibels) }
+  steps = (decibels.abs() * 10.0 / F64(@tenths) - 0.5).ceil().to_int_clamped(0, 150 / @tenths)
+  Tenths.units(@tenths * (if decibels < 0.0 { -steps } else { steps }))
 }
 
 // The filter as the equipment would take it.

@@ -17,3 +17,14 @@ test "every gain goes to the nearest step, and halfway goes toward zero" {
     expect step.round(Tenths.units(tenths)) == nearest_by_trying(step, 100 * tenths)
   }
 }
+
+test "any number of decibels goes straight to the nearest coarse step, within the limits" {
+  step = each(GainStep.half, GainStep.whole)
+  for hundredths in -1600..=1600 {
+    expect step.nearest(F64(hundredths) / 100.0) == nearest_by_trying(step, 10 * hundredths)
+  }
+}
+
+test "halfway between two tenths still goes away from zero" {
+  expect GainStep.tenth.nearest(2.25) == 2.3 and GainStep.tenth.nearest(-2.25) == -2.3
+}

@@ -41,7 +41,7 @@ pub const lone_null: Text =
 pub const ends_in_null: Text = rows_of(["20 75 / 125 75 / 190 69 / 285 69 / 293 55 / 300 57.5"])
 pub const begins_in_null: Text = rows_of(["200 55 / 206 69 / 315 69 / 500 75 / 20000 75"])
 
-// The tables of the ticket "Fit the whole sofa", by their letters.
+// The tables of the tickets on seats and on gain steps, by their letters.
 pub table seat_table(letter: Str) -> Str {
   "A"  => "20 75 / 40 75 / 60 87 / 90 75 / 20000 75"
   "B"  => "20 65 / 40 65 / 60 71 / 90 65 / 20000 65"
@@ -50,6 +50,7 @@ pub table seat_table(letter: Str) -> Str {
   "E"  => "20 75 / 100 75 / 140 70 / 280 70 / 400 75 / 20000 75"
   "F"  => "20 75 / 100 75 / 140 70 / 190 70 / 196 65 / 204 65 / 210 70 / 280 70 / 400 75 / 20000 75"
   "G"  => "20 75 / 40 75 / 60 81 / 90 75 / 300 75"
+  "H"  => "20 75 / 100 75 / 140 72 / 280 72 / 400 75 / 20000 75"
   else => letter
 }
 

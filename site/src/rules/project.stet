@@ -324,7 +324,11 @@ pub fn Project.advice(self) -> Advice {
     next.bank.filters == @bank.filters + [next.filter]
       and next.bank.capacity == @bank.capacity
       and next.bank.rate == @bank.rate
+      and next.bank.step == @bank.step
   }
+
+  // Its gain is one that the equipment takes.
+  claim if result is :add(next) { @bank.step.divides(next.filter.gain) }
 
   // It keeps within "Most boost", or no further past it than the owner has gone himself.
   claim if result is :add(next) {

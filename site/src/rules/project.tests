@@ -1,7 +1,8 @@
 import ./filter { Filter, nearest_gain, nearest_hertz, nearest_q }
+import ./gain_step { GainStep }
 import ./helpers {
   bank_of, begins_in_null, ends_in_null, five_nulls, flanked_null, lone_null, measure,
-  null_frequencies, rows_of, treble_dip, valley,
+  null_frequencies, rows_of, seat_table, treble_dip, valley,
 }
 import ./readings
 import ./response { SampleRate }
@@ -603,4 +604,53 @@ test "a list that lifts everything gets a warning just when something is hatched
       expect project.boosted_dip() is some(dip) and lowest.has(dip.bottom) and dip.lift == 200
     none => expect project.boosted_dip() is none
   }
+}
+
+fn in_steps(take project: Project, step: GainStep) -> Project {
+  project.bank.set_step(step)
+  project
+}
+
+fn opened_in_whole_steps(letter: Str) -> Project {
+  in_steps(opened_on(rows_of([seat_table(letter)]), :off), :whole)
+}
+
+test "in whole decibels, a boom gets a whole cut that does nearly as well" {
+  var project = opened_in_whole_steps("A")
+  :add(next) = project.advice() else panic("a boom needs a cut")
+  expect 55.0 < next.filter.hertz < 65.0 and [-110, -120, -130].has(next.filter.gain.units)
+  project.take_suggestion(next.filter)
+  expect project.bank.filters == [next.filter] and project.fit().rms(project.bank.curve()) <= 0.65
+}
+
+test "in whole decibels, a valley is filled by whole boosts" {
+  var project = opened_in_whole_steps("H")
+  :add(next) = project.advice() else panic("a valley needs a boost")
+  expect 180.0 < next.filter.hertz < 220.0 and [30, 40].has(next.filter.gain.units)
+  project.take_all_suggestions()
+  expect project.fit().rms(grid.flat).is_near(1.11, 0.01)
+  expect project.fit().rms(project.bank.curve()) <= 0.45
+  expect project.bank.filters.all(it => it.gain.units % 10 == 0)
+}
+
+test "an offer that was made in finer steps isn't taken" {
+  var project = opened_in_whole_steps("A")
+  project.take_suggestion(Filter { hertz: 60.0, gain: -6.3, q: 2.0 })
+  expect project.bank.filters.is_empty()
+}
+
+test "in coarse steps, a lone boom or wide dip still gets a suggestion that takes most of the error" (
+  place: u8,
+  size: u8,
+  sharpness: u8,
+  smoothing: Smoothing,
+  is_boom: Bool,
+) {
+  project = if is_boom {
+    flawed(place, 3.0 + F64(size) / 25.0, 1.5 + F64(sharpness) / 50.0, smoothing)
+  } else {
+    flawed(place, -3.0 - F64(size) / 85.0, 1.0 + F64(sharpness) / 500.0, smoothing)
+  }
+
+  expect error_left(in_steps(project, each(GainStep.half, GainStep.whole))) < 0.25
 }

@@ -1,11 +1,10 @@
 // Looks for filters that would flatten a residual. It only proposes them, and suggest.stet decides.
-import ./filter {
-  Filter, Gain, Shape, nearest_gain, nearest_hertz, nearest_q, q_for_octaves, shelf_q,
-}
+import ./filter { Filter, Gain, Shape, nearest_hertz, nearest_q, q_for_octaves, shelf_q }
+import ./gain_step { GainStep }
 import ./grid { Curve, Level, Span, points_per_octave }
 import ./response { SampleRate, curve_of }
 
-pub data Search { residual: Curve, range: Span, rate: SampleRate }
+pub data Search { residual: Curve, range: Span, rate: SampleRate, gain_step: GainStep }
 
 // A filter's settings before they're rounded. `position` is on the grid.
 data Guess { shape: Shape, position: F64, octaves: F64, decibels: F64 = 6.0 }
@@ -60,7 +59,7 @@ fn Search.best_of(
   if best_cut is some(cut) and not trials.has(cut) { trials.push(cut) }
 
   refined = trials.map(trial => @refine(trial, is_allowed))
-  refined.sorted_by(trial => -trial.merit).map(trial => trial.guess.filter())
+  refined.sorted_by(trial => -trial.merit).map(trial => trial.guess.filter(@gain_step))
 }
 
 // Puts filters in the order of `proposals`.
@@ -68,11 +67,11 @@ pub fn Search.ranked(self, filters: [Filter]) -> List<Filter> {
   filters.sorted_by(filter => -@merit(curve_of(filter, @rate)))
 }
 
-fn Guess.filter(self) -> Filter {
+fn Guess.filter(self, gain_step: GainStep) -> Filter {
   Filter {
     shape: @shape,
     hertz: nearest_hertz(grid.hertz_of(@position)),
-    gain: nearest_gain(@decibels),
+    gain: gain_step.nearest(@decibels),
     q: if @shape == :peak { nearest_q(q_for_octaves(@octaves)) } else { shelf_q },
   }
 }
@@ -113,7 +112,7 @@ fn Search.middle_point_at(self, level: Level, stretch: [Int]) -> Int {
 // A curve is nearly proportional to its gain, so least squares gives the gain directly. If that
 // much isn't allowed, less of it may be.
 fn Search.with_best_gain(self, guess: Guess, is_allowed: fn(Filter, Curve) -> Bool) -> Trial? {
-  curve = curve_of(guess.filter(), @rate)
+  curve = curve_of(guess.filter(@gain_step), @rate)
   var overlap = 0.0, weight = 0.0
   for point in @range.first..=@range.last {
     overlap += F64(curve[point]) * F64(@residual[point])
@@ -153,7 +152,7 @@ fn Guess.neighbors(self, step: F64) -> List<Guess> {
 
 // Returns none unless the guess is allowed, and does more good than harm.
 fn Search.attempt(self, guess: Guess, is_allowed: fn(Filter, Curve) -> Bool) -> Trial? {
-  filter = guess.filter()
+  filter = guess.filter(@gain_step)
   if filter.gain.abs() < least_gain or not @suits_range(filter) { return none }
   curve = curve_of(filter, @rate)
   merit = @merit(curve)

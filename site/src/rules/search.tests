@@ -1,7 +1,7 @@
 const everywhere = Span { first: 0, last: 480 }
 
 fn best_against(flaw: Filter, range: Span = everywhere) -> Filter? {
-  search = Search { residual: curve_of(flaw, :khz_48), range, rate: :khz_48 }
+  search = Search { residual: curve_of(flaw, :khz_48), range, rate: :khz_48, gain_step: :tenth }
   search.proposals((_, _) => true).first()
 }
 
@@ -36,6 +36,8 @@ test "a sharp peak between two nulls is found" {
     residual[point] = if (point - 200).abs() <= 3 { 8000 } else { -8000 }
   }
 
-  found = Search { residual, range: everywhere, rate: :khz_48 }.proposals((it, _) => it.gain < 0.0)
+  found = Search { residual, range: everywhere, rate: :khz_48, gain_step: :tenth }.proposals(
+    (it, _) => it.gain < 0.0
+  )
   expect found.first()?.center() == 200
 }

@@ -1,11 +1,12 @@
 import ./bank { Bank }
 import ./filter { Filter, Hundredths, Tenths }
+import ./gain_step { GainStep }
 import ./grid { point_nearest }
 import ./helpers { bank_of, seat, seats_of }
 import ./measurement { Measurement, Smoothing }
 import ./project { Advice, DipWidth, Project, most_boosted }
 import ./seats { Seats }
-import ./suggest { vet }
+import ./suggest { proposals, vet }
 import ./target { Preset }
 
 const the_cut = Filter { hertz: 60.0, gain: -6.0, q: 2.0 }
@@ -129,6 +130,16 @@ test "where the best cut would overdo one seat, a gentler one is suggested" {
   expect left[0] <= 0.69 and left[2] <= 0.40
 }
 
+test "the gentler cut comes in the equipment's steps, as does all that's proposed" {
+  project = Project { ..lettered("A C"), bank: Bank(8, step: each(GainStep.half, GainStep.whole)) }
+  expect project.advice() is :add(next) and 55.0 < next.filter.hertz < 65.0
+  for filter in proposals(project.sofa(), project.bank, project.limits()) {
+    expect project.bank.step.divides(filter.gain)
+  }
+
+  expect errors(project, filters: after_all_suggestions(project).filters)[2] <= 0.40
+}
+
 test "with nothing to suggest, just the seats that stood in the way are named" {
   expect lettered("A D").advice() == Advice.unfair_to(["D"])
   quiet = Measurement { ..seat("20 60 / 20000 60"), name: "Quiet" }
@@ -192,10 +203,17 @@ test "in any room, each suggestion helps the average and leaves nobody worse off
   own: Filter?,
   smoothing: Smoothing,
   preset: Preset,
+  step: GainStep,
 ) {
   set_time_limit(180s)
   tables = spots.map(it => it.table())
-  var project = Project { ..seated(tables), smoothing, target: preset.target(), bank: Bank(3) }
+  var project = Project {
+    ..seated(tables),
+    smoothing,
+    target: preset.target(),
+    bank: Bank(3, step: step),
+  }
+
   if own is some(filter) { _ = project.bank.add(filter) }
   while project.advice() is :add(next) {
     expect project.fit().error(next.bank.curve()) < project.fit().error(project.bank.curve())
@@ -214,12 +232,13 @@ test "a cut is suggested whenever some gentler cut on the boom would keep every 
   place: u8,
   reach: u8,
   smoothing: Smoothing,
+  step: GainStep,
 ) {
   set_time_limit(180s)
   (top, side) = (50.0 + F64(place) / 12.0, 1.15 + F64(reach) / 400.0)
   mild =
     seat("20 75 / {top / side} 75 / {top} {75.0 + F64(height) / 64.0} / {top * side} 75 / 20000 75")
-  project = Project { ..seated([seat("A"), mild]), smoothing }
+  project = Project { ..seated([seat("A"), mild]), smoothing, bank: Bank(8, step: step) }
   if project.advice() is :add(_) { return }
   expect project.advice() == Advice.unfair_to([mild.name])
   for q in [Hundredths.units(150), 2.0, 2.5, 3.0, 4.0, 6.0, 8.0] {

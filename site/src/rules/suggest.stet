@@ -5,7 +5,7 @@ import ./filter { Filter, Tenths }
 import ./fit { Excesses, Fit }
 import ./grid { Curve, Level, Marks, Point, Span, point_count, points_per_octave }
 import ./headroom { volume_cut }
-import ./response { SampleRate, curve_of }
+import ./response { curve_of }
 import ./search { Search, least_gain }
 import ./sofa { Leeway, Sofa }
 import ./spill { allowance, max_spill, spill_left }
@@ -62,7 +62,8 @@ spec fn is_worth_adding(
       filter.center(),
       limits.dip_width,
     )
-  has_room
+  bank.step.divides(filter.gain)
+    and has_room
     and (filter.gain <= 0.0 or is_wide)
     and sofa.average.error(after) < sofa.average.error(before)
     and sofa.average.rms(after) <= sofa.average.rms(before) - 0.02
@@ -119,14 +120,20 @@ pub fn spared_seats(sofa: Sofa, bank: Bank, limits: Limits, filters: [Filter]) -
 // The best filters for the average. If any is unfair to a seat, fair ones are put before them.
 pub fn proposals(sofa: Sofa, bank: Bank, limits: Limits) -> List<Filter> {
   (room, curve) = (room_for(sofa, bank, limits), bank.curve())
-  search = Search { residual: room.residual, range: sofa.average.range, rate: bank.rate }
+  search = Search {
+    residual: room.residual,
+    range: sofa.average.range,
+    rate: bank.rate,
+    gain_step: bank.step,
+  }
+
   unused_boost = curve.map(level => max(0, limits.max_boost - level))
   best = search.proposals((filter, lift) => room.invites(filter, lift, unused_boost))
   leeways = sofa.leeways(curve)
   if best.all(filter => is_within(leeways, curve_of(filter, bank.rate))) { return best }
 
   // A gentler gain often does, but so may another width or place, which takes a search of its own.
-  gentler = best.filter_map(filter => strongest_within(leeways, filter, bank.rate))
+  gentler = best.filter_map(filter => strongest_within(leeways, filter, bank))
   others = search.thorough_proposals((filter, lift) => {
     room.invites(filter, lift, unused_boost) and is_within(leeways, lift)
   })
@@ -137,14 +144,14 @@ pub fn proposals(sofa: Sofa, bank: Bank, limits: Limits) -> List<Filter> {
 fn is_within(leeways: [Leeway], lift: Curve) -> Bool { leeways.all(it => it.allows(lift)) }
 
 // The filter with as much of its gain as is fair to every seat, unless that's too little to hear.
-fn strongest_within(leeways: [Leeway], filter: Filter, rate: SampleRate) -> Filter? {
-  for tenths in reverse least_gain.units..=filter.gain.abs().units {
+fn strongest_within(leeways: [Leeway], filter: Filter, bank: Bank) -> Filter? {
+  for tenths in reverse least_gain.units..=filter.gain.abs().units by bank.step.tenths {
     gentler = Filter {
       ..filter,
       gain: Tenths.units(if filter.gain < 0.0 { -tenths } else { tenths }),
     }
 
-    if is_within(leeways, curve_of(gentler, rate)) { return gentler }
+    if is_within(leeways, curve_of(gentler, bank.rate)) { return gentler }
   }
 
   none
@@ -187,6 +194,7 @@ pub fn vet_for_average(sofa: Sofa, bank: Bank, limits: Limits, filter: Filter) -
     next.bank.filters == bank.filters + [next.filter]
       and next.bank.capacity == bank.capacity
       and next.bank.rate == bank.rate
+      and next.bank.step == bank.step
   }
 
   // It reduces the measured error.
@@ -234,6 +242,8 @@ pub fn vet_for_average(sofa: Sofa, bank: Bank, limits: Limits, filter: Filter) -
     (result is not none) == is_worth_adding(sofa, bank, limits, filter, next)
   }
 
+  // The list would round any other gain, and so add a filter that wasn't the one on offer.
+  if not bank.step.divides(filter.gain) { return none }
   next = try bank.plus(filter)
   (curve, next_curve) = (bank.curve(), next.curve())
   if not room_for(sofa, bank, limits).allows(filter, grid.subtracted(next_curve, curve))
