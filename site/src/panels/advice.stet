@@ -1,8 +1,7 @@
 // The suggested next filter, or why there's none.
 import icons { Icon }
 import ../rules/bank { Bank }
-import ../rules/filter { Tenths }
-import ../rules/headroom { volume_cut }
+import ../rules/headroom { boost_left }
 import ../rules/project { Project }
 import ../rules/search { least_gain }
 import ../rules/suggest { Suggestion }
@@ -14,7 +13,7 @@ const many_dips = 6
 
 // This is the limit that the advice was worked out for, even while its slider is moving.
 live max_boost = session.settled.max_boost
-live unused_boost = @max_boost - Tenths.units(volume_cut(session.settled.bank) / 100)
+live unused_boost = boost_left(session.settled.bank, session.settled.limits().max_boost)
 
 live why_nothing_helps = if @unused_boost <= least_gain {
   "“Most boost” is {@max_boost} dB, and no filter was found that helps much within that limit."

@@ -1,5 +1,6 @@
 // The overall volume cut that offsets the filters' boost.
 import ./bank { Bank, active_responses, total_at }
+import ./filter { Tenths }
 import ./grid { Level, point_count }
 import ./response { Response, SampleRate }
 
@@ -17,6 +18,25 @@ pub fn volume_cut(bank: Bank) -> Level {
   claim highest_boost(bank) <= result < highest_boost(bank) + bank.step.level()
 
   highest_boost(bank).ceil_div(bank.step.level()) * bank.step.level()
+}
+
+// How much of `max_boost` can be used. Any more would round the cut up past that limit, or further
+// past it.
+pub fn usable_boost(bank: Bank, max_boost: Level) -> Level {
+  claim result <= max_boost
+  claim if max_boost % bank.step.level() == 0 { result == max_boost }
+
+  whole_steps = max_boost.floor_div(bank.step.level()) * bank.step.level()
+  min(max_boost, max(whole_steps, volume_cut(bank)))
+}
+
+// What the list has left of that, in whole tenths of a decibel.
+pub fn boost_left(bank: Bank, max_boost: Level) -> Tenths {
+  claim if bank.step == :tenth and max_boost % 100 == 0 {
+    result.units * 100 == max_boost - volume_cut(bank)
+  }
+
+  Tenths.units((usable_boost(bank, max_boost) - highest_boost(bank)).floor_div(100))
 }
 
 fn highest_boost(bank: Bank) -> Level {

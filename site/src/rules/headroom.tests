@@ -97,3 +97,13 @@ test "a boost that's only just past a step takes all of the next one" {
   far_apart = [lift, Filter { ..lift, hertz: 50.0 }]
   expect GainStep.all.map(step => volume_cut(bank_of(far_apart, step: step))) == [4100, 4500, 5000]
 }
+
+test "what's left of the most boost goes by the highest boost, up to the last step that's allowed" {
+  var bank = bank_of([lift], step: :whole)
+  expect boost_left(bank, 6000) == 2.0 and boost_left(bank, 5900) == 1.0
+  _ = bank.add(Filter { ..lift, hertz: 50.0 })
+  expect volume_cut(bank) == 5000 and boost_left(bank, 6000) == 1.9
+
+  // The cut is past this limit already, and the boost can reach it at no further cost.
+  expect boost_left(bank, 4500) == 0.4
+}

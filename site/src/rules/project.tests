@@ -491,8 +491,9 @@ test "whatever dips there are, the suggestions don't run out while a boom is lef
   max_boost: MaxBoost,
   rate: SampleRate,
   has_own_boost: Bool,
+  step: GainStep,
 ) {
-  var project = room.project(max_boost, rate)
+  var project = in_steps(room.project(max_boost, rate), step)
   var boom = grid.flat
   for point in 66..=86 { boom[point] += 400 * (10 - (point - 76).abs()) }
   project.add_flaws(boom)
@@ -534,9 +535,15 @@ test "any lone wide dip is boosted, under any limit that has room for the gentle
   depth: u8,
   limit: u8,
   rate: SampleRate,
+  step: GainStep,
 ) {
   max_boost = Tenths.units(10 + Int(limit) % 111)
-  var project = Project { ..opened_on("20 75\n20k 75", :off), max_boost, bank: Bank(1, rate: rate) }
+  var project = Project {
+    ..opened_on("20 75\n20k 75", :off),
+    max_boost,
+    bank: Bank(1, rate: rate, step: step),
+  }
+
   var dip = grid.flat
   for offset in 0..48 { dip[80 + Int(place) + offset] -= 3000 + 80 * Int(depth) }
   project.add_flaws(dip)
@@ -653,4 +660,12 @@ test "in coarse steps, a lone boom or wide dip still gets a suggestion that take
   }
 
   expect error_left(in_steps(project, each(GainStep.half, GainStep.whole))) < 0.25
+}
+
+// One boost of 5 dB would leave no room for the other's skirt, which would round the cut up to 6.
+test "a most boost that's between two steps counts as the lower one, and both dips are filled" {
+  var project = in_steps(Project { ..opened_on(two_dips, :off), max_boost: 5.5 }, :whole)
+  expect lifts(project, [200.0, 6000.0]).map(lift => lift.round_to(1)) == [4.0, 4.0]
+  project.take_all_suggestions()
+  expect volume_cut(project.bank) == 5000
 }

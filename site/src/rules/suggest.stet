@@ -4,7 +4,7 @@ import ./dips { is_narrow_dip, is_wide_dip, narrow_dip_at }
 import ./filter { Filter, Tenths }
 import ./fit { Excesses, Fit }
 import ./grid { Curve, Level, Marks, Point, Span, point_count, points_per_octave }
-import ./headroom { volume_cut }
+import ./headroom { usable_boost, volume_cut }
 import ./response { curve_of }
 import ./search { Search, least_gain }
 import ./sofa { Leeway, Sofa }
@@ -119,7 +119,8 @@ pub fn spared_seats(sofa: Sofa, bank: Bank, limits: Limits, filters: [Filter]) -
 
 // The best filters for the average. If any is unfair to a seat, fair ones are put before them.
 pub fn proposals(sofa: Sofa, bank: Bank, limits: Limits) -> List<Filter> {
-  (room, curve) = (room_for(sofa, bank, limits), bank.curve())
+  max_boost = usable_boost(bank, limits.max_boost)
+  (room, curve) = (room_for(sofa, bank, Limits { ..limits, max_boost }), bank.curve())
   search = Search {
     residual: room.residual,
     range: sofa.average.range,
@@ -127,7 +128,7 @@ pub fn proposals(sofa: Sofa, bank: Bank, limits: Limits) -> List<Filter> {
     gain_step: bank.step,
   }
 
-  unused_boost = curve.map(level => max(0, limits.max_boost - level))
+  unused_boost = curve.map(level => max(0, max_boost - level))
   best = search.proposals((filter, lift) => room.invites(filter, lift, unused_boost))
   leeways = sofa.leeways(curve)
   if best.all(filter => is_within(leeways, curve_of(filter, bank.rate))) { return best }
