@@ -665,7 +665,28 @@ test "in coarse steps, a lone boom or wide dip still gets a suggestion that take
 // One boost of 5 dB would leave no room for the other's skirt, which would round the cut up to 6.
 test "a most boost that's between two steps counts as the lower one, and both dips are filled" {
   var project = in_steps(Project { ..opened_on(two_dips, :off), max_boost: 5.5 }, :whole)
-  expect lifts(project, [200.0, 6000.0]).map(lift => lift.round_to(1)) == [4.0, 4.0]
+  expect lifts(project, [200.0, 6000.0]).map(lift => lift.round_to(1)) == [4.9, 4.9]
   project.take_all_suggestions()
   expect volume_cut(project.bank) == 5000
+}
+
+test "in coarse steps, a deep dip isn't topped up so far that another can't be filled" {
+  table = rows_of(["20 75 / 100 75 / 200 61 / 400 75 / 1000 75 / 1500 72 / 2200 75 / 20000 75"])
+  project = in_steps(opened_on(table, :off), each(GainStep.half, GainStep.whole))
+  [deep, shallow] = lifts(project, [200.0, 1500.0]) else panic("there are two")
+  expect 5.0 <= deep < 6.0 and shallow.is_near(3.0, 0.5)
+}
+
+test "in coarse steps, two wide dips that are far apart are both filled nearly to the last step" (
+  room: TwoDips,
+  limit: u8,
+  rate: SampleRate,
+  is_whole: Bool,
+) {
+  (max_boost, step) =
+    (Tenths.units(30 + Int(limit) % 31), if is_whole { GainStep.whole } else { :half })
+  usable = F64(max_boost.units / step.tenths * step.tenths) / 10.0
+  for lift in lifts(in_steps(room.project(max_boost, rate), step), room.frequencies()) {
+    expect usable - 1.2 <= lift <= usable
+  }
 }

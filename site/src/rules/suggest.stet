@@ -129,14 +129,18 @@ pub fn proposals(sofa: Sofa, bank: Bank, limits: Limits) -> List<Filter> {
   }
 
   unused_boost = curve.map(level => max(0, max_boost - level))
-  best = search.proposals((filter, lift) => room.invites(filter, lift, unused_boost))
+
+  // The gentlest boost may go right up to the limit. In coarse steps it would often just fit on top
+  // of another boost, and shut out all the rest, so there it may only if the limit is that low.
+  may_use_up = bank.step == :tenth or max_boost <= 100 * least_gain.units
+  best = search.proposals((filter, lift) => room.invites(filter, lift, unused_boost, may_use_up))
   leeways = sofa.leeways(curve)
   if best.all(filter => is_within(leeways, curve_of(filter, bank.rate))) { return best }
 
   // A gentler gain often does, but so may another width or place, which takes a search of its own.
   gentler = best.filter_map(filter => strongest_within(leeways, filter, bank))
   others = search.thorough_proposals((filter, lift) => {
-    room.invites(filter, lift, unused_boost) and is_within(leeways, lift)
+    room.invites(filter, lift, unused_boost, may_use_up) and is_within(leeways, lift)
   })
 
   search.ranked(gentler + others) + best
@@ -158,8 +162,15 @@ fn strongest_within(leeways: [Leeway], filter: Filter, bank: Bank) -> Filter? {
   none
 }
 
-fn Room.invites(self, filter: Filter, lift: Curve, unused_boost: [Level]) -> Bool {
-  (filter.gain <= least_gain or leaves_some_boost(lift, unused_boost)) and @allows(filter, lift)
+fn Room.invites(
+  self,
+  filter: Filter,
+  lift: Curve,
+  unused_boost: [Level],
+  may_use_up: Bool,
+) -> Bool {
+  is_exempt = filter.gain < 0.0 or (may_use_up and filter.gain <= least_gain)
+  (is_exempt or leaves_some_boost(lift, unused_boost)) and @allows(filter, lift)
 }
 
 // A boost that went right up to the limit would leave no room for the skirt of any other. So it
