@@ -22,6 +22,11 @@ def take(tab, step):
             add_peak(tab, 1, "1000", "6.0")
         case "cut":
             add_peak(tab, 2, "100", "-4.0")
+        case "two boosts":
+            add_peak(tab, 1, "100", "4.0")
+            add_peak(tab, 2, "200", "4.0")
+        case "half" | "whole":
+            tab.do("type", "Gain step", step)
         case _:
             tab.do("click", step)
 
@@ -51,6 +56,13 @@ with open_site() as tab:
     expect_tones(tab, ["song", "boost", "cut"], [-10.0, 0.0])
     expect_tones(tab, ["song", "boost", "cut", "Filter 1 on"], [-4.0, 0.0])
     expect_tones(tab, ["boost", "song", "Delete all"], [0.0, 0.0])
+
+    # The volume cut is in the equipment's steps, even if they're chosen while the song plays.
+    bypassed = ["two boosts", "song", "With filters"]
+    expect_tones(tab, bypassed, [-4.8, -4.8])
+    expect_tones(tab, [*bypassed, "half"], [-5.0, -5.0])
+    expect_tones(tab, ["whole", *bypassed], [-5.0, -5.0])
+    expect_tones(tab, ["whole", *bypassed, "Filter 2 on"], [-4.0, -4.0])
 
     _, plain_noise = hear(tab, ["Pink noise"])
     _, cut_noise = hear(tab, ["boost", "With filters", "Pink noise"])

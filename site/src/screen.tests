@@ -63,6 +63,11 @@ pub fn settings(tab: BrowserTab, filter: Int) -> Text {
   ["frequency", "gain", "Q"].map(field => tab.value("Filter {filter} {field}")).join(" ")
 }
 
+// Every gain in the list, as its field has it.
+pub fn gains(tab: BrowserTab) -> Text {
+  List.filled_by(tab.count(css("#filters .switch")), index => tab.value("Filter {index + 1} gain")).join(" ")
+}
+
 pub fn y_of_gain(tab: BrowserTab, decibels: F64) -> F64 {
   at_0 = number(tab, css(".filter-lane .level", text: "0"), "y")
   at_5 = number(tab, css(".filter-lane .level", text: "5"), "y")

@@ -115,6 +115,30 @@ test "a project that was saved before there were seats opens as one, with nothin
   }
 }
 
+// This is how the page wrote a project before it had a gain step.
+fn saved_before_steps() -> Text {
+  [
+    `{"stet_version":2,"seats":` + json.encode(Seats(seat("A"))) + `,`,
+    `"smoothing":"off","target":{"bass":0.0,"tilt":0.0,"offset":0.0},`,
+    `"bank":{"filters":[{"shape":"peak","hertz":60.0,"gain":-6.3,"q":2.00,"is_on":true}],`,
+    `"capacity":8,"rate":"khz_48"},"range":{"first":0,"last":463},`,
+    `"dip_width":"third","max_boost":6.0}`,
+  ].join("")
+}
+
+test "a project that was saved before there were gain steps opens in tenths" {
+  tab = open_tab("/")
+  reload_with(tab, saved_before_steps())
+  expect settings(tab, 1) == "60.0 -6.3 2.00" and tab.value("Gain step") == "tenth"
+  expect figure(tab, "error") == "1.06 dB"
+}
+
+test "a saved project with a gain that's between its steps isn't loaded" {
+  tab = open_tab("/")
+  reload_with(tab, saved_before_steps().replace(`"capacity":8`, `"capacity":8,"step":"half"`))
+  expect tab.is_visible(unreadable_notice) and figure(tab, "used") == "0 of 8"
+}
+
 test "however the saved work is damaged, the page says so and leaves it alone" {
   set_time_limit(120s)
   (tab, sound) = (open_tab("/"), json.encode(Project()))

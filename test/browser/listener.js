@@ -14,7 +14,7 @@
   async function control(...names) {
     for (let frame = 0; frame < 600; frame++) {
       const found = [...document.querySelectorAll("button, label, input")].find(
-        it => names.includes(it.ariaLabel) || names.includes(it.textContent.trim()),
+        it => [it.ariaLabel, it.textContent.trim(), it.firstChild?.nodeValue].some(name => names.includes(name)),
       )
       if (found) return found
       await nextFrame()
@@ -62,7 +62,8 @@
     },
 
     async type(name, text) {
-      const field = await control(name)
+      const found = await control(name)
+      const field = found.control ?? found
       field.value = text
       for (const event of ["input", "change"]) field.dispatchEvent(new Event(event, { bubbles: true }))
       await nextFrame()

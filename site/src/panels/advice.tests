@@ -1,6 +1,6 @@
 import test_tabs { css, open_tab, wait }
 import ../rules/helpers { begins_in_null, ends_in_null, five_nulls, flanked_null, treble_dip }
-import ../screen { add_peak, figure, filter_level, is_hatched, load, settings }
+import ../screen { add_peak, figure, filter_level, gains, is_hatched, load, load_seats, settings }
 
 with test_tabs
 
@@ -145,4 +145,26 @@ test "when the list has used up the most boost, the page names it and not the ha
   tab.type("Most boost", "12")
   wait(1s)
   expect tab.has_text(css("#advice strong"), "Boost")
+}
+
+test "a suggestion in whole decibels adds just that gain, and gives the error that it promised" {
+  tab = open_tab("/")
+  load_seats(tab, "A")
+  tab.type("Gain step", "1 dB")
+  (offer, promise) = (tab.texts(css("#advice strong"))[0], tab.texts(css("#advice p"))[0])
+  tab.click("Add this filter")
+  expect ["-11.0", "-12.0", "-13.0"].has(gains(tab))
+    and offer.starts_with("Cut {gains(tab)[1..]} dB")
+  expect promise.ends_with("down to {figure(tab, "error")}.") and figure(tab, "error") <= "0.65 dB"
+}
+
+test "in whole decibels, the most boost is named once its last whole step is used" {
+  tab = open_tab("/")
+  load(tab, table_with(1) + "2000 70\n4000 58\n8000 70")
+  tab.type("Gain step", "1 dB")
+  tab.type("Most boost", "1.9")
+  wait(1s)
+  tab.click("Add all that help")
+  expect figure(tab, "cut") == "−1.0 dB"
+    and tab.has_text(css("#advice p"), "“Most boost” is 1.9 dB")
 }

@@ -1,6 +1,7 @@
 // The owner's choices: the limits on suggestions, his target, and what his equipment can do.
 import widgets/range_slider { Range }
 import ../rules/filter { Tenths }
+import ../rules/gain_step { GainStep }
 import ../rules/grid { Span, point_count }
 import ../rules/measurement { Smoothing }
 import ../rules/project { DipWidth }
@@ -140,6 +141,12 @@ pub view EquipmentControls() {
         "Sample rate"
         <select value={session.bank.rate} on.change={session.change(it => it.bank.set_rate(value))}>
           for rate in SampleRate.all { <option value={rate.name}>{rate.label}</option> }
+        </select>
+      </label>
+      <label>
+        "Gain step"
+        <select value={session.bank.step} on.change={session.change(it => it.bank.set_step(value))}>
+          for step in GainStep.all { <option value={step.name}>{step.label}</option> }
         </select>
       </label>
     </div>

@@ -1,6 +1,9 @@
 import test_tabs { css, open_tab, wait }
 import ../rules/helpers { five_nulls, null_frequencies, treble_dip, valley }
-import ../screen { add_peak, enter, figure, filter_level, is_hatched, load, speaker_level }
+import ../screen {
+  add_peak, enter, figure, filter_level, gains, is_hatched, load, load_seats, offer_seat,
+  speaker_level,
+}
 
 with test_tabs
 
@@ -129,4 +132,70 @@ test "adding all that help under smoothing fills a wide dip, and spares the null
   tab.click("Add all that help")
   expect 4.0 <= filter_level(tab, ".combined", 4000.0) <= 6.0
   for hertz in null_frequencies { expect filter_level(tab, ".combined", hertz) <= 0.1 }
+}
+
+fn step_gain_and_error(tab: test_tabs.BrowserTab) -> Text {
+  "{tab.value("Gain step")} {gains(tab)} {figure(tab, "error")}"
+}
+
+test "choosing a step rounds the gain, and each Undo brings back a step with its gain" {
+  tab = open_tab("/")
+  load_seats(tab, "A")
+  add_peak(tab, "60", "-6.3", "2.00")
+  var seen: List<Text> = [step_gain_and_error(tab)]
+  for step in ["0.5 dB", "1 dB", "0.1 dB"] {
+    tab.type("Gain step", step)
+    seen.push(step_gain_and_error(tab))
+  }
+
+  expect seen
+    == ["tenth -6.3 1.06 dB", "half -6.5 1.03 dB", "whole -6.0 1.12 dB", "tenth -6.0 1.12 dB"]
+  for index in reverse 0..3 {
+    tab.click("Undo")
+    expect step_gain_and_error(tab) == seen[index]
+  }
+}
+
+test "every gain is rounded, on or off, and stays so after a reload or a new measurement" {
+  set_time_limit(120s)
+  tab = open_tab("/")
+  load_seats(tab, "A")
+  for gain in ["-0.4", "-2.5", "-3.6", "-14.8"] { add_peak(tab, "60", gain, "2") }
+  tab.click("Filter 3 on")
+  tab.type("Gain step", "1 dB")
+  for event in ["none", "reload", "measurement"] {
+    if event == "reload" { tab.reload() }
+    if event == "measurement" {
+      offer_seat(tab, "H", "H")
+      tab.click("Keep my filters for the new measurement")
+      tab.click("Use as measurement")
+    }
+
+    expect gains(tab) == "0.0 -2.0 -4.0 -15.0" and tab.value("Gain step") == "whole"
+    expect [1, 2, 3, 4].map(it => tab.is_checked("Filter {it} on")) == [true, true, false, true]
+  }
+}
+
+test "a new measurement keeps the step, even if it drops the filters" {
+  tab = open_tab("/")
+  tab.type("Gain step", "0.5 dB")
+  tab.click("Add a peak")
+  load_seats(tab, "A")
+  expect gains(tab) == "" and tab.value("Gain step") == "half"
+}
+
+test "the figure, the graph and the export all have the volume cut in whole steps" {
+  set_time_limit(120s)
+  tab = open_tab("/")
+  load_seats(tab, "A")
+  for hertz in ["100", "200"] { add_peak(tab, hertz, "4.0", "1.41") }
+  tab.click("Equalizer APO")
+  for (step, cut) in [("0.1 dB", "4.8"), ("0.5 dB", "5.0"), ("1 dB", "5.0")] {
+    tab.type("Gain step", step)
+    expect figure(tab, "cut") == "−{cut} dB" and tab.is_visible("Headroom {cut} dB")
+    expect tab.has_text(css("#settings"), "Preamp: -{cut} dB")
+  }
+
+  tab.click("Filter 2 on")
+  expect figure(tab, "cut") == "−4.0 dB"
 }

@@ -1,7 +1,8 @@
 import test_tabs { css, open_tab }
 import ../rules/helpers { lone_null }
 import ../screen {
-  add_peak, enter, figure, filter_level, load, number, settings, speaker_level, y_of_gain,
+  add_peak, enter, figure, filter_level, gains, load, load_seats, number, settings, speaker_level,
+  y_of_gain,
 }
 
 with test_tabs
@@ -48,6 +49,22 @@ test "a setting that's out of range, or no number, changes nothing" {
   add_peak(tab, "640", "6", "1")
   enter(tab, each("Filter 1 frequency", "Filter 1 gain", "Filter 1 Q"), each("99999", "loud", ""))
   expect filter_level(tab, ".combined", 640.0) == 6.0
+}
+
+test "a typed gain is rounded to a step in its field too, and one that's too big is still refused" {
+  tab = open_tab("/")
+  load_seats(tab, "A")
+  tab.type("Gain step", "0.5 dB")
+  add_peak(tab, "640", "0", "1.41")
+  for typed in ["-6.2", "-5.9"] {
+    enter(tab, "Filter 1 gain", typed)
+    expect gains(tab) == "-6.0" and filter_level(tab, ".combined", 640.0) == -6.0
+  }
+
+  for refused in ["-15.2", "-3.25"] {
+    enter(tab, "Filter 1 gain", refused)
+    expect filter_level(tab, ".combined", 640.0) == -6.0
+  }
 }
 
 test "a sharp peak becomes a gentle shelf" {
