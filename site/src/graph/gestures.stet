@@ -1,5 +1,6 @@
 // What the pointer, the wheel and the keys do to the filters on the graph.
-import ../rules/filter { Filter, nearest_gain, nearest_hertz, nearest_q, q_for_octaves }
+import ../rules/filter { Filter, nearest_hertz, nearest_q, q_for_octaves }
+import ../rules/gain_step { GainStep }
 import ../rules/grid
 import ../session
 import ./plot { Plot, filter_lane }
@@ -33,14 +34,17 @@ pub fn drag(plot: Plot, event: PointerEvent) {
   scale = plot.width / event.width
   octaves = (event.client_x - current.x) * scale / plot.octave_width()
   decibels = (current.y - event.client_y) * scale / filter_lane.decibel_height()
-  session.preview_filter(current.index, it => it = current.moved(octaves, decibels))
+  session.preview_filter(
+    current.index,
+    it => it = current.moved(octaves, decibels, session.bank.step),
+  )
 }
 
-fn Drag.moved(self, octaves: F64, decibels: F64) -> Filter {
+fn Drag.moved(self, octaves: F64, decibels: F64, step: GainStep) -> Filter {
   var filter = @start
   if @grip == :center {
     if octaves != 0.0 { filter.shift(octaves) }
-    filter.raise(decibels)
+    filter.raise(decibels, step)
   } else {
     widening = 2.0 * (if @grip == :high_side { octaves } else { -octaves })
     filter.q = nearest_q(q_for_octaves(max(0.01, filter.octaves() + widening)))
@@ -68,7 +72,7 @@ pub fn add_peak_at(plot: Plot, event: PointerEvent) {
   decibels = if y < filter_lane.top { grid.to_decibels(-miss) } else { filter_lane.decibels_at(y) }
   session.add_filter(Filter {
     hertz: nearest_hertz(grid.hertz_of(position)),
-    gain: nearest_gain(decibels),
+    gain: session.bank.step.nearest(decibels),
     q: 3.0,
   })
 }
@@ -76,9 +80,11 @@ pub fn add_peak_at(plot: Plot, event: PointerEvent) {
 pub fn press(index: Int, event: KeyEvent) {
   if event.ctrl or event.meta or event.alt { return }
   steps = if event.shift { 10.0 } else { 1.0 }
+  gain_step = session.bank.step
+  decibels = if event.shift { 1.0 } else { grid.to_decibels(gain_step.level()) }
   match event.key {
-    "ArrowUp" => nudge(index, it => it.raise(0.1 * steps))
-    "ArrowDown" => nudge(index, it => it.raise(-0.1 * steps))
+    "ArrowUp" => nudge(index, it => it.raise(decibels, gain_step))
+    "ArrowDown" => nudge(index, it => it.raise(-decibels, gain_step))
     "ArrowRight" => nudge(index, it => it.shift(0.02 * steps))
     "ArrowLeft" => nudge(index, it => it.shift(-0.02 * steps))
     "PageUp" => nudge(index, it => it.sharpen(1.1))

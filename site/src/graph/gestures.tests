@@ -1,6 +1,6 @@
 import test_tabs { BrowserTab, css, open_tab, wait }
 import ../screen {
-  add_peak, figure, filter_level, point_at, settings, speaker_level, x_of, y_of_gain,
+  add_peak, figure, filter_level, gains, load, point_at, settings, speaker_level, x_of, y_of_gain,
 }
 
 with test_tabs
@@ -136,4 +136,48 @@ test "a setting that's still being typed is kept when a drag begins" {
   tab.pointer_up()
   tab.reload()
   expect settings(tab, 1) == "160.0 6.0 5.00"
+}
+
+test "the arrow keys move a dot by one step, or by 1 dB with Shift, up to the limit" {
+  tab = open_tab("/")
+  (step, start, after_up, after_shift_down) = each(
+    ("0.5 dB", "-6.0", "-5.5", "-6.5"),
+    ("1 dB", "-6.0", "-5.0", "-6.0"),
+    ("0.5 dB", "-15.0", "-14.5", "-15.0"),
+  )
+  tab.type("Gain step", step)
+  add_peak(tab, "640", start, "1.41")
+  tab.press_in("Filter 1", "up")
+  expect gains(tab) == after_up
+  tab.press_in("Filter 1", "shift+down")
+  expect gains(tab) == after_shift_down
+}
+
+// Rounding to tenths first would take 2.53 dB to 2.5, and then to 2.
+test "a dragged dot goes to the nearest step, while it's held and after" {
+  tab = tab_with_a_peak()
+  (step, landings) =
+    each(("0.5 dB", "2.5 2.5 -6.0 -6.5 0.0 15.0"), ("1 dB", "2.0 3.0 -6.0 -6.0 0.0 15.0"))
+  tab.type("Gain step", step)
+  begin_drag(tab)
+  var seen = List<Text>()
+  for decibels in [2.47, 2.53, -6.2, -6.3, -0.2, 16.5] {
+    point_at(tab, 160.0, decibels)
+    seen.push(gains(tab))
+    expect filter_level(tab, ".combined", 160.0) == gains(tab).to_float()
+  }
+
+  tab.pointer_up()
+  expect seen.join(" ") == landings and gains(tab) == "15.0"
+}
+
+test "a double click's gain goes to the nearest step, and halfway goes toward zero" {
+  tab = open_tab("/")
+  (step, plateau, gain) =
+    each(("1 dB", "77.53", "-3.0"), ("1 dB", "77.5", "-2.0"), ("0.5 dB", "72.75", "2.0"))
+  load(tab, "20 75\n100 75\n140 {plateau}\n280 {plateau}\n400 75\n20000 75")
+  tab.type("Gain step", step)
+  tab.point_at(css("#graph"), x_of(tab, 200.0), 60.0)
+  tab.double_click(css("#graph"))
+  expect gains(tab) == gain
 }

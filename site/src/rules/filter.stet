@@ -1,5 +1,6 @@
 // A filter's settings are decimals, so the numbers that are exported are just those that were
 // drawn.
+import ./gain_step { GainStep }
 import ./grid { Point }
 
 pub type Tenths = Decimal(1)
@@ -41,7 +42,7 @@ pub fn Filter.shift(edit self, octaves: F64) {
   @hertz = nearest_hertz(F64(@hertz) * octaves.exp2())
 }
 
-pub fn Filter.raise(edit self, decibels: F64) { @gain = nearest_gain(F64(@gain) + decibels) }
+pub fn Filter.raise(edit self, decibels: F64, step: GainStep) { @gain = step.nearest(F64(@gain) + decibels) }
 
 pub fn Filter.sharpen(edit self, factor: F64) { @q = nearest_q(F64(@q) * factor) }
 
