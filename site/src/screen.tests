@@ -65,7 +65,9 @@ pub fn settings(tab: BrowserTab, filter: Int) -> Text {
 
 // Every gain in the list, as its field has it.
 pub fn gains(tab: BrowserTab) -> Text {
-  List.filled_by(tab.count(css("#filters .switch")), index => tab.value("Filter {index + 1} gain")).join(" ")
+  List
+    .filled_by(tab.count(css("#filters .switch")), index => tab.value("Filter {index + 1} gain"))
+    .join(" ")
 }
 
 pub fn y_of_gain(tab: BrowserTab, decibels: F64) -> F64 {

@@ -40,7 +40,7 @@ pub spec fn Bank.extends(self, earlier: Bank) -> Bool {
 pub fn Bank.add(edit self, filter: Filter) -> Bool {
   claim result == (old @filters.size < @capacity)
   claim if result {
-    @filters == old @filters + [@step.rounded(filter)]
+    @filters == old @filters + [Filter { ..filter, gain: @step.round(filter.gain) }]
   } else {
     identical(self, old self)
   }
@@ -62,7 +62,10 @@ pub fn Bank.plus(self, filter: Filter) -> Bank? {
 pub fn Bank.set(edit self, index: Int, filter: Filter) {
   require 0 <= index < @filters.size
 
-  claim @filters == (old @filters)[..index] + [@step.rounded(filter)] + (old @filters)[index + 1..]
+  claim @filters
+    == (old @filters)[..index]
+      + [Filter { ..filter, gain: @step.round(filter.gain) }]
+      + (old @filters)[index + 1..]
   claim @capacity == old @capacity and @rate == old @rate and @step == old @step
 
   @filters[index] = @step.rounded(filter)

@@ -42,7 +42,9 @@ pub fn Filter.shift(edit self, octaves: F64) {
   @hertz = nearest_hertz(F64(@hertz) * octaves.exp2())
 }
 
-pub fn Filter.raise(edit self, decibels: F64, step: GainStep) { @gain = step.nearest(F64(@gain) + decibels) }
+pub fn Filter.raise(edit self, decibels: F64, step: GainStep) {
+  @gain = step.nearest(F64(@gain) + decibels)
+}
 
 pub fn Filter.sharpen(edit self, factor: F64) { @q = nearest_q(F64(@q) * factor) }
 

@@ -40,7 +40,5 @@ pub fn GainStep.nearest(self, decibels: F64) -> Gain {
 
 // The filter as the equipment would take it.
 pub fn GainStep.rounded(self, filter: Filter) -> Filter {
-  claim result == Filter { ..filter, gain: @round(filter.gain) }
-
   Filter { ..filter, gain: @round(filter.gain) }
 }
