@@ -89,6 +89,16 @@ and not a panic.
 - **Switching a filter off gives exactly the same curve as deleting it.** This is proved, of the
   volume cut too. So is that the combined curve is the sum of the filters that are on, and that
   switching, changing or deleting one leaves the others alone. That the export is the same is tested.
+- **Every filter's gain, and the overall volume, is a whole number of steps.** This is proved of every
+  list, of the volume cut and of the player's cut. It's proved that choosing a step, or adding or changing
+  a filter, gives the nearest step with halfway toward zero and changes nothing else, and that a suggested
+  gain is on a step already. That a drag or a double-click picks the nearest step is only tested, as is
+  how far a key moves a dot.
+- **The graph, the figures, the sound and the export use the same numbers.** The list holds just the
+  rounded gains. It's proved that at 48 kHz the player's cut is the one that's shown, and the choices below
+  cover the other rates. What's drawn, played and exported is only tested.
+- **At 0.1 dB, every answer is as it was before there were steps.** It's proved that no gain in the list is
+  changed there, and that all of "Most boost" can be used. The rest is only tested.
 - **Switching a seat off gives exactly the same curves, figures and suggestions as deleting it.** It's
   proved that the average, each seat's curve, their targets, the scored range and the advice all come
   out identical. That the page draws the same from them is tested.
@@ -135,15 +145,16 @@ and not a panic.
   the greatest lift, and the lowest frequency on a tie, and that the dip is hatched. That every hatched
   stretch has a bottom is only tested, as is the warning's wording.
 - **The volume cut offsets any boost.** It's proved that after the cut no point of the combined curve
-  is above 0 dB. Finding crests between those points, and past the graph's ends, is only tested, as is
-  the cut in the export and in the player.
+  is above 0 dB, and that it's less than a step more than the highest boost that was found. Finding
+  crests between those points, and past the graph's ends, is only tested, as is the cut in the export and
+  in what's played.
 - **The dialog warns of odd rows.** It's proved that a line is picked just when the rows' counts of
   columns differ. Counting them, which line is picked, and showing it are only tested.
 
 The proofs take these as given, and they're **only tested**: each filter's response, and its width in
 the bass, by the cookbook; reading and resampling a table; smoothing near the graph's ends, which
-elsewhere is proved to be an average; the target; and that each width is what its label says. So are
-the exported text, and all that the page draws and does, including saving and undo. The scripts in test/
+elsewhere is proved to be an average; the target; and that each width and step is what its label says.
+So are the exported text, and all that the page draws and does, including saving and undo. The scripts in test/
 record what the built page plays in Chromium, and measure its volume cut, its filters and Stop. Plain
 `stet test` leaves them out. Nobody has checked the sound by ear, and the exported file hasn't been
 loaded into Equalizer APO itself.
@@ -206,6 +217,21 @@ loaded into Equalizer APO itself.
   it would be with that seat alone.
 - **How much is an octave in common?** It's 48 steps of the graph, with each table's ends at the nearest
   point, so it may be about 1% short.
+
+## Where the ticket on gain steps was silent
+
+- **What if "Most boost" is between two steps?** The volume cut has to stay within it, so it counts as the
+  lower step. At 1 dB, 5.5 allows what 5.0 does. The slider itself still moves in tenths, as do the target's.
+- **Why does a boost stop a whole step short of that?** It still leaves room for the skirts of others. A
+  gentler one beside it may use most of the rest. If only 1 dB can be used, a boost may take it all.
+- **Can a tiny boost cost a whole step of volume?** Yes. A combined curve that reaches 4.01 dB needs a cut of 5.
+- **Does choosing a step keep the rules for suggestions?** No, it's a change of your own. Rounding may raise
+  the error, make a seat worse, lift a narrow dip or pass "Most boost", and the page shows that as usual.
+- **What about halfway at 0.1 dB?** A drag or a double-click that lands just between two tenths goes away
+  from zero, as it always has.
+- **Is listening always turned down by the cut that's shown?** At 48 kHz, yes. The player runs at that rate,
+  where another rate's treble filters have a slightly different shape. It then cuts by more steps if the sound
+  would otherwise distort. At 0.1 dB it takes just the cut that it needs, more or less, as it always has.
 
 ## Stet's parts
 
