@@ -97,8 +97,8 @@ and not a panic.
 - **The graph, the figures, the sound and the export use the same numbers.** The list holds just the
   rounded gains. It's proved that at 48 kHz the player's cut is the one that's shown, and the choices below
   cover the other rates. What's drawn, played and exported is only tested.
-- **At 0.1 dB, every answer is as it was before there were steps.** It's proved that no gain in the list is
-  changed there, and that all of "Most boost" can be used. The rest is only tested.
+- **At 0.1 dB, every answer is as it was before there were steps.** It's proved that the list's rounding
+  changes no gain there. The rest is only tested.
 - **Switching a seat off gives exactly the same curves, figures and suggestions as deleting it.** It's
   proved that the average, each seat's curve, their targets, the scored range and the advice all come
   out identical. That the page draws the same from them is tested.
@@ -221,7 +221,8 @@ loaded into Equalizer APO itself.
 ## Where the ticket on gain steps was silent
 
 - **What if "Most boost" is between two steps?** The volume cut has to stay within it, so it counts as the
-  lower step. At 1 dB, 5.5 allows what 5.0 does. The slider itself still moves in tenths, as do the target's.
+  lower step. At 1 dB, 5.5 allows what 5.0 does, unless your own filters have taken the cut past it already.
+  The slider itself still moves in tenths, as do the target's.
 - **Why does a boost stop a whole step short of that?** It still leaves room for the skirts of others. A
   gentler one beside it may use most of the rest. If only 1 dB can be used, a boost may take it all.
 - **Can a tiny boost cost a whole step of volume?** Yes. A combined curve that reaches 4.01 dB needs a cut of 5.
@@ -231,7 +232,8 @@ loaded into Equalizer APO itself.
   from zero, as it always has.
 - **Is listening always turned down by the cut that's shown?** At 48 kHz, yes. The player runs at that rate,
   where another rate's treble filters have a slightly different shape. It then cuts by more steps if the sound
-  would otherwise distort. At 0.1 dB it takes just the cut that it needs, more or less, as it always has.
+  would otherwise distort. At 0.1 dB it takes just the cut that it needs, as it always has, which may be
+  above or below the one that's shown.
 
 ## Stet's parts
 
