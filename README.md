@@ -81,83 +81,84 @@ new measurement keeps it.
 
 ## The rules, and what's proved
 
-The rules are in site/src/rules, which has no vars or views. A proof covers the calls that return,
-and not a panic.
+The rules are in site/src/rules, which has no vars or views. The proofs stop there, so all that the page
+draws, plays, exports and saves is only tested, as are its clicks, keys and Undo. A proof covers the calls
+that return, and not a panic. It speaks of the graph's *points*, which are 48 to the octave, and not of
+your table's rows. "The search" is the code that proposes filters, each of which is checked before it's offered.
 
 - **The list never holds more filters than the equipment allows.** This is proved of every list. A
   filter that's off still counts, and the limit can't be lowered below the number in the list.
 - **Switching a filter off gives exactly the same curve as deleting it.** This is proved, of the
   volume cut too. So is that the combined curve is the sum of the filters that are on, and that
-  switching, changing or deleting one leaves the others alone. That the export is the same is tested.
+  switching, changing or deleting one leaves the others alone.
 - **Every filter's gain, and the overall volume, is a whole number of steps.** This is proved of every
   list, of the volume cut and of the player's cut. It's proved that choosing a step, or adding or changing
   a filter, gives the nearest step with halfway toward zero and changes nothing else, and that a suggested
   gain is on a step already. That a drag or a double-click picks the nearest step is only tested, as is
   how far a key moves a dot.
-- **The graph, the figures, the sound and the export use the same numbers.** The list holds just the
-  rounded gains. It's proved that at 48 kHz the player's cut is the one that's shown, and the choices below
-  cover the other rates. What's drawn, played and exported is only tested.
+- **The graph, the figures, the sound and the export use the same numbers.** They all read one list, which
+  holds just the rounded gains. At a sample rate of 48 kHz, the player's cut is proved to be the one that's
+  shown. At 44.1 or 96 kHz the sound can differ from the page, both in its cut and in the shape of a treble
+  filter, since the player always runs at 48 kHz.
 - **At 0.1 dB, every answer is as it was before there were steps.** It's proved that the list's rounding
   changes no gain there. The rest is only tested.
 - **Switching a seat off gives exactly the same curves, figures and suggestions as deleting it.** It's
   proved that the average, each seat's curve, their targets, the scored range and the advice all come
-  out identical. That the page draws the same from them is tested.
-- **There are never more than eight seats, and one is always on.** This is proved of every project. So
-  is just when a new seat is refused, and that switching or deleting one leaves the others alone.
+  out identical.
+- **There are never more than eight seats, and at least one is on.** This is proved of every project. So
+  is exactly when a new seat is refused, and that switching or deleting one leaves the others alone.
 - **The average is the plain mean.** It's proved to cover just the points that all its seats do, and to
   be their mean there, rounded down to a thousandth of a decibel. One seat's is proved to be that seat
   itself. Where its ends cut off a dip is only tested, as is that the order doesn't matter.
-- **No suggestion takes the error of a seat that's on above its unfiltered error, or further above it.**
-  That's checked on every suggestion, and proved of the advice and of "Add all that help". It's proved
-  that a seat is scored with its own target, at the average's points. With nothing to suggest, it's
-  proved that seats are named just when one of the search's filters fails by this rule alone. Which
-  names are given is only tested, as are finding a gentler filter, and the list's figures and marks.
-- **Each suggestion reduces the measured error,** which is the average's. A search proposes filters, and each is checked
-  before it's offered. It's proved that the advice adds just the filter that it names, lowers the
-  error, and doesn't take the volume cut past your "Most boost", or further past it. The error is
-  proved to be the sum of the squared misses at just the measured points in your range, or at all the
-  measured points if it has none. Showing that as an RMS in decibels is only tested.
-- **Suggestions never boost a dip narrower than the chosen width.** That's checked on every
-  suggestion too. It's proved that, whatever the smoothing and the list, suggestions that are taken one
-  after another lift the bottom of a narrow dip by no more than 0.1 dB in all. It can't be zero, since
-  a filter's skirts reach every frequency. That covers the average and every seat that's on. For
-  each, it covers the table's dips, at the nearest point of the graph, and the smoothed curve's,
-  including any that the table cuts off from 100 Hz to 10 kHz. Finding the table's ends, and the
-  quietest and loudest rows at each point, is only tested. For a dip that only earlier filters make,
-  it's proved of each suggestion alone. The decisions below say what the rule leaves out.
-- **A boost is aimed at a wide dip.** It's proved to be centered in a dip of the corrected curve that's
+- **No suggestion leaves a seat worse off than with no filters.** If your own filters already have, it
+  makes that seat no worse. This is proved for each seat that's on, scored against its own target at the
+  average's points. When there's nothing to suggest, it's proved that the page names seats exactly when
+  this rule alone turned down one of the search's filters. Which names it gives is only tested, as are
+  finding a gentler filter, and the seat list's figures and marks.
+- **Each suggestion reduces the measured error,** which is the average's. It's proved that a suggestion adds
+  just the filter that it names, lowers the error, and doesn't take the volume cut past your "Most boost",
+  or further past it. The error is proved to be the sum of the squared misses at the points in your range
+  that the table covers. If the range misses the table, all of the table is scored. Showing the error as
+  an RMS in decibels is only tested.
+- **Suggestions never boost a dip narrower than the chosen width.** It's proved that suggestions taken one
+  after another lift the bottom of a narrow dip by no more than 0.1 dB in all. It can't be zero, since a
+  filter's skirts reach every frequency.
+  - That covers the average and every seat that's on, both smoothed and unsmoothed, and a dip that the
+    table cuts off from 100 Hz to 10 kHz. A dip that only earlier filters make may get 0.1 dB from each suggestion.
+  - **These don't count as narrow dips,** and can rise with a wide one by as much as "Most boost": shallow
+    ripple, a notch under 3 dB deep inside a valley, and a null at a table's end below 100 Hz or above 10 kHz.
+  - Finding the table's ends, and the quietest and loudest rows at each point, is only tested.
+- **A boost is aimed at a wide dip.** It's proved to be centered in a dip of the corrected average that's
   wider than your width, counting only what was measured, and never on a narrow ripple or its slope.
-  Its center is the nearest point of the graph. The logarithm that places a frequency there is only
-  tested, though for every frequency that a filter can have.
+  That says nothing of how far it spreads, so a shelf also lifts treble that wasn't measured. Finding the
+  point that's nearest to its center is only tested, though for every frequency that a filter can have.
 - **The buttons keep those rules.** "Add this filter" checks its filter again, and is proved to add
   nothing that fails, and to give the list that the advice promised. "Add all that help" is proved to
   add only to the list's end, to lower the error if it adds anything, to keep to "Most boost", and to
-  stop only when no suggestion is left. These proofs stop at the functions that the buttons call. The
-  compiler checks that their panel calls `Bank.add` in no other way, and the clicks are only tested.
-- **A useful filter isn't held back.** It's proved that there's a suggestion whenever the list has room,
-  and the search proposes a filter that keeps to the limits here and takes 0.02 dB off the error. That
-  the search proposes one is only tested, on generated booms and wide dips too, alone and together.
-  It may miss the best.
+  stop only when no suggestion is left. The compiler checks that their panel calls `Bank.add` in no other way.
+- **A useful filter isn't held back, if the search finds it.** Useful means that it keeps to the limits here
+  and below, and takes at least 0.02 dB off the error. It's proved that if the search proposes such a filter,
+  and the list has room, you get a suggestion. The search itself is only tested, on generated booms and wide
+  dips. It may miss a filter, so "Nothing more to suggest" doesn't prove that none would help.
 - **Narrow dips are hatched.** It's proved that the bottom of each, in the average or a seat that's on,
-  smoothed or not, is in a stretch to be hatched. How far those reach, and drawing them, are only tested.
+  smoothed or not, is in a stretch to be hatched. How far those stretches reach is only tested.
 - **The boost warning shows exactly when the list lifts a hatched dip's bottom by more than 0.1 dB.**
-  This is proved of the two functions that the page asks, at the points of the graph. So is that it names
-  the greatest lift, and the lowest frequency on a tie, and that the dip is hatched. That every hatched
-  stretch has a bottom is only tested, as is the warning's wording.
+  This is proved. So is that it names the greatest lift, and the lowest frequency on a tie, and that the
+  dip is hatched. That every hatched stretch has a bottom is only tested.
 - **The volume cut offsets any boost.** It's proved that after the cut no point of the combined curve
-  is above 0 dB, and that it's less than a step more than the highest boost that was found. Finding
-  crests between those points, and past the graph's ends, is only tested, as is the cut in the export and
-  in what's played.
-- **The dialog warns of odd rows.** It's proved that a line is picked just when the rows' counts of
-  columns differ. Counting them, which line is picked, and showing it are only tested.
+  is above 0 dB, and that the cut is the highest boost that was found, rounded up to a step. Finding crests
+  between the points, and past the graph's ends, is only tested. So it's only tested that the cut covers
+  those too, and that it's no bigger than it has to be.
+- **The dialog warns of odd rows.** It's proved that a line is picked exactly when the rows' counts of
+  columns differ. Counting them, and which line is picked, are only tested. A misread table may get no warning.
 
 The proofs take these as given, and they're **only tested**: each filter's response, and its width in
 the bass, by the cookbook; reading and resampling a table; smoothing near the graph's ends, which
 elsewhere is proved to be an average; the target; and that each width and step is what its label says.
-So are the exported text, and all that the page draws and does, including saving and undo. The scripts in test/
-record what the built page plays in Chromium, and measure its volume cut, its filters and Stop. Plain
-`stet test` leaves them out. Nobody has checked the sound by ear, and the exported file hasn't been
-loaded into Equalizer APO itself.
+
+The scripts in test/ record what the built page plays in Chromium, and measure its volume cut, its filters
+and Stop. Plain `stet test` leaves them out. Nobody has checked the sound by ear, and the exported file
+hasn't been loaded into Equalizer APO itself.
 
 ## The owner's decisions
 
