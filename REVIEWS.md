@@ -69,3 +69,93 @@ These follow from choices that README.md names, or could fairly be wanted, but e
   as `60.000 75.1` moves every row under 100 Hz off the top of the graph.
 - **Should a few thousandths of a decibel cost a whole step?** At 1 dB, +4 dB at 100 Hz needs a cut of 4.0.
   Adding +1 dB at 3 kHz (both Q 1.41) makes it 5.0.
+
+## 2027-01-08, a second review, at 01b5449
+
+Eight more bugs were found. The code hasn't changed since the review above, so its two are still open.
+Rows are written as they are there, and table A is the same.
+
+### What was tried
+
+All of it was on the built page in Chromium, and mostly where the first review didn't look.
+
+- 112 generated projects with pasted targets, bass lift, tilt, level, smoothing and five dip widths. Their
+  357 suggestions were taken one at a time, and compared with a separate model. Each gave the lower error
+  that it promised, kept to "Most boost", and spared the planted nulls. Switching off matched deleting.
+- About 3,200 random clicks, keys, drags and half-typed fields, comparing the controls and the export with
+  the save. Nothing panicked, and only bug 8 turned up.
+- What lies under the pointer after a click on the main buttons and switches, at eight window sizes.
+- About 45 more odd tables, files in other encodings, 4 MB files that aren't tables (under 5 s), odd names,
+  two fingers at once, a ten-minute song chosen twice, and going Back to an older copy of the page.
+
+### Bugs
+
+1. **Suggestions boost a narrow null, with no hatching or warning, if the pasted target has a null there
+   too.** That can happen when one speaker is matched to the other's measurement, in the same room.
+   - Input: use `20 75 / 100 75 / 140 70 / 190 70 / 200 55 / 210 70 / 280 70 / 400 75 / 20000 75` as the
+     measurement, and `20 75 / 190 75 / 200 60 / 210 75 / 20000 75` as the target. Click "Add this filter".
+   - Right: the null at 200 Hz stays hatched and isn't lifted, as with the flat target. It's 15 dB deep and
+     0.14 octaves from edge to edge, and the chosen width is 1/3. SPEC.md says that such a dip is never
+     boosted, and it's none of the exceptions that README.md lists under that rule.
+   - Seen: the hatching goes, and the filter is **+5.5 dB at 199 Hz**, Q 1.49. There's no boost warning.
+
+2. **Double-clicking the word "Suggested" on the graph adds a second, large filter.**
+   - Input: at 1920 × 1080, use A, and double-click the word beside the ⊕. One click on it takes the suggestion.
+   - Right: just −12.2 dB at 60 Hz is added, for an error of 0.57 dB, as by a double-click on the ⊕ itself.
+   - Seen: **−12.1 dB at 85.7 Hz**, Q 3.00, is added too, saved and exported, and the error is 2.38 dB.
+     On the opening example, the error goes up from 3.62 to 3.93 dB. It happened at all four sizes tried.
+
+3. **Switching a filter off and on again, without moving the mouse, switches off another filter.**
+   - Input: at 1920 × 1080 or 1366 × 768, use A, click "Add this filter", and type in a peak at 200 Hz,
+     +4.0 dB and Q 2.00. Click "Get settings", which scrolls to the page's end. Click filter 2's switch,
+     wait a second, and click again in the same place.
+   - Right: both filters are on again. That's how anyone compares the sound with a filter and without.
+   - Seen: the first click moves the list down by a row, so the second switches off filter 1. **Both are
+     off**, and the export has no filters.
+
+4. **With "Level" raised, a new measurement's range starts at 20 Hz, and the advice boosts its roll-off.**
+   - Input: set "Level" to +2.0 dB, and then use `20 45 / 60 75 / 20000 75`.
+   - Right: the range starts at about 60 Hz, as it does at +1.9 dB. README.md says that a new measurement
+     moves the range's start to where its bass does.
+   - Seen: the range is "20 Hz to 16 kHz", and the advice is **"Boost 5.9 dB at 25.4 Hz"**, where the speaker
+     is over 20 dB down. `20 45 / 60 75 / 200 76 / 400 75 / 2000 74 / 20000 75` starts at 60 Hz with a
+     level of +2, at 120 Hz with +3, and at 20 Hz with +4.
+
+5. **A CSV row is dropped if a later column has a space in it,** such as a note, a name or a time. No cell
+   is quoted, so this isn't bug 2 of the first review.
+   - Input: `20,75, / 40,75, / 60,87,big boom / 90,75, / 20000,75,`
+   - Right: it's read as A, as it is with the note "boom", or with semicolons. README.md says that commas
+     are understood.
+   - Seen: the dialog says that line 3 couldn't be read. Without it the error is 0.00 dB, with "Nothing more
+     to suggest". `20,75,Left speaker / 60,87,Left speaker / 20000,75,Left speaker` gives "No rows were found".
+
+6. **If rows end in a comma, one whole-number loudness loses every row that has a decimal.**
+   - Input: `20, 75.2, / 40, 75.1, / 60, 87.3, / 90, 75, / 20000, 75,`
+   - Right: five rows, and "Cut 12.5 dB at 59.9 Hz", as when the last two are written `75.0,`.
+   - Seen: "Read 2 rows, covering 90 Hz to 19.9 kHz", and three sound lines are said to be unreadable.
+
+7. **A text file that isn't UTF-8 can't be opened.**
+   - Input: "Open a file", with A's rows as `20;75;0` under the heading `Frequency [Hz];Level [dB];Phase [°]`,
+     saved as Windows-1252. Or A with tabs, saved as UTF-16. Spreadsheets on Windows write both.
+   - Right: five rows, as from the first file in UTF-8. README.md says that a text file can be opened.
+   - Seen: "That file isn't plain text."
+
+8. **Pressing Tab during a drag leaves the advice stuck.**
+   - Input: use A, and add two peaks at different frequencies. Drag the first one's dot, press Tab, move a
+     little further, and let go.
+   - Right: the drag ends, and the advice is worked out again.
+   - Seen: five seconds later it's still dimmed, and "Add this filter" is disabled. The moved filter is shown
+     and exported, but isn't saved until the next change, or until the page is left.
+
+### For the owner to decide
+
+- **Should a peak lose its Q when its shape is changed and changed back?** With A's suggested filter, Down
+  and then Up on its "Shape" list turns Q 3.86 into 0.70, and the error from 0.57 into 3.30 dB. README.md
+  doesn't mention it, and choosing "Peak" again doesn't bring the Q back.
+- **Should one row of rumble decide where the bass starts?** `20 74 / 25 55 / 35 60 / 60 75 / 20000 75` is
+  scored from 20 Hz, with an error of 5.12 dB. With 72 in its first row, it's scored from 57 Hz, with 0.11.
+- **Should Escape keep the tick on "Keep my filters"?** It keeps the table, but the box is clear when the
+  dialog is opened again, so "Use as measurement" would then delete the filters.
+- **Should a Q of 0.707 or a frequency of 31.25 be refused?** Both are usual settings. The page says only
+  "This isn't valid", and not that there are too many decimals. It also refuses a gain of `-6,3`, though
+  a table may have decimal commas.
