@@ -87,6 +87,11 @@ pub fn load(tab: BrowserTab, table: Str) {
   tab.click("Use as measurement")
 }
 
+pub fn load_target(tab: BrowserTab, table: Str) {
+  tab.paste(css("h1"), table)
+  tab.click("Use as target")
+}
+
 // Opens the dialog on one of the tables that `seat_table` knows.
 pub fn offer_seat(tab: BrowserTab, letter: Str, name: Str) {
   tab.paste(css("h1"), rows_of([seat_table(letter)]))

@@ -1,6 +1,10 @@
 import test_tabs { css, open_tab, wait }
-import ../rules/helpers { begins_in_null, ends_in_null, five_nulls, flanked_null, treble_dip }
-import ../screen { add_peak, figure, filter_level, gains, is_hatched, load, load_seats, settings }
+import ../rules/helpers {
+  begins_in_null, ends_in_null, five_nulls, flanked_null, null_in_valley, same_null, treble_dip,
+}
+import ../screen {
+  add_peak, figure, filter_level, gains, is_hatched, load, load_seats, load_target, settings,
+}
 
 with test_tabs
 
@@ -61,6 +65,31 @@ test "a null at either end of the table is drawn hatched, and isn't boosted" {
   load(tab, table)
   if tab.is_enabled("Add all that help") { tab.click("Add all that help") }
   expect is_hatched(tab, null) and filter_level(tab, ".combined", null) <= 0.1
+}
+
+test "a null that the target has too is hatched, spared and warned of" {
+  tab = open_tab("/")
+  load(tab, null_in_valley)
+  load_target(tab, same_null)
+  expect figure(tab, "error") == "1.86 dB" and is_hatched(tab, 200.0)
+  if tab.is_enabled("Add all that help") { tab.click("Add all that help") }
+  expect filter_level(tab, ".combined", 200.0) <= 0.1
+  if tab.is_enabled("Delete all") { tab.click("Delete all") }
+  add_peak(tab, "200", "5.0", "1.41")
+  expect tab.texts(css("#boost-warning p"))
+    == ["Your filters boost the narrow dip at 199 Hz by 5.0 dB."]
+}
+
+test "a null in the target alone holds no boost back, until a seat has it too" {
+  tab = open_tab("/")
+  load_seats(tab, "E")
+  load_target(tab, same_null)
+  expect tab.texts(css("#advice strong")) == ["Boost 5.3 dB at 154 Hz"]
+  tab.paste(css("h1"), null_in_valley)
+  tab.click("Add as another seat")
+  expect is_hatched(tab, 200.0)
+  if tab.is_enabled("Add all that help") { tab.click("Add all that help") }
+  expect filter_level(tab, ".combined", 200.0) <= 0.1
 }
 
 test "a stale suggestion can't be taken while a filter is moving" {
