@@ -82,6 +82,22 @@ fn cut_end(point: Point, hertz: F64?) -> Point? {
   if is_cut { point } else { none }
 }
 
+// Whether the table itself rises 3 dB from `bottom` on both sides, with no more than `width` points
+// in between. An end that cuts it off will do for one of the sides.
+pub spec fn Measurement.has_null(self, bottom: Point, width: Int) -> Bool {
+  rim = @levels[bottom] - @scatter.below[bottom] + 3000
+  any first in @span.first..=bottom {
+    any last in bottom..=@span.last {
+      rises_before = first > @span.first and @levels[first - 1] + @scatter.above[first - 1] >= rim
+      rises_after = last < @span.last and @levels[last + 1] + @scatter.above[last + 1] >= rim
+      last - first + 1 <= width
+        and (rises_before or @cut_ends().first == first)
+        and (rises_after or @cut_ends().last == last)
+        and (rises_before or rises_after)
+    }
+  }
+}
+
 fn scatter_of(rows: [Reading], levels: Curve) -> Scatter {
   var scatter = Scatter {}
   for row in without_repeats(rows) {

@@ -188,6 +188,18 @@ spec fn Project.has_narrow_dip(self, excess: Excesses, point: Point) -> Bool {
     )
 }
 
+// Whatever the target and the smoothing, a null of the average or of a seat is such a dip, so all
+// that's claimed of those below holds for it.
+pub proof fn nulls_are_narrow_dips(project: Project, point: Point) {
+  claim if project.sofa().excesses() returns excesses {
+    every index, table in [project.measurement()] + project.seats.on() {
+      if table.has_null(point, project.dip_width.points) {
+        project.has_narrow_dip(excesses[index], point)
+      }
+    }
+  }
+}
+
 // The dips that are hatched on the graph, be they the average's or any seat's.
 pub fn Project.narrow_dips(self) -> List<Span> {
   claim every excess in @sofa().excesses() {

@@ -613,6 +613,45 @@ test "a list that lifts everything gets a warning just when something is hatched
   }
 }
 
+// The null is at point 200, in a valley, and the table may stop at its edge. The target has a dip
+// or a peak of its own at or beside it.
+test "whatever the target, a null is hatched, spared and warned of, at any seat and any loudness" (
+  size: u8,
+  depth: u8,
+  loudness: i8,
+  stops_there: Bool,
+  has_other_seat: Bool,
+  target: Target,
+  target_flaw: (u8, u8, i8),
+  smoothing: Smoothing,
+  dip_width: DipWidth,
+) {
+  set_time_limit(120s)
+  (level, last) = (F64(loudness), 200 + Int(size) % dip_width.points)
+  end = if stops_there { grid.hertz_at(last) } else { 20000.0 }
+  var plain = measure("20 {level}\n{end} {level}")
+  for point in 150..min(320, plain.span.last + 1) { plain.levels[point] -= 5000 }
+  var nulled = copy plain, other_speaker = measure("20 75\n20k 75")
+  for point in 200..=last { nulled.levels[point] -= 3000 + 80 * Int(depth) }
+  first = 196 + Int(target_flaw.0) % 8
+  for point in first..=first + Int(target_flaw.1) % 100 {
+    other_speaker.levels[point] -= 200 * Int(target_flaw.2)
+  }
+
+  project = Project {
+    ..Project(),
+    seats: helpers.seats_of(if has_other_seat { [plain, nulled] } else { [nulled] }),
+    target: Target { ..target, pasted: other_speaker },
+    smoothing,
+    dip_width,
+    bank: Bank(2),
+  }
+
+  (hatched, bottoms) = (project.narrow_dips(), project.dip_bottoms())
+  for point in 200..=last { expect hatched.any(it => it.has(point)) and bottoms[point] }
+  for lift in lifts(project, [grid.hertz_at(200), grid.hertz_at(last)]) { expect lift <= 0.1 }
+}
+
 fn in_steps(take project: Project, step: GainStep) -> Project {
   project.bank.set_step(step)
   project
