@@ -125,6 +125,8 @@ your table's rows. "The search" is the code that proposes filters, each of which
   filter's skirts reach every frequency.
   - That covers the average and every seat that's on, both smoothed and unsmoothed, and a dip that the
     table cuts off from 100 Hz to 10 kHz. A dip that only earlier filters make may get 0.1 dB from each suggestion.
+  - **No target hides one.** It's proved that a dip is narrow if the unsmoothed measurement itself rises 3 dB
+    from it on both sides within your width, or on one side where the table cuts off the other.
   - **These don't count as narrow dips,** and can rise with a wide one by as much as "Most boost": shallow
     ripple, a notch under 3 dB deep inside a valley, and a null at a table's end below 100 Hz or above 10 kHz.
   - Finding the table's ends, and the quietest and loudest rows at each point, is only tested.
@@ -183,7 +185,8 @@ hasn't been loaded into Equalizer APO itself.
 - **How wide is a dip?** It's measured where it has risen 3 dB from its bottom, or halfway back to the
   target if that comes first. So a notch inside a broad valley is a narrow dip, and keeps that valley
   from being boosted. Ripple that's less than 2 dB under the target, and 3 dB under its sides, is
-  never aimed at, but may rise along with a wide dip near it.
+  never aimed at, but may rise along with a wide dip near it. Dips are looked for against the target, and
+  also in the unsmoothed measurement with no target, where they have to rise the full 3 dB.
 - **What if the whole table is no wider than your width?** With both ends cut off, and no side that
   rises 3 dB, it's a dip only if it's 2 dB or more under the target.
 - **What does smoothing do to a dip?** It's off until you choose it. Then the measurement is drawn
@@ -193,8 +196,9 @@ hasn't been loaded into Equalizer APO itself.
   smoothing's own width to be boosted. Boosts are aimed by the smoothed curve, so ripple that it blends
   into a wide dip may rise with that dip.
 - **Where is a dip's bottom, for the warning?** At the dip's lowest point against the target, or all
-  along a flat floor. Under smoothing, both the table's and the smoothed curve's count. Lifts are
-  compared to a thousandth of a decibel before they're rounded, so a warning may read "0.1 dB".
+  along a flat floor. If it's narrow with no target, its own lowest point counts too. Under smoothing,
+  both the table's and the smoothed curve's count. Lifts are compared to a thousandth of a decibel before
+  they're rounded, so a warning may read "0.1 dB".
 - **How narrow may a suggested boost be?** No narrower than a dip has to be to get one.
 - **Why does a boost stop 0.1 dB short of "Most boost"?** That leaves room for the skirts of boosts
   elsewhere. A boost of your own that reaches the limit can keep any other from being suggested.

@@ -212,15 +212,7 @@ pub fn narrow_dips(excess: Curve, ends: CutEnds, width: Int) -> List<Span> {
     if is_narrow_dip(excess, ends, point, width) { covers(result, point) }
   }
 
-  Band.of(excess, ends).narrow_dips(width)
-}
-
-pub fn Band.narrow_dips(self, width: Int) -> List<Span> {
-  claim every point in 0..point_count {
-    if @is_narrow_dip(point, width) { covers(result, point) }
-  }
-
-  found = List.filled_by(point_count, point => @narrow_dip_at(point, width))
+  found = List.filled_by(point_count, point => narrow_dip_at(excess, ends, point, width))
   join(found.filter_map(it => it))
 }
 

@@ -44,6 +44,7 @@ pub const begins_in_null: Text = rows_of(["200 55 / 206 69 / 315 69 / 500 75 / 2
 // Two speakers that the room gives the same null, at 200 Hz. The first has a valley round it.
 pub const null_in_valley: Text =
   rows_of(["20 75 / 100 75 / 140 70 / 190 70 / 200 55 / 210 70 / 280 70 / 400 75 / 20000 75"])
+
 pub const same_null: Text = rows_of(["20 75 / 190 75 / 200 60 / 210 75 / 20000 75"])
 
 // The tables of the tickets on seats and on gain steps, by their letters.

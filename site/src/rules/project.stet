@@ -176,10 +176,12 @@ pub fn Project.limits(self) -> Limits {
   }
 }
 
-// Whether a table has a narrow dip here, as it's drawn, in its single rows, or once it's smoothed.
+// Whether a table has a narrow dip here, as it's drawn, in its single rows, in those with no
+// target, or once it's smoothed.
 spec fn Project.has_narrow_dip(self, excess: Excesses, point: Point) -> Bool {
   is_narrow_dip(excess.table, excess.rows.ends, point, @dip_width.points)
     or excess.rows.is_narrow_dip(point, @dip_width.points)
+    or excess.own_rows.is_narrow_dip(point, @dip_width.points)
     or is_narrow_dip(
       excess.smoothed,
       excess.rows.ends,
@@ -229,7 +231,9 @@ fn Project.narrow_dips_of(self, excess: Excesses) -> List<Span> {
   }
 
   limits = @limits()
-  unsmoothed = excess.rows.narrow_dips(limits.unsmoothed_dip_width)
+  found =
+    List.filled_by(point_count, point => excess.narrow_dip_at(point, limits.unsmoothed_dip_width))
+  unsmoothed = dips.join(found.filter_map(it => it))
 
   // The rows have every narrow dip that the table does.
   proof dips.band_keeps_dips(excess.rows, excess.table, @dip_width.points)
@@ -243,6 +247,7 @@ fn Project.narrow_dips_of(self, excess: Excesses) -> List<Span> {
 spec fn Project.is_dip_bottom(self, excess: Excesses, point: Point) -> Bool {
   smoothed = Band.of(excess.smoothed, excess.rows.ends)
   excess.rows.is_bottom(point, @dip_width.points)
+    or excess.own_rows.is_bottom(point, @dip_width.points)
     or (@smoothing != :off and smoothed.is_bottom(point, @dip_width.points + 2 * @smoothing.reach))
 }
 
@@ -268,6 +273,7 @@ fn Project.dip_bottoms_of(self, excess: Excesses) -> Marks {
   (limits, rows, smoothed) = (@limits(), excess.rows, Band.of(excess.smoothed, excess.rows.ends))
   List.filled_by(point_count, point => {
     rows.has_bottom_at(point, limits.unsmoothed_dip_width)
+      or excess.own_rows.has_bottom_at(point, limits.unsmoothed_dip_width)
       or (@smoothing != :off and smoothed.has_bottom_at(point, limits.dip_width))
   })
 }

@@ -6,7 +6,7 @@ import ./helpers {
 }
 import ./readings
 import ./response { SampleRate }
-import ./target { Preset }
+import ./target { Offset, Preset }
 
 test "the error is scored only where there's a measurement" {
   var project = Project { ..Project(), seats: Seats(measure("20 70\n320 70")) }
@@ -198,8 +198,18 @@ test "a point is hatched once if it's in a narrow dip, smoothed or not, and othe
 ) {
   project = Project { ..combed_project(comb, width, preset), smoothing: each(Smoothing.all) }
   ends = project.fit().ends
-  narrow =
-    judged_curves(project).flat_map(((excess, points)) => dips.narrow_dips(excess, ends, points))
+  curves = judged_curves(project)
+  var narrow = curves.flat_map(((excess, points)) => dips.narrow_dips(excess, ends, points))
+
+  // The table's own levels are far above zero, where a dip has to rise 3 dB.
+  levels = comb.measurement().levels
+  for point in 0..point_count {
+    if dips.narrow_dip_at(curves[0].0, ends, point, width.points) is none
+        and dips.narrow_dip_at(levels, ends, point, width.points) is some(dip) {
+      narrow.push(dip)
+    }
+  }
+
   hatched = project.narrow_dips()
   for point in 0..point_count {
     expect hatched.count(it => it.has(point)) == min(1, narrow.count(it => it.has(point)))
@@ -621,7 +631,8 @@ test "whatever the target, a null is hatched, spared and warned of, at any seat 
   loudness: i8,
   stops_there: Bool,
   has_other_seat: Bool,
-  target: Target,
+  preset: Preset,
+  offset: Offset,
   target_flaw: (u8, u8, i8),
   smoothing: Smoothing,
   dip_width: DipWidth,
@@ -641,7 +652,7 @@ test "whatever the target, a null is hatched, spared and warned of, at any seat 
   project = Project {
     ..Project(),
     seats: helpers.seats_of(if has_other_seat { [plain, nulled] } else { [nulled] }),
-    target: Target { ..target, pasted: other_speaker },
+    target: Target { ..preset.target(), offset, pasted: other_speaker },
     smoothing,
     dip_width,
     bank: Bank(2),

@@ -20,9 +20,10 @@ pub data Suggestion { filter: Filter, bank: Bank }
 const least_improvement = 0.02
 
 // Smoothing can blend a narrow dip into a wide valley, so the unsmoothed table counts too, down to
-// its single rows.
+// its single rows, and with no target to hide one.
 spec fn is_measured_dip(excess: Excesses, point: Point, limits: Limits) -> Bool {
   excess.rows.is_narrow_dip(point, limits.unsmoothed_dip_width)
+    or excess.own_rows.is_narrow_dip(point, limits.unsmoothed_dip_width)
     or is_narrow_dip(excess.table, excess.rows.ends, point, limits.unsmoothed_dip_width)
     or is_narrow_dip(excess.smoothed, excess.rows.ends, point, limits.dip_width)
 }
@@ -356,7 +357,7 @@ fn narrow_points(excess: Excesses, curve: Curve, limits: Limits) -> Marks {
   // The rows have every narrow dip that the table does.
   proof dips.band_keeps_dips(rows, excess.table, limits.unsmoothed_dip_width)
   List.filled_by(point_count, point => {
-    rows.narrow_dip_at(point, limits.unsmoothed_dip_width) is not none
+    excess.narrow_dip_at(point, limits.unsmoothed_dip_width) is not none
       or narrow_dip_at(excess.smoothed, rows.ends, point, limits.dip_width) is not none
       or narrow_dip_at(residual, rows.ends, point, limits.dip_width) is not none
   })
