@@ -1,6 +1,7 @@
 import test_tabs { BrowserTab, css, open_tab, wait }
 import ../screen {
-  add_peak, figure, filter_level, gains, load, point_at, settings, speaker_level, x_of, y_of_gain,
+  add_peak, figure, filter_level, gains, load, load_seats, offer_seat, point_at, settings,
+  speaker_level, x_of, y_of_gain,
 }
 
 with test_tabs
@@ -123,9 +124,30 @@ test "a dot can be picked from under its neighbor's grip, and Enter switches it 
   expect not tab.is_checked("Filter 1 on") and tab.is_checked("Filter 2 on")
 }
 
-test "a double click on the suggestion's marker adds just that filter" {
+test "a double click on the suggestion's marker, or on its word, adds just that filter" {
   tab = open_tab("/")
-  tab.double_click(css(".invitation .plus"))
+  tab.double_click(each(css(".invitation .plus"), css(".invitation text", text: "Suggested")))
+  expect figure(tab, "used") == "1 of 8"
+}
+
+test "a double click on a button of the dialog adds no peak, and the next on the graph adds one" {
+  set_time_limit(120s)
+  tab = open_tab("/")
+  (width, height) = each((1920, 1080), (1366, 768))
+  tab.resize(width, height)
+  load_seats(tab, "A")
+  offer_seat(tab, "A", "")
+  (button, error) = each(
+    ("Use as measurement", "2.41 dB"),
+    ("Add as another seat", "2.41 dB"),
+    ("Use as target", "0.00 dB"),
+    ("Cancel", "2.41 dB"),
+  )
+  tab.double_click(button)
+  expect figure(tab, "used") == "0 of 8" and tab.count(css("dialog")) == 0
+  expect figure(tab, "error") == error
+  point_at(tab, 400.0, -5.0)
+  tab.double_click(css("#graph"))
   expect figure(tab, "used") == "1 of 8"
 }
 
