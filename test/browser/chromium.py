@@ -1,4 +1,4 @@
-"""Opens the built site in Chromium, for the scripts that need to hear it."""
+"""Opens the built site in Chromium, for the scripts that need to hear it or to aim a mouse at it."""
 import contextlib
 import functools
 import http.server
@@ -56,7 +56,11 @@ class Tab:
 
     def do(self, step, *arguments):
         """Takes one of the steps in listener.js, and returns its answer."""
-        expression = f"listener.{step}(...{json.dumps(arguments)})"
+        return self.run(f"listener.{step}", *arguments)
+
+    def run(self, function, *arguments):
+        """Calls a function that's written in JavaScript, and returns its answer."""
+        expression = f"({function})(...{json.dumps(arguments)})"
         reply = self.call(
             "Runtime.evaluate", expression=expression, awaitPromise=True, returnByValue=True
         )
