@@ -34,6 +34,9 @@ On a dot, the arrow keys move it (further with Shift), Page Up, Page Down and th
 width, Enter switches it, and Delete deletes it. Escape cancels a drag, and Ctrl+Z undoes. On the
 graph itself, the left and right arrow keys read out each point.
 
+A double-click adds a peak only if both clicks are on the empty graph. A second click that lands on
+another control than the first is ignored, and so is one on "Add this filter".
+
 The filters are the Audio EQ Cookbook's peaks and shelves, up to 15 dB and a Q of 12. Equipment that
 defines Q another way will give another curve. Curves are sampled 48 times an octave. The target is
 set at the measurement's median level, and the error is the RMS distance from it within the range.

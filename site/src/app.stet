@@ -1,5 +1,6 @@
 import widgets/toasts
 import widgets/tooltips
+import ./clicks
 import ./graph/gestures
 import ./graph/graph { Graph }
 import ./panels/advice { Advice }
@@ -16,6 +17,7 @@ import ./toolbar { Toolbar }
 view Page() {
   <div
     class="app dark"
+    on.mount={clicks.drop_strays()}
     on.keydown={toolbar.press(event)}
     on.keydown.escape={gestures.cancel()}
     on.paste={importer.offer(event)}

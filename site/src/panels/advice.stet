@@ -55,11 +55,7 @@ pub view Advice() {
       }
     </div>
     <div class="two-buttons">
-      <button
-        class="primary"
-        disabled={session.suggestion is none}
-        on.click={session.take_suggestion()}
-      >
+      <button class="primary" disabled={session.suggestion is none} on.click={take_once(event)}>
         "Add this filter"
       </button>
       <button disabled={session.suggestion is none} on.click={session.take_all_suggestions()}>
@@ -82,4 +78,9 @@ view Proposal(next: Suggestion) {
       "down to {session.fit.rms(next.bank.curve()).to_fixed(2)} dB."
     }
   </p>
+}
+
+// The rest of a double click would add the next suggestion, before it could be read.
+fn take_once(event: PointerEvent) {
+  if event.click_count <= 1 { session.take_suggestion() }
 }
