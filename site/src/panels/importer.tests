@@ -68,6 +68,29 @@ test "the dialog names the first row whose columns differ, and the table can be 
   }
 }
 
+test "a CSV table is read whole, with no warning, when only some of its cells are quoted" {
+  tab = open_tab("/")
+  (table, summary, error) = each(
+    (
+      `20,75,"12,5" / 40,75,"10,1" / 60,87,"-3,5" / 90,75,"8,2" / 20000,75,"0,4"`,
+      "Read 5 rows, covering 20 Hz to 19.9 kHz.",
+      "2.41 dB",
+    ),
+    (
+      `Hz,Left,Right / 20,75,74 / 60,87,85 / 500,75,74 / "1,000",72,73 / "4,000",80,81 / "16,000",70,71`,
+      "Read 6 rows, covering 20 Hz to 16 kHz.",
+      "4.26 dB",
+    ),
+  )
+  tab.paste(css("h1"), rows_of([table]))
+  expect tab.texts(css("#summary p")) == [summary]
+  tab.click("Use as measurement")
+  expect figure(tab, "error") == error
+  if table.starts_with("20") {
+    expect tab.texts(css("#advice strong")) == ["Cut 12.2 dB at 60 Hz"]
+  }
+}
+
 test "a table that's pasted on the page opens the dialog, and other text doesn't" {
   tab = open_tab("/")
   tab.paste(css("h1"), "1000")

@@ -1,3 +1,5 @@
+import ./helpers { rows_of }
+
 fn pairs(text: Str) -> List<(F64, F64)> { parse(text).rows.map(row => (row.hertz, row.decibels)) }
 
 test "the usual ways to write a table all read the same" {
@@ -18,6 +20,20 @@ test "the usual ways to write a table all read the same" {
   )
   expect pairs(text) == [(31.5, 72.5), (1000.0, -3.0)]
   expect parse(text).skipped.is_empty()
+}
+
+test "a quote, a space or a blank in a later column loses no row" {
+  found = parse(rows_of([
+    each(
+      `20,75,"Left" / 60,87.5,"Left" / 20000,75,"Left"`,
+      "20,75, / 60,87.5,big boom / 20000,75,",
+      "20,75,Left speaker / 60,87.5,Left speaker / 20000,75,Left speaker",
+      "20, 75, / 60, 87.5, / 20000, 75,",
+    ),
+  ]))
+  expect found.rows.map(row => (row.hertz, row.decibels))
+    == [(20.0, 75.0), (60.0, 87.5), (20000.0, 75.0)]
+  expect found.skipped.is_empty()
 }
 
 test "headings and remarks are passed over without complaint" {
