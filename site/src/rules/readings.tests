@@ -93,6 +93,62 @@ test "a table reads back with either decimal mark, however its thousands are wri
     == rows.map(((tens, level)) => (F64(tens) * 10.0, F64(level)))
 }
 
+// A later cell is made of these, which between them look like every separator and like other rows.
+table Scrap        | text: Str {
+  number           | "12"
+  decimal          | "7.5"
+  word             | "boom"
+  comma            | ","
+  space            | " "
+  semicolon        | ";"
+  tab              | "\t"
+  quote            | `"`
+  next_line        | "x\n30,40"
+  next_spaced_line | "x\r\n30 40"
+}
+
+type Loudness = Int where -99 <= it <= 99
+
+data LongRow {
+  tens: TensOfHertz,
+  level: Loudness,
+  has_half: Bool,
+  later: [[Scrap?; 3]; 2],
+  is_quoted: [Bool; 4],
+}
+
+// As a spreadsheet writes a cell, though a quote inside one may be left bare.
+fn written(cell: Str, separator: Str, is_quoted: Bool) -> Text {
+  needs_quotes =
+    cell.contains(separator) or cell.has('\n') or cell.starts_with(`"`) or cell.starts_with(" ")
+  if is_quoted or needs_quotes { `"` + cell.replace(`"`, `""`) + `"` } else { cell }
+}
+
+test "a table reads back whatever its later columns hold, and whichever cells are quoted" (
+  rows: List<LongRow>,
+  is_grouped: Bool,
+) {
+  (separator, decimal) = (each(" ", "\t", ",", ", ", ";"), each(".", ","))
+  lines = rows.map(row => {
+    frequency = if is_grouped and decimal == "." {
+      (row.tens * 10).with_commas()
+    } else {
+      "{row.tens * 10}"
+    }
+
+    loudness = if row.has_half { "{row.level}{decimal}5" } else { "{row.level}" }
+    cells = [frequency, loudness]
+      + row.later.map(scraps => scraps.map(it => "{it?.text else ""}").join(""))
+    List.filled_by(4, i => written(cells[i], separator, row.is_quoted[i])).join(separator)
+  })
+
+  expect parse(lines.join("\n")).skipped.is_empty()
+  expect pairs(lines.join("\n")) == rows.map(row => {
+    half = if not row.has_half { 0.0 } else if row.level < 0 { -0.5 } else { 0.5 }
+    (F64(row.tens) * 10.0, F64(row.level) + half)
+  })
+}
+
 // What may follow a row's loudness. Only a number or a word fills a column.
 table Extra | cell: Str | is_filled: Bool {
   number    | "-45"     | true
