@@ -17,7 +17,8 @@ The page opens on a made-up example.
 
 1. **Paste a table** with a frequency and a loudness on each line, or open a text file. Tabs, spaces,
    commas, semicolons, decimal commas and headings are understood. A table can also be your target.
-   1.000 Hz is a thousand only among decimal commas, and a space can't mark thousands.
+   A quoted cell is one cell, whatever it holds, and the columns after the second are ignored.
+   [Some rows can be read in two ways](#rows-that-can-be-read-in-two-ways).
    If the rows don't all fill the same number of columns, the dialog names the first odd one. That
    misses a misread row with the usual count, such as "1 000 72" among rows of three columns, or a
    table whose rows are all misread alike. If most rows are misread, the one that it names is sound.
@@ -40,6 +41,21 @@ another control than the first is ignored, and so is one on "Add this filter".
 The filters are the Audio EQ Cookbook's peaks and shelves, up to 15 dB and a Q of 12. Equipment that
 defines Q another way will give another curve. Curves are sampled 48 times an octave. The target is
 set at the measurement's median level, and the error is the RMS distance from it within the range.
+
+### Rows that can be read in two ways
+
+Each row is split at the first of these that gives a frequency and a loudness: a tab, a semicolon, a comma
+with a space after it, a space, or a comma.
+
+- **A bare comma is a decimal mark only if something else splits the row.** So `20,75, 12` is 12 dB at
+  20.75 Hz, and `20, 75,12` is 75.12 dB at 20 Hz. But `31,5,72` and `31,5, n/a` are both 5 dB at 31 Hz.
+- **1.000 Hz is a thousand only among decimal commas,** and there 1,000 Hz is one. A single loudness such as
+  `87,0` decides that for the whole table. No mark for thousands is safe from 100,000 Hz up.
+- **A space can't mark thousands.** `1 000 72` is 0 dB at 1 Hz, and `1 000 ; 72` is skipped.
+- **A row that lands under 20 Hz or past the graph's top gets no warning.** Check what the dialog says is covered.
+- **A tab or a space at the start of a row is an indent,** and not a blank frequency.
+- **Among spaces, "kHz" belongs to the number before it,** so `20 75 kHz` is skipped.
+- **A quote that begins a cell takes in the lines below,** if the next quote ends a cell. Ditto marks don't.
 
 ## Seats
 

@@ -10,6 +10,7 @@ test "the usual ways to write a table all read the same" {
     "\u{feff}31.5,72.5\n1000,-3",
     "31.5, 72.5, 180\n1000, -3, -12",
     "31.5 , 72.5\n1000 ,-3",
+    "31.5,\t72.5\n1,000,\t-3",
     "31,5;72,5\n1000;-3",
     "31,500 72,500\n1000,000 -3,000",
     "31.5\t72.5\n1,000\t-3",
@@ -34,6 +35,56 @@ test "a quote, a space or a blank in a later column loses no row" {
   expect found.rows.map(row => (row.hertz, row.decibels))
     == [(20.0, 75.0), (60.0, 87.5), (20000.0, 75.0)]
   expect found.skipped.is_empty()
+}
+
+test "a row that has only one reading gets it, however its separators are mixed" {
+  row = each(
+    `20,75, note`,
+    `20,75, "12,5"`,
+    `20,75, 9000`,
+    `20, 75,note`,
+    `20,75,12 30`,
+    `20 75 ; a note`,
+    `20 75,`,
+  )
+  expect pairs(row) == [(20.0, 75.0)]
+}
+
+test "a row that can be read in two ways goes by the comma that has a space after it" {
+  expect pairs("20,75, 12") == [(20.75, 12.0)] and pairs("20, 75,12") == [(20.0, 75.12)]
+}
+
+test "a later column never stands in for a loudness that's missing or can't be read" {
+  row = each(
+    `20,,75 12`,
+    `20,, 12`,
+    `20, ,12`,
+    "20\t\t 12",
+    `"20",,12`,
+    `20,"75 80"`,
+    `"20,75"`,
+    "1 000 Hz\t72",
+    "1 000 ; 72",
+    "1 000, 72",
+  )
+  expect parse(row) == Readings { skipped: [1] }
+}
+
+test "a quoted cell may have several lines, even in a heading, and they count in a line's number" {
+  found = parse(rows_of([
+    `Hz,dB,"Mic / 30 40" / 20,75," / 50,60" / "","" / 2o,70,"a / 55 65" / 60,87,x / 70`,
+  ]))
+  expect found.rows.map(it => it.hertz) == [20.0, 60.0] and found.skipped == [6, 9]
+}
+
+test "a stray quote, an inch or a ditto mark swallows no row" {
+  table = each(
+    `20,75,"oops / 40,75,x / 60,87,"fine"`,
+    `20,75,the "big / 40,75,x / 60,87,woofer 12"`,
+    `20 75 Left / 40 75 " / 60 87 "`,
+    `* A "remark / 20 75 12" / 40 75 / 60 87`,
+  )
+  expect pairs(rows_of([table])) == [(20.0, 75.0), (40.0, 75.0), (60.0, 87.0)]
 }
 
 test "headings and remarks are passed over without complaint" {
@@ -119,8 +170,10 @@ data LongRow {
 
 // As a spreadsheet writes a cell, though a quote inside one may be left bare.
 fn written(cell: Str, separator: Str, is_quoted: Bool) -> Text {
-  needs_quotes =
-    cell.contains(separator) or cell.has('\n') or cell.starts_with(`"`) or cell.starts_with(" ")
+  needs_quotes = cell.contains(separator)
+    or cell.has('\n')
+    or cell.trim().starts_with(`"`)
+    or cell.starts_with(" ")
   if is_quoted or needs_quotes { `"` + cell.replace(`"`, `""`) + `"` } else { cell }
 }
 

@@ -1,0 +1,60 @@
+// Splits a table's rows into cells. A quoted cell is one cell, whatever it holds.
+//
+// The csv library needs one separator for a whole file, which a pasted table may not have.
+
+// If a row can be split by several of these, the first wins.
+pub table Separator | mark: Str {
+  tab               | "\t"
+  semicolon         | ";"
+  comma_and_space   | ", "
+  space             | " "
+  comma             | ","
+}
+
+// The cells have lost their quotes, and `end` is where the row's last line ends in the text.
+pub data Row { cells: List<Text>, end: Int }
+
+pub fn row_at(text: Str, start: Int, separator: Separator) -> Row {
+  var cells = List<Text>(), first = start
+  loop {
+    while text.bytes.get(first) is some(byte) and separator.is_padding(byte) { first += 1 }
+    var end = closing_quote(text, first, separator) else first
+    while not ends_cell(text, end, separator) { end += 1 }
+    cells.push(
+      unquoted(if separator == :space { text[first..end] } else { text[first..end].trim() })
+    )
+    if end == text.size or text[end] == '\n' { return Row { cells, end } }
+    first = end + separator.mark.size
+  }
+}
+
+// Among spaces, a tab shows that the row was split wrongly, so it stays in its cell.
+fn Separator.is_padding(self, byte: u8) -> Bool {
+  byte == ' ' or (byte == '\t' and self is not (:tab | :space))
+}
+
+fn ends_cell(text: Str, at: Int, separator: Separator) -> Bool {
+  at == text.size or text[at] == '\n' or text.bytes[at..].starts_with(separator.mark)
+}
+
+// Where the quote at `opening` is closed, unless there's none or it's a stray.
+fn closing_quote(text: Str, opening: Int, separator: Separator) -> Int? {
+  if text.bytes.get(opening) != '"' { return none }
+  var at = opening + 1
+  loop {
+    at += try text.bytes[at..].find('"')
+    if text.bytes.get(at + 1) != '"' { break }
+    at += 2
+  }
+
+  // A stray quote would swallow the rows below it, so a cell that has several lines has to end
+  // with its quote. Two quotes that each stand alone are ditto marks.
+  inside = text[opening + 1..at]
+  is_ditto = inside.starts_with("\n") and inside.ends_with(separator.mark)
+  if inside.has('\n') and (is_ditto or not ends_cell(text, at + 1, separator)) { none } else { at }
+}
+
+fn unquoted(cell: Str) -> Str {
+  inside = cell.strip_prefix(`"`) else return cell
+  (inside.strip_suffix(`"`) else inside).trim()
+}
