@@ -55,6 +55,16 @@ test "the range decides what's scored and suggested, and its thumbs follow Undo"
   expect tab.value("Lowest frequency") == "56" and tab.texts(css("#range")) == ["45 Hz to 16 kHz"]
 }
 
+test "a new measurement's range starts where its bass does, and the level is kept" {
+  tab = open_tab("/")
+  (level, shown) = each(("2", "+2.0 dB"), ("-12", "−12.0 dB"), ("12", "+12.0 dB"))
+  tab.type("Level", level)
+  load(tab, "20 45\n60 75\n20000 75")
+  expect tab.texts(css("#range")) == ["57 Hz to 16 kHz"]
+    and tab.texts(css(".amount")).last() == shown
+  if level == "2" { expect figure(tab, "error") == "2.01 dB" }
+}
+
 test "the equipment can't be given fewer places than there are filters" {
   tab = open_tab("/")
   for _ in 0..3 { tab.click("Add a peak") }
