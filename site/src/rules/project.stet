@@ -16,7 +16,7 @@ import ./suggest {
   Limits, Suggestion, first_vetted, proposals, spared_seats, suggest, vet, vet_for_average,
   with_all_suggestions,
 }
-import ./target { Target }
+import ./target { Offset, Target }
 
 pub table DipWidth | label: Str    | points: Int {
   twelfth          | "1/12 octave" | 4
@@ -82,10 +82,29 @@ const highest_roll_off = 120.0
 
 // The range is made to start where the new speaker's bass does, since nothing can fill in the rest.
 pub fn Project.load(edit self, measurement: Measurement) {
+  claim identical(self, Project { ..old self, seats: @seats, range: @range })
+
   @seats = Seats(measurement)
   bass_start = @fit().excess().find_where(level => level > -2 * grid.one_decibel) else 0
   first = min(bass_start, grid.point_nearest(highest_roll_off))
   @range = Span { first: min(first, @range.last), last: @range.last }
+}
+
+// Setting "Level" before a measurement is used gives the same range as setting it afterward.
+pub proof fn level_leaves_the_range(project: Project, offset: Offset, measurement: Measurement) {
+  claim if range_after_loading(project, measurement) returns range
+      and range_after_loading(
+        Project { ..project, target: Target { ..project.target, offset } },
+        measurement,
+      ) returns at_other_level {
+    range == at_other_level
+  }
+}
+
+// A claim can't edit a project, so this loads into a copy.
+fn range_after_loading(take project: Project, measurement: Measurement) -> Span {
+  project.load(measurement)
+  project.range
 }
 
 // What's drawn, scored and corrected.
