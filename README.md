@@ -23,7 +23,8 @@ The page opens on a made-up example.
    misses a misread row with the usual count, such as "1 000 72" among rows of three columns, or a
    table whose rows are all misread alike. If most rows are misread, the one that it names is sound.
 2. **Set your limits:** how many filters your equipment has, its gain step, the narrowest dip to boost,
-   the most boost, and the range to correct. A new measurement moves the range's start to where its bass does.
+   the most boost, and the range to correct. A new measurement moves the range's start to where its bass does,
+   whatever the target's "Level".
 3. **Add filters.** Take the suggestion, or double-click the graph. Drag a dot to move its filter and
    a side grip to set its width, or type in the list. If the list lifts the bottom of a hatched dip by
    more than 0.1 dB, a warning above it names the greatest lift. It changes and blocks nothing.
@@ -170,6 +171,8 @@ your table's rows. "The search" is the code that proposes filters, each of which
   is above 0 dB, and that the cut is the highest boost that was found, rounded up to a step. Finding crests
   between the points, and past the graph's ends, is only tested. So it's only tested that the cut covers
   those too, and that it's no bigger than it has to be.
+- **"Level" has no say in where a new measurement's range starts.** This is proved, and so is that it's kept.
+  Finding where the bass starts is only tested.
 - **The dialog warns of odd rows.** It's proved that a line is picked exactly when the rows' counts of
   columns differ. Counting them, and which line is picked, are only tested. A misread table may get no warning.
 

@@ -85,7 +85,11 @@ pub fn Project.load(edit self, measurement: Measurement) {
   claim identical(self, Project { ..old self, seats: @seats, range: @range })
 
   @seats = Seats(measurement)
-  bass_start = @fit().excess().find_where(level => level > -2 * grid.one_decibel) else 0
+
+  // "Level" moves the whole target, which says nothing about where the speaker's bass is.
+  unmoved = Target { ..@target, offset: 0.0 }.curve_for(measurement)
+  excess = grid.subtracted(measurement.smoothed(@smoothing), unmoved)
+  bass_start = excess.find_where(level => level > -2 * grid.one_decibel) else 0
   first = min(bass_start, grid.point_nearest(highest_roll_off))
   @range = Span { first: min(first, @range.last), last: @range.last }
 }
