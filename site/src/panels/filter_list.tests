@@ -1,4 +1,4 @@
-import test_tabs { css, open_tab }
+import test_tabs { css, open_tab, wait }
 import ../rules/helpers { lone_null }
 import ../screen {
   add_peak, enter, figure, filter_level, gains, load, load_seats, number, settings, speaker_level,
@@ -33,6 +33,26 @@ test "switching a filter off draws just what deleting it does" {
   expect results(tab) == with_it
   tab.click("Delete filter 2")
   expect results(tab) == switched_off and settings(tab, 2) == "9000.0 -3.0 2.00"
+}
+
+test "at the page's end, a second click in the same place switches the same filter back on" {
+  set_time_limit(120s)
+  tab = open_tab("/")
+  (width, height) = each((1920, 1080), (1366, 768))
+  tab.resize(width, height)
+  load_seats(tab, "A")
+  tab.click("Add this filter")
+  add_peak(tab, "200", "4.0", "2.00")
+  tab.click("Get settings")
+  tab.hover("Filter 2 on")
+  for is_on in [false, true] {
+    tab.pointer_down()
+    tab.pointer_up()
+    wait(1s)
+    expect tab.is_checked("Filter 1 on") and tab.is_checked("Filter 2 on") == is_on
+    expect tab.has_text(css("#settings"), "60.0 Hz")
+    expect tab.has_text(css("#settings"), "200.0 Hz") == is_on
+  }
 }
 
 fn results(tab: test_tabs.BrowserTab) -> List<Text?> {
