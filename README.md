@@ -37,7 +37,9 @@ width, Enter switches it, and Delete deletes it. Escape cancels a drag, and Ctrl
 graph itself, the left and right arrow keys read out each point.
 
 A double-click adds a peak only if both clicks are on the empty graph. A second click that lands on
-another control than the first is ignored, and so is one on "Add this filter".
+another control than the first is ignored, and so is one on "Add this filter". A filter's or a seat's switch
+stays where it is on the screen when you click it. That may leave a gap at the page's top or end until the
+next change.
 
 The filters are the Audio EQ Cookbook's peaks and shelves, up to 15 dB and a Q of 12. Equipment that
 defines Q another way will give another curve. Curves are sampled 48 times an octave. The target is
@@ -181,7 +183,8 @@ the bass, by the cookbook; reading and resampling a table; smoothing near the gr
 elsewhere is proved to be an average; the target; and that each width and step is what its label says.
 
 The scripts in test/ record what the built page plays in Chromium, and measure its volume cut, its filters
-and Stop. Plain `stet test` leaves them out. Nobody has checked the sound by ear, and the exported file
+and Stop. Two more aim a mouse at it, to try double-clicks and to measure the switches at seven window sizes.
+Plain `stet test` leaves them out. Nobody has checked the sound by ear, and the exported file
 hasn't been loaded into Equalizer APO itself.
 
 ## The owner's decisions

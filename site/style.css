@@ -14,6 +14,9 @@
   --hatch: #c9b8ff38;
 }
 
+/* The page is centered, so it would move sideways when a change takes its scroll bar away. */
+html { scrollbar-gutter: stable }
+
 .app { max-width: 92rem; margin-inline: auto; padding: 0.9rem 1.25rem 2rem }
 
 .top { display: flex; flex-wrap: wrap; align-items: center; gap: 0.75rem; margin-bottom: 0.9rem }

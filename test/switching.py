@@ -52,6 +52,13 @@ with open_site() as tab:
     resize(tab, 1920, round(on_target(tab, ".app", "it => it.offsetHeight")) - 5)
     expect_still(tab, SWITCH, 2, "a page that just fits")
 
+    # Any room that was made to hold the switch goes with the next change.
+    start(tab, 600, 2000)
+    full_height = on_target(tab, ".app", "it => it.offsetHeight")
+    expect_still(tab, SWITCH, 1, "the page's top")
+    tab.do("click", "Undo")
+    assert on_target(tab, ".app", "it => it.offsetHeight") == full_height, "a gap was left"
+
     # The press ends the typing of a gain, which takes the warning away before the click is over.
     for target in [SWITCH, NUMBER]:
         start(tab, 600, 2000)

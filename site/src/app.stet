@@ -12,11 +12,13 @@ import ./panels/listen { Listen }
 import ./panels/seat_list { SeatList }
 import ./panels/settings { Settings }
 import ./session
+import ./steady
 import ./toolbar { Toolbar }
 
 view Page() {
   <div
     class="app dark"
+    style.min-height="{steady.slack.least_height}px"
     on.mount={clicks.drop_strays()}
     on.keydown={toolbar.press(event)}
     on.keydown.escape={gestures.cancel()}
@@ -28,7 +30,7 @@ view Page() {
         "Your saved work couldn't be opened, so this is the example. Your next change will replace the saved work."
       </p>
     }
-    <main>
+    <main style.padding-top="{steady.slack.above}px">
       <div class="work">
         <Figures/>
         <Graph/>

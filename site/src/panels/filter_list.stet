@@ -6,6 +6,7 @@ import ../colors { hue }
 import ../rules/filter { Filter, Shape, one_octave_q, shelf_q }
 import ../rules/grid
 import ../session
+import ../steady
 import ../wording
 
 data Row { index: Int }
@@ -91,14 +92,19 @@ view Cell(row: Row, field: Text) {
       class="switch"
       class.selected={session.selected == index}
       style.--hue={hue(filter)}
+      role="presentation"
+      on.mousedown.prevent={}
+      on.click.prevent={switch_in_place(index, not filter.is_on)}
     >
       <span class="dot" class.off={not filter.is_on}>"{index + 1}"</span>
       <input
+        id="filter-switch-{index}"
         type="checkbox"
         role="switch"
         aria-label="{name} on"
         checked={filter.is_on}
-        on.change={session.switch_filter(index, checked)}
+        on.click={event.stop_propagation()}
+        on.change={switch_in_place(index, checked)}
       />
     </label>
     "Shape" => <select
@@ -149,6 +155,13 @@ view Cell(row: Row, field: Text) {
       <Icon name={icons.trash_2}/>
     </button>
   }
+}
+
+// The label calls this itself, since the browser's own way would scroll a half-hidden switch into
+// view.
+fn switch_in_place(index: Int, is_on: Bool) {
+  steady.hold("filter-switch-{index}")
+  session.switch_filter(index, is_on)
 }
 
 // The next row moves up under the pointer, where the rest of a double click would delete it too.

@@ -3,6 +3,7 @@ import icons { Icon }
 import ../rules/fit { Fit }
 import ../rules/grid
 import ../session
+import ../steady
 
 pub view SeatList() {
   <section class="panel" id="seats" aria-label="Seats" tabindex="-1">
@@ -29,12 +30,17 @@ view Row(index: Int, name: Str, is_on: Bool) {
 
   <li class="seat">
     <input
+      id="seat-switch-{index}"
       type="checkbox"
       role="switch"
       aria-label="{name} on"
       checked={is_on}
       disabled={@is_needed}
-      on.change={session.switch_seat(index, checked)}
+      on.mousedown.prevent={}
+      on.change={
+        steady.hold("seat-switch-{index}")
+        session.switch_seat(index, checked)
+      }
     />
     <div>
       <strong>{name}</strong>
