@@ -175,6 +175,8 @@ your table's rows. "The search" is the code that proposes filters, each of which
   those too, and that it's no bigger than it has to be.
 - **"Level" has no say in where a new measurement's range starts.** This is proved, and so is that it's kept.
   Finding where the bass starts is only tested.
+- **Later columns don't change what's read, and a click adds or switches only what it was aimed at.** These are
+  only tested, on generated tables and with a mouse in Chromium.
 - **The dialog warns of odd rows.** It's proved that a line is picked exactly when the rows' counts of
   columns differ. Counting them, and which line is picked, are only tested. A misread table may get no warning.
 
@@ -194,7 +196,8 @@ hasn't been loaded into Equalizer APO itself.
   can't be told from a notch. A table that was saved before this rule has those limits to the graph's
   nearest point, or about 1%.
 - **An end below 100 Hz or above 10 kHz is a roll-off.** It gets a boost only if the measured part is
-  wide, but it isn't hatched, and rises with a wide dip beside it.
+  wide, but it isn't hatched, and rises with a wide dip beside it. That goes even for a bass-only table that
+  stops in a null under 100 Hz.
 - **Suggestions share a narrow dip's 0.1 dB, and each may use three quarters of what's left,** so that
   a boost close by leaves room for one far off. The list doesn't record who chose a filter, so any
   that's on and lifts the dip by up to 0.1 dB counts. A bigger lift is your own choice, and doesn't.
@@ -204,6 +207,23 @@ hasn't been loaded into Equalizer APO itself.
 - **A filter's width goes by Q alone,** in the list, the grips and the least width of a boost. At
   48 kHz, a peak of "1.00 octaves" covers 0.7 at 10 kHz, and 0.4 at 16 kHz.
 - **A preset replaces a pasted target.** Undo brings it back, until the page is reloaded.
+- **The bass starts at the first point that's less than 2 dB under the target,** with "Level" at 0.0 dB, or at
+  120 Hz if that's lower. One row of rumble is enough. If your range ends below there, it shrinks to one
+  point, and the advice may then boost the roll-off.
+- **The arrow keys on the closed "Gain step" list choose each step that they pass.** So from 0.1 to 1 dB the gains
+  are rounded twice, and −6.7 becomes −6.0 where it would be −7.0. That takes two Undos.
+- **A peak that's made a shelf gets a Q of 0.70,** and keeps that if it's made a peak again.
+- **Escape clears the tick on "Keep my filters",** though it keeps the table.
+- **A typed frequency or gain may have one decimal, and a Q two,** after a point and not a comma. So 31.25,
+  0.707 and -6,3 are refused, and the page says only that they aren't valid.
+
+## Known bugs
+
+REVIEWS.md has the inputs, as bugs 7 and 8 of the second review.
+
+- **A file that isn't UTF-8,** such as one in Windows-1252 or UTF-16, is refused as not being plain text.
+  Paste its rows instead.
+- **Pressing Tab during a drag** leaves the advice dimmed, and the move unsaved, until the next change.
 
 ## Where the brief was silent
 
