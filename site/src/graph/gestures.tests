@@ -87,6 +87,18 @@ test "the keys and the wheel adjust a filter" {
   expect settings(tab, 1) == "1130.0 0.9 1.48"
 }
 
+test "on a dot, Page Down widens its filter, the space bar switches it, and Backspace deletes it" {
+  tab = open_tab("/")
+  load_seats(tab, "A")
+  add_peak(tab, "60", "-6.0", "2.00")
+  tab.press_in("Filter 1", "pagedown")
+  expect tab.value("Filter 1 Q") == "1.82"
+  tab.press_in("Filter 1", "space")
+  expect figure(tab, "error") == "2.41 dB" and figure(tab, "used") == "1 of 8"
+  tab.press_in("Filter 1", "backspace")
+  expect figure(tab, "error") == "2.41 dB" and figure(tab, "used") == "0 of 8"
+}
+
 test "a double click adds a peak there, but not on top of a dot" {
   tab = open_tab("/")
   for _ in 0..2 {

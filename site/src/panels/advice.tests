@@ -1,6 +1,7 @@
 import test_tabs { css, open_tab, wait }
 import ../rules/helpers {
-  begins_in_null, ends_in_null, five_nulls, flanked_null, null_in_valley, same_null, treble_dip,
+  begins_in_null, ends_in_null, five_nulls, flanked_null, null_in_valley, rows_of, same_null,
+  treble_dip,
 }
 import ../screen {
   add_peak, figure, filter_level, gains, is_hatched, load, load_seats, load_target, settings,
@@ -90,6 +91,36 @@ test "a null in the target alone holds no boost back, until a seat has it too" {
   expect is_hatched(tab, 200.0)
   if tab.is_enabled("Add all that help") { tab.click("Add all that help") }
   expect filter_level(tab, ".combined", 200.0) <= 0.1
+}
+
+test "a seat's null holds no boost back once that seat is switched off or deleted" {
+  set_time_limit(120s)
+  tab = open_tab("/")
+  load_seats(tab, "E")
+  tab.paste(css("h1"), null_in_valley)
+  tab.click("Add as another seat")
+  load_target(tab, same_null)
+  expect is_hatched(tab, 200.0) and tab.is_visible("Nothing more to suggest")
+  tab.click(each("Seat 2 on", "Delete Seat 2"))
+  expect tab.count(css(".narrow-dip")) == 0
+  expect tab.texts(css("#advice strong")) == ["Boost 5.3 dB at 154 Hz"]
+}
+
+fn valley_with_notch_at(decibels: Str) -> Text {
+  rows_of([
+    "20 75 / 100 75 / 140 70 / 194 70 / 200 {decibels} / 206 70 / 280 70 / 400 75 / 20000 75",
+  ])
+}
+
+test "a notch rises with its valley if it's under 3 dB deep, and is otherwise hatched" {
+  set_time_limit(120s)
+  tab = open_tab("/")
+  load(tab, valley_with_notch_at("67.2"))
+  expect tab.count(css(".narrow-dip")) == 0
+  tab.click("Add all that help")
+  expect 5.0 <= filter_level(tab, ".combined", 200.0) <= 6.0
+  load(tab, valley_with_notch_at("66.8"))
+  expect is_hatched(tab, 200.0) and tab.is_visible("Nothing more to suggest")
 }
 
 test "a stale suggestion can't be taken while a filter is moving" {

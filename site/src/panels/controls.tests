@@ -1,8 +1,8 @@
 import test_tabs { css, open_tab, wait }
-import ../rules/helpers { five_nulls, null_frequencies, treble_dip, valley }
+import ../rules/helpers { five_nulls, null_frequencies, rows_of, treble_dip, valley }
 import ../screen {
-  add_peak, enter, figure, filter_level, gains, is_hatched, load, load_seats, offer_seat,
-  speaker_level,
+  add_peak, enter, figure, filter_level, gains, is_hatched, load, load_seats, load_target,
+  offer_seat, speaker_level,
 }
 
 with test_tabs
@@ -22,6 +22,22 @@ test "the target follows its sliders, and a preset resets them" {
   tab.click("Flat")
   expect speaker_level(tab, ".target", 20.0) == level
     and tab.attribute("Flat", "aria-pressed") == "true"
+}
+
+test "a pasted target resets the sliders, a preset replaces it, and Undo brings it back" {
+  set_time_limit(120s)
+  tab = open_tab("/")
+  load_seats(tab, "A")
+  tab.type("Bass lift", "3")
+  tab.type("Level", "2")
+  load_target(tab, rows_of(["20 6 / 80 0 / 20000 0"]))
+  expect ["Bass lift", "Level"].map(slider => tab.value(slider).to_float()) == [0.0, 0.0]
+  notice = "The target is built on “Pasted table”."
+  expect tab.is_visible(notice) and figure(tab, "error") == "2.55 dB"
+  tab.click("Flat")
+  expect not tab.is_visible(notice) and figure(tab, "error") == "2.41 dB"
+  tab.click("Undo")
+  expect tab.is_visible(notice) and figure(tab, "error") == "2.55 dB"
 }
 
 test "the example's soft crossover is boosted, unless it counts as a narrow dip" {
@@ -63,6 +79,14 @@ test "a new measurement's range starts where its bass does, and the level is kep
   expect tab.texts(css("#range")) == ["57 Hz to 16 kHz"]
     and tab.texts(css(".amount")).last() == shown
   if level == "2" { expect figure(tab, "error") == "2.01 dB" }
+}
+
+test "one row of rumble that's within 2 dB of the target counts as the start of the bass" {
+  tab = open_tab("/")
+  (rumble, range, error) =
+    each((74, "20 Hz to 16 kHz", "5.12 dB"), (72, "57 Hz to 16 kHz", "0.11 dB"))
+  load(tab, rows_of(["20 {rumble} / 25 55 / 35 60 / 60 75 / 20000 75"]))
+  expect tab.texts(css("#range")) == [range] and figure(tab, "error") == error
 }
 
 test "the equipment can't be given fewer places than there are filters" {

@@ -95,6 +95,24 @@ test "a sharp peak becomes a gentle shelf" {
   expect filter_level(tab, ".combined", 40.0) == -6.0
 }
 
+fn shape_q_and_error(tab: test_tabs.BrowserTab) -> Text {
+  "{tab.value("Filter 1 shape")} {tab.value("Filter 1 Q")} {figure(tab, "error")}"
+}
+
+test "a peak that was a shelf keeps the shelf's Q, and each change of shape is a step to undo" {
+  set_time_limit(120s)
+  tab = open_tab("/")
+  load_seats(tab, "A")
+  tab.click("Add this filter")
+  expect settings(tab, 1) == "60.0 -12.2 3.86" and figure(tab, "error") == "0.57 dB"
+  for shape in ["Low shelf", "Peak"] { tab.type("Filter 1 shape", shape) }
+  expect shape_q_and_error(tab) == "peak 0.70 3.30 dB"
+  for _ in 0..2 { tab.click("Undo") }
+  expect shape_q_and_error(tab) == "peak 3.86 0.57 dB"
+  tab.press("ctrl+y")
+  expect tab.value("Filter 1 shape") == "low_shelf"
+}
+
 test "a double click on Delete takes one filter, and Delete all takes the rest" {
   tab = open_tab("/")
   for _ in 0..8 { tab.click("Add a high shelf") }

@@ -91,6 +91,16 @@ test "a CSV table is read whole, with no warning, when only some of its cells ar
   }
 }
 
+test "one decimal comma makes a point mark thousands in the whole table, with no warning" {
+  tab = open_tab("/")
+  (loudness, top) = each(("87", "501 Hz"), ("87,0", "16 kHz"))
+  tab.paste(
+    css("h1"),
+    rows_of(["20;75 / 60;{loudness} / 500;75 / 1.000;70 / 4.000;80 / 16.000;70"]),
+  )
+  expect tab.texts(css("#summary p")) == ["Read 6 rows, covering 20 Hz to {top}."]
+}
+
 test "a table that's pasted on the page opens the dialog, and other text doesn't" {
   tab = open_tab("/")
   tab.paste(css("h1"), "1000")
