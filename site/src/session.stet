@@ -3,10 +3,11 @@ import storage
 import extra/undo
 import widgets/toasts
 import ./rules/bank { Bank, Capacity }
+import ./rules/boost_warning { most_boosted }
 import ./rules/filter { Filter }
 import ./rules/headroom
 import ./rules/measurement { Measurement }
-import ./rules/project { Project, most_boosted }
+import ./rules/project { Project }
 import ./rules/suggest { Suggestion }
 
 live saved = storage.slot("project", Project(), on.outside_change: forget_history())

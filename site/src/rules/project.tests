@@ -1,3 +1,4 @@
+import ./boost_warning { BoostedDip, most_boosted }
 import ./filter { Filter, nearest_gain, nearest_hertz, nearest_q }
 import ./gain_step { GainStep }
 import ./helpers {

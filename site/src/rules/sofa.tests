@@ -1,10 +1,11 @@
 import ./bank { Bank }
+import ./boost_warning { most_boosted }
 import ./filter { Filter, Hundredths, Tenths }
 import ./gain_step { GainStep }
 import ./grid { point_nearest }
 import ./helpers { bank_of, seat, seats_of }
 import ./measurement { Measurement, Smoothing }
-import ./project { Advice, DipWidth, Project, most_boosted }
+import ./project { Advice, DipWidth, Project }
 import ./seats { Seats }
 import ./suggest { proposals, vet }
 import ./target { Preset }
