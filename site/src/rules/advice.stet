@@ -10,9 +10,9 @@ pub fn Project.advice(self) -> Advice {
   claim if result is :add(next)
       and @bank.curve() returns before
       and next.bank.curve() returns after {
-    every excess in @sofa().excesses() {
+    every table in dip_curves(@sofa()) {
       every point in 0..point_count {
-        if @has_narrow_dip(excess, point) { after[point] - before[point] <= 100 }
+        if table.has_narrow_dip(point, @dip_widths()) { after[point] - before[point] <= 100 }
       }
     }
   }
@@ -109,9 +109,9 @@ pub fn Project.take_all_suggestions(edit self) {
 
   // Together they lift no narrow dip by more than 0.1 dB, be it the average's or a seat's.
   claim if start.bank.curve() returns before and @bank.curve() returns after {
-    every excess in start.sofa().excesses() {
+    every table in dip_curves(start.sofa()) {
       every point in 0..point_count {
-        if start.has_narrow_dip(excess, point) { after[point] - before[point] <= 100 }
+        if table.has_narrow_dip(point, start.dip_widths()) { after[point] - before[point] <= 100 }
       }
     }
   }

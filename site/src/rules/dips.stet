@@ -1,13 +1,15 @@
-// Finds the dips that are too narrow to boost. Such a dip is usually a reflection that cancels the
-// direct sound, so a boost strains the speaker and fills nothing.
+// Tells a narrow dip from a wide one, in a single curve. A narrow dip is usually a reflection that
+// cancels the direct sound, so a boost strains the speaker and fills nothing. narrow_dips.stet says
+// which curves are searched.
 //
-// Each function takes `excess`, which is a response less its target, and a `width` in grid points.
+// A `width` is in grid points. An `excess` is how far a response is above some baseline, such as
+// its target or its own quietest row. Only a dip that goes under that baseline has a depth.
 import ./grid { Curve, Level, Point, Span, one_decibel, point_count }
 
 // Anything shallower than this is ripple, which every measurement is covered in.
 const least_depth = 2 * one_decibel
 
-// A dip is measured across where it has risen 3 dB from its bottom, or halfway back to the target
+// A dip is measured across where it has risen 3 dB from its bottom, or halfway back to the baseline
 // if that comes first. So a notch in a broad valley, or in a hump, is a dip of its own.
 spec fn rim_of(bottom: Int) -> Int {
   bottom + (if -6000 < bottom <= -2000 { -bottom / 2 } else { 3000 })
@@ -40,7 +42,7 @@ fn CutEnds.stop(self) -> Point { @last else point_count - 1 }
 fn CutEnds.has(self, point: Int) -> Bool { @start() <= point <= @stop() }
 
 // As `is_hemmed_in`, but a cut end will do for a side. A table that's so short that it has neither
-// side is a dip only if the rim is under the target, or else a flat one would count.
+// side is a dip only if the rim is under the baseline, or else a flat one would count.
 spec fn is_hemmed_by_ends(excess: Curve, ends: CutEnds, bottom: Int, rim: Int, width: Int) -> Bool {
   any first in ends.start()..=bottom {
     any last in bottom..=ends.stop() {
@@ -112,14 +114,9 @@ fn stretch_under(excess: Curve, point: Point, rim: Level, reach: Int = point_cou
   Span { first, last }
 }
 
-pub fn narrow_dip_at(excess: Curve, ends: CutEnds, bottom: Point, width: Int) -> Span? {
-  claim (result is not none) == is_narrow_dip(excess, ends, bottom, width)
-
-  hollow(excess, ends, bottom, rim_above(excess[bottom]), width)
-}
-
 pub fn Band.narrow_dip_at(self, bottom: Point, width: Int) -> Span? {
   claim (result is not none) == @is_narrow_dip(bottom, width)
+  claim if result is some(dip) { dip.has(bottom) }
 
   hollow(@high, @ends, bottom, rim_above(@low[bottom]), width)
 }
@@ -206,20 +203,11 @@ fn half_depth(excess: Curve, point: Point) -> Level {
   min(excess[point], max(bottom, -least_depth)) / 2
 }
 
-// The narrow dips from low to high, with any that touch joined into one.
-pub fn narrow_dips(excess: Curve, ends: CutEnds, width: Int) -> List<Span> {
-  claim every point in 0..point_count {
-    if is_narrow_dip(excess, ends, point, width) { covers(result, point) }
-  }
-
-  found = List.filled_by(point_count, point => narrow_dip_at(excess, ends, point, width))
-  join(found.filter_map(it => it))
-}
-
 pub spec fn covers(spans: [Span], point: Int) -> Bool {
   any span in spans { span.has(point) }
 }
 
+// The dips from low to high, with any that touch joined into one.
 pub fn join(dips: [Span]) -> List<Span> {
   claim every point in 0..point_count { covers(result, point) == covers(dips, point) }
   claim every i in 1..result.size { result[i - 1].last + 1 < result[i].first }

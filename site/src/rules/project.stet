@@ -2,12 +2,13 @@
 import json { Json }
 import ./average { average }
 import ./bank { Bank }
-import ./dips { Band, is_narrow_dip, is_wide_dip }
+import ./dips { is_wide_dip }
 import ./filter { Filter, Tenths }
-import ./fit { Excesses, Fit }
-import ./grid { Curve, Level, Marks, Point, Span, point_count }
+import ./fit { Fit }
+import ./grid { Marks, Point, Span, point_count }
 import ./headroom { volume_cut }
 import ./measurement { Measurement, Smoothing }
+import ./narrow_dips { DipWidths, dip_curves }
 import ./sample
 import ./seats { Seats }
 import ./sofa { Sofa }
@@ -156,17 +157,18 @@ fn Project.scored_range(self, measured: Span) -> Span {
 }
 
 // Smoothing makes a dip look wider than it is, so its own width is added to the chosen one.
+fn Project.dip_widths(self) -> DipWidths {
+  claim result.smoothed == @dip_width.points + 2 * @smoothing.reach
+  claim result.unsmoothed == @dip_width.points
+
+  DipWidths { unsmoothed: @dip_width.points, smoothed: @dip_width.points + 2 * @smoothing.reach }
+}
+
 pub fn Project.limits(self) -> Limits {
-  claim result.dip_width >= @dip_width.points
-  claim result.dip_width == @dip_width.points + 2 * @smoothing.reach
-  claim result.unsmoothed_dip_width == @dip_width.points
+  claim result.dip_widths == @dip_widths()
 
   // The setting is in tenths of a decibel, and a level is in thousandths.
   claim result.max_boost == @max_boost.units * 100
 
-  Limits {
-    dip_width: @dip_width.points + 2 * @smoothing.reach,
-    unsmoothed_dip_width: @dip_width.points,
-    max_boost: grid.to_level(F64(@max_boost)),
-  }
+  Limits { dip_widths: @dip_widths(), max_boost: grid.to_level(F64(@max_boost)) }
 }

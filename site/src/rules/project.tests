@@ -1,4 +1,5 @@
 import ./boost_warning { BoostedDip, most_boosted }
+import ./dips { Band }
 import ./filter { Filter, nearest_gain, nearest_hertz, nearest_q }
 import ./gain_step { GainStep }
 import ./helpers {
@@ -177,8 +178,9 @@ test "each suggestion lowers the shown error, and spares narrow dips, smoothed o
     (before, after) = (project.bank.curve(), next.bank.curve())
     expect project.fit().rms(after).round_to(2) < project.fit().rms(before).round_to(2)
     for (excess, points) in judged_curves(project) {
+      band = Band.of(excess, project.fit().ends)
       for point in 0..point_count {
-        if dips.narrow_dip_at(excess, project.fit().ends, point, points) is not none {
+        if band.narrow_dip_at(point, points) is not none {
           expect after[point] - before[point] <= 100
         }
       }
@@ -200,13 +202,13 @@ test "a point is hatched once if it's in a narrow dip, smoothed or not, and othe
   project = Project { ..combed_project(comb, width, preset), smoothing: each(Smoothing.all) }
   ends = project.fit().ends
   curves = judged_curves(project)
-  var narrow = curves.flat_map(((excess, points)) => dips.narrow_dips(excess, ends, points))
+  var narrow = curves.flat_map(((excess, points)) => dips.narrow_stretches(excess, ends, points))
 
   // The table's own levels are far above zero, where a dip has to rise 3 dB.
-  levels = comb.measurement().levels
+  (excess, levels) = (Band.of(curves[0].0, ends), Band.of(comb.measurement().levels, ends))
   for point in 0..point_count {
-    if dips.narrow_dip_at(curves[0].0, ends, point, width.points) is none
-        and dips.narrow_dip_at(levels, ends, point, width.points) is some(dip) {
+    if excess.narrow_dip_at(point, width.points) is none
+        and levels.narrow_dip_at(point, width.points) is some(dip) {
       narrow.push(dip)
     }
   }

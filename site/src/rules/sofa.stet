@@ -1,17 +1,9 @@
 // The seats that are on, and their average, which one list of filters has to suit.
-import ./fit { Excesses, Fit }
+import ./fit { Fit }
 import ./grid { Curve, Span, point_count }
 
 // Each seat has its own target, but is scored at the average's points.
 pub data Sofa { average: Fit, seats: List<Fit> }
-
-// The curves whose narrow dips count, which are the average's and then each seat's.
-pub fn Sofa.excesses(self) -> List<Excesses> {
-  claim result.size == 1 + @seats.size and result[0] == @average.excesses()
-  claim every index, seat in @seats { result[1 + index] == seat.excesses() }
-
-  [@average.excesses()] + @seats.map(seat => seat.excesses())
-}
 
 // A seat's curve, shifted so that its own target would lie on the average's.
 pub fn Sofa.aligned(self, seat: Fit) -> Curve {

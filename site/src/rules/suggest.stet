@@ -1,17 +1,17 @@
 // Chooses the next filter. The search may propose anything, since each rule is checked here.
 import ./bank { Bank }
-import ./dips { is_narrow_dip, is_wide_dip, narrow_dip_at }
+import ./dips { is_wide_dip }
 import ./filter { Filter, Tenths }
-import ./fit { Excesses, Fit }
-import ./grid { Curve, Level, Marks, Point, Span, point_count, points_per_octave }
+import ./fit { Fit }
+import ./grid { Curve, Level, Point, Span, point_count, points_per_octave }
 import ./headroom { usable_boost, volume_cut }
+import ./narrow_dips { DipWidths, dip_curves, protected_points }
 import ./response { curve_of }
 import ./search { Search, least_gain }
 import ./sofa { Leeway, Sofa }
 import ./spill { allowance, max_spill, spill_left }
 
-// The widths are in grid points, and go with a Fit's `measured` and `unsmoothed` curves.
-pub data Limits { dip_width: Int, unsmoothed_dip_width: Int, max_boost: Level }
+pub data Limits { dip_widths: DipWidths, max_boost: Level }
 
 // `bank` is the bank with `filter` added.
 pub data Suggestion { filter: Filter, bank: Bank }
@@ -19,25 +19,10 @@ pub data Suggestion { filter: Filter, bank: Bank }
 // A filter that takes less than this many decibels off the error isn't worth its place.
 const least_improvement = 0.02
 
-// Smoothing can blend a narrow dip into a wide valley, so the unsmoothed table counts too, down to
-// its single rows, and with no target to hide one.
-spec fn is_measured_dip(excess: Excesses, point: Point, limits: Limits) -> Bool {
-  excess.rows.is_narrow_dip(point, limits.unsmoothed_dip_width)
-    or excess.own_rows.is_narrow_dip(point, limits.unsmoothed_dip_width)
-    or is_narrow_dip(excess.table, excess.rows.ends, point, limits.unsmoothed_dip_width)
-    or is_narrow_dip(excess.smoothed, excess.rows.ends, point, limits.dip_width)
-}
-
-// A narrow dip counts whether it was measured, or is left by the filters so far.
-spec fn is_protected(excess: Excesses, curve: Curve, point: Point, limits: Limits) -> Bool {
-  is_measured_dip(excess, point, limits)
-    or is_narrow_dip(grid.added(excess.smoothed, curve), excess.rows.ends, point, limits.dip_width)
-}
-
 // The most that the next filter may lift a point.
 spec fn most_lift(sofa: Sofa, bank: Bank, limits: Limits, point: Point) -> Int {
   unused_boost = max(0, limits.max_boost - bank.curve()[point])
-  if not protected_points(sofa, bank.curve(), limits)[point] { return unused_boost }
+  if not protected_points(sofa, bank.curve(), limits.dip_widths)[point] { return unused_boost }
   min(unused_boost, allowance(bank, point) * 3 / 4)
 }
 
@@ -56,12 +41,12 @@ spec fn is_worth_adding(
     after[point] - before[point] <= most_lift(sofa, bank, limits, point)
   }
 
-  is_wide = filter.octaves() * F64(points_per_octave) >= F64(limits.dip_width)
+  is_wide = filter.octaves() * F64(points_per_octave) >= F64(limits.dip_widths.smoothed)
     and is_wide_dip(
       sofa.average.residual(before),
       sofa.average.span,
       filter.center(),
-      limits.dip_width,
+      limits.dip_widths.smoothed,
     )
   bank.step.divides(filter.gain)
     and has_room
@@ -218,7 +203,7 @@ pub fn vet_for_average(sofa: Sofa, bank: Bank, limits: Limits, filter: Filter) -
   // It doesn't lift a narrow dip, be it the average's or a seat's.
   claim if result is some(next) {
     every point in 0..point_count {
-      if protected_points(sofa, before, limits)[point] {
+      if protected_points(sofa, before, limits.dip_widths)[point] {
         next.bank.curve()[point] - before[point] <= max_spill
       }
     }
@@ -227,7 +212,7 @@ pub fn vet_for_average(sofa: Sofa, bank: Bank, limits: Limits, filter: Filter) -
   // What it does spill there comes out of the allowance that it shares with later suggestions.
   claim if result is some(next) {
     every point in 0..point_count {
-      if protected_points(sofa, before, limits)[point] {
+      if protected_points(sofa, before, limits.dip_widths)[point] {
         next.bank.curve()[point] + allowance(next.bank, point)
           <= before[point] + allowance(bank, point)
       }
@@ -240,7 +225,7 @@ pub fn vet_for_average(sofa: Sofa, bank: Bank, limits: Limits, filter: Filter) -
       sofa.average.residual(before),
       sofa.average.span,
       next.filter.center(),
-      limits.dip_width,
+      limits.dip_widths.smoothed,
     )
   }
 
@@ -272,9 +257,9 @@ pub fn vet_for_average(sofa: Sofa, bank: Bank, limits: Limits, filter: Filter) -
 // Takes one suggestion after another, until there's none.
 pub fn with_all_suggestions(sofa: Sofa, start: Bank, limits: Limits) -> Bank {
   claim result.extends(start)
-  claim every excess in sofa.excesses() {
+  claim every table in dip_curves(sofa) {
     every point in 0..point_count {
-      if is_measured_dip(excess, point, limits) {
+      if table.has_narrow_dip(point, limits.dip_widths) {
         result.curve()[point] - start.curve()[point] <= max_spill
       }
     }
@@ -292,9 +277,9 @@ pub fn with_all_suggestions(sofa: Sofa, start: Bank, limits: Limits) -> Bank {
   var bank = start
   while suggest(sofa, bank, limits) is some(next) {
     // A dip rises only as far as its allowance falls, and that can't fall below zero.
-    invariant every excess in sofa.excesses() {
+    invariant every table in dip_curves(sofa) {
       every point in 0..point_count {
-        if is_measured_dip(excess, point, limits) {
+        if table.has_narrow_dip(point, limits.dip_widths) {
           bank.curve()[point] + allowance(bank, point)
             <= start.curve()[point] + allowance(start, point)
         }
@@ -322,11 +307,11 @@ fn room_for(sofa: Sofa, bank: Bank, limits: Limits) -> Room {
   }
 
   claim result.residual == sofa.average.residual(bank.curve())
-    and result.dip_width == limits.dip_width
+    and result.dip_width == limits.dip_widths.smoothed
   claim result.span == sofa.average.span
 
   (curve, left) = (bank.curve(), spill_left(bank))
-  is_in_dip = protected_points(sofa, curve, limits)
+  is_in_dip = protected_points(sofa, curve, limits.dip_widths)
   ceiling = List.filled_by(point_count, point => {
     unused_boost = max(0, limits.max_boost - curve[point])
 
@@ -335,32 +320,7 @@ fn room_for(sofa: Sofa, bank: Bank, limits: Limits) -> Room {
   })
 
   residual = sofa.average.residual(curve)
-  Room { residual, span: sofa.average.span, ceiling, dip_width: limits.dip_width }
-}
-
-// Averaging hides a seat's null, but someone still sits in it.
-fn protected_points(sofa: Sofa, curve: Curve, limits: Limits) -> Marks {
-  claim every point in 0..point_count {
-    result[point] == (any excess in sofa.excesses() { is_protected(excess, curve, point, limits) })
-  }
-
-  grid.marked_in_any(sofa.excesses().map(excess => narrow_points(excess, curve, limits)))
-}
-
-fn narrow_points(excess: Excesses, curve: Curve, limits: Limits) -> Marks {
-  claim every point in 0..point_count {
-    result[point] == is_protected(excess, curve, point, limits)
-  }
-
-  (rows, residual) = (excess.rows, grid.added(excess.smoothed, curve))
-
-  // The rows have every narrow dip that the table does.
-  proof dips.band_keeps_dips(rows, excess.table, limits.unsmoothed_dip_width)
-  List.filled_by(point_count, point => {
-    excess.narrow_dip_at(point, limits.unsmoothed_dip_width) is not none
-      or narrow_dip_at(excess.smoothed, rows.ends, point, limits.dip_width) is not none
-      or narrow_dip_at(residual, rows.ends, point, limits.dip_width) is not none
-  })
+  Room { residual, span: sofa.average.span, ceiling, dip_width: limits.dip_widths.smoothed }
 }
 
 fn Room.allows(self, filter: Filter, lift: Curve) -> Bool {

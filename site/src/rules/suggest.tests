@@ -1,10 +1,11 @@
 import ./bank { combine }
+import ./dips { Band }
 import ./grid { Span, flat }
 import ./helpers { bank_of }
 import ./sample
 import ./target { Target }
 
-const usual = Limits { dip_width: 16, unsmoothed_dip_width: 16, max_boost: 6000 }
+const usual = Limits { dip_widths: DipWidths { unsmoothed: 16, smoothed: 16 }, max_boost: 6000 }
 const audible = Span { first: 48, last: 463 }
 const null = Filter { hertz: 160.0, gain: -8.0, q: 6.0 }
 
@@ -23,7 +24,7 @@ fn take_all(fit: Fit, limits: Limits = usual) -> Bank {
 
 test "a narrow dip is left alone, until a narrower width is chosen" {
   expect suggest(alone(room_with([null])), Bank(10), usual) is none
-  narrower = Limits { ..usual, dip_width: 4, unsmoothed_dip_width: 4 }
+  narrower = Limits { ..usual, dip_widths: DipWidths { unsmoothed: 4, smoothed: 4 } }
   expect take_all(room_with([null]), limits: narrower).curve()[144] > 5000
 }
 
@@ -37,7 +38,7 @@ test "a null isn't boosted when the owner's own cut has made it look wide" {
   sharp = Filter { ..null, gain: -2.5 }
   bank = bank_of([Filter { hertz: 160.0, gain: -6.0, q: 0.5 }])
   fit = room_with([sharp])
-  expect narrow_dip_at(fit.residual(bank.curve()), fit.ends, 144, 16) is none
+  expect Band.of(fit.residual(bank.curve()), fit.ends).narrow_dip_at(144, 16) is none
   next = suggest(alone(fit), bank, usual)?.bank else bank
   expect next.curve()[144] <= -5900
 }
