@@ -8,7 +8,7 @@ import ./rules/filter { Filter }
 import ./rules/headroom
 import ./rules/measurement { Measurement }
 import ./rules/project { Project }
-import ./rules/suggest { Suggestion }
+import ./rules/vetting { Suggestion }
 
 live saved = storage.slot("project", Project(), on.outside_change: forget_history())
 pub live settled = @saved.value

@@ -4,7 +4,7 @@ import ../rules/bank { Bank }
 import ../rules/headroom { boost_left }
 import ../rules/project { Project }
 import ../rules/search { least_gain }
-import ../rules/suggest { Suggestion }
+import ../rules/vetting { Suggestion }
 import ../session
 import ../wording
 

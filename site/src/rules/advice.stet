@@ -77,12 +77,15 @@ pub fn Project.advice(self) -> Advice {
     }
   }
 
-  if @bank.is_full() { return :no_room }
   (sofa, limits) = (@sofa(), @limits())
-  filters = proposals(sofa, @bank, limits)
-  if first_vetted(sofa, @bank, limits, filters) is some(next) { return :add(next) }
-  names = spared_seats(sofa, @bank, limits, filters)
-  if names.is_empty() { :nothing_helps } else { :unfair_to(names) }
+  match suggest(sofa, @bank, limits) {
+    :add(next) => :add(next)
+    :no_room => :no_room
+    :refused(filters) => {
+      names = spared_seats(sofa, @bank, limits, filters)
+      if names.is_empty() { :nothing_helps } else { :unfair_to(names) }
+    }
+  }
 }
 
 // Adds the filter that the page is offering. It's checked again, which costs far less than a
@@ -128,7 +131,7 @@ pub fn Project.take_all_suggestions(edit self) {
   }
 
   // It doesn't stop while there's still one to take.
-  claim suggest(start.sofa(), @bank, start.limits()) is none
+  claim suggest(start.sofa(), @bank, start.limits()) is not :add(_)
 
   @bank = with_all_suggestions(@sofa(), @bank, @limits())
 }

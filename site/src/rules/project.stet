@@ -12,11 +12,10 @@ import ./narrow_dips { DipWidths, dip_curves }
 import ./sample
 import ./seats { Seats }
 import ./sofa { Sofa }
-import ./suggest {
-  Limits, Suggestion, first_vetted, proposals, spared_seats, suggest, vet, vet_for_average,
-  with_all_suggestions,
-}
+import ./suggest { spared_seats, suggest, with_all_suggestions }
+import ./tactics { proposals }
 import ./target { Offset, Target }
+import ./vetting { Limits, Suggestion, vet, vet_for_average }
 
 part advice, hatching, saving
 

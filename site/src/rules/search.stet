@@ -1,4 +1,4 @@
-// Looks for filters that would flatten a residual. It only proposes them, and suggest.stet decides.
+// Looks for filters that would flatten a residual. It only proposes them, and vetting.stet decides.
 import ./filter { Filter, Gain, Shape, nearest_hertz, nearest_q, q_for_octaves, shelf_q }
 import ./gain_step { GainStep }
 import ./grid { Curve, Level, Span, points_per_octave }

@@ -7,8 +7,9 @@ import ./helpers { bank_of, seat, seats_of }
 import ./measurement { Measurement, Smoothing }
 import ./project { Advice, DipWidth, Project }
 import ./seats { Seats }
-import ./suggest { proposals, vet }
+import ./tactics { proposals }
 import ./target { Preset }
+import ./vetting { vet }
 
 const the_cut = Filter { hertz: 60.0, gain: -6.0, q: 2.0 }
 

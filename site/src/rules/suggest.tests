@@ -1,7 +1,9 @@
 import ./bank { combine }
 import ./dips { Band }
+import ./fit { Fit }
 import ./grid { Span, flat }
 import ./helpers { bank_of }
+import ./narrow_dips { DipWidths }
 import ./sample
 import ./target { Target }
 
@@ -18,12 +20,12 @@ fn alone(fit: Fit) -> Sofa { Sofa { average: fit, seats: [fit] } }
 
 fn take_all(fit: Fit, limits: Limits = usual) -> Bank {
   var bank = Bank(10)
-  while suggest(alone(fit), bank, limits) is some(next) { bank = next.bank }
+  while suggest(alone(fit), bank, limits) is :add(next) { bank = next.bank }
   bank
 }
 
 test "a narrow dip is left alone, until a narrower width is chosen" {
-  expect suggest(alone(room_with([null])), Bank(10), usual) is none
+  expect suggest(alone(room_with([null])), Bank(10), usual) is :refused(_)
   narrower = Limits { ..usual, dip_widths: DipWidths { unsmoothed: 4, smoothed: 4 } }
   expect take_all(room_with([null]), limits: narrower).curve()[144] > 5000
 }
@@ -39,8 +41,8 @@ test "a null isn't boosted when the owner's own cut has made it look wide" {
   bank = bank_of([Filter { hertz: 160.0, gain: -6.0, q: 0.5 }])
   fit = room_with([sharp])
   expect Band.of(fit.residual(bank.curve()), fit.ends).narrow_dip_at(144, 16) is none
-  next = suggest(alone(fit), bank, usual)?.bank else bank
-  expect next.curve()[144] <= -5900
+  after = if suggest(alone(fit), bank, usual) is :add(next) { next.bank } else { bank }
+  expect after.curve()[144] <= -5900
 }
 
 test "a deep dip is filled only as far as the boost limit" {
@@ -51,8 +53,8 @@ test "a deep dip is filled only as far as the boost limit" {
 
 test "a full bank gets no suggestion" {
   fit = room_with([Filter { ..null, gain: 8.0 }, Filter { hertz: 3000.0, gain: 5.0, q: 1.0 }])
-  first = suggest(alone(fit), Bank(1), usual) else panic("a boom needs a filter")
-  expect suggest(alone(fit), first.bank, usual) is none
+  :add(first) = suggest(alone(fit), Bank(1), usual) else panic("a boom needs a filter")
+  expect suggest(alone(fit), first.bank, usual) is :no_room
 }
 
 test "the example's booms are tamed, and its crossover is filled" {
@@ -72,7 +74,7 @@ test "the example's booms are tamed, and its crossover is filled" {
 
 test "in any room, a suggestion lowers the error that's shown" (flaws: [Filter; 3], own: Filter) {
   (fit, bank) = (room_with(flaws), bank_of([own]))
-  next = suggest(alone(fit), bank, usual) else return
+  :add(next) = suggest(alone(fit), bank, usual) else return
   expect fit.rms(next.bank.curve()).round_to(2) < fit.rms(bank.curve()).round_to(2)
 }
 
