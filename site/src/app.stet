@@ -19,7 +19,7 @@ view Page() {
   <div
     class="app dark"
     style.min-height="{steady.slack.least_height}px"
-    on.mount={clicks.drop_strays()}
+    on.mount={clicks.guard()}
     on.keydown={toolbar.press(event)}
     on.keydown.escape={gestures.cancel()}
     on.paste={importer.offer(event)}

@@ -1,29 +1,39 @@
-// A click may close a dialog or move the page, and the rest of a double click then lands on
-// something that it was never aimed at. Such a click is dropped before any handler hears it.
+// The page's one guard against the rest of a double click. It drops such a click before any handler
+// hears it, in two cases:
+//
+// - It lands on another control than the first click did, since that closed a dialog or moved the
+//   page. Buttons, links and labels are controls, and so is anything that's marked `data-control`.
+// - It lands on a control that's marked `data-once`, where it would act on something new, such as
+//   the next row or the next suggestion.
 import browser
 
-// Whatever else is drawn on the graph counts as the empty graph.
-const controls = "button, a, label, .handle, .grip, .invitation, #graph"
+const controls = "button, a, label, [data-control]"
 
 // The control that the first of a run of clicks was on.
 var aim: browser.Element? = none
-var is_stray = false
+var has_strayed = false
 
-pub fn drop_strays() {
+pub fn guard() {
   document.on_mousedown(event => press(event), capture: true)
-  document.on_click(event => drop_if_stray(event), capture: true)
-  document.on_dblclick(event => drop_if_stray(event), capture: true)
+  document.on_click(event => drop_if_unmeant(event), capture: true)
+  document.on_dblclick(event => drop_if_unmeant(event), capture: true)
 }
 
 fn press(event: MouseEvent) {
-  control = event.target?.as<browser.Element>()?.closest(controls)
+  control = landing(event, controls)
   if event.detail <= 1 { @aim = control }
-  @is_stray = control != @aim
+  @has_strayed = control != @aim
 }
 
-// A click that comes from a key has no count.
-fn drop_if_stray(event: MouseEvent) {
-  if not @is_stray or event.detail == 0 { return }
+// `detail` counts the clicks in a row, and is 0 for one that comes from a key.
+fn drop_if_unmeant(event: MouseEvent) {
+  is_stray = @has_strayed and event.detail > 0
+  is_repeat = event.detail > 1 and landing(event, "[data-once]") is not none
+  if not (is_stray or is_repeat) { return }
   event.prevent_default()
   event.stop_propagation()
+}
+
+fn landing(event: MouseEvent, selector: Str) -> browser.Element? {
+  event.target?.as<browser.Element>()?.closest(selector)
 }

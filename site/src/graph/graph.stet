@@ -47,8 +47,10 @@ pub view Graph() {
       <h2>{session.fit.name}</h2>
       <Legend/>
     </header>
+    // Whatever is drawn on the graph counts as the empty graph, unless it's a control itself.
     <svg
       id="graph"
+      data-control
       viewBox="0 0 {@plot.width} {height}"
       role="group"
       aria-label="Loudness by frequency"

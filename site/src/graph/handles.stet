@@ -11,6 +11,8 @@ const least_reach = 22.0
 
 // A finger on a handle drags it, and one anywhere else on the graph still scrolls the page. The
 // grips are drawn first, so that they never cover a neighbor's dot.
+//
+// A double click on anything here is kept from the graph, which would add a peak there.
 pub view Handles(plot: Plot) {
   if session.suggestion is some(next) {
     is_hidden = session.bank.filters.any(it => is_covered(plot, next.filter, it))
@@ -31,12 +33,15 @@ fn is_covered(plot: Plot, filter: Filter, other: Filter) -> Bool {
   across.hypot(filter_lane.y(F64(filter.gain)) - filter_lane.y(F64(other.gain))) < least_reach
 }
 
+// An element follows the pointer outside its own edges only if it has an `on.pointermove`, even an
+// empty one. The moves then bubble up to the graph, which does the dragging.
 view Dot(plot: Plot, index: Int, filter: Filter) {
   live x = plot.x_of_hertz(F64(filter.hertz))
   live y = filter_lane.y(F64(filter.gain))
 
   <g
     class="handle"
+    data-control
     class.off={not filter.is_on}
     style.--hue={hue(filter)}
     role="button"
@@ -68,9 +73,11 @@ view SideGrips(plot: Plot, index: Int, filter: Filter) {
   </g>
 }
 
+// Its empty `on.pointermove` makes it follow the pointer, as a dot's does.
 view SideGrip(index: Int, grip: Grip, x: F64, y: F64) {
   <g
     class="grip grip-{grip.name}"
+    data-control
     on.pointerdown={gestures.grab(index, grip, event)}
     on.pointermove={}
   >
@@ -87,8 +94,10 @@ view Invitation(plot: Plot, filter: Filter) {
 
   <g
     class="invitation"
+    data-control
+    data-once
     role="presentation"
-    on.click={if event.click_count <= 1 { session.take_suggestion() }}
+    on.click={session.take_suggestion()}
     on.dblclick={event.stop_propagation()}
   >
     <circle cx={@x} cy={@y} r="10"/>

@@ -55,7 +55,13 @@ pub view Advice() {
       }
     </div>
     <div class="two-buttons">
-      <button class="primary" disabled={session.suggestion is none} on.click={take_once(event)}>
+      // The rest of a double click would add the next suggestion, before it could be read.
+      <button
+        class="primary"
+        data-once
+        disabled={session.suggestion is none}
+        on.click={session.take_suggestion()}
+      >
         "Add this filter"
       </button>
       <button disabled={session.suggestion is none} on.click={session.take_all_suggestions()}>
@@ -78,9 +84,4 @@ view Proposal(next: Suggestion) {
       "down to {session.fit.rms(next.bank.curve()).to_fixed(2)} dB."
     }
   </p>
-}
-
-// The rest of a double click would add the next suggestion, before it could be read.
-fn take_once(event: PointerEvent) {
-  if event.click_count <= 1 { session.take_suggestion() }
 }

@@ -147,10 +147,13 @@ view Cell(row: Row, field: Text) {
         :high_shelf => "All above"
       }
     </span>
+    // The next row moves up under the pointer, where the rest of a double click would delete it
+    // too.
     else => <button
       class="icon ghost small"
+      data-once
       aria-label="Delete filter {index + 1}"
-      on.click={delete_once(index, event)}
+      on.click={session.delete_filter(index)}
     >
       <Icon name={icons.trash_2}/>
     </button>
@@ -162,9 +165,4 @@ view Cell(row: Row, field: Text) {
 fn switch_in_place(index: Int, is_on: Bool) {
   steady.hold("filter-switch-{index}")
   session.switch_filter(index, is_on)
-}
-
-// The next row moves up under the pointer, where the rest of a double click would delete it too.
-fn delete_once(index: Int, event: PointerEvent) {
-  if event.click_count <= 1 { session.delete_filter(index) }
 }

@@ -51,11 +51,14 @@ view Row(index: Int, name: Str, is_on: Bool) {
         <small>"Switched off"</small>
       }
     </div>
+    // The next seat moves up under the pointer, where the rest of a double click would delete it
+    // too.
     <button
       class="icon ghost small"
+      data-once
       aria-label="Delete {name}"
       disabled={@is_needed}
-      on.click={delete_once(index, event)}
+      on.click={delete(index)}
     >
       <Icon name={icons.trash_2}/>
     </button>
@@ -70,10 +73,8 @@ view Errors(fit: Fit) {
   if @filtered > @unfiltered { <span class="badge warning">"Worse"</span> }
 }
 
-// The next seat moves up under the pointer and the focus, where a double click or a held key would
-// delete it too.
-fn delete_once(index: Int, event: PointerEvent) {
-  if event.click_count > 1 { return }
+// The next seat would move up under the focus, where a held key would delete it too.
+fn delete(index: Int) {
   Window.focus("seats")
   session.delete_seat(index)
 }
