@@ -1,5 +1,5 @@
-// Keeps a switch under the pointer, so that it can be clicked off and on again. What it switches
-// changes the height of the advice and the warning above it, and of the settings below.
+// Switches that stay under the pointer, so that they can be clicked off and on again. What they
+// switch changes the height of the advice and the warning above it, and of the settings below.
 import browser
 import ./rules/project { Project }
 import ./session
@@ -16,9 +16,56 @@ pub live slack = if @last is some((project, room)) and project == session.settle
   Slack {}
 }
 
-// Call this just before the change. It also gives the switch the focus, which a press on it mustn't
-// do, since that would end the typing in a field and move the page in the middle of the click.
-pub action hold(id: Str) {
+// A press mustn't move the focus, since that would end the typing in a field and move the page in
+// the middle of the click. So both views prevent `mousedown`, and `hold` moves the focus instead.
+pub view Switch(id: HtmlName, name: Str, is_on: Bool, on.switch: Bool, ...input) {
+  <input
+    id={id}
+    type="checkbox"
+    role="switch"
+    aria-label="{name} on"
+    checked={is_on}
+    on.mousedown.prevent={}
+    on.change={
+      hold(id)
+      on.switch(checked)
+    }
+    ...
+  />
+}
+
+// A switch that a click on its children also works. The label does that itself, since the browser's
+// own way would scroll a half-hidden switch into view, so it mustn't hear the switch's own click.
+pub view LabeledSwitch(
+  id: HtmlName,
+  name: Str,
+  is_on: Bool,
+  children: view(),
+  on.switch: Bool,
+  ...label,
+) {
+  <label
+    role="presentation"
+    on.mousedown.prevent={}
+    on.click.prevent={
+      hold(id)
+      on.switch(not is_on)
+    }
+    ...
+  >
+    children()
+    <Switch
+      id={id}
+      name={name}
+      is_on={is_on}
+      on.click={event.stop_propagation()}
+      on.switch={on.switch(value)}
+    />
+  </label>
+}
+
+// This is called just before the change.
+action hold(id: Str) {
   restart if running
 
   control = document.get_element_by_id(id) else return

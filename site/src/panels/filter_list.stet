@@ -88,25 +88,17 @@ view Cell(row: Row, field: Text) {
   name = "Filter {index + 1}"
 
   match field {
-    "On" => <label
+    "On" => <steady.LabeledSwitch
+      id="filter-switch-{index}"
+      name={name}
+      is_on={filter.is_on}
       class="switch"
       class.selected={session.selected == index}
       style.--hue={hue(filter)}
-      role="presentation"
-      on.mousedown.prevent={}
-      on.click.prevent={switch_in_place(index, not filter.is_on)}
+      on.switch={session.switch_filter(index, value)}
     >
       <span class="dot" class.off={not filter.is_on}>"{index + 1}"</span>
-      <input
-        id="filter-switch-{index}"
-        type="checkbox"
-        role="switch"
-        aria-label="{name} on"
-        checked={filter.is_on}
-        on.click={event.stop_propagation()}
-        on.change={switch_in_place(index, checked)}
-      />
-    </label>
+    </steady.LabeledSwitch>
     "Shape" => <select
       aria-label="{name} shape"
       value={filter.shape}
@@ -147,8 +139,7 @@ view Cell(row: Row, field: Text) {
         :high_shelf => "All above"
       }
     </span>
-    // The next row moves up under the pointer, where the rest of a double click would delete it
-    // too.
+    // The rest of a double click would delete the next row, which moves up under the pointer.
     else => <button
       class="icon ghost small"
       data-once
@@ -158,11 +149,4 @@ view Cell(row: Row, field: Text) {
       <Icon name={icons.trash_2}/>
     </button>
   }
-}
-
-// The label calls this itself, since the browser's own way would scroll a half-hidden switch into
-// view.
-fn switch_in_place(index: Int, is_on: Bool) {
-  steady.hold("filter-switch-{index}")
-  session.switch_filter(index, is_on)
 }

@@ -29,18 +29,12 @@ view Row(index: Int, name: Str, is_on: Bool) {
   live is_needed = session.seats.is_last_on(index)
 
   <li class="seat">
-    <input
+    <steady.Switch
       id="seat-switch-{index}"
-      type="checkbox"
-      role="switch"
-      aria-label="{name} on"
-      checked={is_on}
+      name={name}
+      is_on={is_on}
       disabled={@is_needed}
-      on.mousedown.prevent={}
-      on.change={
-        steady.hold("seat-switch-{index}")
-        session.switch_seat(index, checked)
-      }
+      on.switch={session.switch_seat(index, value)}
     />
     <div>
       <strong>{name}</strong>
@@ -51,8 +45,7 @@ view Row(index: Int, name: Str, is_on: Bool) {
         <small>"Switched off"</small>
       }
     </div>
-    // The next seat moves up under the pointer, where the rest of a double click would delete it
-    // too.
+    // The rest of a double click would delete the next seat, which moves up under the pointer.
     <button
       class="icon ghost small"
       data-once
