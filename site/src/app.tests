@@ -1,4 +1,5 @@
 import test_tabs { css, open_tab }
+import ./rules/tables { boom, quiet_boom }
 import ./screen { load_seats, number, speaker_level, x_of }
 
 with test_tabs
@@ -13,15 +14,15 @@ test "the page opens on a booming example, with its two nulls marked" {
   expect 0.0 < x_of(tab, 84.0) - number(tab, first_dip, "x") < number(tab, first_dip, "width")
 }
 
-// A is at 75 dB and B at 65, so each is drawn 5 dB from where it was measured.
+// One seat is at 75 dB and the other at 65, so each is drawn 5 dB from where it was measured.
 test "each seat that's on is drawn behind the average, at the average's level" {
   tab = open_tab("/")
-  load_seats(tab, "A B")
+  load_seats(tab, [("Boom", boom), ("Quiet", quiet_boom)])
   lines = [".seat-curve:first-child", ".seat-curve:last-child", ".measured"]
   expect lines.map(line => speaker_level(tab, line, 60.0)) == [82.0, 76.0, 79.0]
   expect lines.map(line => speaker_level(tab, line, 1000.0)) == [70.0, 70.0, 70.0]
   expect tab.count(css(".seat-curve")) == 2 and tab.is_visible("Each seat")
-  tab.click("B on")
+  tab.click("Quiet on")
   expect tab.count(css(".seat-curve")) == 0 and not tab.is_visible("Each seat")
 }
 

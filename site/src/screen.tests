@@ -1,6 +1,5 @@
 // Helpers for the page tests, which read the graph as a person does, against its axes' numbers.
 import test_tabs { BrowserTab, css }
-import ./rules/helpers { rows_of, seat_table }
 
 pub fn number(tab: BrowserTab, target: Str, attribute: Str) -> F64 {
   tab.attribute(target, attribute)?.to_float() else panic("{target} has no {attribute}")
@@ -92,16 +91,16 @@ pub fn load_target(tab: BrowserTab, table: Str) {
   tab.click("Use as target")
 }
 
-// Opens the dialog on one of the tables that `seat_table` knows.
-pub fn offer_seat(tab: BrowserTab, letter: Str, name: Str) {
-  tab.paste(css("h1"), rows_of([seat_table(letter)]))
+// Opens the dialog on a table.
+pub fn offer_table(tab: BrowserTab, table: Str, name: Str = "") {
+  tab.paste(css("h1"), table)
   if not name.is_empty() { tab.type("Name", name) }
 }
 
-// The first is used as the measurement, and the rest are added. Each is named by its letter.
-pub fn load_seats(tab: BrowserTab, letters: Str) {
-  for index, letter in letters.words().list() {
-    offer_seat(tab, letter, letter)
+// Takes each seat's name and table. The first is used as the measurement, and the rest are added.
+pub fn load_seats(tab: BrowserTab, seats: [(Str, Str)]) {
+  for index, (name, table) in seats {
+    offer_table(tab, table, name: name)
     tab.click(if index == 0 { "Use as measurement" } else { "Add as another seat" })
   }
 }

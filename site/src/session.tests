@@ -1,9 +1,10 @@
 import json
 import test_tabs { css, open_tab, wait }
 import ./rules/grid { Span }
-import ./rules/helpers { seat }
+import ./rules/helpers { measure }
 import ./rules/measurement { Scatter }
 import ./rules/seats { Seats }
+import ./rules/tables { boom }
 import ./rules/target { Target }
 import ./screen { add_peak, figure, point_at, settings }
 
@@ -99,7 +100,7 @@ fn saved_before_seats(table: Measurement) -> Text {
 }
 
 test "a project that was saved before there were seats opens as one, with nothing lost" {
-  (tab, table) = (open_tab("/"), seat("A"))
+  (tab, table) = (open_tab("/"), measure(boom))
   reload_with(tab, saved_before_seats(table))
   expect tab.texts(css(".graph h2")) == ["Den"] and not tab.is_visible(unreadable_notice)
   tab.click("Filter 1 on")
@@ -118,7 +119,7 @@ test "a project that was saved before there were seats opens as one, with nothin
 // This is how the page wrote a project before it had a gain step.
 fn saved_before_steps() -> Text {
   [
-    `{"stet_version":2,"seats":` + json.encode(Seats(seat("A"))) + `,`,
+    `{"stet_version":2,"seats":` + json.encode(Seats(measure(boom))) + `,`,
     `"smoothing":"off","target":{"bass":0.0,"tilt":0.0,"offset":0.0},`,
     `"bank":{"filters":[{"shape":"peak","hertz":60.0,"gain":-6.3,"q":2.00,"is_on":true}],`,
     `"capacity":8,"rate":"khz_48"},"range":{"first":0,"last":463},`,

@@ -1,7 +1,8 @@
 import test_tabs { BrowserTab, css, open_tab, wait }
+import ../rules/tables { boom }
 import ../screen {
-  add_peak, figure, filter_level, gains, load, load_seats, offer_seat, point_at, settings,
-  speaker_level, x_of, y_of_gain,
+  add_peak, figure, filter_level, gains, load, offer_table, point_at, settings, speaker_level, x_of,
+  y_of_gain,
 }
 
 with test_tabs
@@ -89,7 +90,7 @@ test "the keys and the wheel adjust a filter" {
 
 test "on a dot, Page Down widens its filter, the space bar switches it, and Backspace deletes it" {
   tab = open_tab("/")
-  load_seats(tab, "A")
+  load(tab, boom)
   add_peak(tab, "60", "-6.0", "2.00")
   tab.press_in("Filter 1", "pagedown")
   expect tab.value("Filter 1 Q") == "1.82"
@@ -147,8 +148,8 @@ test "a double click on a button of the dialog adds no peak, and the next on the
   tab = open_tab("/")
   (width, height) = each((1920, 1080), (1366, 768))
   tab.resize(width, height)
-  load_seats(tab, "A")
-  offer_seat(tab, "A", "")
+  load(tab, boom)
+  offer_table(tab, boom)
   (button, error) = each(
     ("Use as measurement", "2.41 dB"),
     ("Add as another seat", "2.41 dB"),

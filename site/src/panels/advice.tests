@@ -1,11 +1,10 @@
 import test_tabs { css, open_tab, wait }
-import ../rules/helpers {
-  begins_in_null, ends_in_null, five_nulls, flanked_null, null_in_valley, rows_of, same_null,
-  treble_dip,
+import ../rules/helpers { rows_of }
+import ../rules/tables {
+  begins_in_null, boom, ends_in_null, five_nulls, flanked_null, null_in_valley, same_null,
+  treble_dip, wide_dip,
 }
-import ../screen {
-  add_peak, figure, filter_level, gains, is_hatched, load, load_seats, load_target, settings,
-}
+import ../screen { add_peak, figure, filter_level, gains, is_hatched, load, load_target, settings }
 
 with test_tabs
 
@@ -83,7 +82,7 @@ test "a null that the target has too is hatched, spared and warned of" {
 
 test "a null in the target alone holds no boost back, until a seat has it too" {
   tab = open_tab("/")
-  load_seats(tab, "E")
+  load(tab, wide_dip)
   load_target(tab, same_null)
   expect tab.texts(css("#advice strong")) == ["Boost 5.3 dB at 154 Hz"]
   tab.paste(css("h1"), null_in_valley)
@@ -96,7 +95,7 @@ test "a null in the target alone holds no boost back, until a seat has it too" {
 test "a seat's null holds no boost back once that seat is switched off or deleted" {
   set_time_limit(120s)
   tab = open_tab("/")
-  load_seats(tab, "E")
+  load(tab, wide_dip)
   tab.paste(css("h1"), null_in_valley)
   tab.click("Add as another seat")
   load_target(tab, same_null)
@@ -209,12 +208,12 @@ test "when the list has used up the most boost, the page names it and not the ha
 
 test "a suggestion in whole decibels adds just that gain, and gives the error that it promised" {
   tab = open_tab("/")
-  load_seats(tab, "A")
+  load(tab, boom)
   tab.type("Gain step", "1 dB")
-  (offer, promise) = (tab.texts(css("#advice strong"))[0], tab.texts(css("#advice p"))[0])
+  (advice, promise) = (tab.texts(css("#advice strong"))[0], tab.texts(css("#advice p"))[0])
   tab.click("Add this filter")
   expect ["-11.0", "-12.0", "-13.0"].has(gains(tab))
-    and offer.starts_with("Cut {gains(tab)[1..]} dB")
+    and advice.starts_with("Cut {gains(tab)[1..]} dB")
   expect promise.ends_with("down to {figure(tab, "error")}.") and figure(tab, "error") <= "0.65 dB"
 }
 

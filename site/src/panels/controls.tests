@@ -1,8 +1,9 @@
 import test_tabs { css, open_tab, wait }
-import ../rules/helpers { five_nulls, null_frequencies, rows_of, treble_dip, valley }
+import ../rules/helpers { rows_of }
+import ../rules/tables { boom, five_nulls, null_frequencies, shallow_dip, treble_dip, valley }
 import ../screen {
-  add_peak, enter, figure, filter_level, gains, is_hatched, load, load_seats, load_target,
-  offer_seat, speaker_level,
+  add_peak, enter, figure, filter_level, gains, is_hatched, load, load_target, offer_table,
+  speaker_level,
 }
 
 with test_tabs
@@ -27,7 +28,7 @@ test "the target follows its sliders, and a preset resets them" {
 test "a pasted target resets the sliders, a preset replaces it, and Undo brings it back" {
   set_time_limit(120s)
   tab = open_tab("/")
-  load_seats(tab, "A")
+  load(tab, boom)
   tab.type("Bass lift", "3")
   tab.type("Level", "2")
   load_target(tab, rows_of(["20 6 / 80 0 / 20000 0"]))
@@ -174,7 +175,7 @@ fn step_gain_and_error(tab: test_tabs.BrowserTab) -> Text {
 
 test "choosing a step rounds the gain, and each Undo brings back a step with its gain" {
   tab = open_tab("/")
-  load_seats(tab, "A")
+  load(tab, boom)
   add_peak(tab, "60", "-6.3", "2.00")
   var seen: List<Text> = [step_gain_and_error(tab)]
   for step in ["0.5 dB", "1 dB", "0.1 dB"] {
@@ -193,14 +194,14 @@ test "choosing a step rounds the gain, and each Undo brings back a step with its
 test "every gain is rounded, on or off, and stays so after a reload or a new measurement" {
   set_time_limit(120s)
   tab = open_tab("/")
-  load_seats(tab, "A")
+  load(tab, boom)
   for gain in ["-0.4", "-2.5", "-3.6", "-14.8"] { add_peak(tab, "60", gain, "2") }
   tab.click("Filter 3 on")
   tab.type("Gain step", "1 dB")
   for event in ["none", "reload", "measurement"] {
     if event == "reload" { tab.reload() }
     if event == "measurement" {
-      offer_seat(tab, "H", "H")
+      offer_table(tab, shallow_dip, name: "Shallow")
       tab.click("Keep my filters for the new measurement")
       tab.click("Use as measurement")
     }
@@ -214,14 +215,14 @@ test "a new measurement keeps the step, even if it drops the filters" {
   tab = open_tab("/")
   tab.type("Gain step", "0.5 dB")
   tab.click("Add a peak")
-  load_seats(tab, "A")
+  load(tab, boom)
   expect gains(tab) == "" and tab.value("Gain step") == "half"
 }
 
 test "the figure, the graph and the export all have the volume cut in whole steps" {
   set_time_limit(120s)
   tab = open_tab("/")
-  load_seats(tab, "A")
+  load(tab, boom)
   for hertz in ["100", "200"] { add_peak(tab, hertz, "4.0", "1.41") }
   tab.click("Equalizer APO")
   for (step, cut) in [("0.1 dB", "4.8"), ("0.5 dB", "5.0"), ("1 dB", "5.0")] {

@@ -1,8 +1,7 @@
 import test_tabs { css, open_tab, wait }
-import ../rules/helpers { lone_null }
+import ../rules/tables { boom, lone_null }
 import ../screen {
-  add_peak, enter, figure, filter_level, gains, load, load_seats, number, settings, speaker_level,
-  y_of_gain,
+  add_peak, enter, figure, filter_level, gains, load, number, settings, speaker_level, y_of_gain,
 }
 
 with test_tabs
@@ -40,7 +39,7 @@ test "at the page's end, a second click in the same place switches the same filt
   tab = open_tab("/")
   (width, height) = each((1920, 1080), (1366, 768))
   tab.resize(width, height)
-  load_seats(tab, "A")
+  load(tab, boom)
   tab.click("Add this filter")
   add_peak(tab, "200", "4.0", "2.00")
   tab.click("Get settings")
@@ -73,7 +72,7 @@ test "a setting that's out of range, or no number, changes nothing" {
 
 test "a typed gain is rounded to a step in its field too, and one that's too big is still refused" {
   tab = open_tab("/")
-  load_seats(tab, "A")
+  load(tab, boom)
   tab.type("Gain step", "0.5 dB")
   add_peak(tab, "640", "0", "1.41")
   for typed in ["-6.2", "-5.9"] {
@@ -102,7 +101,7 @@ fn shape_q_and_error(tab: test_tabs.BrowserTab) -> Text {
 test "a peak that was a shelf keeps the shelf's Q, and each change of shape is a step to undo" {
   set_time_limit(120s)
   tab = open_tab("/")
-  load_seats(tab, "A")
+  load(tab, boom)
   tab.click("Add this filter")
   expect settings(tab, 1) == "60.0 -12.2 3.86" and figure(tab, "error") == "0.57 dB"
   for shape in ["Low shelf", "Peak"] { tab.type("Filter 1 shape", shape) }

@@ -1,6 +1,7 @@
 import test_tabs { css, open_tab, wait }
 import ../rules/helpers { rows_of }
-import ../screen { add_peak, figure, load, load_seats, offer_seat, settings, speaker_level, title }
+import ../rules/tables { bass_only, boom, quiet_boom }
+import ../screen { add_peak, figure, load, load_seats, offer_table, settings, speaker_level, title }
 
 with test_tabs
 
@@ -202,7 +203,7 @@ test "a typed table outlasts any slip, and goes only when it's used or canceled"
 test "another seat is averaged in, and keeps the filters, target, limits and range" {
   set_time_limit(120s)
   tab = open_tab("/")
-  load_seats(tab, "A")
+  load(tab, boom)
   add_peak(tab, "60", "-6", "2")
   for (slider, to) in [("Most boost", "3"), ("Level", "1"), ("Lowest frequency", "20")] {
     tab.type(slider, to)
@@ -210,27 +211,27 @@ test "another seat is averaged in, and keeps the filters, target, limits and ran
 
   wait(1s)
   chosen = tab.texts(css(".amount"))
-  offer_seat(tab, "B", "B")
+  offer_table(tab, quiet_boom, name: "Quiet")
   tab.click("Add as another seat")
   expect title(tab) == "Average of 2 seats" and speaker_level(tab, ".measured", 1000.0) == 70.0
   expect tab.texts(css(".amount")) == chosen and settings(tab, 1) == "60 -6 2"
   tab.click("Undo")
-  expect title(tab) == "A"
+  expect title(tab) == "Pasted table"
 }
 
 test "the example can't have another seat, even once it has filters" {
   tab = open_tab("/")
   tab.click("Add a peak")
   tab.reload()
-  offer_seat(tab, "A", "")
+  offer_table(tab, boom)
   expect tab.is_enabled("Use as measurement") and not tab.is_visible("Add as another seat")
 }
 
 test "a seat with under an octave in common is refused with the reason, and can still be used" {
   tab = open_tab("/")
-  load_seats(tab, "A G")
+  load_seats(tab, [("Boom", boom), ("Bass", bass_only)])
   expect figure(tab, "error") == "2.83 dB" and tab.texts(css("#range")) == ["20 Hz to 302 Hz"]
-  offer_seat(tab, "160 75 / 20000 75", "")
+  offer_table(tab, "160 75\n20000 75")
   expect tab.is_disabled("Add as another seat") and tab.is_enabled("Use as measurement")
   expect tab.has_text(css("#seat-refusal"), "less than an octave in common")
   tab.type("Table", "150 75\n20000 75")

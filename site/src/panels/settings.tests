@@ -1,5 +1,6 @@
 import test_tabs { css, open_tab }
-import ../screen { add_peak, load_seats }
+import ../rules/tables { boom }
+import ../screen { add_peak, load }
 
 with test_tabs
 
@@ -18,7 +19,7 @@ test "the settings that are shown, copied and downloaded are those in the list" 
 test "the spreadsheet has the filters that are on, numbered afresh and in the equipment's steps" {
   set_time_limit(120s)
   tab = open_tab("/")
-  load_seats(tab, "A")
+  load(tab, boom)
   add_peak(tab, "60", "-6.3", "2.00")
   add_peak(tab, "500", "5.0", "1.00")
   add_peak(tab, "1000", "2.2", "1.41")

@@ -2,12 +2,13 @@ import ./boost_warning { BoostedDip, most_boosted }
 import ./dips { Band }
 import ./filter { Filter, nearest_gain, nearest_hertz, nearest_q }
 import ./gain_step { GainStep }
-import ./helpers {
-  bank_of, begins_in_null, ends_in_null, five_nulls, flanked_null, lone_null, measure,
-  null_frequencies, rows_of, seat_table, treble_dip, valley,
-}
+import ./helpers { bank_of, measure, opened_on, rows_of, seats_of }
 import ./readings
 import ./response { SampleRate }
+import ./tables {
+  begins_in_null, boom, ends_in_null, five_nulls, flanked_null, flat_table, lone_null,
+  null_frequencies, shallow_dip, treble_dip, valley,
+}
 import ./target { Offset, Preset }
 
 test "the error is scored only where there's a measurement" {
@@ -53,12 +54,6 @@ test "the range starts where a new speaker's bass does, up to 120 Hz" {
   expect project.range == Span { first, last: 463 }
 }
 
-fn opened_on(table: Str, smoothing: Smoothing) -> Project {
-  var project = Project()
-  project.load(measure(table))
-  Project { ..project, smoothing }
-}
-
 // Adds a curve to the project's only table.
 fn Project.add_flaws(edit self, flaws: grid.Curve) {
   table = @measurement()
@@ -74,39 +69,43 @@ fn lifts(take project: Project, frequencies: [F64]) -> List<F64> {
 }
 
 test "nulls that smoothing blends into a valley aren't boosted" {
-  project = opened_on(each(five_nulls, valley + "200 55"), each(Smoothing.all))
+  project = opened_on([each(five_nulls, valley + "200 55")], smoothing: each(Smoothing.all))
   expect project.advice() is :nothing_helps
 }
 
 test "a valley with no null in it is filled under any smoothing" {
-  expect 4.0 <= lifts(opened_on(valley, each(Smoothing.all)), [200.0])[0] <= 6.0
+  expect 4.0 <= lifts(opened_on([valley], smoothing: each(Smoothing.all)), [200.0])[0] <= 6.0
 }
 
 test "a wide dip is filled, and the smoothed nulls far from it are spared" {
-  project = opened_on(five_nulls + treble_dip, each(Smoothing.all))
+  project = opened_on([five_nulls + treble_dip], smoothing: each(Smoothing.all))
   expect 4.0 <= lifts(project, [4000.0])[0] <= 6.0
   for lift in lifts(project, null_frequencies) { expect lift <= 0.1 }
 }
 
 test "the boosts on both sides of a null lift it by no more than 0.1 dB together" {
-  project = Project { ..opened_on(flanked_null, each(Smoothing.all)), bank: Bank(each(8, 32)) }
+  project = Project {
+    ..opened_on([flanked_null], smoothing: each(Smoothing.all)),
+    bank: Bank(each(8, 32)),
+  }
+
   expect lifts(project, [200.0])[0] <= 0.1
 }
 
 test "the owner's own cut on a null doesn't let suggestions lift it further" {
   bank = bank_of([Filter { hertz: 200.0, gain: -1.0, q: 0.5 }])
-  expect 0.0 < lifts(Project { ..opened_on(flanked_null, :off), bank }, [200.0])[0] <= 0.1
+  expect 0.0 < lifts(Project { ..opened_on([flanked_null]), bank }, [200.0])[0] <= 0.1
 }
 
 test "a boost beside a null leaves room to fill a shallower dip far from it" {
-  project = opened_on(flanked_null + "2000 75\n4000 72\n8000 75", :off)
+  project = opened_on([flanked_null + "2000 75\n4000 72\n8000 75"])
   expect project.advice() is :add(first) and first.filter.hertz < 700.0
   expect lifts(project, [4000.0])[0].is_near(3.0, 0.3) and lifts(project, [200.0])[0] <= 0.1
 }
 
 test "the owner's own boost on a null doesn't keep a dip far from it from being filled" {
   bank = bank_of([Filter { hertz: 200.0, gain: 2.0, q: 3.0 }])
-  project = Project { ..opened_on(five_nulls + treble_dip, :off), bank }
+  project = Project { ..opened_on([five_nulls + treble_dip]), bank }
   expect 4.0 <= lifts(project, [4000.0])[0] <= 6.0
 }
 
@@ -117,7 +116,7 @@ test "wherever two wide dips flank a null, all the suggestions lift it by 0.1 dB
   smoothing: Smoothing,
   own: Filter?,
 ) {
-  var project = Project { ..opened_on("20 75\n20k 75", smoothing), bank: Bank(4) }
+  var project = Project { ..opened_on([flat_table], smoothing: smoothing), bank: Bank(4) }
   if own is some(filter) { _ = project.bank.add(filter) }
   var flaws = grid.flat
   for point in 199..=201 { flaws[point] -= 15000 }
@@ -130,7 +129,7 @@ test "wherever two wide dips flank a null, all the suggestions lift it by 0.1 dB
 }
 
 test "under smoothing, the chosen width still decides whether a dip is filled" {
-  project = opened_on("20 75\n160 75\n200 67\n250 75\n20000 75", :twelfth)
+  project = opened_on(["20 75\n160 75\n200 67\n250 75\n20000 75"], smoothing: :twelfth)
   expect project.advice() is :nothing_helps
   expect 5.0 <= lifts(Project { ..project, dip_width: :twelfth }, [200.0])[0] <= 6.0
 }
@@ -140,7 +139,7 @@ test "under smoothing, the chosen width still decides whether a dip is filled" {
 data Comb { start: u8, count: u8, width: u8, gap: u8, depth: u8, valley_depth: u8 }
 
 fn Comb.measurement(self) -> Measurement {
-  var combed = measure("20 75\n20k 75")
+  var combed = measure(flat_table)
   (start, width, gap) = (80 + Int(@start), 1 + Int(@width) % 8, 1 + Int(@gap) % 6)
   for point in start - 72..start + 72 {
     combed.levels[point] -= (72 - (point - start).abs()) * (Int(@valley_depth) % 8) * 15
@@ -234,7 +233,7 @@ fn flawed(place: u8, decibels: F64, q: F64, smoothing: Smoothing) -> Project {
     q: nearest_q(q),
   }
 
-  var project = opened_on("20 75\n20k 75", smoothing)
+  var project = opened_on([flat_table], smoothing: smoothing)
   project.add_flaws(bank_of([flaw]).curve())
   project
 }
@@ -270,8 +269,8 @@ test "any lone wide dip gets a suggestion that takes away most of the error" (
 }
 
 test "an offer that's gone stale isn't taken if it would now boost a narrow dip" {
-  :add(offer) = opened_on(valley, :off).advice() else panic("a valley needs a boost")
-  var project = opened_on(valley + "200 55", :off)
+  :add(offer) = opened_on([valley]).advice() else panic("a valley needs a boost")
+  var project = opened_on([valley + "200 55"])
   project.take_suggestion(offer.filter)
   expect project.bank.filters.is_empty()
 }
@@ -288,7 +287,7 @@ test "no lone dip that's narrower than the chosen width is boosted, whatever its
   dip_width: DipWidth,
   is_bell: Bool,
 ) {
-  var project = Project { ..opened_on("20 75\n20k 75", smoothing), dip_width }
+  var project = Project { ..opened_on([flat_table], smoothing: smoothing), dip_width }
   (bottom, depth) = (110 + Int(place), each(1.3, 1.9, 2.5, 8.0))
   half_width = F64(dip_width.points) * (0.95 - F64(narrowness) / 730.0) / 2.0
   var dip = grid.flat
@@ -307,7 +306,7 @@ test "a null that falls between two points of the graph isn't boosted" {
     "195.8 70\n197.2 70\n198.6 70\n200 64\n201.5 70\n203 70",
     "197.5 70\n198 70\n198.5 70\n199 70\n199.5 70\n200 55\n200.5 70\n201 70",
   )
-  expect lifts(opened_on(valley + rows, :off), [200.0])[0] <= 0.1
+  expect lifts(opened_on([valley + rows]), [200.0])[0] <= 0.1
 }
 
 // The valley is 5 dB deep and two octaves wide, and one row in it is 3.1 dB or more under the rest.
@@ -363,7 +362,7 @@ test "a project that was saved with no scatter still opens" {
 }
 
 test "a null at the end of a table isn't taken for a wide dip" {
-  expect lifts(opened_on("20 75\n185 75\n195 60\n200 62", :off), [195.0])[0] <= 0.1
+  expect lifts(opened_on(["20 75\n185 75\n195 60\n200 62"]), [195.0])[0] <= 0.1
 }
 
 test "a lone dip at either end of a table isn't boosted unless it was measured to be wide" (
@@ -397,7 +396,7 @@ fn is_hatched(project: Project, hertz: F64) -> Bool {
 
 test "a null that the table cuts off is hatched, and doesn't rise with the valley beside it" {
   (table, null) = each((ends_in_null, 293.0), (begins_in_null, 200.0))
-  project = opened_on(table, each(Smoothing.all))
+  project = opened_on([table], smoothing: each(Smoothing.all))
   expect lifts(project, [null])[0] <= 0.1
   expect is_hatched(project, null)
 }
@@ -407,7 +406,7 @@ test "a wide dip at the table's end is filled, and so is one beside a roll-off" 
     ("20 75 / 125 75 / 190 69 / 300 69", 250.0),
     ("20 75 / 4000 75 / 8000 69 / 19000 69 / 20000 50", 12000.0),
   )
-  project = opened_on(rows_of([table]), :off)
+  project = opened_on([table])
   expect project.narrow_dips().is_empty() and 4.0 <= lifts(project, [hertz])[0] <= 6.0
 }
 
@@ -474,7 +473,7 @@ test "a project that was saved with no extent opens, and its ends go by the near
 const two_dips = "20 75\n100 75\n200 67\n400 75\n3000 75\n6000 67\n12000 75\n20000 75\n"
 
 test "a boom is still cut when the best boosts would pass the most boost" {
-  expect lifts(opened_on("{two_dips}52 75\n60 79\n69 75", :off), [60.0])[0] <= -3.0
+  expect lifts(opened_on(["{two_dips}52 75\n60 79\n69 75"]), [60.0])[0] <= -3.0
 }
 
 // A flat speaker with two dips that are an octave wide and 6 to 12 dB deep. The low one is from 160
@@ -486,7 +485,7 @@ fn TwoDips.frequencies(self) -> List<F64> {
 }
 
 fn TwoDips.project(self, max_boost: MaxBoost, rate: SampleRate) -> Project {
-  var project = Project { ..opened_on("20 75\n20k 75", :off), max_boost, bank: Bank(8, rate: rate) }
+  var project = Project { ..opened_on([flat_table]), max_boost, bank: Bank(8, rate: rate) }
   var flaws = grid.flat
   for index, depth in [@low_depth, @high_depth] {
     for point in 0..point_count {
@@ -507,9 +506,9 @@ test "whatever dips there are, the suggestions don't run out while a boom is lef
   step: GainStep,
 ) {
   var project = in_steps(room.project(max_boost, rate), step)
-  var boom = grid.flat
-  for point in 66..=86 { boom[point] += 400 * (10 - (point - 76).abs()) }
-  project.add_flaws(boom)
+  var hump = grid.flat
+  for point in 66..=86 { hump[point] += 400 * (10 - (point - 76).abs()) }
+  project.add_flaws(hump)
   if has_own_boost {
     _ = project.bank.add(Filter {
       hertz: nearest_hertz(room.frequencies()[1]),
@@ -523,7 +522,7 @@ test "whatever dips there are, the suggestions don't run out while a boom is lef
 }
 
 test "a boost that could use all of the most boost leaves room to fill another dip" {
-  for lift in lifts(opened_on(two_dips, :off), [200.0, 6000.0]) { expect 5.0 <= lift <= 6.0 }
+  for lift in lifts(opened_on([two_dips]), [200.0, 6000.0]) { expect 5.0 <= lift <= 6.0 }
 }
 
 // No boost is gentler than 1 dB, so a little more than that may be left unused.
@@ -552,7 +551,7 @@ test "any lone wide dip is boosted, under any limit that has room for the gentle
 ) {
   max_boost = Tenths.units(10 + Int(limit) % 111)
   var project = Project {
-    ..opened_on("20 75\n20k 75", :off),
+    ..opened_on([flat_table]),
     max_boost,
     bank: Bank(1, rate: rate, step: step),
   }
@@ -566,7 +565,7 @@ test "any lone wide dip is boosted, under any limit that has room for the gentle
 fn Project.boosted_dip(self) -> BoostedDip? { most_boosted(@dip_bottoms(), @bank.curve()) }
 
 fn warning_for(table: Str, filters: [Filter]) -> BoostedDip? {
-  Project { ..opened_on(table, :off), bank: bank_of(filters) }.boosted_dip()
+  Project { ..opened_on([table]), bank: bank_of(filters) }.boosted_dip()
 }
 
 test "a lift of exactly 0.1 dB gets no warning, and a cut beside a boost counts" {
@@ -595,7 +594,7 @@ test "a boost beside a null is judged by the null's bottom, and not by its slope
 
 test "a suggested boost gets a warning once a greater width makes its dip narrow" {
   var project = Project {
-    ..opened_on("20 75\n160 75\n200 67\n250 75\n20000 75", :off),
+    ..opened_on(["20 75\n160 75\n200 67\n250 75\n20000 75"]),
     dip_width: :twelfth,
   }
 
@@ -607,7 +606,7 @@ test "a suggested boost gets a warning once a greater width makes its dip narrow
 test "a boost on a null that the table cuts off gets a warning, under any smoothing" {
   (table, null) = each((ends_in_null, 293.0), (begins_in_null, 200.0))
   bank = bank_of([Filter { hertz: nearest_hertz(null), gain: 4.0, q: 1.41 }])
-  dip = Project { ..opened_on(table, each(Smoothing.all)), bank }.boosted_dip()
+  dip = Project { ..opened_on([table], smoothing: each(Smoothing.all)), bank }.boosted_dip()
   expect dip?.bottom == grid.point_nearest(null)
 }
 
@@ -645,7 +644,7 @@ test "whatever the target, a null is hatched, spared and warned of, at any seat 
   end = if stops_there { grid.hertz_at(last) } else { 20000.0 }
   var plain = measure("20 {level}\n{end} {level}")
   for point in 150..min(320, plain.span.last + 1) { plain.levels[point] -= 5000 }
-  var nulled = copy plain, other_speaker = measure("20 75\n20k 75")
+  var nulled = copy plain, other_speaker = measure(flat_table)
   for point in 200..=last { nulled.levels[point] -= 3000 + 80 * Int(depth) }
   first = 196 + Int(target_flaw.0) % 8
   for point in first..=first + Int(target_flaw.1) % 100 {
@@ -654,7 +653,7 @@ test "whatever the target, a null is hatched, spared and warned of, at any seat 
 
   project = Project {
     ..Project(),
-    seats: helpers.seats_of(if has_other_seat { [plain, nulled] } else { [nulled] }),
+    seats: seats_of(if has_other_seat { [plain, nulled] } else { [nulled] }),
     target: Target { ..preset.target(), offset, pasted: other_speaker },
     smoothing,
     dip_width,
@@ -671,12 +670,8 @@ fn in_steps(take project: Project, step: GainStep) -> Project {
   project
 }
 
-fn opened_in_whole_steps(letter: Str) -> Project {
-  in_steps(opened_on(rows_of([seat_table(letter)]), :off), :whole)
-}
-
 test "in whole decibels, a boom gets a whole cut that does nearly as well" {
-  var project = opened_in_whole_steps("A")
+  var project = opened_on([boom], step: :whole)
   :add(next) = project.advice() else panic("a boom needs a cut")
   expect 55.0 < next.filter.hertz < 65.0 and [-110, -120, -130].has(next.filter.gain.units)
   project.take_suggestion(next.filter)
@@ -684,7 +679,7 @@ test "in whole decibels, a boom gets a whole cut that does nearly as well" {
 }
 
 test "in whole decibels, a valley is filled by whole boosts" {
-  var project = opened_in_whole_steps("H")
+  var project = opened_on([shallow_dip], step: :whole)
   :add(next) = project.advice() else panic("a valley needs a boost")
   expect 180.0 < next.filter.hertz < 220.0 and [30, 40].has(next.filter.gain.units)
   project.take_all_suggestions()
@@ -694,7 +689,7 @@ test "in whole decibels, a valley is filled by whole boosts" {
 }
 
 test "an offer that was made in finer steps isn't taken" {
-  var project = opened_in_whole_steps("A")
+  var project = opened_on([boom], step: :whole)
   project.take_suggestion(Filter { hertz: 60.0, gain: -6.3, q: 2.0 })
   expect project.bank.filters.is_empty()
 }
@@ -717,7 +712,7 @@ test "in coarse steps, a lone boom or wide dip still gets a suggestion that take
 
 // One boost of 5 dB would leave no room for the other's skirt, which would round the cut up to 6.
 test "a most boost that's between two steps counts as the lower one, and both dips are filled" {
-  var project = in_steps(Project { ..opened_on(two_dips, :off), max_boost: 5.5 }, :whole)
+  var project = Project { ..opened_on([two_dips], step: :whole), max_boost: 5.5 }
   expect lifts(project, [200.0, 6000.0]).map(lift => lift.round_to(1)) == [4.9, 4.9]
   project.take_all_suggestions()
   expect volume_cut(project.bank) == 5000
@@ -725,7 +720,7 @@ test "a most boost that's between two steps counts as the lower one, and both di
 
 test "in coarse steps, a deep dip isn't topped up so far that another can't be filled" {
   table = rows_of(["20 75 / 100 75 / 200 61 / 400 75 / 1000 75 / 1500 72 / 2200 75 / 20000 75"])
-  project = in_steps(opened_on(table, :off), each(GainStep.half, GainStep.whole))
+  project = opened_on([table], step: each(GainStep.half, GainStep.whole))
   [deep, shallow] = lifts(project, [200.0, 1500.0]) else panic("there are two")
   expect 5.0 <= deep < 6.0 and shallow.is_near(3.0, 0.5)
 }

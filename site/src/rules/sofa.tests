@@ -3,23 +3,16 @@ import ./boost_warning { most_boosted }
 import ./filter { Filter, Hundredths, Tenths }
 import ./gain_step { GainStep }
 import ./grid { point_nearest }
-import ./helpers { bank_of, seat, seats_of }
+import ./helpers { bank_of, measure, opened_on, seats_of }
 import ./measurement { Measurement, Smoothing }
 import ./project { Advice, DipWidth, Project }
 import ./seats { Seats }
+import ./tables { bass_only, boom, flat_table, notched_dip, quiet_boom, slight_boom, wide_dip }
 import ./tactics { proposals }
 import ./target { Preset }
 import ./vetting { vet }
 
 const the_cut = Filter { hertz: 60.0, gain: -6.0, q: 2.0 }
-
-fn seated(tables: [Measurement]) -> Project {
-  var project = Project()
-  project.load(tables[0])
-  Project { ..project, seats: seats_of(tables) }
-}
-
-fn lettered(letters: Str) -> Project { seated(letters.words().list().map(it => seat(it))) }
 
 // The average's error, and then each seat's.
 fn errors(project: Project, filters: [Filter] = []) -> List<F64> {
@@ -32,40 +25,47 @@ fn after_all_suggestions(take project: Project) -> Bank {
 }
 
 test "each seat is scored at its own level, whatever its loudness or its place in the list" {
-  b = each(seat("B"), seat("20 75 / 40 75 / 60 81 / 90 75 / 20000 75"))
-  expect errors(seated([seat("A"), b])) == [1.81, 2.41, 1.21]
-  expect errors(seated([seat("A"), b]), filters: [the_cut]) == [0.60, 1.12, 0.45]
-  expect errors(seated([b, seat("A")])) == [1.81, 1.21, 2.41]
-  expect errors(seated([b, seat("A")]), filters: [the_cut]) == [0.60, 0.45, 1.12]
+  other = each(quiet_boom, "20 75 / 40 75 / 60 81 / 90 75 / 20000 75")
+  expect errors(opened_on([boom, other])) == [1.81, 2.41, 1.21]
+  expect errors(opened_on([boom, other]), filters: [the_cut]) == [0.60, 1.12, 0.45]
+  expect errors(opened_on([other, boom])) == [1.81, 1.21, 2.41]
+  expect errors(opened_on([other, boom]), filters: [the_cut]) == [0.60, 0.45, 1.12]
 }
 
 test "the smoothing and the target apply to each seat" {
-  project = Project { ..lettered("A B"), smoothing: :third, target: Preset.warm.target() }
+  project = Project {
+    ..opened_on([boom, quiet_boom]),
+    smoothing: :third,
+    target: Preset.warm.target(),
+  }
+
   expect errors(project) == [2.20, 2.38, 2.14]
   expect errors(project, filters: [the_cut]) == [2.69, 2.55, 2.90]
 }
 
 test "a seat is scored only where the average is" {
-  expect errors(lettered("A G")) == [2.83, 3.78, 1.89]
+  expect errors(opened_on([boom, bass_only])) == [2.83, 3.78, 1.89]
 }
 
 // The first seat's median is 85 dB, though it's at 75 dB wherever the second was measured.
 test "a seat's target is set by all of its own table" {
-  expect errors(seated([seat("20 75 / 300 75 / 310 85 / 20000 85"), seat("20 70 / 200 70")]))
+  expect errors(opened_on(["20 75 / 300 75 / 310 85 / 20000 85", "20 70 / 200 70"]))
     == [0.0, 10.0, 0.0]
 }
 
 test "one seat's null is hatched and isn't boosted, though the average hides it" {
   null = point_nearest(200.0)
   smoothing = each(Smoothing.all)
-  expect 4000 <= after_all_suggestions(Project { ..lettered("E"), smoothing }).curve()[null] <= 6000
-  project = Project { ..lettered(each("E F", "F E")), smoothing }
+  expect 4000
+    <= after_all_suggestions(opened_on([wide_dip], smoothing: smoothing)).curve()[null]
+    <= 6000
+  project = opened_on(each([wide_dip, notched_dip], [notched_dip, wide_dip]), smoothing: smoothing)
   expect project.narrow_dips().any(it => it.has(null))
   expect after_all_suggestions(project).curve()[null] <= 100
 }
 
 test "a seat's null counts even where another seat wasn't measured" {
-  project = seated([seat("F"), seat("400 75 / 20000 75")])
+  project = opened_on([notched_dip, "400 75 / 20000 75"])
   expect project.narrow_dips().any(it => it.has(point_nearest(200.0)))
   boost = bank_of([Filter { hertz: 200.0, gain: 4.0, q: 1.41 }]).curve()
   expect most_boosted(project.dip_bottoms(), boost) is some(dip) and dip.lift > 3950
@@ -73,25 +73,25 @@ test "a seat's null counts even where another seat wasn't measured" {
 
 // Each seat has a wide dip, and the two overlap just at 200 Hz.
 test "a narrow dip that only the average has is hatched" {
-  tables = [
-    seat("20 75 / 100 75 / 102 63 / 205 63 / 208 75 / 20000 75"),
-    seat("20 75 / 192 75 / 195 63 / 400 63 / 406 75 / 20000 75"),
+  tables: List<Text> = [
+    "20 75 / 100 75 / 102 63 / 205 63 / 208 75 / 20000 75",
+    "20 75 / 192 75 / 195 63 / 400 63 / 406 75 / 20000 75",
   ]
 
-  for table in tables { expect seated([table]).narrow_dips().is_empty() }
-  expect seated(tables).narrow_dips().any(it => it.has(point_nearest(200.0)))
-  expect after_all_suggestions(seated(tables)).curve()[point_nearest(200.0)] <= 100
+  for table in tables { expect opened_on([table]).narrow_dips().is_empty() }
+  expect opened_on(tables).narrow_dips().any(it => it.has(point_nearest(200.0)))
+  expect after_all_suggestions(opened_on(tables)).curve()[point_nearest(200.0)] <= 100
 }
 
 // A seat in a room that has a boom and a valley. Each field is scaled to a size that a room might
 // give it.
 data Spot { start: u8, boom: u8, boom_place: u8, valley: u8, null: u8?, loudness: i8 }
 
-fn Spot.table(self) -> Measurement {
-  (boom, null) = (55 + Int(@boom_place) % 16, 300 + 2 * Int(@null else 0))
+fn Spot.table(self) -> Text {
+  (crest, null) = (55 + Int(@boom_place) % 16, 300 + 2 * Int(@null else 0))
   (top, floor) = (72.0 + F64(@boom) / 16.0, 76.0 - F64(@valley) / 32.0)
   var rows: List<(Int, F64)> = [
-    (20 + Int(@start) % 16, 75.0), (40, 75.0), (boom, top), (95, 75.0), (200, 75.0), (280, floor),
+    (20 + Int(@start) % 16, 75.0), (40, 75.0), (crest, top), (95, 75.0), (200, 75.0), (280, floor),
     (880, floor), (1200, 75.0), (20000, 75.0),
   ]
 
@@ -99,7 +99,7 @@ fn Spot.table(self) -> Measurement {
     rows += [(null - 12, floor), (null, floor - 9.0), (null + 12, floor)]
   }
 
-  seat(rows.map(((hertz, level)) => "{hertz} {level + F64(@loudness)}").join(" / "))
+  rows.map(((hertz, level)) => "{hertz} {level + F64(@loudness)}").join(" / ")
 }
 
 test "what a seat has hatched alone is hatched among the others, and no suggestion lifts it" (
@@ -107,11 +107,17 @@ test "what a seat has hatched alone is hatched among the others, and no suggesti
   smoothing: Smoothing,
   dip_width: DipWidth,
 ) {
-  project = Project { ..seated(spots.map(it => it.table())), smoothing, dip_width, bank: Bank(2) }
+  project = Project {
+    ..opened_on(spots.map(it => it.table())),
+    smoothing,
+    dip_width,
+    bank: Bank(2),
+  }
+
   (hatched, bottoms) = (project.narrow_dips(), project.dip_bottoms())
   curve = after_all_suggestions(project).curve()
   for spot in spots {
-    alone = Project { ..project, seats: Seats(spot.table()) }
+    alone = Project { ..project, seats: Seats(measure(spot.table())) }
     for dip in alone.narrow_dips() {
       expect hatched.any(it => it.has(dip.first) and it.has(dip.last))
     }
@@ -123,7 +129,7 @@ test "what a seat has hatched alone is hatched among the others, and no suggesti
 }
 
 test "where the best cut would overdo one seat, a gentler one is suggested" {
-  project = lettered("A C")
+  project = opened_on([boom, slight_boom])
   expect errors(project) == [1.41, 2.41, 0.40]
   expect project.advice() is :add(next)
     and 55.0 < next.filter.hertz < 65.0
@@ -133,7 +139,7 @@ test "where the best cut would overdo one seat, a gentler one is suggested" {
 }
 
 test "the gentler cut comes in the equipment's steps, as does all that's proposed" {
-  project = Project { ..lettered("A C"), bank: Bank(8, step: each(GainStep.half, GainStep.whole)) }
+  project = opened_on([boom, slight_boom], step: each(GainStep.half, GainStep.whole))
   expect project.advice() is :add(next) and 55.0 < next.filter.hertz < 65.0
   for filter in proposals(project.sofa(), project.bank, project.limits()) {
     expect project.bank.step.divides(filter.gain)
@@ -143,24 +149,25 @@ test "the gentler cut comes in the equipment's steps, as does all that's propose
 }
 
 test "with nothing to suggest, just the seats that stood in the way are named" {
-  expect lettered("A D").advice() == Advice.unfair_to(["D"])
-  quiet = Measurement { ..seat("20 60 / 20000 60"), name: "Quiet" }
-  expect seated([seat("D"), seat("A"), quiet]).advice() == Advice.unfair_to(["D", "Quiet"])
-  expect lettered(each("D D", "E F")).advice() is :nothing_helps
+  expect opened_on([boom, flat_table]).advice() == Advice.unfair_to(["Seat 2"])
+  expect opened_on([flat_table, boom, "20 60 / 20000 60"]).advice()
+    == Advice.unfair_to(["Seat 1", "Seat 3"])
+  expect opened_on(each([flat_table, flat_table], [wide_dip, notched_dip])).advice()
+    is :nothing_helps
 }
 
 test "an offer that's gone stale isn't taken if it's now unfair to a seat" {
-  :add(offer) = lettered("A").advice() else panic("a boom needs a cut")
-  var project = lettered("A D")
+  :add(offer) = opened_on([boom]).advice() else panic("a boom needs a cut")
+  var project = opened_on([boom, flat_table])
   project.take_suggestion(offer.filter)
   expect project.bank.filters.is_empty()
 }
 
 // Both seats boom at 60 Hz, but only the first has a bump at 2 kHz.
 test "a seat may give back some of what it has gained" {
-  bumpy = seat("20 75 / 40 75 / 60 87 / 90 75 / 1400 75 / 2000 81 / 2800 75 / 20000 75")
+  bumpy = "20 75 / 40 75 / 60 87 / 90 75 / 1400 75 / 2000 81 / 2800 75 / 20000 75"
   project = Project {
-    ..seated([bumpy, seat("A")]),
+    ..opened_on([bumpy, boom]),
     bank: bank_of([Filter { ..the_cut, gain: -11.0, q: 3.0 }]),
   }
 
@@ -173,7 +180,7 @@ test "a seat may give back some of what it has gained" {
 
 test "a seat that the owner has made worse may be helped part of the way back" {
   project = Project {
-    ..lettered("A D"),
+    ..opened_on([boom, flat_table]),
     bank: bank_of([Filter { hertz: 2000.0, gain: 6.0, q: 1.0 }, the_cut]),
   }
 
@@ -191,8 +198,9 @@ test "a fair filter is found where no gentler gain of the best one is fair" {
     [Filter { hertz: 135.0, gain: 1.4, q: 2.42 }, Filter { hertz: 150.0, gain: 3.6, q: 1.67 }],
   ]
 
-  tables = booms.map(it => Measurement { ..seat("D"), levels: bank_of(it).curve() })
-  expect seated(tables).advice() is :add(next) and 60.0 < next.filter.hertz < 110.0
+  tables = booms.map(it => Measurement { ..measure(flat_table), levels: bank_of(it).curve() })
+  project = Project { ..opened_on([flat_table]), seats: seats_of(tables) }
+  expect project.advice() is :add(next) and 60.0 < next.filter.hertz < 110.0
 }
 
 // This is worked out from the ticket's words, with the seat pasted alone.
@@ -210,7 +218,7 @@ test "in any room, each suggestion helps the average and leaves nobody worse off
   set_time_limit(180s)
   tables = spots.map(it => it.table())
   var project = Project {
-    ..seated(tables),
+    ..opened_on(tables),
     smoothing,
     target: preset.target(),
     bank: Bank(3, step: step),
@@ -219,7 +227,7 @@ test "in any room, each suggestion helps the average and leaves nobody worse off
   if own is some(filter) { _ = project.bank.add(filter) }
   while project.advice() is :add(next) {
     expect project.fit().error(next.bank.curve()) < project.fit().error(project.bank.curve())
-    for table in tables {
+    for table in tables.map(it => measure(it)) {
       most = max(error_alone(project, table, Bank(1)), error_alone(project, table, project.bank))
       expect error_alone(project, table, next.bank) <= most
     }
@@ -238,11 +246,10 @@ test "a cut is suggested whenever some gentler cut on the boom would keep every 
 ) {
   set_time_limit(180s)
   (top, side) = (50.0 + F64(place) / 12.0, 1.15 + F64(reach) / 400.0)
-  mild =
-    seat("20 75 / {top / side} 75 / {top} {75.0 + F64(height) / 64.0} / {top * side} 75 / 20000 75")
-  project = Project { ..seated([seat("A"), mild]), smoothing, bank: Bank(8, step: step) }
+  mild = "20 75 / {top / side} 75 / {top} {75.0 + F64(height) / 64.0} / {top * side} 75 / 20000 75"
+  project = opened_on([boom, mild], smoothing: smoothing, step: step)
   if project.advice() is :add(_) { return }
-  expect project.advice() == Advice.unfair_to([mild.name])
+  expect project.advice() == Advice.unfair_to(["Seat 2"])
   for q in [Hundredths.units(150), 2.0, 2.5, 3.0, 4.0, 6.0, 8.0] {
     for hertz in [Tenths.units(540), 57.0, 60.0, 63.0, 66.0] {
       cut = Filter { hertz, gain: -1.0, q }
@@ -256,7 +263,7 @@ test "the search's quick check of a seat agrees with the rule" (
   own: Filter,
   next: Filter,
 ) {
-  sofa = seated(spots.map(it => it.table())).sofa()
+  sofa = opened_on(spots.map(it => it.table())).sofa()
   (before, after) = (bank_of([own]).curve(), bank_of([own, next]).curve())
   expect sofa.leeways(before).all(it => it.allows(bank_of([next]).curve()))
     == sofa.is_fair(before, after)
