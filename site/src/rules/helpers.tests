@@ -1,7 +1,9 @@
-// Builds the values that the rules' tests start from.
+// Builds the values that the rules' tests start from, and reads what the page would do with them.
 import ./bank { Bank }
+import ./boost_warning { BoostedDip, most_boosted }
 import ./filter { Filter }
 import ./gain_step { GainStep }
+import ./grid
 import ./measurement { Measurement, Smoothing }
 import ./project { Project }
 import ./readings
@@ -36,6 +38,32 @@ pub fn opened_on(tables: [Text], smoothing: Smoothing = :off, step: GainStep = :
   measurements = List.filled_by(tables.size, i => measure(tables[i], name: "Seat {i + 1}"))
   var project = Project()
   project.load(measurements[0])
+  in_steps(Project { ..project, seats: seats_of(measurements), smoothing }, step)
+}
+
+pub fn in_steps(take project: Project, step: GainStep) -> Project {
   project.bank.set_step(step)
-  Project { ..project, seats: seats_of(measurements), smoothing }
+  project
+}
+
+// The decibels by which "Add all that help" lifts each frequency.
+pub fn lifts(take project: Project, frequencies: [F64]) -> List<F64> {
+  before = project.bank.curve()
+  project.take_all_suggestions()
+  curve = grid.subtracted(project.bank.curve(), before)
+  frequencies.map(hertz => grid.to_decibels(curve[grid.point_nearest(hertz)]))
+}
+
+// The share of the error that the first suggestion leaves.
+pub fn error_left(project: Project) -> F64 {
+  :add(next) = project.advice() else return 1.0
+  project.fit().rms(next.bank.curve()) / project.fit().rms(grid.flat)
+}
+
+pub fn is_hatched(project: Project, hertz: F64) -> Bool {
+  project.narrow_dips().any(it => it.has(grid.point_nearest(hertz)))
+}
+
+pub fn boosted_dip(project: Project) -> BoostedDip? {
+  most_boosted(project.dip_bottoms(), project.bank.curve())
 }

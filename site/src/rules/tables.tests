@@ -54,3 +54,7 @@ pub const null_in_valley: Text =
   rows_of(["20 75 / 100 75 / 140 70 / 190 70 / 200 55 / 210 70 / 280 70 / 400 75 / 20000 75"])
 
 pub const same_null: Text = rows_of(["20 75 / 190 75 / 200 60 / 210 75 / 20000 75"])
+
+// Two wide dips of 8 dB, at 200 Hz and at 6 kHz.
+pub const two_dips: Text =
+  rows_of(["20 75 / 100 75 / 200 67 / 400 75 / 3000 75 / 6000 67 / 12000 75 / 20000 75"])
