@@ -1,14 +1,15 @@
 #!/usr/bin/env python3
 """Whatever a first click brings under the pointer, the second adds and switches no filter there."""
 from browser.chromium import open_site
-from browser.mouse import click, offer_table, resize, switches, use_table
+from browser.mouse import click, css, offer_table, resize, switches, use_table
 
 THREE_BOOMS = "20 75 / 40 75 / 60 87 / 90 75 / 300 75 / 400 83 / 550 75 / 3000 75 / 4000 81 / 5500 75 / 20000 75"
 
-EMPTY_GRAPH = ".speaker-lane .lane"
-MARKER = ".invitation text:last-child"
+EMPTY_GRAPH = css(".speaker-lane .lane")
+MARKER = css(".invitation text:last-child")
+NUMBER = css(".switch .dot")
 DIALOG_BUTTONS = ["Use as measurement", "Add as another seat", "Use as target", "Cancel"]
-ADD_OR_SWITCH = [EMPTY_GRAPH, MARKER, "Add this filter", "Add all that help", "Add a peak", "Filter 1 on", ".switch .dot"]
+ADD_OR_SWITCH = [EMPTY_GRAPH, MARKER, "Add this filter", "Add all that help", "Add a peak", "Filter 1 on", NUMBER]
 
 
 def start(tab):
@@ -19,12 +20,13 @@ def start(tab):
 
 
 with open_site() as tab:
+    tab.open_afresh()
     resize(tab, 1366, 768)
-    for first in [*DIALOG_BUTTONS, "Get settings", "Undo", "Delete filter 2", ".handle", "h1", MARKER, "Add this filter"]:
+    for first in [*DIALOG_BUTTONS, "Get settings", "Undo", "Delete filter 2", css(".handle"), css("h1"), MARKER, "Add this filter"]:
         start(tab)
         if first in DIALOG_BUTTONS:
             offer_table(tab, THREE_BOOMS.replace("87", "77"))
-            click(tab, "dialog [type=checkbox]")
+            click(tab, css("dialog [type=checkbox]"))
 
         click(tab, first)
         wanted = switches(tab)
@@ -35,7 +37,7 @@ with open_site() as tab:
             assert switches(tab) == wanted, f"{first}, then {second}: {switches(tab)}, not {wanted}"
 
     # A double click that stays on one thing is meant for it.
-    for target, wanted in [(EMPTY_GRAPH, 3), ("Add a peak", 4), ("Filter 1 on", 2), (".switch .dot", 2)]:
+    for target, wanted in [(EMPTY_GRAPH, 3), ("Add a peak", 4), ("Filter 1 on", 2), (NUMBER, 2)]:
         start(tab)
         for count in [1, 2]:
             click(tab, target, count)

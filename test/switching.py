@@ -1,13 +1,13 @@
 #!/usr/bin/env python3
 """A switch stays where it is on the screen when it's clicked."""
 from browser.chromium import open_site
-from browser.mouse import click, click_at, middle, next_frame, on_target, resize, switches, use_table
+from browser.mouse import click, click_at, css, middle, on_target, resize, switches, use_table
 
 # The second filter boosts this table's null, so switching it changes the warning, the advice, the
 # figures and the settings. Some of those are above the list, and some below.
 BOOM_AND_NULL = "20 75 / 40 75 / 60 87 / 90 75 / 194 75 / 200 55 / 206 75 / 20000 75"
 SWITCH = "Filter 2 on"
-NUMBER = "tbody tr:nth-child(2) .dot"
+NUMBER = css("tbody tr:nth-child(2) .dot")
 SEAT = "Seat 2 on"
 
 
@@ -24,7 +24,7 @@ def start(tab, width, height):
 def scroll_to(tab, target, y):
     """Goes as far as the page lets it."""
     tab.run("top => scrollBy({ top, behavior: 'instant' })", middle(tab, target)[1] - y)
-    next_frame(tab)
+    tab.do("nextFrame")
 
 
 def expect_still(tab, target, times, case):
@@ -49,15 +49,15 @@ with open_site() as tab:
     # The page needs a scroll bar only while the filter is on.
     start(tab, 1366, 768)
     resize(tab, 1920, 3000)
-    resize(tab, 1920, round(on_target(tab, ".app", "it => it.offsetHeight")) - 5)
+    resize(tab, 1920, round(on_target(tab, css(".app"), "it => it.offsetHeight")) - 5)
     expect_still(tab, SWITCH, 2, "a page that just fits")
 
     # Any room that was made to hold the switch goes with the next change.
     start(tab, 600, 2000)
-    full_height = on_target(tab, ".app", "it => it.offsetHeight")
+    full_height = on_target(tab, css(".app"), "it => it.offsetHeight")
     expect_still(tab, SWITCH, 1, "the page's top")
     tab.do("click", "Undo")
-    assert on_target(tab, ".app", "it => it.offsetHeight") == full_height, "a gap was left"
+    assert on_target(tab, css(".app"), "it => it.offsetHeight") == full_height, "a gap was left"
 
     # The press ends the typing of a gain, which takes the warning away before the click is over.
     for target in [SWITCH, NUMBER]:
@@ -67,7 +67,7 @@ with open_site() as tab:
         tab.call("Input.insertText", text="-4")
         scroll_to(tab, target, 2000)
         expect_still(tab, target, 2, "a gain that's still being typed")
-        assert on_target(tab, "#boost-warning", "it => it.textContent") == "", "the gain was lost"
+        assert on_target(tab, css("#boost-warning"), "it => it.textContent") == "", "the gain was lost"
 
     # A seat's switch changes the advice, and the graph's title and legend.
     for width, height in [(1366, 768), (600, 2000), (390, 800)]:

@@ -10,6 +10,8 @@ import subprocess
 import tempfile
 import threading
 
+STEPS = ["controls.js", "listener.js"]
+
 
 class QuietFiles(http.server.SimpleHTTPRequestHandler):
     def log_message(self, *_):
@@ -25,8 +27,8 @@ class Tab:
         target = self.call("Target.createTarget", url="about:blank")
         self.session = self.call("Target.attachToTarget", flatten=True, **target)
         self.call("Page.enable")
-        listener = pathlib.Path(__file__).with_name("listener.js").read_text()
-        self.call("Page.addScriptToEvaluateOnNewDocument", source=listener)
+        source = "".join(pathlib.Path(__file__).with_name(name).read_text() for name in STEPS)
+        self.call("Page.addScriptToEvaluateOnNewDocument", source=source)
 
     def send(self, method, **params):
         self.sent += 1
@@ -55,8 +57,8 @@ class Tab:
         self.wait_for("method", "Page.loadEventFired")
 
     def do(self, step, *arguments):
-        """Takes one of the steps in listener.js, and returns its answer."""
-        return self.run(f"listener.{step}", *arguments)
+        """Takes one of the steps in controls.js or listener.js, and returns its answer."""
+        return self.run(f"steps.{step}", *arguments)
 
     def run(self, function, *arguments):
         """Calls a function that's written in JavaScript, and returns its answer."""

@@ -1,25 +1,11 @@
-// Runs before the page does. The page plays into a recording in place of the speakers, and these
-// steps work its controls and measure what it played.
+// Runs before the page does. The page plays into a recording in place of the speakers, and this
+// adds the steps that give it a song and measure what it played.
 {
   const rate = 48000
   let recording = null
 
-  localStorage.clear()
   window.AudioContext = function ({ sampleRate }) {
     return (recording = new OfflineAudioContext(1, sampleRate, sampleRate))
-  }
-
-  const nextFrame = () => new Promise(done => requestAnimationFrame(() => setTimeout(done)))
-
-  async function control(...names) {
-    for (let frame = 0; frame < 600; frame++) {
-      const found = [...document.querySelectorAll("button, label, input")].find(
-        it => [it.ariaLabel, it.textContent.trim(), it.firstChild?.nodeValue].some(name => names.includes(name)),
-      )
-      if (found) return found
-      await nextFrame()
-    }
-    throw new Error(`Nothing is called "${names}".`)
   }
 
   // Each tone is a tenth of full volume.
@@ -48,35 +34,18 @@
 
   async function releaseHeld() {
     for (const release of held.splice(0)) await release()
-    await nextFrame()
+    await steps.nextFrame()
   }
 
-  window.listener = {
-    // Clicks whichever of these is showing, and returns what it said.
-    async click(...names) {
-      const target = await control(...names)
-      const words = target.textContent.trim()
-      target.click()
-      await nextFrame()
-      return words
-    },
-
-    async type(name, text) {
-      const found = await control(name)
-      const field = found.control ?? found
-      field.value = text
-      for (const event of ["input", "change"]) field.dispatchEvent(new Event(event, { bubbles: true }))
-      await nextFrame()
-    },
-
+  Object.assign(steps, {
     async chooseSong(tones) {
-      await control("A song")
+      await steps.find("A song")
       const field = document.querySelector("input[type=file]")
       const chosen = new DataTransfer()
       chosen.items.add(wav(tones))
       field.files = chosen.files
       field.dispatchEvent(new Event("change", { bubbles: true }))
-      await nextFrame()
+      await steps.nextFrame()
     },
 
     advanceLoading: releaseHeld,
@@ -98,5 +67,5 @@
       })
       return [levels, decibels(Math.sqrt(mean(x => x * x)))]
     },
-  }
+  })
 }

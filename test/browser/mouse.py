@@ -1,26 +1,20 @@
-"""Works the page with a real mouse, which hits whatever is at a place on the screen.
+"""Works the page with a real mouse, which hits whatever is at a place on the screen."""
 
-A target is a CSS selector, or else the label of a button, a link or a field.
-"""
 
-FIND = """target => [...document.querySelectorAll("button, a, input")].find(
-  it => it.ariaLabel == target || it.textContent.trim() == target
-) ?? document.querySelector(target)"""
+def css(selector):
+    """A target for an element that has no label. controls.js finds both kinds."""
+    return {"css": selector}
 
 
 def on_target(tab, target, function):
-    return tab.run(f"target => ({function})(({FIND})(target))", target)
-
-
-def next_frame(tab):
-    tab.run("() => new Promise(done => requestAnimationFrame(() => setTimeout(done)))")
+    return tab.run(f"target => steps.find(target).then({function})", target)
 
 
 def resize(tab, width, height):
     tab.call(
         "Emulation.setDeviceMetricsOverride", width=width, height=height, deviceScaleFactor=1, mobile=False
     )
-    next_frame(tab)
+    tab.do("nextFrame")
 
 
 def middle(tab, target):
@@ -32,7 +26,7 @@ def click_at(tab, x, y, count=1):
     """`count` is 2 for the second click of a double click."""
     for step in ["mousePressed", "mouseReleased"]:
         tab.call("Input.dispatchMouseEvent", type=step, x=x, y=y, button="left", clickCount=count)
-    next_frame(tab)
+    tab.do("nextFrame")
 
 
 def click(tab, target, count=1):
@@ -42,9 +36,9 @@ def click(tab, target, count=1):
 
 def offer_table(tab, rows):
     tab.do("click", "Paste a table")
-    on_target(tab, "dialog textarea", "it => it.select()")
+    on_target(tab, css("dialog textarea"), "it => it.select()")
     tab.call("Input.insertText", text=rows.replace(" / ", "\n"))
-    next_frame(tab)
+    tab.do("nextFrame")
 
 
 def use_table(tab, rows, button="Use as measurement"):
