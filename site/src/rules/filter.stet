@@ -1,7 +1,7 @@
 // A filter's settings are decimals, so the numbers that are exported are just those that were
 // drawn.
 import ./gain_step { GainStep }
-import ./grid { Point }
+import ./grid { Level, Point }
 
 pub type Tenths = Decimal(1)
 pub type Hundredths = Decimal(2)
@@ -69,6 +69,11 @@ pub fn nearest_gain(decibels: F64) -> Gain {
   Tenths.units((decibels * 10.0).round().to_int_clamped(-150, 150))
 }
 
+pub fn level_of(decibels: Tenths) -> Level { decibels.units * grid.one_tenth }
+
+// Rounds down.
+pub fn tenths_in(level: Level) -> Tenths { Tenths.units(level.floor_div(grid.one_tenth)) }
+
 pub fn nearest_q(q: F64) -> Quality {
   Hundredths.units((q * 100.0).round().to_int_clamped(20, 1200))
 }
@@ -81,5 +86,6 @@ pub fn q_for_octaves(octaves: F64) -> F64 { 0.5 / (octaves * 2.0.ln() / 2.0).sin
 expect nearest_hertz(54.26) == 54.3 and nearest_hertz(2468.0) == 2470.0
 expect nearest_hertz(3.0) == 20.0 and nearest_hertz(1e9) == 20000.0
 expect nearest_gain(-3.26) == -3.3 and nearest_gain(40.0) == 15.0
+expect level_of(-6.3) == -6300 and tenths_in(4899) == 4.8 and tenths_in(-1) == -0.1
 expect nearest_q(0.0) == 0.2 and nearest_q(F64.infinity()) == 12.0
 expect octaves_for_q(1.414).is_near(1.0, 0.001) and q_for_octaves(1.0 / 3.0).is_near(4.318, 0.001)

@@ -9,7 +9,7 @@ pub table GainStep | label: Str | tenths: Int {
 }
 
 // The step in a level's thousandths of a decibel.
-pub fn GainStep.level(self) -> Level { 100 * @tenths }
+pub fn GainStep.level(self) -> Level { @tenths * grid.one_tenth }
 
 // Whether a gain is a whole number of steps.
 pub fn GainStep.divides(self, gain: Gain) -> Bool { gain.units % @tenths == 0 }
@@ -32,7 +32,7 @@ pub fn GainStep.round(self, gain: Gain) -> Gain {
 pub fn GainStep.nearest(self, decibels: F64) -> Gain {
   claim @divides(result)
 
-  // Halfway between two tenths goes away from zero, as it did before there were other steps.
+  // Halfway goes away from zero between two tenths, and toward zero between two coarser steps.
   if self == :tenth { return nearest_gain(decibels) }
   steps = (decibels.abs() * 10.0 / F64(@tenths) - 0.5).ceil().to_int_clamped(0, 150 / @tenths)
   Tenths.units(@tenths * (if decibels < 0.0 { -steps } else { steps }))

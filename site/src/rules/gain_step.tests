@@ -25,6 +25,6 @@ test "any number of decibels goes straight to the nearest coarse step, within th
   }
 }
 
-test "halfway between two tenths still goes away from zero" {
+test "halfway between two tenths goes away from zero" {
   expect GainStep.tenth.nearest(2.25) == 2.3 and GainStep.tenth.nearest(-2.25) == -2.3
 }

@@ -10,6 +10,7 @@ pub type Point = Int where 0 <= it < point_count
 // depend on their order.
 pub type Level = Int
 pub const one_decibel = 1000
+pub const one_tenth = one_decibel / 10
 
 pub type Curve = List<Level> where it.size == point_count
 

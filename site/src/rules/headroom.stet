@@ -1,6 +1,6 @@
 // The overall volume cut that offsets the filters' boost.
 import ./bank { Bank, active_responses, total_at }
-import ./filter { Tenths }
+import ./filter { Tenths, tenths_in }
 import ./grid { Level, point_count }
 import ./response { Response, SampleRate }
 
@@ -36,7 +36,7 @@ pub fn boost_left(bank: Bank, max_boost: Level) -> Tenths {
     result.units * 100 == max_boost - volume_cut(bank)
   }
 
-  Tenths.units((usable_boost(bank, max_boost) - highest_boost(bank)).floor_div(100))
+  tenths_in(usable_boost(bank, max_boost) - highest_boost(bank))
 }
 
 fn highest_boost(bank: Bank) -> Level {

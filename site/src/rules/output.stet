@@ -1,6 +1,6 @@
 // The settings as text, to load or type into the equipment.
 import ./bank { Bank }
-import ./filter { Filter, Shape, Tenths }
+import ./filter { Filter, Shape, Tenths, tenths_in }
 import ./headroom { volume_cut }
 
 pub table Format | label: Str      | file_name: Str {
@@ -11,7 +11,7 @@ pub table Format | label: Str      | file_name: Str {
 
 // A filter that's switched off is left out, just as if it had been deleted.
 pub fn write(bank: Bank, format: Format) -> Text {
-  var lines: List<Text> = [heading(Tenths.units(-volume_cut(bank) / 100), format)]
+  var lines: List<Text> = [heading(tenths_in(-volume_cut(bank)), format)]
   for index, filter in bank.filters.filter(it => it.is_on) {
     lines.push(line(index + 1, filter, format))
   }

@@ -3,7 +3,7 @@ import json { Json }
 import ./average { average }
 import ./bank { Bank }
 import ./dips { is_wide_dip }
-import ./filter { Filter, Tenths }
+import ./filter { Filter, Tenths, level_of }
 import ./fit { Fit }
 import ./grid { Marks, Point, Span, point_count }
 import ./headroom { volume_cut }
@@ -169,5 +169,5 @@ pub fn Project.limits(self) -> Limits {
   // The setting is in tenths of a decibel, and a level is in thousandths.
   claim result.max_boost == @max_boost.units * 100
 
-  Limits { dip_widths: @dip_widths(), max_boost: grid.to_level(F64(@max_boost)) }
+  Limits { dip_widths: @dip_widths(), max_boost: level_of(@max_boost) }
 }

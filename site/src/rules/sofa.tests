@@ -203,7 +203,7 @@ test "a fair filter is found where no gentler gain of the best one is fair" {
   expect project.advice() is :add(next) and 60.0 < next.filter.hertz < 110.0
 }
 
-// This is worked out from the ticket's words, with the seat pasted alone.
+// A seat is scored as if it had been pasted alone, but at the average's points.
 fn error_alone(project: Project, table: Measurement, bank: Bank) -> Int {
   Project { ..project, seats: Seats(table), range: project.fit().range }.fit().error(bank.curve())
 }

@@ -1,7 +1,7 @@
 // Steers the search toward filters that will pass the rules, and leave room for later ones. All of
 // this is safe to tune, since vetting.stet checks whatever is proposed.
 import ./bank { Bank }
-import ./filter { Filter, Tenths }
+import ./filter { Filter, Tenths, level_of }
 import ./grid { Curve }
 import ./headroom { usable_boost }
 import ./response { curve_of }
@@ -58,7 +58,7 @@ fn Budget.new(sofa: Sofa, bank: Bank, limits: Limits) -> Budget {
 
     // In coarse steps the gentlest boost would often just fit on top of another, and shut out all
     // the rest, so there it may go right up to the limit only if the limit is that low.
-    gentlest_may_use_it_up: bank.step == :tenth or max_boost <= 100 * least_gain.units,
+    gentlest_may_use_it_up: bank.step == :tenth or max_boost <= level_of(least_gain),
   }
 }
 
@@ -71,7 +71,7 @@ fn Budget.invites(self, filter: Filter, lift: Curve) -> Bool {
 // leaves 0.1 dB, or a quarter of what's unused if that's less.
 fn Budget.leaves_some_boost(self, lift: Curve) -> Bool {
   for point, unused in @unused_boost {
-    if lift[point] > unused - min(grid.one_decibel / 10, unused / 4) { return false }
+    if lift[point] > unused - min(grid.one_tenth, unused / 4) { return false }
   }
 
   true
