@@ -25,30 +25,36 @@ pub type DipCurves {
 fn DipCurves.of(fit: Fit) -> DipCurves {
   claim result.smoothed_against_target == fit.excess()
   claim result.unsmoothed_against_target == fit.unsmoothed_excess()
-  claim result.rows_against_target == rows_against_target(fit)
+  claim result.rows_against_target == rows_above(fit, fit.target)
   claim result.rows_with_no_target == rows_with_no_target(fit)
 
   DipCurves {
     smoothed_against_target: fit.excess(),
     unsmoothed_against_target: fit.unsmoothed_excess(),
-    rows_against_target: rows_against_target(fit),
+    rows_against_target: rows_above(fit, fit.target),
     rows_with_no_target: rows_with_no_target(fit),
     ends: fit.ends,
   }
 }
 
-fn rows_against_target(fit: Fit) -> Band {
+// The table's rows, less some baseline.
+fn rows_above(fit: Fit, baseline: Curve) -> Band {
   claim result.ends == fit.ends
   claim every point in 0..point_count {
-    excess = fit.unsmoothed[point] - fit.target[point]
+    excess = fit.unsmoothed[point] - baseline[point]
     result.low[point] == excess - fit.scatter.below[point]
       and result.high[point] == excess + fit.scatter.above[point]
   }
 
-  excess = fit.unsmoothed_excess()
   Band {
-    low: List.filled_by(point_count, point => excess[point] - fit.scatter.below[point]),
-    high: List.filled_by(point_count, point => excess[point] + fit.scatter.above[point]),
+    low: List.filled_by(
+      point_count,
+      point => fit.unsmoothed[point] - baseline[point] - fit.scatter.below[point],
+    ),
+    high: List.filled_by(
+      point_count,
+      point => fit.unsmoothed[point] - baseline[point] + fit.scatter.above[point],
+    ),
     ends: fit.ends,
   }
 }
@@ -58,7 +64,7 @@ fn rows_against_target(fit: Fit) -> Band {
 fn rows_with_no_target(fit: Fit) -> Band {
   lows = List.filled_by(point_count, point => fit.unsmoothed[point] - fit.scatter.below[point])
   quietest = lows.min() else panic("a curve is never empty")
-  rows_against_target(Fit { ..fit, target: List.filled(point_count, quietest) })
+  rows_above(fit, List.filled(point_count, quietest))
 }
 
 // The average's curves and then each seat's. Averaging hides a null, but someone still sits in it.
@@ -69,9 +75,9 @@ pub fn dip_curves(sofa: Sofa) -> List<DipCurves> {
   [DipCurves.of(sofa.average)] + sofa.seats.map(seat => DipCurves.of(seat))
 }
 
-// Some curves to search, and the most points that a narrow dip has in them. If several have a dip
-// at one point, the first says how far it reaches.
-data Survey { bands: List<Band>, width: Int }
+// A band to search, and the most points that a narrow dip has there. `fallback` is searched too,
+// but where both have a dip, `band` says how far it reaches.
+data Survey { band: Band, fallback: Band? = none, width: Int }
 
 // Smoothing can blend a narrow dip into a wide valley, so the table's own rows always count.
 fn DipCurves.surveys(self, widths: DipWidths) -> List<Survey> {
@@ -85,9 +91,14 @@ fn DipCurves.surveys(self, widths: DipWidths) -> List<Survey> {
 
   // The rows have every narrow dip that the unsmoothed curve does, so that needs no search.
   proof dips.band_keeps_dips(@rows_against_target, @unsmoothed_against_target, widths.unsmoothed)
-  rows = Survey { bands: [@rows_against_target, @rows_with_no_target], width: widths.unsmoothed }
+  rows = Survey {
+    band: @rows_against_target,
+    fallback: @rows_with_no_target,
+    width: widths.unsmoothed,
+  }
+
   if not @is_smoothed(widths) { return [rows] }
-  [rows, Survey { bands: [Band.of(@smoothed_against_target, @ends)], width: widths.smoothed }]
+  [rows, Survey { band: Band.of(@smoothed_against_target, @ends), width: widths.smoothed }]
 }
 
 fn DipCurves.is_smoothed(self, widths: DipWidths) -> Bool {
@@ -111,10 +122,8 @@ pub fn bottoms(tables: [DipCurves], widths: DipWidths) -> Marks {
     result[point] == (any table in tables { table.has_dip_bottom(point, widths) })
   }
 
-  grid.marked_in_any(tables.map(table => {
-    surveys = table.surveys(widths)
-    List.filled_by(point_count, point => surveys.any(it => it.has_bottom_at(point)))
-  }))
+  surveys = tables.flat_map(table => table.surveys(widths))
+  List.filled_by(point_count, point => surveys.any(it => it.has_bottom_at(point)))
 }
 
 // The points that a suggestion has to spare, where `correction` is the list's curve so far.
@@ -142,11 +151,7 @@ fn Survey.dip_at(self, point: Point) -> Span? {
   claim (result is not none) == @is_narrow_dip(point)
   claim if result is some(dip) { dip.has(point) }
 
-  for band in @bands {
-    if band.narrow_dip_at(point, @width) is some(dip) { return dip }
-  }
-
-  none
+  @band.narrow_dip_at(point, @width) else @fallback?.narrow_dip_at(point, @width)
 }
 
 fn Survey.stretches(self) -> List<Span> {
@@ -160,15 +165,17 @@ fn Survey.stretches(self) -> List<Span> {
 fn Survey.has_bottom_at(self, point: Point) -> Bool {
   claim result == @is_bottom(point)
 
-  @bands.any(band => band.has_bottom_at(point, @width))
+  @band.has_bottom_at(point, @width)
+    or (@fallback is some(other) and other.has_bottom_at(point, @width))
 }
 
 spec fn Survey.is_narrow_dip(self, point: Point) -> Bool {
-  any band in @bands { band.is_narrow_dip(point, @width) }
+  @band.is_narrow_dip(point, @width)
+    or (@fallback is some(other) and other.is_narrow_dip(point, @width))
 }
 
 spec fn Survey.is_bottom(self, point: Point) -> Bool {
-  any band in @bands { band.is_bottom(point, @width) }
+  @band.is_bottom(point, @width) or (@fallback is some(other) and other.is_bottom(point, @width))
 }
 
 // The claims go by the three rules below. They name the curves for themselves, so that a slip in
