@@ -1,6 +1,7 @@
 import test_tabs { css, open_tab }
+import ./rules/helpers { rows_of }
 import ./rules/tables { boom, quiet_boom }
-import ./screen { load_seats, number, speaker_level, x_of }
+import ./screen { figure, load, load_seats, number, speaker_level, x_of }
 
 with test_tabs
 
@@ -12,6 +13,31 @@ test "the page opens on a booming example, with its two nulls marked" {
   expect tab.count(css(".narrow-dip")) == 2
   first_dip = css("pattern + .narrow-dip")
   expect 0.0 < x_of(tab, 84.0) - number(tab, first_dip, "x") < number(tab, first_dip, "width")
+}
+
+fn error_and_advice(tab: test_tabs.BrowserTab) -> Text {
+  "{figure(tab, "error")}, {tab.texts(css("#advice strong"))[0]}"
+}
+
+test "the first correction in README.md runs as it's shown" {
+  set_time_limit(120s)
+  tab = open_tab("/")
+  load(tab, rows_of([
+    "Hz     dB / 20     75 / 40     75 / 60     87 / 90     75",
+    "500    75 / 1000   71 / 2000   75 / 20000  75",
+  ]))
+  expect error_and_advice(tab) == "2.63 dB, Cut 12.3 dB at 60 Hz"
+  tab.click("Add this filter")
+  expect error_and_advice(tab) == "1.20 dB, Boost 4.0 dB at 999 Hz"
+  tab.click("Add this filter")
+  expect figure(tab, "error") == "0.61 dB"
+  tab.click("Get settings")
+  tab.click("Copy code")
+  expect tab.copied() == rows_of([
+    "Overall volume: -4.0 dB",
+    "1.  Peak          60.0 Hz -12.3 dB Q 3.93",
+    "2.  Peak         999.0 Hz   4.0 dB Q 1.93",
+  ])
 }
 
 // One seat is at 75 dB and the other at 65, so each is drawn 5 dB from where it was measured.
