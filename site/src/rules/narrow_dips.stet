@@ -113,7 +113,15 @@ pub fn stretches(tables: [DipCurves], widths: DipWidths) -> List<Span> {
     }
   }
 
-  dips.join(tables.flat_map(table => table.surveys(widths).flat_map(it => it.stretches())))
+  dips.join(tables.flat_map(table => table.stretches(widths)))
+}
+
+fn DipCurves.stretches(self, widths: DipWidths) -> List<Span> {
+  claim every point in 0..point_count {
+    if @has_narrow_dip(point, widths) { covers(result, point) }
+  }
+
+  @surveys(widths).flat_map(it => it.stretches())
 }
 
 // The points at which the owner is warned of a boost.
